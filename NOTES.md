@@ -1,0 +1,19 @@
+# Notes
+
+## Open questions
+- **Who is a citizen?** Anyone can sign up with a name and a password, and the names in a household aren't checked. So one person with two accounts can hold two appointments. Stopping that takes the national eID.
+- **Is there more than one kind of appointment?** We assume one, which takes 15 minutes a person at any counter.
+- **What should a closure do to the people who are booked in it?** The spec forbids moving them to a time that they didn't ask for, and leaving them with nothing. So they keep the appointment, marked as closed, until they or their request find another. Nobody is sent a message, about a closure or about a move.
+- **Is a better office worth a time that isn't earlier?** We assume not. A request's offices and days only narrow which earlier times will do.
+- **Does a request end when it's first met?** We assume that it stands, and keeps its place in the line. So one cancellation may move many people by a few minutes each, unless they've asked for a least gain.
+
+## Rules that must always hold
+1. I'm only moved to a time that I said I'd prefer: an earlier one, at one of my offices, on one of my days, with the notice that I need.
+2. A move never leaves me with no appointment, or with two.
+3. My household is seen back to back at one counter, and nobody else is given our time.
+4. When time opens, it goes to whoever has waited longest among those that it fits.
+5. A vacancy becomes public only after every standing request has been tried.
+6. Every automatic move is recorded in its chain, and the record never changes.
+7. Only I and the clerks can see my appointment, and only clerks can change counters and closures.
+
+## Other rules
