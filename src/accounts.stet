@@ -1,12 +1,15 @@
-// Signing up, logging in and leaving.
+// Signing up, logging in, leaving, and appointing clerks.
+import error
 import server/account
-import server/http { Anyone, NoLimit, Request, Response, SignedIn }
+import server/http { Anyone, NoLimit, Request, Response, SignedIn, Staff }
 import server/members
 import server/verbs { Verbs }
-import ./state { database }
+import ./state { admin_role, clerk_role, database }
 
 pub fn add_routes(edit router: http.Router<Text>) {
   router.write("POST /logout", log_out)
+  router.write("PUT /clerks/:name", appoint_clerk)
+  router.write("DELETE /clerks/:name", dismiss_clerk)
 
   // These hash a password, so they get a longer time limit.
   router.with(members.slow, group => {
@@ -34,4 +37,21 @@ fn log_out(caller: SignedIn<Text>, request: Request) -> Response {
 fn leave(caller: SignedIn<Text>, request: Request) -> Response {
   password = account.password_if_sent(request)
   members.delete_account(request, caller, password, database, password_grace: 600s)
+}
+
+fn appoint_clerk(admin: Staff<Text>, request: Request, name: Str) -> Response {
+  set_role(admin, request, name, clerk_role)
+}
+
+fn dismiss_clerk(admin: Staff<Text>, request: Request, name: Str) -> Response {
+  set_role(admin, request, name, 0)
+}
+
+fn set_role(admin: Staff<Text>, request: Request, name: Str, role: Int) -> Response {
+  if admin.role < admin_role { fail error.forbidden() }
+  database.write(request, admin, (_, tx) => {
+    member = error.found(tx.members.by_name(name))
+    members.set_role(edit tx, member.id, role, members.as_staff(admin), database)
+    http.empty(204)
+  })
 }

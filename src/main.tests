@@ -8,7 +8,11 @@ with scenarios
 
 fn set_up_customer(name: Str) -> Customer {
   (citizen, admin) = (sign_up(name), log_in("admin"))
-  Customer { people: [citizen], staff: [admin], staff_only: ["POST /offices"] }
+  Customer {
+    people: [citizen],
+    staff: [admin],
+    staff_only: ["POST PUT /offices/*", "/counters/*", "/clerks/*"],
+  }
 }
 
 test "each route keeps citizens apart" {

@@ -12,3 +12,29 @@ test "only a clerk can add an office" {
     expect log_in("admin").post("/offices", tartu).text_at("name") == "Tartu"
   })
 }
+
+test "anyone sees the offices and counters under their latest names" {
+  with_server(() => {
+    admin = log_in("admin")
+    office = admin.post("/offices", `{"name":"Dorpat"}`).text_at("id")
+    counter = admin.post("/offices/{office}/counters", `{"name":"1"}`).text_at("id")
+    expect admin.put("/offices/{office}", `{"name":"Tartu"}`).status() == 204
+    expect admin.put("/counters/{counter}", `{"name":"A"}`).status() == 204
+    expect admin.post("/offices/nowhere/counters", `{"name":"1"}`).status() == 404
+
+    listed = anonymous().get("/offices")
+    expect listed.text_at("offices.0.name") == "Tartu"
+    expect listed.text_at("offices.0.counters.0.name") == "A"
+  })
+}
+
+test "only the admin appoints and dismisses clerks" {
+  with_server(() => {
+    (admin, kai, _) = (log_in("admin"), sign_up("kai"), sign_up("ann"))
+    expect admin.put("/clerks/kai", "").status() == 204
+    expect kai.post("/offices", `{"name":"Tartu"}`).status() == 201
+    expect kai.put("/clerks/ann", "").status() == 403
+    expect admin.delete("/clerks/kai").status() == 204
+    expect kai.post("/offices", `{"name":"Narva"}`).status() == 403
+  })
+}

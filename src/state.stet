@@ -10,7 +10,18 @@ pub type Name = Text where not it.is_blank() and it.size <= 200, "must have 1 to
 
 pub data Office { name: Name }
 
-pub type State { pub offices: store.Table<Text, Office> = store.Table() }
+pub data Counter { office: Text, name: Name }
+pub data CounterIndexes { office: store.Index<Text> }
+
+pub CounterIndexes is store.Indexes<Text, Counter> {
+  fn add_keys(edit self, _id: Text, counter: Counter) { @office.add(counter.office) }
+}
+
+pub type State {
+  pub offices: store.Table<Text, Office> = store.Table(),
+  pub counters: store.Table<Text, Counter, store.InMemory, CounterIndexes> = store.Table(),
+}
+
 pub State is store.Tables
 
 pub const database = saved_state.Database<State>.new()
@@ -20,10 +31,11 @@ pub State is saved_state.Stored {
 
   fn rules(before: State, after: State, edit tx: Tx) {
     // A new table won't compile until it's listed here.
-    State { offices } = after
+    State { offices, counters } = after
 
     is_clerk = tx.role >= clerk_role
     only_clerks = offices.all_changes(before.offices, (_, _, _) => is_clerk)
+      and counters.all_changes(before.counters, (_, _, _) => is_clerk)
     tx.guard_rule("only clerks manage the offices", only_clerks)
   }
 }
