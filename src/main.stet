@@ -9,12 +9,14 @@ import server/http
 import server/members
 import server/saved_state
 import ./accounts
+import ./hours
 import ./offices
 import ./state { admin_role, clerk_role, database }
 
 fn add_routes(edit router: http.Router<Text>) {
   accounts.add_routes(edit router)
   offices.add_routes(edit router)
+  hours.add_routes(edit router)
   router.health("/healthz", () => true)
 }
 

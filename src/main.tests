@@ -2,22 +2,26 @@
 import server/access_test { Customer }
 import server/request_search
 import server/scenarios { day, wait }
-import ./scenes { log_in, sign_up, with_server }
+import ./scenes { new_desk, sign_up, with_server }
 
 with scenarios
 
 fn set_up_customer(name: Str) -> Customer {
-  (citizen, admin) = (sign_up(name), log_in("admin"))
+  (citizen, desk) = (sign_up(name), new_desk())
+  _ = desk.open(2, "09:00", "10:30")
   Customer {
     people: [citizen],
-    staff: [admin],
+    staff: [desk.clerk],
     staff_only: ["POST PUT /offices/*", "/counters/*", "/clerks/*"],
   }
 }
 
 test "each route keeps citizens apart" {
   set_time_limit(5m)
-  access_test.run(with_server, set_up_customer)
+  access_test.run(with_server, set_up_customer, [
+    :shared("GET /offices"),
+    :shared("GET /offices/:office/times"),
+  ])
 }
 
 test "no sequence of requests breaks a rule" (seed: request_search.Seed) {

@@ -1,6 +1,7 @@
 // Helpers for the tests that run the real server on a simulated network, disk and clock. Each scene
 // begins on Monday 2027-03-01, just after 11:00 in Tallinn.
-import server/scenarios { TestClient, anonymous, as_user }
+import json
+import server/scenarios { Reply, TestClient, anonymous, as_user }
 import ./main
 
 pub fn with_server(scene: fn()) {
@@ -16,4 +17,40 @@ pub fn log_in(name: Str) -> TestClient { enter("/login", name) }
 
 fn enter(path: Str, name: Str) -> TestClient {
   as_user(name).with_login(anonymous().post(path, "name={name}&password={name}+pass+phrase", :form))
+}
+
+fn march(day: Int) -> Text { "2027-03-{day.zero_pad(2)}" }
+
+// A local time in March, before the clocks go forward.
+pub fn at(day: Int, wall_time: Str) -> Text { "{march(day)}T{wall_time}:00+02:00" }
+
+// A counter, with a clerk to manage it.
+pub data Desk { clerk: TestClient, office: Text, counter: Text }
+
+// Adds an office with one counter.
+pub fn new_desk() -> Desk {
+  clerk = log_in("admin")
+  office = clerk.post("/offices", `{"name":"Tartu"}`).text_at("id")
+  counter = clerk.post("/offices/{office}/counters", `{"name":"1"}`).text_at("id")
+  Desk { clerk, office, counter }
+}
+
+pub fn Desk.open(self, day: Int, opens: Str, closes: Str) -> Reply {
+  @open_days(march(day), march(day), opens, closes)
+}
+
+pub fn Desk.open_days(self, first_day: Str, last_day: Str, opens: Str, closes: Str) -> Reply {
+  days = json.object().put("first_day", first_day).put("last_day", last_day)
+  body = days.put("opens", opens).put("closes", closes).finish()
+  @clerk.post("/counters/{@counter}/hours", body)
+}
+
+// The start of each time that the public is shown at this desk's office.
+pub fn Desk.times(self) -> List<Text> {
+  texts(anonymous().get("/offices/{@office}/times"), "times", "start")
+}
+
+// One field of each item in a reply's list.
+pub fn texts(reply: Reply, list: Str, field: Str) -> List<Text> {
+  List.filled_by(reply.int_at("{list}.size"), i => reply.text_at("{list}.{i}.{field}"))
 }

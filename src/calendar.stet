@@ -1,0 +1,43 @@
+// Estonian local time, and the quarter hours that appointments are made of.
+import time { Date, TimeOfDay }
+import tzdata
+import zone
+
+const estonia: zone.Zone = tzdata.load("Europe/Tallinn") else panic("tzdata has Tallinn")
+
+// A quarter of an hour, counted from the start of 1970 in UTC. Each person is seen for one.
+pub type Quarter = Int
+
+const quarter_seconds = 900
+
+pub fn start_of(quarter: Quarter) -> Moment { Moment.from_seconds(quarter * quarter_seconds) }
+
+// The quarter that `moment` falls in.
+pub fn quarter_at(moment: Moment) -> Quarter { moment.seconds().floor_div(quarter_seconds) }
+
+// Returns none unless `moment` is exactly on a quarter hour.
+pub fn quarter_starting(moment: Moment) -> Quarter? {
+  quarter = quarter_at(moment)
+  if start_of(quarter) == moment { quarter } else { none }
+}
+
+pub fn day_at(moment: Moment) -> Date { estonia.to_local(moment).date }
+
+pub fn first_quarter_of(day: Date) -> Quarter { quarter_at(estonia.start_of_day(day)) }
+
+// The first quarter in which the clocks show at least `wall_time`. They skip an hour in spring and
+// repeat one in autumn.
+pub fn quarter_on(day: Date, wall_time: TimeOfDay) -> Quarter {
+  quarter_at(match estonia.to_moment(zone.LocalTime { date: day, time: wall_time }) {
+    :unique(moment) | :ambiguous(moment, _) => moment
+    :skipped(earlier, _) => estonia.next_change(earlier) else panic("the clocks jump after that")
+  })
+}
+
+// Such as 2027-03-02T09:15:00+02:00.
+pub fn text_of(quarter: Quarter) -> Text { estonia.format("%FT%T%:z", start_of(quarter)) }
+
+pub type Weekday = mon | tue | wed | thu | fri | sat | sun
+pub type Weekdays = List<Weekday> where 1 <= it.size <= 7
+
+pub fn weekday_of(day: Date) -> Weekday { Weekday.all[day.weekday() - 1] }

@@ -1,0 +1,78 @@
+// The routes by which clerks open a counter's hours, and anyone finds the times that are free.
+import error
+import json { Json }
+import time { Date, TimeOfDay }
+import server/http { Anyone, Request, Response, Staff }
+import server/verbs { Verbs }
+import ./calendar { Quarter, Weekdays }
+import ./schedule { Place }
+import ./state { database, max_slots_per_change }
+import ./views { PageSize, PlaceView }
+
+const max_days_ahead = 731
+
+pub fn add_routes(edit router: http.Router<Text>) {
+  router.write("POST /counters/:counter/hours", open_hours)
+  router.read("GET /offices/:office/times", list_times)
+}
+
+type WallTime = TimeOfDay
+  where it.minute % 15 == 0 and it.second == 0 and it.ms == 0, "must be on a quarter hour"
+
+data Hours is Json {
+  first_day: Date,
+  last_day: Date,
+  weekdays: Weekdays = [:mon, :tue, :wed, :thu, :fri],
+  opens: WallTime,
+  closes: WallTime,
+}
+
+// The quarters in these hours that haven't begun, each with its day.
+fn Hours.quarters(self, now: Moment) -> List<(Date, Quarter)> {
+  today = calendar.day_at(now)
+  error.check(@opens < @closes, "A counter has to open before it closes.")
+  error.check(@first_day <= @last_day, "The last day is before the first.")
+  error.check(
+    time.days_between(today, @last_day) <= max_days_ahead,
+    "Hours can be opened up to two years ahead.",
+  )
+
+  var quarters = List<(Date, Quarter)>()
+  for day in (if @first_day < today { today } else { @first_day }).through(@last_day) {
+    if not @weekdays.has(calendar.weekday_of(day)) { continue }
+    for quarter in calendar.quarter_on(day, @opens)..calendar.quarter_on(day, @closes) {
+      if quarter > calendar.quarter_at(now) { quarters.push((day, quarter)) }
+    }
+  }
+
+  error.check(quarters.size <= max_slots_per_change, "Open fewer days at once.", "too_many_slots")
+  quarters
+}
+
+data Opened is Json { slots_added: Int }
+
+fn open_hours(clerk: Staff<Text>, request: Request, counter: Str, hours: Hours) -> Response {
+  database.write(request, clerk, (state, tx) => {
+    office = error.found(state.counters.get(counter)).office
+    var slots_added = 0
+    for (day, start) in hours.quarters(tx.now) {
+      if state.schedule.open(Place { office, counter, day, start }) { slots_added += 1 }
+    }
+
+    http.json_of(200, Opened { slots_added })
+  })
+}
+
+data Search is http.Query { first_day: Date?, cursor: Text = "", limit: PageSize = 100 }
+data Times is Json { times: List<PlaceView>, next: Text? }
+
+fn list_times(_: Anyone, request: Request, office: Str, search: Search) -> Times {
+  soonest = calendar.quarter_at(Clock.now()) + 1
+  first = max(soonest, search.first_day.map(calendar.first_quarter_of) else soonest)
+  database.read(request, state => {
+    if not state.offices.has(office) { fail error.not_found() }
+    slots = state.schedule.slots.all_by(it => it.public).under(office).from((office, first))
+    page = slots.page(search.cursor, search.limit, (key, slot) => views.of_place(slot.place(key)))
+    Times { times: page.items, next: page.next }
+  })
+}
