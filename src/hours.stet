@@ -4,8 +4,8 @@ import json { Json }
 import time { Date, TimeOfDay }
 import server/http { Anyone, Request, Response, Staff }
 import server/verbs { Verbs }
+import ./appointment { HouseholdSize, Place }
 import ./calendar { Quarter, Weekdays }
-import ./schedule { Place }
 import ./state { database, max_slots_per_change }
 import ./views { PageSize, PlaceView }
 
@@ -63,7 +63,13 @@ fn open_hours(clerk: Staff<Text>, request: Request, counter: Str, hours: Hours) 
   })
 }
 
-data Search is http.Query { first_day: Date?, cursor: Text = "", limit: PageSize = 100 }
+data Search is http.Query {
+  people: HouseholdSize = 1,
+  first_day: Date?,
+  cursor: Text = "",
+  limit: PageSize = 100,
+}
+
 data Times is Json { times: List<PlaceView>, next: Text? }
 
 fn list_times(_: Anyone, request: Request, office: Str, search: Search) -> Times {
@@ -72,7 +78,12 @@ fn list_times(_: Anyone, request: Request, office: Str, search: Search) -> Times
   database.read(request, state => {
     if not state.offices.has(office) { fail error.not_found() }
     slots = state.schedule.slots.all_by(it => it.public).under(office).from((office, first))
-    page = slots.page(search.cursor, search.limit, (key, slot) => views.of_place(slot.place(key)))
+    page = slots.page(search.cursor, search.limit, (key, slot) => {
+      // The list is the same for everyone, and no citizen's id is "".
+      if not state.schedule.has_room("", key.0, key.1, search.people) { return none }
+      views.of_place(slot.place(key))
+    })
+
     Times { times: page.items, next: page.next }
   })
 }

@@ -2,15 +2,18 @@
 import server/access_test { Customer }
 import server/request_search
 import server/scenarios { day, wait }
-import ./scenes { new_desk, sign_up, with_server }
+import ./scenes { at, log_in, new_desk, sign_up, with_server }
 
 with scenarios
 
 fn set_up_customer(name: Str) -> Customer {
-  (citizen, desk) = (sign_up(name), new_desk())
+  (citizen, spare, desk) = (sign_up(name), log_in(name), new_desk())
   _ = desk.open(2, "09:00", "10:30")
+  _ = desk.book(citizen, at(2, "10:15"), [name])
+  _ = desk.rebook(citizen, at(2, "10:00"), [name, "{name} junior"])
   Customer {
     people: [citizen],
+    leavers: [(spare, spare.new_request("POST", "/logout", ""))],
     staff: [desk.clerk],
     staff_only: ["POST PUT /offices/*", "/counters/*", "/clerks/*"],
   }

@@ -54,3 +54,17 @@ pub fn Desk.times(self) -> List<Text> {
 pub fn texts(reply: Reply, list: Str, field: Str) -> List<Text> {
   List.filled_by(reply.int_at("{list}.size"), i => reply.text_at("{list}.{i}.{field}"))
 }
+
+pub fn Desk.book(self, citizen: TestClient, start: Str, people: List<Text> = ["Mari"]) -> Reply {
+  citizen.post("/appointment", @booking(start, people))
+}
+
+pub fn Desk.rebook(self, citizen: TestClient, start: Str, people: List<Text> = ["Mari"]) -> Reply {
+  citizen.put("/appointment", @booking(start, people))
+}
+
+fn Desk.booking(self, start: Str, people: List<Text>) -> Text {
+  json.object().put("counter", @counter).put("start", start).put("people", people).finish()
+}
+
+pub fn start_for(citizen: TestClient) -> Text { citizen.get("/appointment").text_at("start") }

@@ -1,6 +1,8 @@
 // The stored data, and the rules that every change to it has to follow.
+import server/private_rows { Private }
 import server/saved_state { Tx }
 import server/store
+import ./appointment { max_household }
 import ./schedule { Schedule }
 
 // A citizen's role is 0. A higher role includes the lower ones.
@@ -21,22 +23,37 @@ pub CounterIndexes is store.Indexes<Text, Counter> {
   fn add_keys(edit self, _id: Text, counter: Counter) { @office.add(counter.office) }
 }
 
+pub type Names = List<Name> where 1 <= it.size <= max_household
+
+// The people who come to an appointment, in the order that they're seen.
+pub data Household { names: Names }
+
 pub type State {
   pub offices: store.Table<Text, Office> = store.Table(),
   pub counters: store.Table<Text, Counter, store.InMemory, CounterIndexes> = store.Table(),
   pub schedule: Schedule = Schedule(),
+  pub households: store.Table<Text, Private<Household>> = store.Table(),  // by citizen
 }
 
 pub State is store.Tables
 
 pub const database = saved_state.Database<State>.new()
 
+// Cancels any appointment of the citizen whom the change is for.
+pub fn State.cancel_appointment(edit self, tx: Tx) {
+  @schedule.cancel(tx.user_id)
+  @households.remove(tx.user_id)
+}
+
+// The library calls this as a member who has deleted their account.
+pub fn State.remove_member(edit self, edit tx: Tx, _member_id: Str) { @cancel_appointment(tx) }
+
 pub State is saved_state.Stored {
   keeps_members = true
 
   fn rules(before: State, after: State, edit tx: Tx) {
     // A new table won't compile until it's listed here.
-    State { offices, counters, schedule } = after
+    State { offices, counters, schedule, households } = after
 
     is_clerk = tx.role >= clerk_role
     only_clerks = offices.all_changes(before.offices, (_, _, _) => is_clerk)
@@ -46,5 +63,12 @@ pub State is saved_state.Stored {
         (_, was, _) => is_clerk or was is not none,
       )
     tx.guard_rule("only clerks manage the offices", only_clerks)
+
+    only_own = households.all_changes(before.households, (citizen, _, _) => citizen == tx.user_id)
+      and schedule.appointments.all_changes(
+        before.schedule.appointments,
+        (citizen, _, _) => citizen == tx.user_id,
+      )
+    tx.guard_rule("a citizen changes only their own appointment", only_own)
   }
 }

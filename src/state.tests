@@ -14,3 +14,10 @@ test "only clerks manage the offices" {
   expect broken_rule("ann", state => state.offices.put("tartu", Office { name: "Tartu" }))
     == "only clerks manage the offices"
 }
+
+test "a citizen changes only their own appointment" {
+  household = Private("ann", Household { names: ["Ann"] })
+  expect broken_rule("ann", state => state.households.put("ann", household)) is none
+  expect broken_rule("bo", state => state.households.put("ann", household))
+    == "a citizen changes only their own appointment"
+}

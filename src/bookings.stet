@@ -1,0 +1,79 @@
+// The routes for a citizen's own appointment. None of them takes an id, since each citizen has one
+// appointment at most.
+import error
+import json { Json }
+import server/http { Request, Response, SignedIn }
+import server/private_rows { Private }
+import server/saved_state { Tx }
+import server/verbs { Verbs }
+import ./access
+import ./appointment { Appointment }
+import ./calendar
+import ./state { database, Household, Names, State }
+import ./views { AppointmentView }
+
+pub fn add_routes(edit router: http.Router<Text>) {
+  router.read("GET /appointment", show)
+  router.write("POST /appointment", book)
+  router.write("PUT /appointment", rebook)
+  router.write("DELETE /appointment", cancel)
+}
+
+fn show(citizen: SignedIn<Text>, request: Request) -> AppointmentView {
+  now = Clock.now()
+  database.read(request, state => {
+    current = error.found(state.schedule.appointments.get(citizen.id))
+    views.of_appointment(current, access.own_names(state, citizen), now)
+  })
+}
+
+data Booking is Json { counter: Text, start: Moment, people: Names }
+
+fn book(citizen: SignedIn<Text>, request: Request, booking: Booking) -> Response {
+  database.write(request, citizen, (state, tx) => {
+    if state.schedule.appointments.get(tx.user_id) is some(current)
+        and current.status(tx.now) != :past {
+      fail error.conflict("You already have an appointment.", code: "already_booked")
+    }
+
+    http.json_of(201, save_booking(edit state, tx, booking))
+  })
+}
+
+// The citizen keeps their old time unless they get the new one.
+fn rebook(citizen: SignedIn<Text>, request: Request, booking: Booking) -> Response {
+  database.write(request, citizen, (state, tx) => {
+    if not state.schedule.appointments.has(tx.user_id) { fail error.not_found() }
+    http.json_of(200, save_booking(edit state, tx, booking))
+  })
+}
+
+fn save_booking(edit state: State, tx: Tx, booking: Booking) -> AppointmentView {
+  start = error.check_field(
+    "start",
+    calendar.quarter_starting(booking.start),
+    "must be on a quarter hour",
+  )
+  slot = state.schedule.slots.get((booking.counter, start)) else fail unavailable()
+  booked = Appointment { place: slot.place((booking.counter, start)), size: booking.people.size }
+  if start <= calendar.quarter_at(tx.now)
+      or not state.schedule.has_room(tx.user_id, booking.counter, start, booked.size) {
+    fail unavailable()
+  }
+
+  state.schedule.book(tx.user_id, booked)
+  state.households.put(tx.user_id, Private(tx.user_id, Household { names: booking.people }))
+  views.of_appointment(booked, booking.people, tx.now)
+}
+
+fn unavailable() -> error.Error {
+  error.conflict("That time isn't available.", code: "unavailable")
+}
+
+fn cancel(citizen: SignedIn<Text>, request: Request) -> Response {
+  database.write(request, citizen, (state, tx) => {
+    if not state.schedule.appointments.has(tx.user_id) { fail error.not_found() }
+    state.cancel_appointment(tx)
+    http.empty(204)
+  })
+}

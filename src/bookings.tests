@@ -1,0 +1,77 @@
+import tasks
+import server/scenarios { anonymous, kill, start, wait }
+import ./scenes { at, new_desk, sign_up, start_for, texts, with_server }
+
+with scenarios
+
+test "a household takes consecutive quarters, and keeps them through a crash" {
+  with_server(() => {
+    (desk, ann, bo) = (new_desk(), sign_up("ann"), sign_up("bo"))
+    _ = desk.open(2, "09:00", "10:15")
+    expect desk.book(ann, at(2, "09:15"), ["Ann", "Jaan"]).status() == 201
+
+    kill()
+    start([])
+    shown = ann.get("/appointment")
+    expect texts(shown, "people", "name") == ["Ann", "Jaan"]
+    expect texts(shown, "people", "start") == [at(2, "09:15"), at(2, "09:30")]
+    expect desk.times() == [at(2, "09:00"), at(2, "09:45"), at(2, "10:00")]
+    for_two = anonymous().get("/offices/{desk.office}/times?people=2")
+    expect texts(for_two, "times", "start") == [at(2, "09:45")]
+
+    expect desk.book(bo, at(2, "09:00"), ["Bo", "Mari"]).text_at("error") == "unavailable"
+    expect desk.book(bo, at(2, "10:00"), ["Bo", "Mari"]).text_at("error") == "unavailable"
+    expect desk.book(bo, at(2, "09:05")).status() == 400
+    expect desk.book(bo, at(2, "09:00"), []).status() == 400
+    expect bo.get("/appointment").status() == 404
+  })
+}
+
+test "a citizen has one appointment until it has passed" {
+  with_server(() => {
+    (desk, ann) = (new_desk(), sign_up("ann"))
+    _ = desk.open(1, "11:15", "12:00")
+    _ = desk.book(ann, at(1, "11:15"))
+    expect desk.book(ann, at(1, "11:45")).text_at("error") == "already_booked"
+
+    wait(30m)
+    expect ann.get("/appointment").text_at("status") == "past"
+    expect desk.book(ann, at(1, "11:30")).text_at("error") == "unavailable"
+    expect desk.book(ann, at(1, "11:45")).status() == 201
+  })
+}
+
+test "rebooking may reuse the citizen's own time, and keeps it if it fails" {
+  with_server(() => {
+    (desk, ann) = (new_desk(), sign_up("ann"))
+    _ = desk.open(2, "09:00", "09:45")
+    _ = desk.book(ann, at(2, "09:00"), ["Ann", "Jaan"])
+    expect desk.rebook(ann, at(2, "09:15"), ["Ann", "Jaan"]).status() == 200
+    expect desk.rebook(ann, at(2, "09:30"), ["Ann", "Jaan"]).status() == 409
+    expect start_for(ann) == at(2, "09:15") and desk.times() == [at(2, "09:00")]
+  })
+}
+
+test "canceling or deleting the account frees the time" {
+  with_server(() => {
+    (desk, ann) = (new_desk(), sign_up("ann"))
+    _ = desk.open(2, "09:00", "09:15")
+    _ = desk.book(ann, at(2, "09:00"))
+    expect ann.delete(each("/appointment", "/me")).status() == 204
+    wait(1m)
+    expect desk.times() == [at(2, "09:00")]
+  })
+}
+
+test "of two households who book overlapping times at once, one succeeds" {
+  with_server(() => {
+    (desk, citizens) = (new_desk(), [sign_up("ann"), sign_up("bo")])
+    _ = desk.open(2, "09:00", "09:45")
+    starts = [at(2, "09:00"), at(2, "09:15")]
+    statuses = simulate(only: [], () => {
+      tasks.map_index(2, i => desk.book(citizens[i], starts[i], ["A", "B"]).status())
+    })
+
+    expect statuses.has(201) and statuses.has(409)
+  })
+}
