@@ -17,3 +17,5 @@
 7. Only I and the clerks can see my appointment, and only clerks can change counters and closures.
 
 ## Other rules
+- A request's place in the line is from when it was first left. Editing it or being moved keeps that place, and withdrawing it or canceling the appointment loses it.
+- Rebooking to a later time ends the request, which would otherwise move the citizen straight back.

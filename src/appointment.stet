@@ -1,6 +1,7 @@
-// An appointment, as a plain value.
+// An appointment and its standing request, and which times that request prefers.
+import json { Json }
 import time { Date }
-import ./calendar { Quarter }
+import ./calendar { Quarter, Weekday, Weekdays }
 
 // Where and when something starts. `day` is the local date of `start`.
 pub data Place { office: Text, counter: Text, day: Date, start: Quarter }
@@ -8,9 +9,27 @@ pub data Place { office: Text, counter: Text, day: Date, start: Quarter }
 pub const max_household = 16
 pub type HouseholdSize = Int where 1 <= it <= max_household
 
+pub type OfficeIds = List<Text> where 1 <= it.size <= 50
+pub type Hours = Int where 0 <= it <= 24 * 731
+
+// Which earlier times a citizen would rather have. The days are local, and include both ends.
+pub data Preferences {
+  offices: OfficeIds,
+  notice_hours: Hours,
+  weekdays: Weekdays = [:mon, :tue, :wed, :thu, :fri, :sat, :sun],
+  first_day: Date? = none,
+  last_day: Date? = none,
+  min_gain_hours: Hours = 0,
+}
+
+pub Preferences is Json
+
+// Tickets sort in the order that they were given out, and no two are the same.
+pub data StandingRequest { ticket: Text, since: Moment, wants: Preferences }
+
 // A household is seen at one counter, for one quarter after another. A person who comes alone is a
 // household of one.
-pub data Appointment { place: Place, size: HouseholdSize }
+pub data Appointment { place: Place, size: HouseholdSize, request: StandingRequest? = none }
 
 pub fn Appointment.end(self) -> Quarter { @place.start + @size }
 
@@ -18,4 +37,21 @@ pub type Status = booked | past
 
 pub fn Appointment.status(self, now: Moment) -> Status {
   if calendar.quarter_at(now) >= @end() { :past } else { :booked }
+}
+
+pub fn Preferences.allows_day(self, day: Date) -> Bool {
+  (@first_day else day) <= day <= (@last_day else day) and @weekdays.has(calendar.weekday_of(day))
+}
+
+// The first and the last start that are far enough ahead, and early enough, for these preferences.
+pub fn Appointment.start_limits(self, wants: Preferences, now: Moment) -> (Quarter, Quarter) {
+  with_notice = calendar.quarter_from(now + 1h * wants.notice_hours)
+  (max(with_notice, calendar.quarter_at(now) + 1), @place.start - max(4 * wants.min_gain_hours, 1))
+}
+
+// Whether the holder has said that they'd rather start at `place`.
+pub fn Appointment.prefers(self, place: Place, now: Moment) -> Bool {
+  wants = @request?.wants else return false
+  (first, last) = @start_limits(wants, now)
+  first <= place.start <= last and wants.offices.has(place.office) and wants.allows_day(place.day)
 }

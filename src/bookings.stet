@@ -55,7 +55,12 @@ fn save_booking(edit state: State, tx: Tx, booking: Booking) -> AppointmentView 
     "must be on a quarter hour",
   )
   slot = state.schedule.slots.get((booking.counter, start)) else fail unavailable()
-  booked = Appointment { place: slot.place((booking.counter, start)), size: booking.people.size }
+
+  // A request would move someone who chose a later time straight back, so that choice ends it.
+  current = state.schedule.appointments.get(tx.user_id)
+  request = if current is some(was) and start <= was.place.start { was.request } else { none }
+  place = slot.place((booking.counter, start))
+  booked = Appointment { place, size: booking.people.size, request }
   if start <= calendar.quarter_at(tx.now)
       or not state.schedule.has_room(tx.user_id, booking.counter, start, booked.size) {
     fail unavailable()

@@ -15,6 +15,11 @@ pub fn start_of(quarter: Quarter) -> Moment { Moment.from_seconds(quarter * quar
 // The quarter that `moment` falls in.
 pub fn quarter_at(moment: Moment) -> Quarter { moment.seconds().floor_div(quarter_seconds) }
 
+// The first quarter that starts at `moment` or after it.
+pub fn quarter_from(moment: Moment) -> Quarter {
+  moment.micros().ceil_div(quarter_seconds * 1_000_000)
+}
+
 // Returns none unless `moment` is exactly on a quarter hour.
 pub fn quarter_starting(moment: Moment) -> Quarter? {
   quarter = quarter_at(moment)

@@ -12,6 +12,7 @@ import ./accounts
 import ./bookings
 import ./hours
 import ./offices
+import ./requests
 import ./state { admin_role, clerk_role, database }
 
 fn add_routes(edit router: http.Router<Text>) {
@@ -19,6 +20,7 @@ fn add_routes(edit router: http.Router<Text>) {
   offices.add_routes(edit router)
   hours.add_routes(edit router)
   bookings.add_routes(edit router)
+  requests.add_routes(edit router)
   router.health("/healthz", () => true)
 }
 

@@ -1,18 +1,29 @@
 // Tests of the server as a whole, which find each route by themselves.
 import server/access_test { Customer }
 import server/request_search
-import server/scenarios { day, wait }
-import ./scenes { at, log_in, new_desk, sign_up, with_server }
+import server/scenarios { anonymous, day, wait }
+import ./scenes { Desk, log_in, new_desk, sign_up, with_server }
 
 with scenarios
 
+// The office is nobody's own, so it's there before any citizen is.
+fn with_office(scene: fn()) {
+  with_server(() => {
+    _ = new_desk().open(2, "09:00", "12:00")
+    scene()
+  })
+}
+
 fn set_up_customer(name: Str) -> Customer {
-  (citizen, spare, desk) = (sign_up(name), log_in(name), new_desk())
-  _ = desk.open(2, "09:00", "10:30")
-  _ = desk.book(citizen, at(2, "10:15"), [name])
-  _ = desk.rebook(citizen, at(2, "10:00"), [name, "{name} junior"])
+  (citizen, spare, listed) = (sign_up(name), log_in(name), anonymous().get("/offices"))
+  (office, counter) = (listed.text_at("offices.0.id"), listed.text_at("offices.0.counters.0.id"))
+  desk = Desk { clerk: log_in("admin"), office, counter }
+  times = desk.times()
+  _ = desk.book(citizen, times[times.size - 1], [name])
+  _ = desk.rebook(citizen, times[times.size - 2], [name, "{name} junior"])
+  _ = desk.ask(citizen)
   Customer {
-    people: [citizen],
+    people: [citizen, sign_up("{name}-partner")],
     leavers: [(spare, spare.new_request("POST", "/logout", ""))],
     staff: [desk.clerk],
     staff_only: ["POST PUT /offices/*", "/counters/*", "/clerks/*"],
@@ -21,14 +32,14 @@ fn set_up_customer(name: Str) -> Customer {
 
 test "each route keeps citizens apart" {
   set_time_limit(5m)
-  access_test.run(with_server, set_up_customer, [
+  access_test.run(with_office, set_up_customer, [
     :shared("GET /offices"),
     :shared("GET /offices/:office/times"),
   ])
 }
 
 test "no sequence of requests breaks a rule" (seed: request_search.Seed) {
-  request_search.run(with_server, seed, set_up_customer)
+  request_search.run(with_office, seed, set_up_customer)
 }
 
 test "an old session needs the password to delete the account" {

@@ -68,3 +68,15 @@ fn Desk.booking(self, start: Str, people: List<Text>) -> Text {
 }
 
 pub fn start_for(citizen: TestClient) -> Text { citizen.get("/appointment").text_at("start") }
+
+// Opens 09:00 on this day of March, and books it for the citizen.
+pub fn Desk.seat(self, citizen: TestClient, day: Int) {
+  _ = @open(day, "09:00", "09:15")
+  expect @book(citizen, at(day, "09:00")).status() == 201
+}
+
+// Leaves a standing request for any earlier time at this desk's office.
+pub fn Desk.ask(self, citizen: TestClient, notice_hours: Int = 0) -> Reply {
+  body = json.object().put("offices", [@office]).put("notice_hours", notice_hours).finish()
+  citizen.put("/appointment/request", body)
+}

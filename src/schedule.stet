@@ -1,7 +1,7 @@
 // Each counter's time, and who has it. Only this module can edit that.
 import time { Date }
 import server/store
-import ./appointment { Appointment, HouseholdSize, Place }
+import ./appointment { Appointment, HouseholdSize, Place, StandingRequest }
 import ./calendar { Quarter }
 
 pub type Use = public | booked(citizen: Text)
@@ -76,6 +76,12 @@ pub fn Schedule.cancel(edit self, citizen: Str) {
   current = @appointments.get(citizen) else return
   @set_use(current, :public)
   @appointments.remove(citizen)
+}
+
+pub fn Schedule.set_request(edit self, citizen: Str, take request: StandingRequest?) {
+  var current = @appointments.get(citizen) else panic("only an appointment has a request")
+  current.request = request
+  @appointments.put(citizen, current)
 }
 
 fn Schedule.set_use(edit self, booked: Appointment, use: Use) {

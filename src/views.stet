@@ -1,6 +1,6 @@
 // The parts of requests and replies that several routes share.
 import json { Json }
-import ./appointment { Appointment, Place, Status }
+import ./appointment { Appointment, Place, Preferences, StandingRequest, Status }
 import ./calendar
 
 pub type PageSize = Int where 1 <= it <= 500
@@ -9,6 +9,12 @@ pub data PlaceView is Json { office: Text, counter: Text, start: Text }
 
 pub fn of_place(place: Place) -> PlaceView {
   PlaceView { office: place.office, counter: place.counter, start: calendar.text_of(place.start) }
+}
+
+pub data RequestView is Json { waiting_since: Moment, preferences: Preferences }
+
+pub fn of_request(request: StandingRequest) -> RequestView {
+  RequestView { waiting_since: request.since, preferences: request.wants }
 }
 
 pub data PersonView { name: Text, start: Text }
@@ -20,6 +26,7 @@ pub data AppointmentView is Json {
   start: Text,
   end: Text,
   people: List<PersonView>,
+  request: RequestView?,
 }
 
 pub fn of_appointment(booked: Appointment, names: [Text], now: Moment) -> AppointmentView {
@@ -30,6 +37,7 @@ pub fn of_appointment(booked: Appointment, names: [Text], now: Moment) -> Appoin
     counter,
     start: calendar.text_of(start),
     end: calendar.text_of(booked.end()),
+    request: booked.request.map(of_request),
     people: List.filled_by(booked.size, i => PersonView {
       name: names[i],
       start: calendar.text_of(start + i),

@@ -1,0 +1,48 @@
+// The routes for a citizen's standing request.
+import error
+import server/http { Request, Response, SignedIn }
+import server/verbs { Verbs }
+import ./appointment { Preferences, StandingRequest }
+import ./state { database }
+import ./views
+
+pub fn add_routes(edit router: http.Router<Text>) {
+  router.write("PUT /appointment/request", leave_request)
+  router.write("DELETE /appointment/request", withdraw)
+}
+
+// Editing a request keeps its place in the line.
+fn leave_request(citizen: SignedIn<Text>, request: Request, wants: Preferences) -> Response {
+  if (wants.first_day, wants.last_day) is (some(first), some(last)) {
+    error.check(first <= last, "The last day is before the first.")
+  }
+
+  database.write(request, citizen, (state, tx) => {
+    current = error.found(state.schedule.appointments.get(tx.user_id))
+    error.check(
+      wants.offices.all(id => state.offices.has(id)),
+      "There's no such office.",
+      "unknown_office",
+    )
+    if current.status(tx.now) == :past {
+      fail error.conflict("Your appointment has passed.", code: "past")
+    }
+
+    standing = match current.request {
+      some(earlier) => StandingRequest { ..earlier, wants }
+      none => StandingRequest { ticket: tx.new_id(), since: tx.now, wants }
+    }
+
+    state.schedule.set_request(tx.user_id, standing)
+    http.json_of(200, views.of_request(standing))
+  })
+}
+
+fn withdraw(citizen: SignedIn<Text>, request: Request) -> Response {
+  database.write(request, citizen, (state, tx) => {
+    current = error.found(state.schedule.appointments.get(tx.user_id))
+    if current.request is none { fail error.not_found() }
+    state.schedule.set_request(tx.user_id, none)
+    http.empty(204)
+  })
+}
