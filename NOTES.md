@@ -19,3 +19,6 @@
 ## Other rules
 - A request's place in the line is from when it was first left. Editing it or being moved keeps that place, and withdrawing it or canceling the appointment loses it.
 - Rebooking to a later time ends the request, which would otherwise move the citizen straight back.
+- Moves are made just after the change that opened the time, and not in its reply. Until then the time is held, so it isn't listed and can't be booked.
+- When several times are open, the earliest is offered first, together with the free time on both sides of it. Whoever takes it gets the earliest start there that suits them.
+- Time isn't saved up for a household. A gap that's too short for it goes to the next in line, or to the public.

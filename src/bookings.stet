@@ -62,7 +62,7 @@ fn save_booking(edit state: State, tx: Tx, booking: Booking) -> AppointmentView 
   place = slot.place((booking.counter, start))
   booked = Appointment { place, size: booking.people.size, request }
   if start <= calendar.quarter_at(tx.now)
-      or not state.schedule.has_room(tx.user_id, booking.counter, start, booked.size) {
+      or not state.schedule.has_room(tx.user_id, booking.counter, start, booked.size, :by_hand) {
     fail unavailable()
   }
 

@@ -80,7 +80,7 @@ fn list_times(_: Anyone, request: Request, office: Str, search: Search) -> Times
     slots = state.schedule.slots.all_by(it => it.public).under(office).from((office, first))
     page = slots.page(search.cursor, search.limit, (key, slot) => {
       // The list is the same for everyone, and no citizen's id is "".
-      if not state.schedule.has_room("", key.0, key.1, search.people) { return none }
+      if not state.schedule.has_room("", key.0, key.1, search.people, :by_hand) { return none }
       views.of_place(slot.place(key))
     })
 

@@ -14,6 +14,7 @@ import ./hours
 import ./offices
 import ./requests
 import ./state { admin_role, clerk_role, database }
+import ./work
 
 fn add_routes(edit router: http.Router<Text>) {
   accounts.add_routes(edit router)
@@ -21,6 +22,7 @@ fn add_routes(edit router: http.Router<Text>) {
   hours.add_routes(edit router)
   bookings.add_routes(edit router)
   requests.add_routes(edit router)
+  work.add_jobs(edit router)
   router.health("/healthz", () => true)
 }
 

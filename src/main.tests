@@ -19,7 +19,7 @@ fn set_up_customer(name: Str) -> Customer {
   (office, counter) = (listed.text_at("offices.0.id"), listed.text_at("offices.0.counters.0.id"))
   desk = Desk { clerk: log_in("admin"), office, counter }
   times = desk.times()
-  _ = desk.book(citizen, times[times.size - 1], [name])
+  _ = desk.book(citizen, times[times.size - 3], [name, "{name} senior"])
   _ = desk.rebook(citizen, times[times.size - 2], [name, "{name} junior"])
   _ = desk.ask(citizen)
   Customer {
@@ -35,6 +35,9 @@ test "each route keeps citizens apart" {
   access_test.run(with_office, set_up_customer, [
     :shared("GET /offices"),
     :shared("GET /offices/:office/times"),
+    // One citizen's cancellation moves another. `State.rules` limits that to preferred times.
+    :shared_table("schedule.appointments"),
+    :shared_table("schedule.slots"),
   ])
 }
 

@@ -1,6 +1,6 @@
 import json
 import server/scenarios { wait }
-import ./scenes { at, new_desk, sign_up, with_server }
+import ./scenes { at, new_desk, settle, sign_up, with_server }
 
 with scenarios
 
@@ -45,6 +45,7 @@ test "choosing a later time ends the request, and choosing an earlier one doesn'
     desk.seat(ann, 5)
     _ = desk.ask(ann, notice_hours: 48)
     expect desk.rebook(ann, at(2, "09:00")).int_at("request.preferences.notice_hours") == 48
+    settle()  // The time that she left is held until then.
     expect desk.rebook(ann, at(5, "09:00")).status() == 200
     expect not ann.get("/appointment").contains("waiting_since")
   })

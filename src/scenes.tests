@@ -19,6 +19,9 @@ fn enter(path: Str, name: Str) -> TestClient {
   as_user(name).with_login(anonymous().post(path, "name={name}&password={name}+pass+phrase", :form))
 }
 
+// Lets the server finish any matching.
+pub fn settle() { scenarios.wait(50ms) }
+
 fn march(day: Int) -> Text { "2027-03-{day.zero_pad(2)}" }
 
 // A local time in March, before the clocks go forward.
@@ -42,7 +45,9 @@ pub fn Desk.open(self, day: Int, opens: Str, closes: Str) -> Reply {
 pub fn Desk.open_days(self, first_day: Str, last_day: Str, opens: Str, closes: Str) -> Reply {
   days = json.object().put("first_day", first_day).put("last_day", last_day)
   body = days.put("opens", opens).put("closes", closes).finish()
-  @clerk.post("/counters/{@counter}/hours", body)
+  reply = @clerk.post("/counters/{@counter}/hours", body)
+  settle()
+  reply
 }
 
 // The start of each time that the public is shown at this desk's office.

@@ -4,7 +4,8 @@ import server/store
 import ./appointment { Appointment, HouseholdSize, Place, StandingRequest }
 import ./calendar { Quarter }
 
-pub type Use = public | booked(citizen: Text)
+// Time that opens is held for the standing requests, and is public once they've all been tried.
+pub type Use = held | public | booked(citizen: Text)
 
 // A quarter hour in which a counter is staffed. Its key is the counter and the quarter.
 pub data Slot { office: Text, day: Date, use: Use }
@@ -14,17 +15,30 @@ pub fn Slot.place(self, key: SlotKey) -> Place {
   Place { office: @office, counter: key.0, day: @day, start: key.1 }
 }
 
-pub data SlotIndexes { public: store.Index<(Text, Quarter)> }
+pub data SlotIndexes { public: store.Index<(Text, Quarter)>, held: store.Index<Quarter> }
 
 pub SlotIndexes is store.Indexes<SlotKey, Slot> {
   fn add_keys(edit self, key: SlotKey, slot: Slot) {
     if slot.use is :public { @public.add((slot.office, key.1)) }
+    if slot.use is :held { @held.add(key.1) }
+  }
+}
+
+// Each office has a line of the requests that list it, in the order of their tickets.
+pub data AppointmentIndexes { line: store.Index<(Text, Text)> }
+
+pub AppointmentIndexes is store.Indexes<Text, Appointment> {
+  fn add_keys(edit self, _citizen: Text, current: Appointment) {
+    request = current.request else return
+    for office in request.wants.offices { @line.add((office, request.ticket)) }
   }
 }
 
 pub type Schedule {
   pub readonly slots: store.Table<SlotKey, Slot, store.InMemory, SlotIndexes> = store.Table(),
-  pub readonly appointments: store.Table<Text, Appointment> = store.Table(),  // by citizen
+  // The key is the citizen, so nobody can have two.
+  pub readonly appointments: store.Table<Text, Appointment, store.InMemory, AppointmentIndexes> =
+    store.Table(),
 }
 
 pub Schedule is store.Tables
@@ -37,11 +51,14 @@ pub fn Schedule.open(edit self, place: Place) -> Bool {
   @slots.insert((place.counter, place.start), Slot {
     office: place.office,
     day: place.day,
-    use: :public,
+    use: :held,
   })
 
   true
 }
+
+// Only a standing request can take time that's held.
+pub type Way = by_hand | by_request
 
 // Whether a household could start at `start`, once it had left any time that it has now.
 pub fn Schedule.has_room(
@@ -50,14 +67,16 @@ pub fn Schedule.has_room(
   counter: Str,
   start: Quarter,
   size: HouseholdSize,
+  way: Way,
 ) -> Bool {
   every quarter in start..start + size {
-    @slots.get((counter, quarter)) is some(slot) and slot.is_free_for(citizen)
+    @slots.get((counter, quarter)) is some(slot) and slot.is_free_for(citizen, way)
   }
 }
 
-fn Slot.is_free_for(self, citizen: Str) -> Bool {
+fn Slot.is_free_for(self, citizen: Str, way: Way) -> Bool {
   match @use {
+    :held => way == :by_request
     :public => true
     :booked(holder) => holder == citizen
   }
@@ -65,8 +84,22 @@ fn Slot.is_free_for(self, citizen: Str) -> Bool {
 
 // Gives the citizen this appointment, in place of any that they had.
 pub fn Schedule.book(edit self, citizen: Str, take booked: Appointment) {
-  require @has_room(citizen, booked.place.counter, booked.place.start, booked.size)
+  require @has_room(citizen, booked.place.counter, booked.place.start, booked.size, :by_hand)
 
+  @replace(citizen, booked)
+}
+
+// Makes an automatic move.
+pub fn Schedule.move(edit self, citizen: Str, place: Place, now: Moment) {
+  require @appointments.get(citizen) is some(current)
+    and current.prefers(place, now)
+    and @has_room(citizen, place.counter, place.start, current.size, :by_request)
+
+  was = @appointments.get(citizen) else panic("that's required")
+  @replace(citizen, Appointment { ..was, place })
+}
+
+fn Schedule.replace(edit self, citizen: Str, take booked: Appointment) {
   @cancel(citizen)
   @set_use(booked, :booked(citizen))
   @appointments.put(citizen, booked)
@@ -74,7 +107,7 @@ pub fn Schedule.book(edit self, citizen: Str, take booked: Appointment) {
 
 pub fn Schedule.cancel(edit self, citizen: Str) {
   current = @appointments.get(citizen) else return
-  @set_use(current, :public)
+  @set_use(current, :held)
   @appointments.remove(citizen)
 }
 
@@ -90,5 +123,25 @@ fn Schedule.set_use(edit self, booked: Appointment, use: Use) {
       @slots.get((booked.place.counter, quarter)) else panic("an appointment has its slots")
     slot.use = use
     @slots.put((booked.place.counter, quarter), slot)
+  }
+}
+
+pub fn Schedule.is_vacant(self, counter: Str, quarter: Quarter) -> Bool {
+  @slots.get((counter, quarter)) is some(slot) and slot.use is not :booked(_)
+}
+
+pub fn Schedule.earliest_held(self) -> Place? {
+  (key, slot) = try @slots.all_by(it => it.held).limit(1).to_list().first()
+  slot.place(key)
+}
+
+pub fn Schedule.needs_matching(self) -> Bool { @earliest_held() is not none }
+
+// Makes the held time from `start` up to `end` public.
+pub fn Schedule.publish(edit self, counter: Str, start: Quarter, end: Quarter) {
+  for quarter in start..end {
+    if @slots.get((counter, quarter)) is some(slot) and slot.use is :held {
+      @slots.put((counter, quarter), Slot { ..slot, use: :public })
+    }
   }
 }

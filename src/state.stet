@@ -2,7 +2,7 @@
 import server/private_rows { Private }
 import server/saved_state { Tx }
 import server/store
-import ./appointment { max_household }
+import ./appointment { Appointment, max_household }
 import ./schedule { Schedule }
 
 // A citizen's role is 0. A higher role includes the lower ones.
@@ -28,11 +28,19 @@ pub type Names = List<Name> where 1 <= it.size <= max_household
 // The people who come to an appointment, in the order that they're seen.
 pub data Household { names: Names }
 
+pub data WakeUpIndexes { due: store.Due }
+
+pub WakeUpIndexes is store.Indexes<Int, Moment> {
+  fn add_keys(edit self, _key: Int, due: Moment) { @due.add(due) }
+}
+
 pub type State {
   pub offices: store.Table<Text, Office> = store.Table(),
   pub counters: store.Table<Text, Counter, store.InMemory, CounterIndexes> = store.Table(),
   pub schedule: Schedule = Schedule(),
   pub households: store.Table<Text, Private<Household>> = store.Table(),  // by citizen
+  // This has one row while there's matching to do, which starts the job in work.stet.
+  pub wake_up: store.Table<Int, Moment, store.InMemory, WakeUpIndexes> = store.Table(),
 }
 
 pub State is store.Tables
@@ -51,9 +59,13 @@ pub fn State.remove_member(edit self, edit tx: Tx, _member_id: Str) { @cancel_ap
 pub State is saved_state.Stored {
   keeps_members = true
 
+  fn add_to_change(_before: State, edit after: State, edit tx: Tx) {
+    if not after.wake_up.has(0) and after.schedule.needs_matching() { after.wake_up.put(0, tx.now) }
+  }
+
   fn rules(before: State, after: State, edit tx: Tx) {
     // A new table won't compile until it's listed here.
-    State { offices, counters, schedule, households } = after
+    State { offices, counters, schedule, households, wake_up: _ } = after
 
     is_clerk = tx.role >= clerk_role
     only_clerks = offices.all_changes(before.offices, (_, _, _) => is_clerk)
@@ -65,10 +77,22 @@ pub State is saved_state.Stored {
     tx.guard_rule("only clerks manage the offices", only_clerks)
 
     only_own = households.all_changes(before.households, (citizen, _, _) => citizen == tx.user_id)
-      and schedule.appointments.all_changes(
-        before.schedule.appointments,
-        (citizen, _, _) => citizen == tx.user_id,
-      )
-    tx.guard_rule("a citizen changes only their own appointment", only_own)
+    tx.guard_rule("a citizen changes only their own household", only_own)
+
+    only_preferred = schedule.appointments.all_changes(
+      before.schedule.appointments,
+      (citizen, was, current) => { citizen == tx.user_id or is_welcome(was, current, tx.now) },
+    )
+    tx.guard_rule(
+      "others can only move an appointment to a time that its holder prefers",
+      only_preferred,
+    )
   }
+}
+
+// Whether an appointment may change like this without its holder's doing.
+fn is_welcome(before: Appointment?, after: Appointment?, now: Moment) -> Bool {
+  (before, after) is (some(was), some(current))
+    and current.size == was.size
+    and (current.place == was.place or was.prefers(current.place, now))
 }

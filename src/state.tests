@@ -15,9 +15,9 @@ test "only clerks manage the offices" {
     == "only clerks manage the offices"
 }
 
-test "a citizen changes only their own appointment" {
+test "a citizen changes only their own household" {
   household = Private("ann", Household { names: ["Ann"] })
   expect broken_rule("ann", state => state.households.put("ann", household)) is none
   expect broken_rule("bo", state => state.households.put("ann", household))
-    == "a citizen changes only their own appointment"
+    == "a citizen changes only their own household"
 }

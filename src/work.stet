@@ -1,0 +1,29 @@
+// What the server does by itself. A route only marks time as held, and the moves are made here in
+// short changes. So a chain of any length survives a crash, and doesn't hold up other writers.
+import server/http
+import server/jobs
+import server/saved_state { Tx }
+import ./matching
+import ./state { database, State }
+
+const max_steps_per_change = 200
+const max_time_per_change = 20ms
+
+pub fn add_jobs(edit router: http.Router<Text>) {
+  router.background(
+    () => jobs.when_due(database, s => s.wake_up.times(it => it.due), match_requests)
+  )
+}
+
+fn match_requests(edit state: State, edit tx: Tx, key: Int) {
+  deadline = Clock.monotonic() + max_time_per_change
+  for _ in 0..max_steps_per_change {
+    if not matching.step(edit state.schedule, tx.now) or Clock.monotonic() >= deadline { break }
+  }
+
+  if state.schedule.needs_matching() {
+    _ = state.wake_up.update(key, due => { due += 1ms })
+  } else {
+    state.wake_up.remove(key)
+  }
+}

@@ -1,0 +1,68 @@
+import tasks
+import server/scenarios
+import ./scenes { at, new_desk, settle, sign_up, start_for, with_server }
+
+with scenarios
+
+test "a cancellation is passed down the line, and only the last vacancy becomes public" {
+  with_server(() => {
+    (desk, ann, bo, kai) = (new_desk(), sign_up("ann"), sign_up("bo"), sign_up("kai"))
+    for i, citizen in [ann, bo, kai] { desk.seat(citizen, 2 + i) }
+    for citizen in [bo, kai] { _ = desk.ask(citizen) }
+    _ = ann.delete("/appointment")
+    settle()
+    expect start_for(bo) == at(2, "09:00") and start_for(kai) == at(3, "09:00")
+    expect desk.times() == [at(4, "09:00")]
+  })
+}
+
+test "the longest-waiting request goes first, unless it needs more notice" {
+  with_server(() => {
+    (desk, ann, bo, kai) = (new_desk(), sign_up("ann"), sign_up("bo"), sign_up("kai"))
+    for i, citizen in [ann, bo, kai] { desk.seat(citizen, 2 + i) }
+    for citizen in [kai, bo] { _ = desk.ask(citizen) }
+    (notice_hours, kai_day, bo_day) = each((21, 2, 3), (22, 3, 2))
+    _ = desk.ask(kai, notice_hours)
+    _ = ann.delete("/appointment")
+    settle()
+    expect start_for(kai) == at(kai_day, "09:00") and start_for(bo) == at(bo_day, "09:00")
+  })
+}
+
+test "a household waits until there's room for all of it" {
+  with_server(() => {
+    (desk, ann) = (new_desk(), sign_up("ann"))
+    _ = desk.open(5, "09:00", "09:30")
+    _ = desk.book(ann, at(5, "09:00"), ["Ann", "Jaan"])
+    _ = desk.ask(ann)
+    _ = desk.open(2, "09:15", "09:30")
+    expect start_for(ann) == at(5, "09:00") and desk.times() == [at(2, "09:15")]
+
+    _ = desk.open(2, "09:30", "09:45")
+    expect start_for(ann) == at(2, "09:15")
+
+    // One more quarter is enough if it's just before the time that they have.
+    _ = desk.open(2, "09:00", "09:15")
+    expect start_for(ann) == at(2, "09:00")
+    expect desk.times() == [at(2, "09:30"), at(5, "09:00"), at(5, "09:15")]
+  })
+}
+
+test "someone who keeps trying to book can't get ahead of a standing request" {
+  with_server(() => {
+    (desk, ann, bo, kai) = (new_desk(), sign_up("ann"), sign_up("bo"), sign_up("kai"))
+    desk.seat(ann, 2)
+    desk.seat(bo, 3)
+    _ = desk.ask(bo)
+    statuses = simulate(only: [], () => tasks.map_index(3, i => {
+      if i == 0 {
+        ann.delete("/appointment").status()
+      } else {
+        desk.book(kai, at(2, "09:00")).status()
+      }
+    }))
+
+    settle()
+    expect statuses == [204, 409, 409] and start_for(bo) == at(2, "09:00")
+  })
+}
