@@ -22,3 +22,4 @@
 - Moves are made just after the change that opened the time, and not in its reply. Until then the time is held, so it isn't listed and can't be booked.
 - When several times are open, the earliest is offered first, together with the free time on both sides of it. Whoever takes it gets the earliest start there that suits them.
 - Time isn't saved up for a household. A gap that's too short for it goes to the next in line, or to the public.
+- A new or edited request is also tried against the times that are already public. A tie goes to the office that it lists first.

@@ -9,7 +9,9 @@ pub data Place { office: Text, counter: Text, day: Date, start: Quarter }
 pub const max_household = 16
 pub type HouseholdSize = Int where 1 <= it <= max_household
 
-pub type OfficeIds = List<Text> where 1 <= it.size <= 50
+pub type OfficeIds = List<Text>
+  where 1 <= it.size <= 50 and Set.of(it).size == it.size, "must list 1 to 50 different offices"
+
 pub type Hours = Int where 0 <= it <= 24 * 731
 
 // Which earlier times a citizen would rather have. The days are local, and include both ends.
@@ -24,8 +26,14 @@ pub data Preferences {
 
 pub Preferences is Json
 
-// Tickets sort in the order that they were given out, and no two are the same.
-pub data StandingRequest { ticket: Text, since: Moment, wants: Preferences }
+// Tickets sort in the order that they were given out, and no two are the same. A request is
+// untried from when it changes until it has been compared with the times that are already public.
+pub data StandingRequest {
+  ticket: Text,
+  since: Moment,
+  wants: Preferences,
+  is_untried: Bool = false,
+}
 
 // A household is seen at one counter, for one quarter after another. A person who comes alone is a
 // household of one.

@@ -7,17 +7,28 @@ import ./schedule { Schedule }
 // a household can't take a part that someone ahead of it would have fitted.
 data Gap { place: Place, end: Quarter }
 
-// Offers the earliest time that's held, and either moves someone there or makes it public. Returns
-// false if nothing was held.
+// Makes at most one move, and returns false if there was nothing to do. Held time goes first, so
+// that a new request can't take free time which someone ahead of it needs along with the held time.
 pub fn step(edit schedule: Schedule, now: Moment) -> Bool {
-  held = schedule.earliest_held() else return false
-  gap = gap_around(schedule, held)
+  if schedule.earliest_held() is some(held) {
+    offer(edit schedule, gap_around(schedule, held), now)
+    return true
+  }
+
+  (citizen, current) = schedule.first_untried() else return false
+  if earliest_public(schedule, citizen, current, now) is some(place) {
+    schedule.move(citizen, place, now)
+  }
+
+  schedule.set_untried(citizen, false)
+  true
+}
+
+fn offer(edit schedule: Schedule, gap: Gap, now: Moment) {
   match first_in_line(schedule, gap, now) {
     some((citizen, place)) => schedule.move(citizen, place, now)
     none => schedule.publish(gap.place.counter, gap.place.start, gap.end)
   }
-
-  true
 }
 
 // Counters close before midnight, so a gap is all on one day.
@@ -64,4 +75,26 @@ fn earliest_in_gap(
   }
 
   none
+}
+
+// The earliest public time that suits a request. A tie goes to the office that it lists first.
+fn earliest_public(schedule: Schedule, citizen: Str, current: Appointment, now: Moment) -> Place? {
+  wants = try current.request?.wants
+  (first, last) = current.start_limits(wants, now)
+  var found = List<Place>()
+  for office in wants.offices {
+    for row in schedule.slots
+        .all_by(it => it.public)
+        .from((office, first))
+        .through((office, last)) {
+      (counter, start) = row.key()
+      if wants.allows_day(row.value().day)
+          and schedule.has_room(citizen, counter, start, current.size, :by_hand) {
+        found.push(row.value().place(row.key()))
+        break
+      }
+    }
+  }
+
+  found.min_by(place => place.start)
 }

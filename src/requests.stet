@@ -34,6 +34,7 @@ fn leave_request(citizen: SignedIn<Text>, request: Request, wants: Preferences) 
     }
 
     state.schedule.set_request(tx.user_id, standing)
+    state.schedule.set_untried(tx.user_id, true)
     http.json_of(200, views.of_request(standing))
   })
 }

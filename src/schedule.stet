@@ -25,12 +25,13 @@ pub SlotIndexes is store.Indexes<SlotKey, Slot> {
 }
 
 // Each office has a line of the requests that list it, in the order of their tickets.
-pub data AppointmentIndexes { line: store.Index<(Text, Text)> }
+pub data AppointmentIndexes { line: store.Index<(Text, Text)>, untried: store.Index<Text> }
 
 pub AppointmentIndexes is store.Indexes<Text, Appointment> {
   fn add_keys(edit self, _citizen: Text, current: Appointment) {
     request = current.request else return
     for office in request.wants.offices { @line.add((office, request.ticket)) }
+    if request.is_untried { @untried.add(request.ticket) }
   }
 }
 
@@ -87,6 +88,7 @@ pub fn Schedule.book(edit self, citizen: Str, take booked: Appointment) {
   require @has_room(citizen, booked.place.counter, booked.place.start, booked.size, :by_hand)
 
   @replace(citizen, booked)
+  @set_untried(citizen, true)  // A smaller household may fit where the old one didn't.
 }
 
 // Makes an automatic move.
@@ -117,6 +119,12 @@ pub fn Schedule.set_request(edit self, citizen: Str, take request: StandingReque
   @appointments.put(citizen, current)
 }
 
+// Does nothing if the citizen has no request.
+pub fn Schedule.set_untried(edit self, citizen: Str, is_untried: Bool) {
+  request = @appointments.get(citizen)?.request else return
+  @set_request(citizen, StandingRequest { ..request, is_untried })
+}
+
 fn Schedule.set_use(edit self, booked: Appointment, use: Use) {
   for quarter in booked.place.start..booked.end() {
     var slot =
@@ -135,7 +143,14 @@ pub fn Schedule.earliest_held(self) -> Place? {
   slot.place(key)
 }
 
-pub fn Schedule.needs_matching(self) -> Bool { @earliest_held() is not none }
+// The citizen who has waited longest of those whose request is untried.
+pub fn Schedule.first_untried(self) -> (Text, Appointment)? {
+  @appointments.all_by(it => it.untried).limit(1).to_list().first()
+}
+
+pub fn Schedule.needs_matching(self) -> Bool {
+  @earliest_held() is not none or @first_untried() is not none
+}
 
 // Makes the held time from `start` up to `end` public.
 pub fn Schedule.publish(edit self, counter: Str, start: Quarter, end: Quarter) {

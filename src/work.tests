@@ -1,3 +1,4 @@
+import json
 import tasks
 import server/scenarios
 import ./scenes { at, new_desk, settle, sign_up, start_for, with_server }
@@ -64,5 +65,32 @@ test "someone who keeps trying to book can't get ahead of a standing request" {
 
     settle()
     expect statuses == [204, 409, 409] and start_for(bo) == at(2, "09:00")
+  })
+}
+
+test "a new request takes the earliest public time at any of its offices" {
+  with_server(() => {
+    (tartu, narva, parnu, ann) = (new_desk(), new_desk(), new_desk(), sign_up("ann"))
+    for i, desk in [parnu, narva, tartu] { _ = desk.open(2 + i, "09:00", "09:30") }
+    tartu.seat(ann, 5)
+    wants = json.object().put("offices", [tartu.office, narva.office]).put("notice_hours", 1)
+    _ = ann.put("/appointment/request", wants.finish())
+    settle()
+    expect start_for(ann) == at(3, "09:00")
+    expect ann.get("/appointment").text_at("office") == narva.office
+  })
+}
+
+test "a request is tried again when its household gets smaller" {
+  with_server(() => {
+    (desk, ann) = (new_desk(), sign_up("ann"))
+    _ = desk.open(2, "09:00", "09:15")
+    _ = desk.open(5, "09:00", "09:30")
+    _ = desk.book(ann, at(5, "09:00"), ["Ann", "Jaan"])
+    _ = desk.ask(ann)
+    settle()
+    _ = desk.rebook(ann, at(5, "09:00"), ["Ann"])
+    settle()
+    expect start_for(ann) == at(2, "09:00")
   })
 }
