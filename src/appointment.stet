@@ -2,6 +2,7 @@
 import json { Json }
 import time { Date }
 import ./calendar { Quarter, Weekday, Weekdays }
+import ./history { Chain }
 
 // Where and when something starts. `day` is the local date of `start`.
 pub data Place { office: Text, counter: Text, day: Date, start: Quarter }
@@ -28,12 +29,8 @@ pub Preferences is Json
 
 // Tickets sort in the order that they were given out, and no two are the same. A request is
 // untried from when it changes until it has been compared with the times that are already public.
-pub data StandingRequest {
-  ticket: Text,
-  since: Moment,
-  wants: Preferences,
-  is_untried: Bool = false,
-}
+// Meanwhile `untried` has the chain that a move there would begin.
+pub data StandingRequest { ticket: Text, since: Moment, wants: Preferences, untried: Chain? = none }
 
 // A household is seen at one counter, for one quarter after another. A person who comes alone is a
 // household of one.

@@ -9,7 +9,7 @@ import server/verbs { Verbs }
 import ./access
 import ./appointment { Appointment }
 import ./calendar
-import ./state { database, Household, Names, State }
+import ./state { database, Household, Names, new_chain, State }
 import ./views { AppointmentView }
 
 pub fn add_routes(edit router: http.Router<Text>) {
@@ -36,7 +36,7 @@ fn book(citizen: SignedIn<Text>, request: Request, booking: Booking) -> Response
       fail error.conflict("You already have an appointment.", code: "already_booked")
     }
 
-    http.json_of(201, save_booking(edit state, tx, booking))
+    http.json_of(201, save_booking(edit state, edit tx, booking))
   })
 }
 
@@ -44,11 +44,11 @@ fn book(citizen: SignedIn<Text>, request: Request, booking: Booking) -> Response
 fn rebook(citizen: SignedIn<Text>, request: Request, booking: Booking) -> Response {
   database.write(request, citizen, (state, tx) => {
     if not state.schedule.appointments.has(tx.user_id) { fail error.not_found() }
-    http.json_of(200, save_booking(edit state, tx, booking))
+    http.json_of(200, save_booking(edit state, edit tx, booking))
   })
 }
 
-fn save_booking(edit state: State, tx: Tx, booking: Booking) -> AppointmentView {
+fn save_booking(edit state: State, edit tx: Tx, booking: Booking) -> AppointmentView {
   start = error.check_field(
     "start",
     calendar.quarter_starting(booking.start),
@@ -66,7 +66,8 @@ fn save_booking(edit state: State, tx: Tx, booking: Booking) -> AppointmentView 
     fail unavailable()
   }
 
-  state.schedule.book(tx.user_id, booked)
+  chain = new_chain(edit tx, :rebooking)
+  state.schedule.book(tx.user_id, booked, chain)
   state.households.put(tx.user_id, Private(tx.user_id, Household { names: booking.people }))
   views.of_appointment(booked, booking.people, tx.now)
 }
@@ -78,7 +79,7 @@ fn unavailable() -> error.Error {
 fn cancel(citizen: SignedIn<Text>, request: Request) -> Response {
   database.write(request, citizen, (state, tx) => {
     if not state.schedule.appointments.has(tx.user_id) { fail error.not_found() }
-    state.cancel_appointment(tx)
+    state.cancel_appointment(edit tx)
     http.empty(204)
   })
 }

@@ -6,7 +6,7 @@ import server/http { Anyone, Request, Response, Staff }
 import server/verbs { Verbs }
 import ./appointment { HouseholdSize, Place }
 import ./calendar { Quarter, Weekdays }
-import ./state { database, max_slots_per_change }
+import ./state { database, max_slots_per_change, new_chain }
 import ./views { PageSize, PlaceView }
 
 const max_days_ahead = 731
@@ -54,9 +54,10 @@ data Opened is Json { slots_added: Int }
 fn open_hours(clerk: Staff<Text>, request: Request, counter: Str, hours: Hours) -> Response {
   database.write(request, clerk, (state, tx) => {
     office = error.found(state.counters.get(counter)).office
+    chain = new_chain(edit tx, :new_hours)
     var slots_added = 0
     for (day, start) in hours.quarters(tx.now) {
-      if state.schedule.open(Place { office, counter, day, start }) { slots_added += 1 }
+      if state.schedule.open(Place { office, counter, day, start }, chain) { slots_added += 1 }
     }
 
     http.json_of(200, Opened { slots_added })

@@ -8,8 +8,10 @@ import server/config
 import server/http
 import server/members
 import server/saved_state
+import server/saved_state_disk
 import ./accounts
 import ./bookings
+import ./chains
 import ./hours
 import ./offices
 import ./requests
@@ -22,6 +24,7 @@ fn add_routes(edit router: http.Router<Text>) {
   hours.add_routes(edit router)
   bookings.add_routes(edit router)
   requests.add_routes(edit router)
+  chains.add_routes(edit router)
   work.add_jobs(edit router)
   router.health("/healthz", () => true)
 }
@@ -43,7 +46,7 @@ pub fn main() {
 
   // Check the settings first, since opening the data may upgrade it, and that can't be undone.
   http_config.validate(host)
-  with saved_state.Store = database.open() {
+  with saved_state.Store = saved_state_disk.open(database) {
     members.add_admin_from_env("ADMIN_NAME", "ADMIN_PASSWORD", database, role: admin_role)
     cores.each(config.core_count(port), _ => {
       http.serve(

@@ -26,7 +26,7 @@ fn set_up_customer(name: Str) -> Customer {
     people: [citizen, sign_up("{name}-partner")],
     leavers: [(spare, spare.new_request("POST", "/logout", ""))],
     staff: [desk.clerk],
-    staff_only: ["POST PUT /offices/*", "/counters/*", "/clerks/*"],
+    staff_only: ["POST PUT /offices/*", "/counters/*", "/clerks/*", "/chains/*"],
   }
 }
 

@@ -1,34 +1,40 @@
 // Decides who gets the time that has opened, one move at a time.
 import ./appointment { Appointment, Place }
 import ./calendar { Quarter }
+import ./history { Chain, Move }
 import ./schedule { Schedule }
 
 // A run of unbooked time at one counter, from `place` up to `end`. It's offered as a whole, so that
 // a household can't take a part that someone ahead of it would have fitted.
 data Gap { place: Place, end: Quarter }
 
-// Makes at most one move, and returns false if there was nothing to do. Held time goes first, so
-// that a new request can't take free time which someone ahead of it needs along with the held time.
-pub fn step(edit schedule: Schedule, now: Moment) -> Bool {
-  if schedule.earliest_held() is some(held) {
-    offer(edit schedule, gap_around(schedule, held), now)
-    return true
+// Does one piece of the matching that's waiting, and returns any move that it made. Held time goes
+// first, so that a new request can't take free time which someone ahead of it needs along with the
+// held time.
+pub fn step(edit schedule: Schedule, now: Moment) -> (Chain, Move)? {
+  match schedule.earliest_held() {
+    some((held, chain)) => offer(edit schedule, gap_around(schedule, held), chain, now)
+    none => try_next_request(edit schedule, now)
   }
-
-  (citizen, current) = schedule.first_untried() else return false
-  if earliest_public(schedule, citizen, current, now) is some(place) {
-    schedule.move(citizen, place, now)
-  }
-
-  schedule.set_untried(citizen, false)
-  true
 }
 
-fn offer(edit schedule: Schedule, gap: Gap, now: Moment) {
-  match first_in_line(schedule, gap, now) {
-    some((citizen, place)) => schedule.move(citizen, place, now)
-    none => schedule.publish(gap.place.counter, gap.place.start, gap.end)
+fn offer(edit schedule: Schedule, gap: Gap, offered_by: Chain, now: Moment) -> (Chain, Move)? {
+  (citizen, size, place) = first_in_line(schedule, gap, now) else {
+    schedule.publish(gap.place.counter, gap.place.start, gap.end)
+    return none
   }
+
+  // Vacancies from several chains can meet in one gap.
+  chain = schedule.chain_in(place.counter, place.start, place.start + size) else offered_by
+  (chain, schedule.move(citizen, place, now, chain))
+}
+
+fn try_next_request(edit schedule: Schedule, now: Moment) -> (Chain, Move)? {
+  (citizen, current) = try schedule.first_untried()
+  chain = current.request?.untried else panic("it's untried")
+  schedule.set_untried(citizen, none)
+  place = try earliest_public(schedule, citizen, current, now)
+  (chain, schedule.move(citizen, place, now, chain))
 }
 
 // Counters close before midnight, so a gap is all on one day.
@@ -39,11 +45,12 @@ fn gap_around(schedule: Schedule, held: Place) -> Gap {
   gap
 }
 
-// The citizen who has waited longest of those who fit the gap, and where in it they'd start.
-fn first_in_line(schedule: Schedule, gap: Gap, now: Moment) -> (Text, Place)? {
+// The citizen who has waited longest of those who fit the gap, their household's size, and where
+// they'd start.
+fn first_in_line(schedule: Schedule, gap: Gap, now: Moment) -> (Text, Int, Place)? {
   for row in schedule.appointments.all_by(it => it.line).under(gap.place.office) {
     if earliest_in_gap(schedule, row.key(), row.value(), gap, now) is some(place) {
-      return (row.key(), place)
+      return (row.key(), row.value().size, place)
     }
   }
 

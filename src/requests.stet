@@ -3,7 +3,7 @@ import error
 import server/http { Request, Response, SignedIn }
 import server/verbs { Verbs }
 import ./appointment { Preferences, StandingRequest }
-import ./state { database }
+import ./state { database, new_chain }
 import ./views
 
 pub fn add_routes(edit router: http.Router<Text>) {
@@ -34,7 +34,8 @@ fn leave_request(citizen: SignedIn<Text>, request: Request, wants: Preferences) 
     }
 
     state.schedule.set_request(tx.user_id, standing)
-    state.schedule.set_untried(tx.user_id, true)
+    chain = new_chain(edit tx, :request)
+    state.schedule.set_untried(tx.user_id, chain)
     http.json_of(200, views.of_request(standing))
   })
 }

@@ -3,9 +3,10 @@ import time { Date }
 import server/store
 import ./appointment { Appointment, HouseholdSize, Place, StandingRequest }
 import ./calendar { Quarter }
+import ./history { Chain, Move }
 
 // Time that opens is held for the standing requests, and is public once they've all been tried.
-pub type Use = held | public | booked(citizen: Text)
+pub type Use = held(Chain) | public | booked(citizen: Text)
 
 // A quarter hour in which a counter is staffed. Its key is the counter and the quarter.
 pub data Slot { office: Text, day: Date, use: Use }
@@ -20,7 +21,7 @@ pub data SlotIndexes { public: store.Index<(Text, Quarter)>, held: store.Index<Q
 pub SlotIndexes is store.Indexes<SlotKey, Slot> {
   fn add_keys(edit self, key: SlotKey, slot: Slot) {
     if slot.use is :public { @public.add((slot.office, key.1)) }
-    if slot.use is :held { @held.add(key.1) }
+    if slot.use is :held(_) { @held.add(key.1) }
   }
 }
 
@@ -31,7 +32,7 @@ pub AppointmentIndexes is store.Indexes<Text, Appointment> {
   fn add_keys(edit self, _citizen: Text, current: Appointment) {
     request = current.request else return
     for office in request.wants.offices { @line.add((office, request.ticket)) }
-    if request.is_untried { @untried.add(request.ticket) }
+    if request.untried is not none { @untried.add(request.ticket) }
   }
 }
 
@@ -47,12 +48,12 @@ pub Schedule is store.Tables
 pub fn Schedule.new() -> Schedule { Schedule {} }
 
 // Adds a slot, and returns false if there's one already.
-pub fn Schedule.open(edit self, place: Place) -> Bool {
+pub fn Schedule.open(edit self, place: Place, chain: Chain) -> Bool {
   if @slots.has((place.counter, place.start)) { return false }
   @slots.insert((place.counter, place.start), Slot {
     office: place.office,
     day: place.day,
-    use: :held,
+    use: :held(chain),
   })
 
   true
@@ -77,39 +78,40 @@ pub fn Schedule.has_room(
 
 fn Slot.is_free_for(self, citizen: Str, way: Way) -> Bool {
   match @use {
-    :held => way == :by_request
+    :held(_) => way == :by_request
     :public => true
     :booked(holder) => holder == citizen
   }
 }
 
 // Gives the citizen this appointment, in place of any that they had.
-pub fn Schedule.book(edit self, citizen: Str, take booked: Appointment) {
+pub fn Schedule.book(edit self, citizen: Str, take booked: Appointment, chain: Chain) {
   require @has_room(citizen, booked.place.counter, booked.place.start, booked.size, :by_hand)
 
-  @replace(citizen, booked)
-  @set_untried(citizen, true)  // A smaller household may fit where the old one didn't.
+  @replace(citizen, booked, chain)
+  @set_untried(citizen, chain)  // A smaller household may fit where the old one didn't.
 }
 
-// Makes an automatic move.
-pub fn Schedule.move(edit self, citizen: Str, place: Place, now: Moment) {
+// Makes an automatic move, and returns the record of it.
+pub fn Schedule.move(edit self, citizen: Str, place: Place, now: Moment, chain: Chain) -> Move {
   require @appointments.get(citizen) is some(current)
     and current.prefers(place, now)
     and @has_room(citizen, place.counter, place.start, current.size, :by_request)
 
   was = @appointments.get(citizen) else panic("that's required")
-  @replace(citizen, Appointment { ..was, place })
+  @replace(citizen, Appointment { ..was, place }, chain)
+  Move { citizen, people: was.size, from: was.place, to: place, at: now }
 }
 
-fn Schedule.replace(edit self, citizen: Str, take booked: Appointment) {
-  @cancel(citizen)
+fn Schedule.replace(edit self, citizen: Str, take booked: Appointment, chain: Chain) {
+  @cancel(citizen, chain)
   @set_use(booked, :booked(citizen))
   @appointments.put(citizen, booked)
 }
 
-pub fn Schedule.cancel(edit self, citizen: Str) {
+pub fn Schedule.cancel(edit self, citizen: Str, chain: Chain) {
   current = @appointments.get(citizen) else return
-  @set_use(current, :held)
+  @set_use(current, :held(chain))
   @appointments.remove(citizen)
 }
 
@@ -120,9 +122,9 @@ pub fn Schedule.set_request(edit self, citizen: Str, take request: StandingReque
 }
 
 // Does nothing if the citizen has no request.
-pub fn Schedule.set_untried(edit self, citizen: Str, is_untried: Bool) {
+pub fn Schedule.set_untried(edit self, citizen: Str, take untried: Chain?) {
   request = @appointments.get(citizen)?.request else return
-  @set_request(citizen, StandingRequest { ..request, is_untried })
+  @set_request(citizen, StandingRequest { ..request, untried })
 }
 
 fn Schedule.set_use(edit self, booked: Appointment, use: Use) {
@@ -138,9 +140,19 @@ pub fn Schedule.is_vacant(self, counter: Str, quarter: Quarter) -> Bool {
   @slots.get((counter, quarter)) is some(slot) and slot.use is not :booked(_)
 }
 
-pub fn Schedule.earliest_held(self) -> Place? {
+pub fn Schedule.earliest_held(self) -> (Place, Chain)? {
   (key, slot) = try @slots.all_by(it => it.held).limit(1).to_list().first()
-  slot.place(key)
+  :held(chain) = slot.use else panic("that index has only held slots")
+  (slot.place(key), chain)
+}
+
+// The chain of the first held time from `start` up to `end`.
+pub fn Schedule.chain_in(self, counter: Str, start: Quarter, end: Quarter) -> Chain? {
+  for quarter in start..end {
+    if @slots.get((counter, quarter))?.use is some(:held(chain)) { return chain }
+  }
+
+  none
 }
 
 // The citizen who has waited longest of those whose request is untried.
@@ -155,7 +167,7 @@ pub fn Schedule.needs_matching(self) -> Bool {
 // Makes the held time from `start` up to `end` public.
 pub fn Schedule.publish(edit self, counter: Str, start: Quarter, end: Quarter) {
   for quarter in start..end {
-    if @slots.get((counter, quarter)) is some(slot) and slot.use is :held {
+    if @slots.get((counter, quarter)) is some(slot) and slot.use is :held(_) {
       @slots.put((counter, quarter), Slot { ..slot, use: :public })
     }
   }

@@ -3,6 +3,7 @@ import server/private_rows { Private }
 import server/saved_state { Tx }
 import server/store
 import ./appointment { Appointment, max_household }
+import ./history { Cause, Chain, History, Origin }
 import ./schedule { Schedule }
 
 // A citizen's role is 0. A higher role includes the lower ones.
@@ -38,6 +39,7 @@ pub type State {
   pub offices: store.Table<Text, Office> = store.Table(),
   pub counters: store.Table<Text, Counter, store.InMemory, CounterIndexes> = store.Table(),
   pub schedule: Schedule = Schedule(),
+  pub history: History = History(),
   pub households: store.Table<Text, Private<Household>> = store.Table(),  // by citizen
   // This has one row while there's matching to do, which starts the job in work.stet.
   pub wake_up: store.Table<Int, Moment, store.InMemory, WakeUpIndexes> = store.Table(),
@@ -47,14 +49,19 @@ pub State is store.Tables
 
 pub const database = saved_state.Database<State>.new()
 
+pub fn new_chain(edit tx: Tx, cause: Cause) -> Chain {
+  Chain { id: tx.new_id(), origin: Origin { cause, at: tx.now } }
+}
+
 // Cancels any appointment of the citizen whom the change is for.
-pub fn State.cancel_appointment(edit self, tx: Tx) {
-  @schedule.cancel(tx.user_id)
+pub fn State.cancel_appointment(edit self, edit tx: Tx) {
+  chain = new_chain(edit tx, :cancellation)
+  @schedule.cancel(tx.user_id, chain)
   @households.remove(tx.user_id)
 }
 
 // The library calls this as a member who has deleted their account.
-pub fn State.remove_member(edit self, edit tx: Tx, _member_id: Str) { @cancel_appointment(tx) }
+pub fn State.remove_member(edit self, edit tx: Tx, _member_id: Str) { @cancel_appointment(edit tx) }
 
 pub State is saved_state.Stored {
   keeps_members = true
@@ -65,7 +72,7 @@ pub State is saved_state.Stored {
 
   fn rules(before: State, after: State, edit tx: Tx) {
     // A new table won't compile until it's listed here.
-    State { offices, counters, schedule, households, wake_up: _ } = after
+    State { offices, counters, schedule, history, households, wake_up: _ } = after
 
     is_clerk = tx.role >= clerk_role
     only_clerks = offices.all_changes(before.offices, (_, _, _) => is_clerk)
@@ -87,6 +94,22 @@ pub State is saved_state.Stored {
       "others can only move an appointment to a time that its holder prefers",
       only_preferred,
     )
+
+    is_recorded = schedule.appointments.all_changes(
+      before.schedule.appointments,
+      (citizen, was, current) => {
+        citizen == tx.user_id
+          or current?.place == was?.place
+          or (history.last_move_of(citizen) is some(move)
+            and move.at == tx.now
+            and current?.place == move.to)
+      },
+    )
+    tx.guard_rule("every automatic move is recorded", is_recorded)
+
+    is_fixed = history.moves.all_old_rows(before.history.moves, _ => false)
+      and history.chains.all_old_rows(before.history.chains, _ => false)
+    tx.guard_rule("the record of moves never changes", is_fixed)
   }
 }
 

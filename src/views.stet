@@ -1,9 +1,11 @@
 // The parts of requests and replies that several routes share.
 import json { Json }
+import server/http
 import ./appointment { Appointment, Place, Preferences, StandingRequest, Status }
 import ./calendar
 
 pub type PageSize = Int where 1 <= it <= 500
+pub data Paging is http.Query { cursor: Text = "", limit: PageSize = 100 }
 
 pub data PlaceView is Json { office: Text, counter: Text, start: Text }
 

@@ -18,7 +18,11 @@ pub fn add_jobs(edit router: http.Router<Text>) {
 fn match_requests(edit state: State, edit tx: Tx, key: Int) {
   deadline = Clock.monotonic() + max_time_per_change
   for _ in 0..max_steps_per_change {
-    if not matching.step(edit state.schedule, tx.now) or Clock.monotonic() >= deadline { break }
+    if matching.step(edit state.schedule, tx.now) is some((chain, move)) {
+      state.history.record(chain, tx.new_id(), move)
+    }
+
+    if not state.schedule.needs_matching() or Clock.monotonic() >= deadline { break }
   }
 
   if state.schedule.needs_matching() {
