@@ -18,8 +18,11 @@
 
 ## Other rules
 - A request's place in the line is from when it was first left. Editing it or being moved keeps that place, and withdrawing it or canceling the appointment loses it.
-- Rebooking to a later time ends the request, which would otherwise move the citizen straight back.
+- Rebooking to a later time ends the request, which would otherwise move the citizen straight back. It stands if the old time was closed.
 - Moves are made just after the change that opened the time, and not in its reply. Until then the time is held, so it isn't listed and can't be booked.
 - When several times are open, the earliest is offered first, together with the free time on both sides of it. Whoever takes it gets the earliest start there that suits them.
 - Time isn't saved up for a household. A gap that's too short for it goes to the next in line, or to the public.
 - A new or edited request is also tried against the times that are already public. A tie goes to the office that it lists first.
+- Hours aren't opened inside a closure, so a clerk who lifts it has to open those again. Opening the same hours twice adds nothing.
+- Lifting a closure reopens only the time that hasn't passed, so someone who missed their appointment because of it still sees it as closed.
+- Offices and counters are never deleted, since the record of moves names them. A closure takes one out of use.

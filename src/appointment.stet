@@ -23,6 +23,8 @@ pub data Preferences {
   first_day: Date? = none,
   last_day: Date? = none,
   min_gain_hours: Hours = 0,
+  // While the appointment is closed, a time that suits in every other way needn't be earlier.
+  later_if_closed: Bool = false,
 }
 
 pub Preferences is Json
@@ -33,14 +35,20 @@ pub Preferences is Json
 pub data StandingRequest { ticket: Text, since: Moment, wants: Preferences, untried: Chain? = none }
 
 // A household is seen at one counter, for one quarter after another. A person who comes alone is a
-// household of one.
-pub data Appointment { place: Place, size: HouseholdSize, request: StandingRequest? = none }
+// household of one. The appointment is closed if a closure covers any of its time.
+pub data Appointment {
+  place: Place,
+  size: HouseholdSize,
+  request: StandingRequest? = none,
+  is_closed: Bool = false,
+}
 
 pub fn Appointment.end(self) -> Quarter { @place.start + @size }
 
-pub type Status = booked | past
+pub type Status = booked | closed | past
 
 pub fn Appointment.status(self, now: Moment) -> Status {
+  if @is_closed { return :closed }
   if calendar.quarter_at(now) >= @end() { :past } else { :booked }
 }
 
@@ -51,7 +59,9 @@ pub fn Preferences.allows_day(self, day: Date) -> Bool {
 // The first and the last start that are far enough ahead, and early enough, for these preferences.
 pub fn Appointment.start_limits(self, wants: Preferences, now: Moment) -> (Quarter, Quarter) {
   with_notice = calendar.quarter_from(now + 1h * wants.notice_hours)
-  (max(with_notice, calendar.quarter_at(now) + 1), @place.start - max(4 * wants.min_gain_hours, 1))
+  first = max(with_notice, calendar.quarter_at(now) + 1)
+  if @is_closed and wants.later_if_closed { return (first, Int.max_value()) }
+  (first, @place.start - max(4 * wants.min_gain_hours, 1))
 }
 
 // Whether the holder has said that they'd rather start at `place`.

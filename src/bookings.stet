@@ -49,16 +49,17 @@ fn rebook(citizen: SignedIn<Text>, request: Request, booking: Booking) -> Respon
 }
 
 fn save_booking(edit state: State, edit tx: Tx, booking: Booking) -> AppointmentView {
-  start = error.check_field(
-    "start",
-    calendar.quarter_starting(booking.start),
-    "must be on a quarter hour",
-  )
+  start = views.quarter_in("start", booking.start)
   slot = state.schedule.slots.get((booking.counter, start)) else fail unavailable()
 
   // A request would move someone who chose a later time straight back, so that choice ends it.
   current = state.schedule.appointments.get(tx.user_id)
-  request = if current is some(was) and start <= was.place.start { was.request } else { none }
+  request = if current is some(was) and (start <= was.place.start or was.is_closed) {
+    was.request
+  } else {
+    none
+  }
+
   place = slot.place((booking.counter, start))
   booked = Appointment { place, size: booking.people.size, request }
   if start <= calendar.quarter_at(tx.now)

@@ -2,7 +2,7 @@
 import server/store
 import ./appointment { Place }
 
-pub type Cause = cancellation | rebooking | new_hours | request
+pub type Cause = cancellation | rebooking | new_hours | request | closure | reopening
 pub data Origin { cause: Cause, at: Moment }
 
 // All the moves that follow from one event. Held time carries its chain, and each move passes that

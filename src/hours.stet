@@ -55,8 +55,10 @@ fn open_hours(clerk: Staff<Text>, request: Request, counter: Str, hours: Hours) 
   database.write(request, clerk, (state, tx) => {
     office = error.found(state.counters.get(counter)).office
     chain = new_chain(edit tx, :new_hours)
+    closures = state.closures_at(office)
     var slots_added = 0
     for (day, start) in hours.quarters(tx.now) {
+      if closures.any(closure => closure.covers(counter, start)) { continue }
       if state.schedule.open(Place { office, counter, day, start }, chain) { slots_added += 1 }
     }
 

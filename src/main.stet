@@ -12,6 +12,7 @@ import server/saved_state_disk
 import ./accounts
 import ./bookings
 import ./chains
+import ./closures
 import ./hours
 import ./offices
 import ./requests
@@ -22,6 +23,7 @@ fn add_routes(edit router: http.Router<Text>) {
   accounts.add_routes(edit router)
   offices.add_routes(edit router)
   hours.add_routes(edit router)
+  closures.add_routes(edit router)
   bookings.add_routes(edit router)
   requests.add_routes(edit router)
   chains.add_routes(edit router)

@@ -2,14 +2,16 @@
 import server/access_test { Customer }
 import server/request_search
 import server/scenarios { anonymous, day, wait }
-import ./scenes { Desk, log_in, new_desk, sign_up, with_server }
+import ./scenes { at, Desk, log_in, new_desk, sign_up, with_server }
 
 with scenarios
 
 // The office is nobody's own, so it's there before any citizen is.
 fn with_office(scene: fn()) {
   with_server(() => {
-    _ = new_desk().open(2, "09:00", "12:00")
+    desk = new_desk()
+    _ = desk.open(2, "09:00", "12:00")
+    _ = desk.close(at(2, "09:00"), at(2, "09:15"))
     scene()
   })
 }
@@ -26,7 +28,14 @@ fn set_up_customer(name: Str) -> Customer {
     people: [citizen, sign_up("{name}-partner")],
     leavers: [(spare, spare.new_request("POST", "/logout", ""))],
     staff: [desk.clerk],
-    staff_only: ["POST PUT /offices/*", "/counters/*", "/clerks/*", "/chains/*"],
+    staff_only: [
+      "POST PUT /offices/*",
+      "/counters/*",
+      "/clerks/*",
+      "/chains/*",
+      "/closures/*",
+      "/offices/:office/closures",
+    ],
   }
 }
 

@@ -103,5 +103,20 @@ fn earliest_public(schedule: Schedule, citizen: Str, current: Appointment, now: 
     }
   }
 
-  found.min_by(place => place.start)
+  // A household whose time is partly closed can also start in what's left of it.
+  for start in current.place.start + 1..current.end() {
+    place = Place { ..current.place, start }
+    if current.prefers(place, now)
+        and schedule.has_room(citizen, place.counter, start, current.size, :by_hand) {
+      found.push(place)
+    }
+  }
+
+  found.min_by(
+    place => (
+      place.start,
+      wants.offices.find(place.office) else panic("it's listed"),
+      place.counter[..],
+    )
+  )
 }

@@ -85,3 +85,17 @@ pub fn Desk.ask(self, citizen: TestClient, notice_hours: Int = 0) -> Reply {
   body = json.object().put("offices", [@office]).put("notice_hours", notice_hours).finish()
   citizen.put("/appointment/request", body)
 }
+
+// Closes this desk's office, or just one counter in it.
+pub fn Desk.close(self, start: Str, end: Str, counter: Text? = none) -> Reply {
+  var body = json.object().put("start", start).put("end", end).put("reason", "Training")
+  if counter is some(id) { body = body.put("counter", id) }
+  reply = @clerk.post("/offices/{@office}/closures", body.finish())
+  settle()
+  reply
+}
+
+pub fn Desk.lift(self, closure: Reply) {
+  expect @clerk.delete("/closures/{closure.text_at("id")}").status() == 204
+  settle()
+}

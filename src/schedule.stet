@@ -9,7 +9,7 @@ import ./history { Chain, Move }
 pub type Use = held(Chain) | public | booked(citizen: Text)
 
 // A quarter hour in which a counter is staffed. Its key is the counter and the quarter.
-pub data Slot { office: Text, day: Date, use: Use }
+pub data Slot { office: Text, day: Date, use: Use, is_closed: Bool = false }
 pub type SlotKey = (Text, Quarter)
 
 pub fn Slot.place(self, key: SlotKey) -> Place {
@@ -20,6 +20,7 @@ pub data SlotIndexes { public: store.Index<(Text, Quarter)>, held: store.Index<Q
 
 pub SlotIndexes is store.Indexes<SlotKey, Slot> {
   fn add_keys(edit self, key: SlotKey, slot: Slot) {
+    if slot.is_closed { return }
     if slot.use is :public { @public.add((slot.office, key.1)) }
     if slot.use is :held(_) { @held.add(key.1) }
   }
@@ -77,6 +78,7 @@ pub fn Schedule.has_room(
 }
 
 fn Slot.is_free_for(self, citizen: Str, way: Way) -> Bool {
+  if @is_closed { return false }
   match @use {
     :held(_) => way == :by_request
     :public => true
@@ -99,7 +101,7 @@ pub fn Schedule.move(edit self, citizen: Str, place: Place, now: Moment, chain: 
     and @has_room(citizen, place.counter, place.start, current.size, :by_request)
 
   was = @appointments.get(citizen) else panic("that's required")
-  @replace(citizen, Appointment { ..was, place }, chain)
+  @replace(citizen, Appointment { ..was, place, is_closed: false }, chain)
   Move { citizen, people: was.size, from: was.place, to: place, at: now }
 }
 
@@ -137,7 +139,7 @@ fn Schedule.set_use(edit self, booked: Appointment, use: Use) {
 }
 
 pub fn Schedule.is_vacant(self, counter: Str, quarter: Quarter) -> Bool {
-  @slots.get((counter, quarter)) is some(slot) and slot.use is not :booked(_)
+  @slots.get((counter, quarter)) is some(slot) and not slot.is_closed and slot.use is not :booked(_)
 }
 
 pub fn Schedule.earliest_held(self) -> (Place, Chain)? {
@@ -170,5 +172,26 @@ pub fn Schedule.publish(edit self, counter: Str, start: Quarter, end: Quarter) {
     if @slots.get((counter, quarter)) is some(slot) and slot.use is :held(_) {
       @slots.put((counter, quarter), Slot { ..slot, use: :public })
     }
+  }
+}
+
+// Closes or reopens a slot. Whoever has booked it keeps it, and their request is tried again.
+pub fn Schedule.set_closed(edit self, key: SlotKey, is_closed: Bool, chain: Chain) {
+  slot = @slots.get(key) else panic("only a slot can be closed")
+  if slot.is_closed == is_closed { return }
+  :booked(citizen) = slot.use else {
+    @slots.put(key, Slot { ..slot, is_closed, use: :held(chain) })
+    return
+  }
+
+  @slots.put(key, Slot { ..slot, is_closed })
+  current = @appointments.get(citizen) else panic("a booked slot has its appointment")
+  @appointments.put(citizen, Appointment { ..current, is_closed: @has_closed_slot(current) })
+  @set_untried(citizen, chain)
+}
+
+fn Schedule.has_closed_slot(self, booked: Appointment) -> Bool {
+  any quarter in booked.place.start..booked.end() {
+    @slots.get((booked.place.counter, quarter)) is some(slot) and slot.is_closed
   }
 }

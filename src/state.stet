@@ -3,6 +3,7 @@ import server/private_rows { Private }
 import server/saved_state { Tx }
 import server/store
 import ./appointment { Appointment, max_household }
+import ./calendar { Quarter }
 import ./history { Cause, Chain, History, Origin }
 import ./schedule { Schedule }
 
@@ -24,6 +25,19 @@ pub CounterIndexes is store.Indexes<Text, Counter> {
   fn add_keys(edit self, _id: Text, counter: Counter) { @office.add(counter.office) }
 }
 
+// One counter, or else the whole office, is shut from `start` up to `end`.
+pub data Closure { office: Text, counter: Text?, start: Quarter, end: Quarter, reason: Name }
+pub data ClosureIndexes { office: store.Index<Text> }
+
+pub ClosureIndexes is store.Indexes<Text, Closure> {
+  fn add_keys(edit self, _id: Text, closure: Closure) { @office.add(closure.office) }
+}
+
+// `counter` has to be in the closure's office.
+pub fn Closure.covers(self, counter: Str, quarter: Quarter) -> Bool {
+  @start <= quarter < @end and (@counter is none or @counter == counter)
+}
+
 pub type Names = List<Name> where 1 <= it.size <= max_household
 
 // The people who come to an appointment, in the order that they're seen.
@@ -38,6 +52,7 @@ pub WakeUpIndexes is store.Indexes<Int, Moment> {
 pub type State {
   pub offices: store.Table<Text, Office> = store.Table(),
   pub counters: store.Table<Text, Counter, store.InMemory, CounterIndexes> = store.Table(),
+  pub closures: store.Table<Text, Closure, store.InMemory, ClosureIndexes> = store.Table(),
   pub schedule: Schedule = Schedule(),
   pub history: History = History(),
   pub households: store.Table<Text, Private<Household>> = store.Table(),  // by citizen
@@ -51,6 +66,10 @@ pub const database = saved_state.Database<State>.new()
 
 pub fn new_chain(edit tx: Tx, cause: Cause) -> Chain {
   Chain { id: tx.new_id(), origin: Origin { cause, at: tx.now } }
+}
+
+pub fn State.closures_at(self, office: Str) -> List<Closure> {
+  @closures.all_with_key(it => it.office, office).values()
 }
 
 // Cancels any appointment of the citizen whom the change is for.
@@ -72,14 +91,15 @@ pub State is saved_state.Stored {
 
   fn rules(before: State, after: State, edit tx: Tx) {
     // A new table won't compile until it's listed here.
-    State { offices, counters, schedule, history, households, wake_up: _ } = after
+    State { offices, counters, closures, schedule, history, households, wake_up: _ } = after
 
     is_clerk = tx.role >= clerk_role
     only_clerks = offices.all_changes(before.offices, (_, _, _) => is_clerk)
       and counters.all_changes(before.counters, (_, _, _) => is_clerk)
+      and closures.all_changes(before.closures, (_, _, _) => is_clerk)
       and schedule.slots.all_changes(
         before.schedule.slots,
-        (_, was, _) => is_clerk or was is not none,
+        (_, was, slot) => is_clerk or was?.is_closed == slot?.is_closed,
       )
     tx.guard_rule("only clerks manage the offices", only_clerks)
 

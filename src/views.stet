@@ -1,11 +1,17 @@
 // The parts of requests and replies that several routes share.
+import error
 import json { Json }
 import server/http
 import ./appointment { Appointment, Place, Preferences, StandingRequest, Status }
-import ./calendar
+import ./calendar { Quarter }
 
 pub type PageSize = Int where 1 <= it <= 500
 pub data Paging is http.Query { cursor: Text = "", limit: PageSize = 100 }
+
+// Fails with a 400 that names the field, unless its time is on a quarter hour.
+pub fn quarter_in(field: Str, moment: Moment) -> Quarter {
+  error.check_field(field, calendar.quarter_starting(moment), "must be on a quarter hour")
+}
 
 pub data PlaceView is Json { office: Text, counter: Text, start: Text }
 
