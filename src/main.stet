@@ -7,9 +7,12 @@ import server/auth
 import server/config
 import server/http
 import server/members
+import server/private_rows
 import server/saved_state
 import server/saved_state_disk
+import ./access
 import ./accounts
+import ./agenda
 import ./bookings
 import ./chains
 import ./closures
@@ -19,6 +22,9 @@ import ./requests
 import ./state { admin_role, clerk_role, database }
 import ./work
 
+// A household's saved names are only read for the citizen who gave them, or for a clerk.
+claim never uses private_rows.read_as except [access.own_names, access.names_for_clerk]
+
 fn add_routes(edit router: http.Router<Text>) {
   accounts.add_routes(edit router)
   offices.add_routes(edit router)
@@ -26,6 +32,7 @@ fn add_routes(edit router: http.Router<Text>) {
   closures.add_routes(edit router)
   bookings.add_routes(edit router)
   requests.add_routes(edit router)
+  agenda.add_routes(edit router)
   chains.add_routes(edit router)
   work.add_jobs(edit router)
   router.health("/healthz", () => true)

@@ -35,6 +35,7 @@ fn set_up_customer(name: Str) -> Customer {
       "/chains/*",
       "/closures/*",
       "/offices/:office/closures",
+      "/offices/:office/appointments",
     ],
   }
 }

@@ -27,10 +27,15 @@ pub SlotIndexes is store.Indexes<SlotKey, Slot> {
 }
 
 // Each office has a line of the requests that list it, in the order of their tickets.
-pub data AppointmentIndexes { line: store.Index<(Text, Text)>, untried: store.Index<Text> }
+pub data AppointmentIndexes {
+  line: store.Index<(Text, Text)>,
+  untried: store.Index<Text>,
+  agenda: store.Index<(Text, Date, Quarter)>,
+}
 
 pub AppointmentIndexes is store.Indexes<Text, Appointment> {
   fn add_keys(edit self, _citizen: Text, current: Appointment) {
+    @agenda.add((current.place.office, current.place.day, current.place.start))
     request = current.request else return
     for office in request.wants.offices { @line.add((office, request.ticket)) }
     if request.untried is not none { @untried.add(request.ticket) }

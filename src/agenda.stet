@@ -1,0 +1,34 @@
+// The route that shows clerks who is coming to an office, and whom a closure has hit.
+import error
+import json { Json }
+import time { Date }
+import server/http { Request, Staff }
+import server/verbs { Verbs }
+import ./access
+import ./appointment { Status }
+import ./state { database }
+import ./views { AppointmentView, PageSize }
+
+pub fn add_routes(edit router: http.Router<Text>) {
+  router.read("GET /offices/:office/appointments", list)
+}
+
+data Search is http.Query { day: Date?, status: Status?, cursor: Text = "", limit: PageSize = 100 }
+data Entry { citizen: Text, appointment: AppointmentView }
+data Agenda is Json { appointments: List<Entry>, next: Text? }
+
+fn list(clerk: Staff<Text>, request: Request, office: Str, search: Search) -> Agenda {
+  now = Clock.now()
+  database.read(request, state => {
+    if not state.offices.has(office) { fail error.not_found() }
+    rows = state.schedule.appointments.all_by(it => it.agenda)
+    wanted = if search.day is some(day) { rows.under((office, day)) } else { rows.under(office) }
+    page = wanted.page(search.cursor, search.limit, (citizen, current) => {
+      if search.status is some(status) and current.status(now) != status { return none }
+      names = access.names_for_clerk(state, clerk, citizen)
+      Entry { citizen, appointment: views.of_appointment(current, names, now) }
+    })
+
+    Agenda { appointments: page.items, next: page.next }
+  })
+}
