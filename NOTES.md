@@ -26,3 +26,5 @@
 - Hours aren't opened inside a closure, so a clerk who lifts it has to open those again. Opening the same hours twice adds nothing.
 - Lifting a closure reopens only the time that hasn't passed, so someone who missed their appointment because of it still sees it as closed.
 - Offices and counters are never deleted, since the record of moves names them. A closure takes one out of use.
+- A day after it ends, an appointment is forgotten with its names, and so is a closure. A closed appointment stays until it's replaced or canceled. The record of moves is kept for good, and has account ids but no names.
+- Deleting an account cancels its appointment.

@@ -46,6 +46,10 @@ fn close(clerk: Staff<Text>, request: Request, office: Str, new: NewClosure) -> 
       error.check(is_here, "This office has no such counter.", "unknown_counter")
     }
 
+    if state.closures.count_by(it => it.office, office) >= max_closures_per_office {
+      fail error.conflict(code: "too_many_closures")
+    }
+
     (id, chain) = (tx.new_id(), new_chain(edit tx, :closure))
     for key in slots_within(state, closure, tx.now) { state.schedule.set_closed(key, true, chain) }
     state.closures.insert(id, closure)

@@ -19,6 +19,7 @@ import ./closures
 import ./hours
 import ./offices
 import ./requests
+import ./retention
 import ./state { admin_role, clerk_role, database }
 import ./work
 
@@ -35,6 +36,7 @@ fn add_routes(edit router: http.Router<Text>) {
   agenda.add_routes(edit router)
   chains.add_routes(edit router)
   work.add_jobs(edit router)
+  retention.add_jobs(edit router)
   router.health("/healthz", () => true)
 }
 

@@ -200,3 +200,21 @@ fn Schedule.has_closed_slot(self, booked: Appointment) -> Bool {
     @slots.get((booked.place.counter, quarter)) is some(slot) and slot.is_closed
   }
 }
+
+// Removes a slot, unless it's part of an appointment that hadn't taken place by `cutoff`. One that
+// had goes too, with all of its slots, and its citizen is returned.
+pub fn Schedule.forget(edit self, key: SlotKey, cutoff: Moment) -> Text? {
+  :booked(citizen) = (try @slots.get(key)).use else {
+    @slots.remove(key)
+    return none
+  }
+
+  current = @appointments.get(citizen) else panic("a booked slot has its appointment")
+  if current.status(cutoff) != :past { return none }
+  for quarter in current.place.start..current.end() {
+    @slots.remove((current.place.counter, quarter))
+  }
+
+  @appointments.remove(citizen)
+  citizen
+}

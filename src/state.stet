@@ -84,6 +84,7 @@ pub fn State.remove_member(edit self, edit tx: Tx, _member_id: Str) { @cancel_ap
 
 pub State is saved_state.Stored {
   keeps_members = true
+  keeps_jobs = true
 
   fn add_to_change(_before: State, edit after: State, edit tx: Tx) {
     if not after.wake_up.has(0) and after.schedule.needs_matching() { after.wake_up.put(0, tx.now) }
@@ -93,17 +94,25 @@ pub State is saved_state.Stored {
     // A new table won't compile until it's listed here.
     State { offices, counters, closures, schedule, history, households, wake_up: _ } = after
 
-    is_clerk = tx.role >= clerk_role
+    // Several of these rules let the past be forgotten, whoever the change is for.
+    (is_clerk, present) = (tx.role >= clerk_role, calendar.quarter_at(tx.now))
     only_clerks = offices.all_changes(before.offices, (_, _, _) => is_clerk)
       and counters.all_changes(before.counters, (_, _, _) => is_clerk)
-      and closures.all_changes(before.closures, (_, _, _) => is_clerk)
+      and closures.all_changes(before.closures, (_, was, closure) => {
+        is_clerk or (closure is none and was is some(ended) and ended.end <= present)
+      })
       and schedule.slots.all_changes(
         before.schedule.slots,
-        (_, was, slot) => is_clerk or was?.is_closed == slot?.is_closed,
+        (key, was, slot) => is_clerk
+          or was?.is_closed == slot?.is_closed
+          or (slot is none and key.1 < present),
       )
     tx.guard_rule("only clerks manage the offices", only_clerks)
 
-    only_own = households.all_changes(before.households, (citizen, _, _) => citizen == tx.user_id)
+    only_own = households.all_changes(before.households, (citizen, _, household) => {
+      citizen == tx.user_id or (household is none and not schedule.appointments.has(citizen))
+    })
+
     tx.guard_rule("a citizen changes only their own household", only_own)
 
     only_preferred = schedule.appointments.all_changes(
@@ -119,6 +128,7 @@ pub State is saved_state.Stored {
       before.schedule.appointments,
       (citizen, was, current) => {
         citizen == tx.user_id
+          or current is none
           or current?.place == was?.place
           or (history.last_move_of(citizen) is some(move)
             and move.at == tx.now
@@ -135,7 +145,7 @@ pub State is saved_state.Stored {
 
 // Whether an appointment may change like this without its holder's doing.
 fn is_welcome(before: Appointment?, after: Appointment?, now: Moment) -> Bool {
-  (before, after) is (some(was), some(current))
-    and current.size == was.size
-    and (current.place == was.place or was.prefers(current.place, now))
+  was = before else return false
+  current = after else return was.status(now) == :past
+  current.size == was.size and (current.place == was.place or was.prefers(current.place, now))
 }
