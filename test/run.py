@@ -1,9 +1,13 @@
 #!/usr/bin/env python3
 """Drives the built server over real sockets and files. It needs PROGRAM and PORT."""
+import concurrent.futures
+import contextlib
+import datetime
 import http.client
 import json
 import os
 import subprocess
+import time
 
 
 class Server:
@@ -20,8 +24,10 @@ class Server:
         self.process.wait()
 
 
-def call(token, method, path, body=None, status=200):
-    connection = http.client.HTTPConnection("127.0.0.1", int(os.environ["PORT"]), timeout=60)
+def call(token, method, path, body=None, status=200, source="127.0.0.1"):
+    connection = http.client.HTTPConnection(
+        "127.0.0.1", int(os.environ["PORT"]), timeout=60, source_address=(source, 0)
+    )
     headers = {"content-type": "application/json"}
     if token:
         headers["authorization"] = f"Bearer {token}"
@@ -37,12 +43,115 @@ def log_in(name):
     return call(None, "POST", "/login", {"name": name, "password": f"{name} pass phrase"})["token"]
 
 
-def main():
+def sign_up(number):
+    login = {"name": f"citizen{number}", "password": f"citizen{number} pass phrase"}
+    # The server limits the sign-ups from each address.
+    return call(None, "POST", "/join", login, source=f"127.0.0.{1 + number // 500}")["token"]
+
+
+def all_pages(token, path, field):
+    cursor = ""
+    while cursor is not None:
+        page = call(token, "GET", f"{path}?limit=500&cursor={cursor}")
+        yield from page[field]
+        cursor = page.get("next")
+
+
+def wait_until(condition):
+    deadline = time.monotonic() + 60
+    while not condition():
+        assert time.monotonic() < deadline, "the matching didn't finish"
+        time.sleep(0.01)
+
+
+@contextlib.contextmanager
+def timed(what):
+    began = time.monotonic()
+    yield
+    print(f"{what}: {time.monotonic() - began:.2f} s", flush=True)
+
+
+def day(ahead):
+    return str(datetime.date.today() + datetime.timedelta(ahead))
+
+
+def free_times(office, query=""):
+    return call(None, "GET", f"/offices/{office}/times?{query}")["times"]
+
+
+def start_of(citizen):
+    return call(citizen, "GET", "/appointment")["start"]
+
+
+def open_hours(admin, counter, first, last, closes):
+    hours = {"first_day": day(first), "last_day": day(last), "opens": "09:00", "closes": closes}
+    hours["weekdays"] = ["mon", "tue", "wed", "thu", "fri", "sat", "sun"]
+    return call(admin, "POST", f"/counters/{counter}/hours", hours)["slots_added"]
+
+
+def add_office(admin):
+    """Opens nearly the most that one call may, in days just too short for the largest household."""
+    office = call(admin, "POST", "/offices", {"name": "Tartu"}, 201)["id"]
+    counter = call(admin, "POST", f"/offices/{office}/counters", {"name": "1"}, 201)["id"]
+    assert open_hours(admin, counter, 3, 668, "12:45") == 9990
+    wait_until(lambda: free_times(office, f"first_day={day(668)}"))
+    return office, counter
+
+
+def book(citizen, place, people):
+    booking = {"counter": place["counter"], "start": place["start"], "people": people}
+    call(citizen, "POST", "/appointment", booking, 201)
+
+
+def check_long_chain(citizen_count):
+    """One cancellation moves everyone else up, though the server is killed as it begins to."""
+    with Server():
+        admin = log_in("admin")
+        office, _ = add_office(admin)
+        places = list(all_pages(None, f"/offices/{office}/times", "times"))[:citizen_count]
+        with concurrent.futures.ThreadPoolExecutor(4) as pool:
+            citizens = list(pool.map(sign_up, range(citizen_count)))
+        with timed(f"{citizen_count} bookings and requests"):
+            for citizen, place in zip(citizens, places):
+                book(citizen, place, ["Mari"])
+                call(citizen, "PUT", "/appointment/request", {"offices": [office], "notice_hours": 1})
+        call(citizens[0], "DELETE", "/appointment", status=204)
+
+    with Server():
+        with timed("the rest of the chain"):
+            wait_until(lambda: free_times(office)[0] == places[-1])
+        assert [start_of(one) for one in citizens[1:]] == [one["start"] for one in places[:-1]]
+        [chain] = all_pages(admin, "/chains", "chains")
+        moves = all_pages(admin, f"/chains/{chain['id']}", "moves")
+        assert [move["to"] for move in moves] == places[:-1]
+
+        closure = {"start": f"{day(1)}T00:00:00Z", "end": "9999-01-01T00:00:00Z", "reason": "Flood"}
+        with timed("closing and reopening it all"):
+            closed = call(admin, "POST", f"/offices/{office}/closures", closure, 201)
+            assert not free_times(office)
+            call(admin, "DELETE", f"/closures/{closed['id']}", status=204)
+            wait_until(lambda: free_times(office, f"first_day={day(668)}"))
+
+
+def check_widest_search(office_count):
+    """The largest household searches offices in which only the very last day has room for it."""
     with Server() as process:
-        call(log_in("admin"), "POST", "/offices", {"name": "Tartu"}, 201)
+        admin, citizen = log_in("admin"), log_in("citizen0")
+        with timed(f"opening {office_count} offices"):
+            offices = [add_office(admin) for _ in range(office_count)]
+        office, counter = offices[-1]
+        open_hours(admin, counter, 669, 670, "13:00")
+        wait_until(lambda: len(free_times(office, "people=16")) == 2)
+        earlier, later = free_times(office, "people=16")
+        book(citizen, later, ["n" * 200] * 16)
+        wants = {"offices": [one for one, _ in offices], "notice_hours": 0}
+        with timed("the widest search"):
+            call(citizen, "PUT", "/appointment/request", wants)
+            wait_until(lambda: start_of(citizen) == earlier["start"])
         process.terminate()
         assert process.wait(30) == 0
 
 
 if __name__ == "__main__":
-    main()
+    check_long_chain(int(os.environ.get("CITIZENS", 300)))
+    check_widest_search(int(os.environ.get("OFFICES", 50)))
