@@ -9,6 +9,7 @@ import server/verbs { Verbs }
 import ./access
 import ./appointment { Appointment }
 import ./calendar
+import ./requests
 import ./state { database, Household, Names, new_chain, State }
 import ./views { AppointmentView }
 
@@ -30,6 +31,7 @@ fn show(citizen: SignedIn<Text>, request: Request) -> AppointmentView {
 data Booking is Json { counter: Text, start: Moment, people: Names }
 
 fn book(citizen: SignedIn<Text>, request: Request, booking: Booking) -> Response {
+  requests.limit_changes(citizen)
   database.write(request, citizen, (state, tx) => {
     if state.schedule.appointments.get(tx.user_id) is some(current)
         and current.status(tx.now) != :past {
@@ -42,6 +44,7 @@ fn book(citizen: SignedIn<Text>, request: Request, booking: Booking) -> Response
 
 // The citizen keeps their old time unless they get the new one.
 fn rebook(citizen: SignedIn<Text>, request: Request, booking: Booking) -> Response {
+  requests.limit_changes(citizen)
   database.write(request, citizen, (state, tx) => {
     if not state.schedule.appointments.has(tx.user_id) { fail error.not_found() }
     http.json_of(200, save_booking(edit state, edit tx, booking))

@@ -1,6 +1,7 @@
 // The routes for a citizen's standing request.
 import error
 import server/http { Request, Response, SignedIn }
+import server/rate
 import server/verbs { Verbs }
 import ./appointment { Preferences, StandingRequest }
 import ./state { database, new_chain }
@@ -11,8 +12,14 @@ pub fn add_routes(edit router: http.Router<Text>) {
   router.write("DELETE /appointment/request", withdraw)
 }
 
+// Each booking or request can set off a search or a chain of moves, which other writers wait for.
+pub fn limit_changes(citizen: SignedIn<Text>) {
+  rate.enforce(rate.Rate { name: "appointment_changes", n: 60, per: 1h }, citizen.id)
+}
+
 // Editing a request keeps its place in the line.
 fn leave_request(citizen: SignedIn<Text>, request: Request, wants: Preferences) -> Response {
+  limit_changes(citizen)
   if (wants.first_day, wants.last_day) is (some(first), some(last)) {
     error.check(first <= last, "The last day is before the first.")
   }

@@ -50,3 +50,13 @@ test "choosing a later time ends the request, and choosing an earlier one doesn'
     expect not ann.get("/appointment").contains("waiting_since")
   })
 }
+
+test "a citizen may book or ask 60 times an hour, and can always cancel" {
+  with_server(() => {
+    (desk, ann) = (new_desk(), sign_up("ann"))
+    desk.seat(ann, 5)
+    for _ in 0..59 { expect desk.ask(ann).status() == 200 }
+    expect desk.ask(ann).status() == 429
+    expect ann.delete("/appointment").status() == 204
+  })
+}

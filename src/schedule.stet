@@ -77,9 +77,13 @@ pub fn Schedule.has_room(
   size: HouseholdSize,
   way: Way,
 ) -> Bool {
-  every quarter in start..start + size {
-    @slots.get((counter, quarter)) is some(slot) and slot.is_free_for(citizen, way)
+  // A search already knows that the start is free, so it finds an obstacle sooner from the end.
+  for quarter in reverse start..start + size {
+    slot = @slots.get((counter, quarter)) else return false
+    if not slot.is_free_for(citizen, way) { return false }
   }
+
+  true
 }
 
 fn Slot.is_free_for(self, citizen: Str, way: Way) -> Bool {
