@@ -58,7 +58,7 @@ pub fn Preferences.allows_day(self, day: Date) -> Bool {
 
 // The first and the last start that are far enough ahead, and early enough, for these preferences.
 pub fn Appointment.start_limits(self, wants: Preferences, now: Moment) -> (Quarter, Quarter) {
-  with_notice = calendar.quarter_from(now + 1h * wants.notice_hours)
+  with_notice = calendar.quarter_from(now) + 4 * wants.notice_hours
   first = max(with_notice, calendar.quarter_at(now) + 1)
   if @is_closed and wants.later_if_closed { return (first, Int.max_value()) }
   (first, @place.start - max(4 * wants.min_gain_hours, 1))
@@ -66,7 +66,28 @@ pub fn Appointment.start_limits(self, wants: Preferences, now: Moment) -> (Quart
 
 // Whether the holder has said that they'd rather start at `place`.
 pub fn Appointment.prefers(self, place: Place, now: Moment) -> Bool {
+  claim result == (@request is some(request) and was_asked_for(self, request.wants, place, now))
+
+  // Whatever they asked for, nobody is sent to the past, or put back from a time that they can
+  // keep.
+  claim if result {
+    900 * place.start > now.seconds() and (@is_closed or place.start < @place.start)
+  }
+
   wants = @request?.wants else return false
   (first, last) = @start_limits(wants, now)
   first <= place.start <= last and wants.offices.has(place.office) and wants.allows_day(place.day)
+}
+
+spec fn was_asked_for(current: Appointment, wants: Preferences, place: Place, now: Moment) -> Bool {
+  micros_ahead = place.start * 900_000_000 - now.micros()
+  minutes_gained = 15 * (current.place.start - place.start)
+  is_early_enough = minutes_gained > 0 and minutes_gained >= 60 * wants.min_gain_hours
+  wants.offices.has(place.office)
+    and wants.weekdays.has(calendar.weekday_of(place.day))
+    and not (wants.first_day is some(first) and place.day < first)
+    and not (wants.last_day is some(last) and place.day > last)
+    and micros_ahead > 0
+    and micros_ahead >= wants.notice_hours * 3_600_000_000
+    and (is_early_enough or (current.is_closed and wants.later_if_closed))
 }

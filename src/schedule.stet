@@ -49,12 +49,33 @@ pub type Schedule {
     store.Table(),
 }
 
+// Each appointment has its whole run of slots at one counter, and its citizen has no other slot.
+pub spec fn Schedule.is_valid(self) -> Bool {
+  every citizen: Text {
+    every counter: Text {
+      every quarter: Quarter {
+        (@slots.row((counter, quarter)) is some(slot)
+            and slot.use is :booked(holder)
+            and holder == citizen)
+          == (@appointments.row(citizen) is some(current) and covers(current, counter, quarter))
+      }
+    }
+  }
+}
+
+spec fn covers(booked: Appointment, counter: Str, quarter: Quarter) -> Bool {
+  counter == booked.place.counter
+    and booked.place.start <= quarter < booked.place.start + booked.size
+}
+
 pub Schedule is store.Tables
 
 pub fn Schedule.new() -> Schedule { Schedule {} }
 
 // Adds a slot, and returns false if there's one already.
 pub fn Schedule.open(edit self, place: Place, chain: Chain) -> Bool {
+  claim if (old self).is_valid() { @is_valid() }
+
   if @slots.has((place.counter, place.start)) { return false }
   @slots.insert((place.counter, place.start), Slot {
     office: place.office,
@@ -77,6 +98,10 @@ pub fn Schedule.has_room(
   size: HouseholdSize,
   way: Way,
 ) -> Bool {
+  claim result == every quarter in start..start + size {
+    @slots.row((counter, quarter)) is some(slot) and slot.is_free_for(citizen, way)
+  }
+
   // A search already knows that the start is free, so it finds an obstacle sooner from the end.
   for quarter in reverse start..start + size {
     slot = @slots.get((counter, quarter)) else return false
@@ -96,18 +121,33 @@ fn Slot.is_free_for(self, citizen: Str, way: Way) -> Bool {
 }
 
 // Gives the citizen this appointment, in place of any that they had.
+// allow(slow-guard): It checks one household's few slots.
 pub fn Schedule.book(edit self, citizen: Str, take booked: Appointment, chain: Chain) {
   require @has_room(citizen, booked.place.counter, booked.place.start, booked.size, :by_hand)
+  claim if (old self).is_valid() { @is_valid() }
 
   @replace(citizen, booked, chain)
   @set_untried(citizen, chain)  // A smaller household may fit where the old one didn't.
 }
 
 // Makes an automatic move, and returns the record of it.
+// allow(slow-guard): It checks one household's few slots.
 pub fn Schedule.move(edit self, citizen: Str, place: Place, now: Moment, chain: Chain) -> Move {
   require @appointments.get(citizen) is some(current)
     and current.prefers(place, now)
     and @has_room(citizen, place.counter, place.start, current.size, :by_request)
+  claim if (old self).is_valid() { @is_valid() }
+
+  // The whole household arrives, it keeps its place in the line, and nobody else is touched.
+  claim (old @appointments).row(citizen) is some(before)
+    and @appointments.row(citizen) is some(after)
+    and after.place == place
+    and after.size == before.size
+    and after.request == before.request
+    and result.citizen == citizen
+    and result.from == before.place
+    and result.to == place
+  claim @appointments.differs_only_at(old @appointments, citizen)
 
   was = @appointments.get(citizen) else panic("that's required")
   @replace(citizen, Appointment { ..was, place, is_closed: false }, chain)
@@ -115,18 +155,31 @@ pub fn Schedule.move(edit self, citizen: Str, place: Place, now: Moment, chain: 
 }
 
 fn Schedule.replace(edit self, citizen: Str, take booked: Appointment, chain: Chain) {
+  proved require every quarter: Quarter {
+    if covers(booked, booked.place.counter, quarter) {
+      @slots.row((booked.place.counter, quarter)) is some(slot)
+        and slot.is_free_for(citizen, :by_request)
+    }
+  }
+
+  claim if (old self).is_valid() { @is_valid() }
+
   @cancel(citizen, chain)
   @set_use(booked, :booked(citizen))
   @appointments.put(citizen, booked)
 }
 
 pub fn Schedule.cancel(edit self, citizen: Str, chain: Chain) {
+  claim if (old self).is_valid() { @is_valid() }
+
   current = @appointments.get(citizen) else return
   @set_use(current, :held(chain))
   @appointments.remove(citizen)
 }
 
 pub fn Schedule.set_request(edit self, citizen: Str, take request: StandingRequest?) {
+  claim if (old self).is_valid() { @is_valid() }
+
   var current = @appointments.get(citizen) else panic("only an appointment has a request")
   current.request = request
   @appointments.put(citizen, current)
@@ -134,11 +187,24 @@ pub fn Schedule.set_request(edit self, citizen: Str, take request: StandingReque
 
 // Does nothing if the citizen has no request.
 pub fn Schedule.set_untried(edit self, citizen: Str, take untried: Chain?) {
+  claim if (old self).is_valid() { @is_valid() }
+
   request = @appointments.get(citizen)?.request else return
   @set_request(citizen, StandingRequest { ..request, untried })
 }
 
 fn Schedule.set_use(edit self, booked: Appointment, use: Use) {
+  claim identical(@appointments, old @appointments)
+  claim every counter: Text {
+    every quarter: Quarter {
+      if covers(booked, counter, quarter) {
+        @slots.row((counter, quarter))?.use == use
+      } else {
+        @slots.row((counter, quarter)) == (old @slots).row((counter, quarter))
+      }
+    }
+  }
+
   for quarter in booked.place.start..booked.end() {
     var slot =
       @slots.get((booked.place.counter, quarter)) else panic("an appointment has its slots")
@@ -177,6 +243,8 @@ pub fn Schedule.needs_matching(self) -> Bool {
 
 // Makes the held time from `start` up to `end` public.
 pub fn Schedule.publish(edit self, counter: Str, start: Quarter, end: Quarter) {
+  claim if (old self).is_valid() { @is_valid() }
+
   for quarter in start..end {
     if @slots.get((counter, quarter)) is some(slot) and slot.use is :held(_) {
       @slots.put((counter, quarter), Slot { ..slot, use: :public })
@@ -186,6 +254,8 @@ pub fn Schedule.publish(edit self, counter: Str, start: Quarter, end: Quarter) {
 
 // Closes or reopens a slot. Whoever has booked it keeps it, and their request is tried again.
 pub fn Schedule.set_closed(edit self, key: SlotKey, is_closed: Bool, chain: Chain) {
+  claim if (old self).is_valid() { @is_valid() }
+
   slot = @slots.get(key) else panic("only a slot can be closed")
   if slot.is_closed == is_closed { return }
   :booked(citizen) = slot.use else {
@@ -208,6 +278,8 @@ fn Schedule.has_closed_slot(self, booked: Appointment) -> Bool {
 // Removes a slot, unless it's part of an appointment that hadn't taken place by `cutoff`. One that
 // had goes too, with all of its slots, and its citizen is returned.
 pub fn Schedule.forget(edit self, key: SlotKey, cutoff: Moment) -> Text? {
+  claim if (old self).is_valid() { @is_valid() }
+
   :booked(citizen) = (try @slots.get(key)).use else {
     @slots.remove(key)
     return none

@@ -140,8 +140,14 @@ pub State is saved_state.Stored {
     is_fixed = history.moves.all_old_rows(before.history.moves, _ => false)
       and history.chains.all_old_rows(before.history.chains, _ => false)
     tx.guard_rule("the record of moves never changes", is_fixed)
+
+    if not tx.skips_proof {
+      proved require if before.schedule.is_valid() { after.schedule.is_valid() }
+    }
   }
 }
+
+pub proof fn new_schedule_is_valid() { claim State {}.schedule.is_valid() }
 
 // Whether an appointment may change like this without its holder's doing.
 fn is_welcome(before: Appointment?, after: Appointment?, now: Moment) -> Bool {
