@@ -83,3 +83,15 @@ test "reopened time goes back to its holder, or else to the standing requests" {
     expect start_for(bo) == at(2, "09:15") and desk.times() == [at(5, "09:00")]
   })
 }
+
+test "a closure of too many slots is refused whole" {
+  set_time_limit(120s)
+  with_server(() => {
+    desk = new_desk()
+    _ = desk.open_days("2027-03-02", "2027-06-30", "00:00", "23:00")
+    _ = desk.open_days("2027-07-01", "2027-08-02", "00:00", "23:00")
+    wait(1s)
+    expect desk.close(at(2, "00:00"), "2028-01-01T00:00:00Z").text_at("error") == "too_many_slots"
+    expect desk.times()[0] == at(2, "00:00")
+  })
+}

@@ -52,6 +52,7 @@ test "each route keeps citizens apart" {
 }
 
 test "no sequence of requests breaks a rule" (seed: request_search.Seed) {
+  set_time_limit(5m)
   request_search.run(with_office, seed, set_up_customer)
 }
 

@@ -1,18 +1,46 @@
 // These tests break each rule in `State.rules` on purpose. The routes never do, so nothing else
 // would notice if a rule were weakened or removed.
+import time
+import ./appointment { Place, Preferences, StandingRequest }
+
+const now = Moment.epoch()
+const chain: Chain = Chain { id: "1", origin: Origin { cause: :request, at: now } }
+
+fn place(start: Quarter) -> Place {
+  Place { office: "tartu", counter: "1", day: time.date(now), start }
+}
 
 // Returns the name of the rule that stops `user_id`, who isn't a clerk, from making this edit.
+// Quarters 40 to 43 are staffed, and Ann has 42 and would like an earlier one.
 fn broken_rule(user_id: Str, make_edit: fn(edit State)) -> Text? {
-  before = State {}
-  var after = copy before, tx = saved_state.fake_tx(user_id, Moment.epoch())
+  var before = State {}
+  for start in 40..44 { _ = before.schedule.open(place(start), chain) }
+  before.schedule.publish("1", 40, 44)
+  wants = Preferences { offices: ["tartu"], notice_hours: 0 }
+  request = StandingRequest { ticket: "1", since: now, wants }
+  before.schedule.book("ann", Appointment { place: place(43), size: 1, request }, chain)
+  before.history.record(chain, "1", before.schedule.move("ann", place(42), now, chain))
+  before.schedule.publish("1", 43, 44)
+
+  var after = copy before, tx = saved_state.fake_tx(user_id, now)
   make_edit(edit after)
   saved_state.run_rules(before, after, edit tx)
   tx.broken_rule.map(rule => "{rule.text()}")
 }
 
 test "only clerks manage the offices" {
-  expect broken_rule("ann", state => state.offices.put("tartu", Office { name: "Tartu" }))
-    == "only clerks manage the offices"
+  rule = "only clerks manage the offices"
+  closure = Closure { office: "tartu", counter: none, start: 1, end: 2, reason: "Flood" }
+  expect broken_rule("ann", state => state.offices.put("tartu", Office { name: "Tartu" })) == rule
+  expect broken_rule("ann", state => state.counters.put("2", Counter {
+    office: "tartu",
+    name: "2",
+  })) == rule
+
+  expect broken_rule("ann", state => state.closures.put("1", closure)) == rule
+  expect broken_rule("ann", state => state.schedule.set_closed(("1", 40), true, chain)) == rule
+  expect broken_rule("ann", state => { _ = state.schedule.open(place(39), chain) }) == rule
+  expect broken_rule("", state => { _ = state.schedule.forget(("1", 40), now) }) == rule
 }
 
 test "a citizen changes only their own household" {
@@ -20,4 +48,27 @@ test "a citizen changes only their own household" {
   expect broken_rule("ann", state => state.households.put("ann", household)) is none
   expect broken_rule("bo", state => state.households.put("ann", household))
     == "a citizen changes only their own household"
+}
+
+test "nobody else can cancel, put back or resize an appointment" {
+  rule = "others can only move an appointment to a time that its holder prefers"
+  (start, size) = each((43, 1), (40, 2))
+  changed = Appointment { place: place(start), size }
+  expect broken_rule("", state => state.schedule.book("ann", changed, chain)) == rule
+  expect broken_rule("bo", state => state.schedule.cancel("ann", chain)) == rule
+  expect broken_rule("ann", state => state.schedule.cancel("ann", chain)) is none
+}
+
+test "every automatic move is recorded, for good" {
+  expect broken_rule("", state => {
+    state.history.record(chain, "2", state.schedule.move("ann", place(40), now, chain))
+  }) is none
+
+  expect broken_rule("", state => { _ = state.schedule.move("ann", place(40), now, chain) })
+    == "every automatic move is recorded"
+
+  rewritten = Chain { ..chain, origin: Origin { cause: :closure, at: now } }
+  expect broken_rule("", state => {
+    state.history.record(rewritten, "2", state.schedule.move("ann", place(40), now, chain))
+  }) == "the record of moves never changes"
 }

@@ -94,3 +94,43 @@ test "a request is tried again when its household gets smaller" {
     expect start_for(ann) == at(2, "09:00")
   })
 }
+
+test "two cancellations at once leave the line in order" {
+  with_server(() => {
+    (desk, citizens) = (new_desk(), ["ann", "bo", "kai", "liis"].map(name => sign_up(name)))
+    for i, citizen in citizens { desk.seat(citizen, 2 + i) }
+    for citizen in [citizens[3], citizens[2]] { _ = desk.ask(citizen) }
+    simulate(only: [], () => {
+      expect tasks.map_index(2, i => citizens[i].delete("/appointment").status()) == [204, 204]
+      settle()
+    })
+
+    scenarios.wait(1s)
+    expect start_for(citizens[3]) == at(2, "09:00") and start_for(citizens[2]) == at(3, "09:00")
+    expect desk.times() == [at(4, "09:00"), at(5, "09:00")]
+  })
+}
+
+test "whatever fails, a chain runs to its end and is recorded once" {
+  set_time_limit(5m)
+  with_server(() => {
+    (desk, ann, bo, kai) = (new_desk(), sign_up("ann"), sign_up("bo"), sign_up("kai"))
+    for i, citizen in [ann, bo, kai] { desk.seat(citizen, 22 + i) }
+    for citizen in [bo, kai] { _ = desk.ask(citizen) }
+    settle()
+    canceling = ann.with_header("idempotency-key", "cancel")
+    reply = simulate(() => {
+      sent = canceling.delete("/appointment")
+      settle()
+      sent
+    })
+
+    if reply.end is not :status(204) { expect canceling.delete("/appointment").status() == 204 }
+    scenarios.wait(2m)  // A job that failed is tried again within a minute.
+    expect start_for(bo) == at(22, "09:00") and start_for(kai) == at(23, "09:00")
+    expect desk.times() == [at(24, "09:00")]
+    for citizen in [bo, kai] {
+      expect citizen.get("/appointment/moves").int_at("moves.size") == 1
+    }
+  })
+}
