@@ -72,10 +72,8 @@ fn earliest_in_gap(
 
   // A household next to the gap can slide into it, and keep the rest of the time that it has.
   overhang = if current.place.counter == gap.place.counter { current.size - 1 } else { 0 }
-  for start in max(first, gap.place.start - overhang)..=min(
-    last,
-    gap.end - current.size + overhang,
-  ) {
+  (leftmost, rightmost) = (gap.place.start - overhang, gap.end - current.size + overhang)
+  for start in max(first, leftmost)..=min(last, rightmost) {
     if schedule.has_room(citizen, gap.place.counter, start, current.size, :by_request) {
       return Place { ..gap.place, start }
     }
