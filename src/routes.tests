@@ -1,0 +1,275 @@
+// Plays random requests on the whole server, with power failures in between, and has the plain
+// model judge all that it shows. So the tickets, the days and the closed marks are the routes' own.
+import json
+import random
+import server/scenarios { TestClient, anonymous, as_user, move_clock, power_loss, start }
+import ./appointment { Preferences }
+import ./model { Cell, Model, Party, random_preferences }
+import ./scenes { at, Desk, new_desk, settle, texts, with_server }
+
+with scenarios
+
+// The counters are staffed just after midnight, when Estonia's date isn't the one in UTC.
+fn wall_time(quarter: Int) -> Text {
+  "{(quarter % 96 / 4).zero_pad(2)}:{(quarter % 4 * 15).zero_pad(2)}"
+}
+
+fn time_of(quarter: Int) -> Text { at(4 + quarter / 96, wall_time(quarter)) }
+
+data Closure { id: Text, cells: List<Cell> }
+
+data World {
+  desks: List<Desk>,
+  citizens: Map<Text, TestClient>,  // by account id
+  model: Model = Model { minute: -25 },
+  closures: List<Closure> = [],
+  chains: Int = 0,
+  moves: Int = 0,
+}
+
+fn new_world() -> World {
+  move_clock(60h + 35m)  // to 25 minutes before the model's first day
+  (first, third) = (new_desk(), new_desk())
+  counter = first.clerk.post("/offices/{first.office}/counters", `{"name":"2"}`).text_at("id")
+  citizens = Map.of(["ann", "bo", "kai", "liis", "mart", "nele", "ott"], name => {
+    body = "name={name}&password={name}+pass+phrase"
+    reply = anonymous().post("/join", body, :form)
+    (reply.text_at("id"), as_user(name).with_login(reply))
+  })
+
+  World { desks: [first, Desk { ..first, counter }, third], citizens }
+}
+
+fn World.has_begun(self, cell: Cell) -> Bool { cell.quarter * 15 <= @model.minute }
+fn World.has_ended(self, cell: Cell) -> Bool { (cell.quarter + 1) * 15 <= @model.minute }
+fn World.is_shut(self, cell: Cell) -> Bool { @closures.any(closure => closure.cells.has(cell)) }
+
+fn World.status(self, party: Party) -> Str {
+  if @model.is_closed(party) { return "closed" }
+  if party.cells().all(cell => @has_ended(cell)) { "past" } else { "booked" }
+}
+
+fn World.open(edit self, first: Cell, size: Int) {
+  added = first.run_of(size).filter(cell => {
+    not @has_begun(cell) and not @is_shut(cell) and not @model.staffed.has(cell)
+  })
+
+  day = model.date_of(first.day()).text()
+  days =
+    json.object().put("first_day", day).put("last_day", day).put("weekdays", ["thu", "fri", "sat"])
+  hours = days.put("opens", wall_time(first.quarter)).put("closes", wall_time(first.quarter + size))
+  desk = @desks[first.counter]
+  expect desk.clerk.post("/counters/{desk.counter}/hours", hours.finish()).int_at("slots_added")
+    == added.size
+  @model.staffed.append(added)
+}
+
+fn World.book(edit self, id: Str, first: Cell, size: Int) {
+  (desk, people, was) =
+    (@desks[first.counter], List<Text>.filled(size, id), copy @model.parties.get(id))
+  is_new = was is not some(current) or @status(current) == "past"
+  reply = if is_new {
+    desk.book(@citizens[id], time_of(first.quarter), people)
+  } else {
+    desk.rebook(@citizens[id], time_of(first.quarter), people)
+  }
+
+  if @has_begun(first) or not first.run_of(size).all(cell => @model.is_free(cell, id)) {
+    expect reply.text_at("error") == "unavailable"
+    return
+  }
+
+  expect reply.status() == if is_new { 201 } else { 200 }
+  @model.parties[id] = match was {
+    some(party) if first.quarter <= party.first.quarter or @model.is_closed(party) => Party {
+      ..party,
+      first,
+      size,
+    }
+    else => Party { first, size }
+  }
+}
+
+fn World.sent(self, wants: Preferences) -> Text {
+  offices = wants.offices.map(name => @desks[if name == "office 0" { 0 } else { 2 }].office)
+  json.encode(Preferences { ..wants, offices })
+}
+
+fn World.ask(edit self, id: Str, wants: Preferences, turn: Int) {
+  status = @citizens[id].put("/appointment/request", @sent(wants)).status()
+  party = copy @model.parties.get(id) else {
+    expect status == 404
+    return
+  }
+
+  expect status == if @status(party) == "past" { 409 } else { 200 }
+  if status != 200 { return }
+  @model.parties[id] = Party {
+    ..party,
+    wants,
+    turn: if party.wants is none { turn } else { party.turn },
+  }
+}
+
+fn World.withdraw(edit self, id: Str) {
+  status = @citizens[id].delete("/appointment/request").status()
+  expect status == if @model.parties.get(id)?.wants is none { 404 } else { 204 }
+  if edit @model.parties.get(id) is some(party) { party.wants = none }
+}
+
+fn World.cancel(edit self, id: Str) {
+  status = @citizens[id].delete("/appointment").status()
+  expect status == if @model.parties.swap_remove(id) is none { 404 } else { 204 }
+}
+
+fn World.close(edit self, first: Cell, size: Int, is_whole_office: Bool) {
+  counters = [0, 1, 2].filter(counter => {
+    counter == first.counter or (is_whole_office and counter / 2 == first.counter / 2)
+  })
+
+  desk = @desks[first.counter]
+  only: Text? = if is_whole_office { none } else { desk.counter }
+  reply = desk.close(time_of(first.quarter), time_of(first.quarter + size), only)
+  if first.run_of(size).all(cell => @has_ended(cell)) {
+    expect reply.status() == 400
+    return
+  }
+
+  cells = counters.flat_map(counter => Cell { ..first, counter }.run_of(size))
+  @closures.push(Closure { id: reply.text_at("id"), cells })
+}
+
+fn World.lift(edit self, which: Int) {
+  lifted = @closures.remove(which)
+  expect @desks[0].clerk.delete("/closures/{lifted.id}").status() == 204
+}
+
+// Sends one random request, and returns the cause that any chain from it should have.
+fn World.play_event(edit self, edit rng: random.Rng, turn: Int) -> Str {
+  (id, size) = (@citizens.keys()[rng.below(@citizens.size)], [1, 1, 2, 3][rng.below(4)])
+  first = Cell { counter: rng.below(3), quarter: 96 * rng.below(3) + 2 + rng.below(7 - size) }
+  match rng.below(24) {
+    0..=3 => {
+      @open(first, size)
+      "new_hours"
+    }
+    4 => {
+      @book(id, first, size)
+      "rebooking"
+    }
+    5..=10 => {
+      @book(id, copy rng.choice(@model.staffed) else first, size)
+      "rebooking"
+    }
+    11..=16 => {
+      @ask(id, random_preferences(edit rng), turn)
+      "request"
+    }
+    17 => {
+      @withdraw(id)
+      ""
+    }
+    18 => {
+      @cancel(id)
+      "cancellation"
+    }
+    19 | 20 => {
+      @close(first, size, is_whole_office: rng.below(2) == 0)
+      "closure"
+    }
+    21 | 22 => {
+      if not @closures.is_empty() { @lift(rng.below(@closures.size)) }
+      "reopening"
+    }
+    else => {
+      move_clock(15m)
+      @model.minute += 15
+      ""
+    }
+  }
+}
+
+fn World.cell_in(self, reply: scenarios.Reply, path: Str) -> Cell {
+  (office, counter, start) =
+    (reply.text_at("{path}office"), reply.text_at("{path}counter"), reply.text_at("{path}start"))
+  copy @model.staffed.first_where(cell => {
+    desk = @desks[cell.counter]
+    desk.office == office and desk.counter == counter and time_of(cell.quarter) == start
+  }) else panic("nobody is at that counter then")
+}
+
+// The model learns of moves only from their record.
+fn World.follow_chain(edit self, cause: Str) {
+  clerk = copy @desks[0].clerk
+  chains = clerk.get("/chains?limit=500")
+  if chains.int_at("chains.size") == @chains { return }
+  @chains += 1
+  expect chains.int_at("chains.size") == @chains and chains.text_at("chains.0.cause") == cause
+
+  moves = clerk.get("/chains/{chains.text_at("chains.0.id")}")
+  for i, id in texts(moves, "moves", "citizen") {
+    @model.move(id, @cell_in(moves, "moves.{i}.from."), @cell_in(moves, "moves.{i}.to."))
+    @moves += 1
+  }
+}
+
+fn World.check_replies(self) {
+  for id, citizen in @citizens {
+    shown = citizen.get("/appointment")
+    party = @model.parties.get(id) else {
+      expect shown.status() == 404
+      continue
+    }
+
+    expect @cell_in(shown, "") == party.first and shown.text_at("status") == @status(party)
+    expect texts(shown, "people", "name") == List<Text>.filled(party.size, id)
+    expect shown.contains("preferences") == (party.wants is not none)
+    if party.wants is some(wants) { expect shown.json_at("request.preferences") == @sent(wants) }
+  }
+
+  var listed = List<Cell>()
+  for desk in [@desks[0], @desks[2]] {
+    times = anonymous().get("/offices/{desk.office}/times")
+    for i in 0..times.int_at("times.size") { listed.push(@cell_in(times, "times.{i}.")) }
+  }
+
+  free = @model.staffed.filter(cell => not @has_begun(cell) and @model.is_free(cell, ""))
+  expect Set.of(listed) == Set.of(free)
+  expect not listed.any(cell => @model.is_wanted(cell))
+}
+
+// Returns how many moves were made.
+fn play(seed: u32) -> Int {
+  var world = new_world(), rng = random.new(seed)
+  for counter in 0..3 { world.open(Cell { counter, quarter: 2 * 96 + 2 }, 6) }
+  settle()
+  for turn in 0..200 {
+    cause = world.play_event(edit rng, turn)
+
+    // Time that has ended stays as it was.
+    world.model.closed = world.model.staffed.filter(cell => {
+      if world.has_ended(cell) { world.model.closed.has(cell) } else { world.is_shut(cell) }
+    })
+
+    if rng.below(12) == 0 {
+      power_loss()
+      start([])
+    }
+
+    settle()
+    world.follow_chain(cause)
+    world.check_replies()
+  }
+
+  world.moves
+}
+
+test "whatever is asked of the routes, each move is preferred, fair and recorded" (seed: u32) {
+  set_time_limit(5m)
+  with_server(() => { _ = play(seed) })
+}
+
+test "the random requests do lead to moves" {
+  set_time_limit(120s)
+  with_server(() => { expect play(each(1, 2)) >= 10 })
+}
