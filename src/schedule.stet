@@ -29,6 +29,7 @@ pub SlotIndexes is store.Indexes<SlotKey, Slot> {
 // Each office has a line of the requests that list it, in the order of their tickets.
 pub data AppointmentIndexes {
   line: store.Index<(Text, Text)>,
+  ticket: store.Index<Text>,
   untried: store.Index<Text>,
   agenda: store.Index<(Text, Date, Quarter)>,
 }
@@ -37,6 +38,7 @@ pub AppointmentIndexes is store.Indexes<Text, Appointment> {
   fn add_keys(edit self, _citizen: Text, current: Appointment) {
     @agenda.add((current.place.office, current.place.day, current.place.start))
     request = current.request else return
+    @ticket.add_unique(request.ticket)
     for office in request.wants.offices { @line.add((office, request.ticket)) }
     if request.untried is not none { @untried.add(request.ticket) }
   }
@@ -235,6 +237,10 @@ pub fn Schedule.chain_in(self, counter: Str, start: Quarter, end: Quarter) -> Ch
 // The citizen who has waited longest of those whose request is untried.
 pub fn Schedule.first_untried(self) -> (Text, Appointment)? {
   @appointments.all_by(it => it.untried).limit(1).to_list().first()
+}
+
+pub fn Schedule.is_behind_everyone(self, ticket: Str) -> Bool {
+  @appointments.all_by(it => it.ticket).from(ticket).limit(1).keys().is_empty()
 }
 
 pub fn Schedule.needs_matching(self) -> Bool {

@@ -2,7 +2,7 @@
 import server/private_rows { Private }
 import server/saved_state { Tx }
 import server/store
-import ./appointment { Appointment, max_household }
+import ./appointment { Appointment, max_household, StandingRequest }
 import ./calendar { Quarter }
 import ./history { Cause, Chain, History, Origin }
 import ./schedule { Schedule }
@@ -124,6 +124,26 @@ pub State is saved_state.Stored {
       only_preferred,
     )
 
+    only_own_request = schedule.appointments.all_changes(
+      before.schedule.appointments,
+      (citizen, was, current) => {
+        citizen == tx.user_id or current is none or is_same_request(was?.request, current?.request)
+      },
+    )
+    tx.guard_rule("only its citizen can leave, edit or withdraw a request", only_own_request)
+
+    keeps_order = schedule.appointments.all_changes(
+      before.schedule.appointments,
+      (_, was, current) => {
+        request = current?.request else return true
+        match was?.request {
+          some(earlier) => request.ticket == earlier.ticket and request.since == earlier.since
+          none => request.since == tx.now and before.schedule.is_behind_everyone(request.ticket)
+        }
+      },
+    )
+    tx.guard_rule("a request joins the back of the line, and keeps its place", keeps_order)
+
     is_recorded = schedule.appointments.all_changes(
       before.schedule.appointments,
       (citizen, was, current) => {
@@ -154,4 +174,10 @@ fn is_welcome(before: Appointment?, after: Appointment?, now: Moment) -> Bool {
   was = before else return false
   current = after else return was.status(now) == :past
   current.size == was.size and (current.place == was.place or was.prefers(current.place, now))
+}
+
+// Whether it's still to be tried is left out, since a closure or the matching may change that.
+fn is_same_request(before: StandingRequest?, after: StandingRequest?) -> Bool {
+  before.map(request => StandingRequest { ..request, untried: none })
+    == after.map(request => StandingRequest { ..request, untried: none })
 }

@@ -10,14 +10,19 @@ fn place(start: Quarter) -> Place {
   Place { office: "tartu", counter: "1", day: time.date(now), start }
 }
 
+const request: StandingRequest = StandingRequest {
+  ticket: "5",
+  since: now - 1h,
+  wants: Preferences { offices: ["tartu"], notice_hours: 0 },
+}
+
 // Returns the name of the rule that stops `user_id`, who isn't a clerk, from making this edit.
-// Quarters 40 to 43 are staffed, and Ann has 42 and would like an earlier one.
+// Quarters 40 to 44 are staffed. Ann has 42 and would like an earlier one, and Bo has 44.
 fn broken_rule(user_id: Str, make_edit: fn(edit State)) -> Text? {
   var before = State {}
-  for start in 40..44 { _ = before.schedule.open(place(start), chain) }
-  before.schedule.publish("1", 40, 44)
-  wants = Preferences { offices: ["tartu"], notice_hours: 0 }
-  request = StandingRequest { ticket: "1", since: now, wants }
+  for start in 40..45 { _ = before.schedule.open(place(start), chain) }
+  before.schedule.publish("1", 40, 45)
+  before.schedule.book("bo", Appointment { place: place(44), size: 1 }, chain)
   before.schedule.book("ann", Appointment { place: place(43), size: 1, request }, chain)
   before.history.record(chain, "1", before.schedule.move("ann", place(42), now, chain))
   before.schedule.publish("1", 43, 44)
@@ -57,6 +62,43 @@ test "nobody else can cancel, put back or resize an appointment" {
   expect broken_rule("", state => state.schedule.book("ann", changed, chain)) == rule
   expect broken_rule("bo", state => state.schedule.cancel("ann", chain)) == rule
   expect broken_rule("ann", state => state.schedule.cancel("ann", chain)) is none
+}
+
+test "nobody else can leave, edit or withdraw a request" {
+  rule = "only its citizen can leave, edit or withdraw a request"
+  edited = StandingRequest { ..request, wants: Preferences { ..request.wants, notice_hours: 1 } }
+  expect broken_rule("ann", state => state.schedule.set_request("ann", edited)) is none
+  expect broken_rule("ann", state => state.schedule.set_request("ann", none)) is none
+
+  other = each("", "kai")
+  expect broken_rule(other, state => state.schedule.set_request("ann", edited)) == rule
+  expect broken_rule(other, state => state.schedule.set_request("ann", none)) == rule
+  expect broken_rule(other, state => state.schedule.set_request("ann", StandingRequest {
+    ..request,
+    ticket: "6",
+  })) == rule
+
+  expect broken_rule(other, state => state.schedule.set_request("bo", StandingRequest {
+    ..request,
+    ticket: "6",
+    since: now,
+  })) == rule
+
+  expect broken_rule(other, state => state.schedule.set_untried("ann", none)) is none
+}
+
+test "a citizen can't jump the line, or lose their place by an edit" {
+  rule = "a request joins the back of the line, and keeps its place"
+  new = StandingRequest { ..request, ticket: "6", since: now }
+  expect broken_rule("bo", state => state.schedule.set_request("bo", new)) is none
+
+  wrong = each(
+    StandingRequest { ..new, ticket: "4" },
+    StandingRequest { ..new, ticket: "5" },
+    StandingRequest { ..new, since: request.since },
+  )
+  expect broken_rule("bo", state => state.schedule.set_request("bo", wrong)) == rule
+  expect broken_rule("ann", state => state.schedule.set_request("ann", wrong)) == rule
 }
 
 test "every automatic move is recorded, for good" {
