@@ -34,6 +34,16 @@ pub fn History.record(edit self, chain: Chain, id: Str, take move: Move) {
   @moves.insert((chain.id, id), move)
 }
 
-pub fn History.last_move_of(self, citizen: Str) -> Move? {
-  @moves.all_by(it => it.citizen).under(citizen).reversed().limit(1).values().first()
+// The moves that this change has recorded, in order. `before` is the record as the change began.
+pub fn History.moves_since(self, before: History) -> List<(Chain, Move)> {
+  var added = List<(MoveKey, Move)>()
+  _ = @moves.all_changes(before.moves, (key, _, saved) => {
+    if saved is some(move) { added.push((key, move)) }
+    true
+  })
+
+  added.sort_by(((key, _)) => key.1[..])
+  added.map((((id, _), move)) => {
+    (Chain { id, origin: @chains.get(id) else panic("a move is saved with its chain") }, move)
+  })
 }

@@ -132,12 +132,17 @@ pub fn Schedule.book(edit self, citizen: Str, take booked: Appointment, chain: C
   @set_untried(citizen, chain)  // A smaller household may fit where the old one didn't.
 }
 
+// Whether the citizen's request may move them to `place`.
+pub fn Schedule.can_move(self, citizen: Str, place: Place, now: Moment) -> Bool {
+  @appointments.get(citizen) is some(current)
+    and current.prefers(place, now)
+    and @has_room(citizen, place.counter, place.start, current.size, :by_request)
+}
+
 // Makes an automatic move, and returns the record of it.
 // allow(slow-guard): It checks one household's few slots.
 pub fn Schedule.move(edit self, citizen: Str, place: Place, now: Moment, chain: Chain) -> Move {
-  require @appointments.get(citizen) is some(current)
-    and current.prefers(place, now)
-    and @has_room(citizen, place.counter, place.start, current.size, :by_request)
+  require @can_move(citizen, place, now)
   claim if (old self).is_valid() { @is_valid() }
 
   // The whole household arrives, it keeps its place in the line, and nobody else is touched.

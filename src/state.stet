@@ -3,6 +3,7 @@ import server/private_rows { Private }
 import server/saved_state { Tx }
 import server/store
 import ./appointment { Appointment, max_household, StandingRequest }
+import ./audit
 import ./calendar { Quarter }
 import ./history { Cause, Chain, History, Origin }
 import ./schedule { Schedule }
@@ -144,18 +145,9 @@ pub State is saved_state.Stored {
     )
     tx.guard_rule("a request joins the back of the line, and keeps its place", keeps_order)
 
-    is_recorded = schedule.appointments.all_changes(
-      before.schedule.appointments,
-      (citizen, was, current) => {
-        citizen == tx.user_id
-          or current is none
-          or current?.place == was?.place
-          or (history.last_move_of(citizen) is some(move)
-            and move.at == tx.now
-            and current?.place == move.to)
-      },
-    )
-    tx.guard_rule("every automatic move is recorded", is_recorded)
+    moves = history.moves_since(before.history)
+    is_recorded = audit.is_true_record(before.schedule, schedule, moves, tx.user_id, tx.now)
+    tx.guard_rule("the record has each automatic move, and nothing else", is_recorded)
 
     is_fixed = history.moves.all_old_rows(before.history.moves, _ => false)
       and history.chains.all_old_rows(before.history.chains, _ => false)

@@ -2,6 +2,7 @@
 // would notice if a rule were weakened or removed.
 import time
 import ./appointment { Place, Preferences, StandingRequest }
+import ./history { Move }
 
 const now = Moment.epoch()
 const chain: Chain = Chain { id: "1", origin: Origin { cause: :request, at: now } }
@@ -101,16 +102,57 @@ test "a citizen can't jump the line, or lose their place by an edit" {
   expect broken_rule("ann", state => state.schedule.set_request("ann", wrong)) == rule
 }
 
+const record_rule = "the record has each automatic move, and nothing else"
+
+fn State.move_ann(edit self, start: Quarter) -> Move {
+  @schedule.move("ann", place(start), now, chain)
+}
+
 test "every automatic move is recorded, for good" {
   expect broken_rule("", state => {
     state.history.record(chain, "2", state.schedule.move("ann", place(40), now, chain))
   }) is none
 
   expect broken_rule("", state => { _ = state.schedule.move("ann", place(40), now, chain) })
-    == "every automatic move is recorded"
+    == record_rule
 
   rewritten = Chain { ..chain, origin: Origin { cause: :closure, at: now } }
   expect broken_rule("", state => {
     state.history.record(rewritten, "2", state.schedule.move("ann", place(40), now, chain))
   }) == "the record of moves never changes"
+}
+
+test "each part of a move's record has to be true" {
+  made = Move { citizen: "ann", people: 1, from: place(42), to: place(40), at: now }
+  wrong = each(
+    Move { ..made, citizen: "bo" },
+    Move { ..made, people: 2 },
+    Move { ..made, from: place(43) },
+    Move { ..made, to: place(41) },
+    Move { ..made, at: now - 1s },
+  )
+  expect broken_rule("", state => {
+    expect state.move_ann(40) == made
+    state.history.record(chain, "2", wrong)
+  }) == record_rule
+}
+
+test "two moves in one change need both of their records, in order" {
+  (first_id, second_id, rule): (Text?, Text?, Text?) = each(
+    ("2", "3", none),
+    ("3", "2", record_rule),
+    (none, "3", record_rule),
+    ("2", none, record_rule),
+  )
+  expect broken_rule("", state => {
+    (first, second) = (state.move_ann(41), state.move_ann(40))
+    if first_id is some(id) { state.history.record(chain, id, first) }
+    if second_id is some(id) { state.history.record(chain, id, second) }
+  }) == rule
+}
+
+test "a move that wasn't made can't be recorded" {
+  (user, citizen, from) = (each("", "ann"), each("ann", "bo", "kai"), each(42, 43))
+  unmade = Move { citizen, people: 1, from: place(from), to: place(from - 1), at: now }
+  expect broken_rule(user, state => state.history.record(chain, "2", unmade)) == record_rule
 }
