@@ -44,6 +44,15 @@ pub type Names = List<Name> where 1 <= it.size <= max_household
 // The people who come to an appointment, in the order that they're seen.
 pub data Household { names: Names }
 
+// This lets a rule count a household's names without reading them.
+pub data HouseholdIndexes { size: store.Index<(Text, Int)> }
+
+pub HouseholdIndexes is store.Indexes<Text, Private<Household>> {
+  fn add_keys(edit self, citizen: Text, stored: Private<Household>) {
+    @size.add((citizen, stored.read_for_index(@size).names.size))
+  }
+}
+
 pub data WakeUpIndexes { due: store.Due }
 
 pub WakeUpIndexes is store.Indexes<Int, Moment> {
@@ -56,7 +65,9 @@ pub type State {
   pub closures: store.Table<Text, Closure, store.InMemory, ClosureIndexes> = store.Table(),
   pub schedule: Schedule = Schedule(),
   pub history: History = History(),
-  pub households: store.Table<Text, Private<Household>> = store.Table(),  // by citizen
+  // The key is the citizen.
+  pub households: store.Table<Text, Private<Household>, store.InMemory, HouseholdIndexes> =
+    store.Table(),
   // This has one row while there's matching to do, which starts the job in work.stet.
   pub wake_up: store.Table<Int, Moment, store.InMemory, WakeUpIndexes> = store.Table(),
 }
@@ -153,6 +164,16 @@ pub State is saved_state.Stored {
       and history.chains.all_old_rows(before.history.chains, _ => false)
     tx.guard_rule("the record of moves never changes", is_fixed)
 
+    names_match = households.all_changes(
+      before.households,
+      (citizen, _, _) => after.names_match(citizen),
+    )
+      and schedule.appointments.all_changes(
+        before.schedule.appointments,
+        (citizen, _, _) => after.names_match(citizen),
+      )
+    tx.guard_rule("a name is saved for each person with an appointment, and no others", names_match)
+
     if not tx.skips_proof {
       proved require if before.schedule.is_valid() { after.schedule.is_valid() }
     }
@@ -172,4 +193,10 @@ fn is_welcome(before: Appointment?, after: Appointment?, now: Moment) -> Bool {
 fn is_same_request(before: StandingRequest?, after: StandingRequest?) -> Bool {
   before.map(request => StandingRequest { ..request, untried: none })
     == after.map(request => StandingRequest { ..request, untried: none })
+}
+
+fn State.names_match(self, citizen: Str) -> Bool {
+  current = @schedule.appointments.get(citizen) else return not @households.has(citizen)
+  @households.get(citizen)?.owner == citizen
+    and @households.count_by(it => it.size, (citizen, current.size)) == 1
 }

@@ -17,6 +17,8 @@ const request: StandingRequest = StandingRequest {
   wants: Preferences { offices: ["tartu"], notice_hours: 0 },
 }
 
+fn names(owner: Str, names: Names) -> Private<Household> { Private(owner, Household { names }) }
+
 // Returns the name of the rule that stops `user_id`, who isn't a clerk, from making this edit.
 // Quarters 40 to 44 are staffed. Ann has 42 and would like an earlier one, and Bo has 44.
 fn broken_rule(user_id: Str, make_edit: fn(edit State)) -> Text? {
@@ -27,6 +29,7 @@ fn broken_rule(user_id: Str, make_edit: fn(edit State)) -> Text? {
   before.schedule.book("ann", Appointment { place: place(43), size: 1, request }, chain)
   before.history.record(chain, "1", before.schedule.move("ann", place(42), now, chain))
   before.schedule.publish("1", 43, 44)
+  for citizen in ["ann", "bo"] { before.households.put(citizen, names(citizen, ["Mari"])) }
 
   var after = copy before, tx = saved_state.fake_tx(user_id, now)
   make_edit(edit after)
@@ -50,7 +53,7 @@ test "only clerks manage the offices" {
 }
 
 test "a citizen changes only their own household" {
-  household = Private("ann", Household { names: ["Ann"] })
+  household = names("ann", ["Ann"])
   expect broken_rule("ann", state => state.households.put("ann", household)) is none
   expect broken_rule("bo", state => state.households.put("ann", household))
     == "a citizen changes only their own household"
@@ -62,7 +65,10 @@ test "nobody else can cancel, put back or resize an appointment" {
   changed = Appointment { place: place(start), size }
   expect broken_rule("", state => state.schedule.book("ann", changed, chain)) == rule
   expect broken_rule("bo", state => state.schedule.cancel("ann", chain)) == rule
-  expect broken_rule("ann", state => state.schedule.cancel("ann", chain)) is none
+  expect broken_rule("ann", state => {
+    state.schedule.cancel("ann", chain)
+    state.households.remove("ann")
+  }) is none
 }
 
 test "nobody else can leave, edit or withdraw a request" {
@@ -155,4 +161,20 @@ test "a move that wasn't made can't be recorded" {
   (user, citizen, from) = (each("", "ann"), each("ann", "bo", "kai"), each(42, 43))
   unmade = Move { citizen, people: 1, from: place(from), to: place(from - 1), at: now }
   expect broken_rule(user, state => state.history.record(chain, "2", unmade)) == record_rule
+}
+
+test "the saved names match the appointment, whichever of them changes" {
+  rule = "a name is saved for each person with an appointment, and no others"
+  (two, larger) = (names("bo", ["Bo", "Mari"]), Appointment { place: place(43), size: 2 })
+  expect broken_rule("bo", state => {
+    state.schedule.book("bo", larger, chain)
+    state.households.put("bo", two)
+  }) is none
+
+  expect broken_rule("bo", state => state.schedule.book("bo", larger, chain)) == rule
+  expect broken_rule("bo", state => state.households.put("bo", two)) == rule
+  expect broken_rule("bo", state => state.households.put("bo", names("ann", ["Bo"]))) == rule
+  expect broken_rule("bo", state => state.households.remove("bo")) == rule
+  expect broken_rule("bo", state => state.schedule.cancel("bo", chain)) == rule
+  expect broken_rule("kai", state => state.households.put("kai", names("kai", ["Kai"]))) == rule
 }
