@@ -1,4 +1,6 @@
 // The stored data, and the rules that every change to it has to follow.
+part rules
+
 import server/private_rows { Private }
 import server/saved_state { Tx }
 import server/store
@@ -104,75 +106,36 @@ pub State is saved_state.Stored {
 
   fn rules(before: State, after: State, edit tx: Tx) {
     // A new table won't compile until it's listed here.
-    State { offices, counters, closures, schedule, history, households, wake_up: _ } = after
+    State { schedule, history, offices: _, counters: _, closures: _, households: _, wake_up: _ } =
+      after
+    moves = history.moves_since(before.history)
 
-    // Several of these rules let the past be forgotten, whoever the change is for.
-    (is_clerk, present) = (tx.role >= clerk_role, calendar.quarter_at(tx.now))
-    only_clerks = offices.all_changes(before.offices, (_, _, _) => is_clerk)
-      and counters.all_changes(before.counters, (_, _, _) => is_clerk)
-      and closures.all_changes(before.closures, (_, was, closure) => {
-        is_clerk or (closure is none and was is some(ended) and ended.end <= present)
-      })
-      and schedule.slots.all_changes(
-        before.schedule.slots,
-        (key, was, slot) => is_clerk
-          or was?.is_closed == slot?.is_closed
-          or (slot is none and key.1 < present),
-      )
-    tx.guard_rule("only clerks manage the offices", only_clerks)
-
-    only_own = households.all_changes(before.households, (citizen, _, household) => {
-      citizen == tx.user_id or (household is none and not schedule.appointments.has(citizen))
-    })
-
-    tx.guard_rule("a citizen changes only their own household", only_own)
-
-    only_preferred = schedule.appointments.all_changes(
-      before.schedule.appointments,
-      (citizen, was, current) => { citizen == tx.user_id or is_welcome(was, current, tx.now) },
+    tx.guard_rule("only clerks manage the offices", only_clerks_manage(before, after, tx))
+    tx.guard_rule(
+      "a citizen changes only their own household",
+      only_own_household(before, after, tx),
     )
     tx.guard_rule(
       "others can only move an appointment to a time that its holder prefers",
-      only_preferred,
+      only_preferred_moves(before.schedule, schedule, tx),
     )
-
-    only_own_request = schedule.appointments.all_changes(
-      before.schedule.appointments,
-      (citizen, was, current) => {
-        citizen == tx.user_id or current is none or is_same_request(was?.request, current?.request)
-      },
+    tx.guard_rule(
+      "only its citizen can leave, edit or withdraw a request",
+      only_own_request(before.schedule, schedule, tx),
     )
-    tx.guard_rule("only its citizen can leave, edit or withdraw a request", only_own_request)
-
-    keeps_order = schedule.appointments.all_changes(
-      before.schedule.appointments,
-      (_, was, current) => {
-        request = current?.request else return true
-        match was?.request {
-          some(earlier) => request.ticket == earlier.ticket and request.since == earlier.since
-          none => request.since == tx.now and before.schedule.is_behind_everyone(request.ticket)
-        }
-      },
+    tx.guard_rule(
+      "a request joins the back of the line, and keeps its place",
+      line_keeps_its_order(before.schedule, schedule, tx.now),
     )
-    tx.guard_rule("a request joins the back of the line, and keeps its place", keeps_order)
-
-    moves = history.moves_since(before.history)
-    is_recorded = audit.is_true_record(before.schedule, schedule, moves, tx.user_id, tx.now)
-    tx.guard_rule("the record has each automatic move, and nothing else", is_recorded)
-
-    is_fixed = history.moves.all_old_rows(before.history.moves, _ => false)
-      and history.chains.all_old_rows(before.history.chains, _ => false)
-    tx.guard_rule("the record of moves never changes", is_fixed)
-
-    names_match = households.all_changes(
-      before.households,
-      (citizen, _, _) => after.names_match(citizen),
+    tx.guard_rule(
+      "the record has each automatic move, and nothing else",
+      audit.is_true_record(before.schedule, schedule, moves, tx.user_id, tx.now),
     )
-      and schedule.appointments.all_changes(
-        before.schedule.appointments,
-        (citizen, _, _) => after.names_match(citizen),
-      )
-    tx.guard_rule("a name is saved for each person with an appointment, and no others", names_match)
+    tx.guard_rule("the record of moves never changes", record_only_grows(before.history, history))
+    tx.guard_rule(
+      "a name is saved for each person with an appointment, and no others",
+      names_match(before, after),
+    )
 
     if not tx.skips_proof {
       proved require if before.schedule.is_valid() { after.schedule.is_valid() }
@@ -181,22 +144,3 @@ pub State is saved_state.Stored {
 }
 
 pub proof fn new_schedule_is_valid() { claim State {}.schedule.is_valid() }
-
-// Whether an appointment may change like this without its holder's doing.
-fn is_welcome(before: Appointment?, after: Appointment?, now: Moment) -> Bool {
-  was = before else return false
-  current = after else return was.status(now) == :past
-  current.size == was.size and (current.place == was.place or was.prefers(current.place, now))
-}
-
-// Whether it's still to be tried is left out, since a closure or the matching may change that.
-fn is_same_request(before: StandingRequest?, after: StandingRequest?) -> Bool {
-  before.map(request => StandingRequest { ..request, untried: none })
-    == after.map(request => StandingRequest { ..request, untried: none })
-}
-
-fn State.names_match(self, citizen: Str) -> Bool {
-  current = @schedule.appointments.get(citizen) else return not @households.has(citizen)
-  @households.get(citizen)?.owner == citizen
-    and @households.count_by(it => it.size, (citizen, current.size)) == 1
-}

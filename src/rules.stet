@@ -1,0 +1,75 @@
+// What every change to the State has to keep true. Each function here is one rule of `State.rules`,
+// and reads only the rows that changed. Several let the past be forgotten, whoever the change is
+// for.
+part of state
+
+fn only_clerks_manage(before: State, after: State, tx: Tx) -> Bool {
+  (is_clerk, present) = (tx.role >= clerk_role, calendar.quarter_at(tx.now))
+  after.offices.all_changes(before.offices, (_, _, _) => is_clerk)
+    and after.counters.all_changes(before.counters, (_, _, _) => is_clerk)
+    and after.closures.all_changes(before.closures, (_, was, closure) => {
+      is_clerk or (closure is none and was is some(ended) and ended.end <= present)
+    })
+    and after.schedule.slots.all_changes(before.schedule.slots, (key, was, slot) => {
+      is_clerk or was?.is_closed == slot?.is_closed or (slot is none and key.1 < present)
+    })
+}
+
+fn only_own_household(before: State, after: State, tx: Tx) -> Bool {
+  after.households.all_changes(before.households, (citizen, _, household) => {
+    citizen == tx.user_id or (household is none and not after.schedule.appointments.has(citizen))
+  })
+}
+
+fn only_preferred_moves(before: Schedule, after: Schedule, tx: Tx) -> Bool {
+  after.appointments.all_changes(before.appointments, (citizen, was, current) => {
+    citizen == tx.user_id or is_welcome(was, current, tx.now)
+  })
+}
+
+// Whether an appointment may change like this without its holder's doing.
+fn is_welcome(before: Appointment?, after: Appointment?, now: Moment) -> Bool {
+  was = before else return false
+  current = after else return was.status(now) == :past
+  current.size == was.size and (current.place == was.place or was.prefers(current.place, now))
+}
+
+fn only_own_request(before: Schedule, after: Schedule, tx: Tx) -> Bool {
+  after.appointments.all_changes(before.appointments, (citizen, was, current) => {
+    citizen == tx.user_id or current is none or is_same_request(was?.request, current?.request)
+  })
+}
+
+// Whether it's still to be tried is left out, since a closure or the matching may change that.
+fn is_same_request(before: StandingRequest?, after: StandingRequest?) -> Bool {
+  before.map(request => StandingRequest { ..request, untried: none })
+    == after.map(request => StandingRequest { ..request, untried: none })
+}
+
+fn line_keeps_its_order(before: Schedule, after: Schedule, now: Moment) -> Bool {
+  after.appointments.all_changes(before.appointments, (_, was, current) => {
+    request = current?.request else return true
+    match was?.request {
+      some(earlier) => request.ticket == earlier.ticket and request.since == earlier.since
+      none => request.since == now and before.is_behind_everyone(request.ticket)
+    }
+  })
+}
+
+fn record_only_grows(before: History, after: History) -> Bool {
+  after.moves.all_old_rows(before.moves, _ => false)
+    and after.chains.all_old_rows(before.chains, _ => false)
+}
+
+fn names_match(before: State, after: State) -> Bool {
+  after.households.all_changes(before.households, (citizen, _, _) => after.has_right_names(citizen))
+    and after.schedule.appointments.all_changes(before.schedule.appointments, (citizen, _, _) => {
+      after.has_right_names(citizen)
+    })
+}
+
+fn State.has_right_names(self, citizen: Str) -> Bool {
+  current = @schedule.appointments.get(citizen) else return not @households.has(citizen)
+  @households.get(citizen)?.owner == citizen
+    and @households.count_by(it => it.size, (citizen, current.size)) == 1
+}
