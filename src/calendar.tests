@@ -12,3 +12,17 @@ expect weekday_of(date("2027-03-01")) == :mon and weekday_of(date("2027-03-07"))
 expect day_at(date("2027-03-01").start_of_day() + 22h) == date("2027-03-02")
 expect quarter_starting(Moment.epoch() + 30m) == 2
 expect quarter_starting(Moment.epoch() + 30m + 1us) is none
+
+test "each day's first and last quarters have its date and its weekday, for ten years" {
+  var weekday = 4  // 2027 begins on a Friday.
+  var offset = 2   // hours ahead of UTC, which changes on the last Sundays of March and October
+  for day in date("2027-01-01").through(date("2036-12-31")) {
+    first = day.day_number() * 96 - 4 * offset
+    expect first_quarter_of(day) == first and weekday_of(day) == Weekday.all[weekday]
+    expect day_at(start_of(first)) == day and day_at(start_of(first - 1)) == day.plus_days(-1)
+    if weekday == 6 and day.day >= 25 and day.month is 3 | 10 { offset = 5 - offset }
+    expect quarter_on(day, TimeOfDay.of(12, 0, 0) else panic("that's noon"))
+      == day.day_number() * 96 + 4 * (12 - offset)
+    weekday = (weekday + 1) % 7
+  }
+}

@@ -28,6 +28,7 @@ test "weekends stay shut, and hours that make no sense are refused" {
     expect desk.open(6, "09:00", "10:00").int_at("slots_added") == 0
     expect desk.open_days("0000-01-01", "2027-02-28", "09:00", "10:00").int_at("slots_added") == 0
     expect desk.open(2, "09:05", "10:00").status() == 400
+    expect desk.open(2, "23:00", "24:00").status() == 400
     expect desk.open(2, "10:00", "10:00").status() == 400
     expect desk.open_days("2027-03-03", "2027-03-02", "09:00", "10:00").status() == 400
     expect desk.open_days("2027-03-03", "9999-12-31", "09:00", "10:00").status() == 400

@@ -73,3 +73,24 @@ fn State.has_right_names(self, citizen: Str) -> Bool {
   @households.get(citizen)?.owner == citizen
     and @households.count_by(it => it.size, (citizen, current.size)) == 1
 }
+
+// A request is compared with a slot's office and day, so those have to be right, and stay right.
+fn places_are_real(before: State, after: State) -> Bool {
+  after.offices.all_changes(before.offices, (_, _, office) => office is not none)
+    and after.counters.all_changes(before.counters, (_, was, counter) => {
+      counter is some(kept)
+        and after.offices.has(kept.office)
+        and (was?.office else kept.office) == kept.office
+    })
+    and after.schedule.slots.all_changes(before.schedule.slots, (key, was, saved) => {
+      slot = saved else return true
+      (was?.office == slot.office and was?.day == slot.day) or after.is_real(slot.place(key))
+    })
+}
+
+// No slot reaches midnight, so a run of them is all on one day.
+fn State.is_real(self, place: Place) -> Bool {
+  @counters.get(place.counter)?.office == place.office
+    and calendar.day_at(calendar.start_of(place.start)) == place.day
+    and calendar.day_at(calendar.start_of(place.start + 1)) == place.day
+}

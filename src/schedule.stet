@@ -88,6 +88,13 @@ pub fn Schedule.open(edit self, place: Place, chain: Chain) -> Bool {
   true
 }
 
+// Whether the office and the day are those of the slot at that counter and start.
+pub fn Schedule.has_place(self, place: Place) -> Bool {
+  @slots.get((place.counter, place.start)) is some(slot)
+    and slot.office == place.office
+    and slot.day == place.day
+}
+
 // Only a standing request can take time that's held.
 pub type Way = by_hand | by_request
 
@@ -125,6 +132,7 @@ fn Slot.is_free_for(self, citizen: Str, way: Way) -> Bool {
 // Gives the citizen this appointment, in place of any that they had.
 // allow(slow-guard): It checks one household's few slots.
 pub fn Schedule.book(edit self, citizen: Str, take booked: Appointment, chain: Chain) {
+  require @has_place(booked.place)
   require @has_room(citizen, booked.place.counter, booked.place.start, booked.size, :by_hand)
   claim if (old self).is_valid() { @is_valid() }
 
@@ -135,6 +143,7 @@ pub fn Schedule.book(edit self, citizen: Str, take booked: Appointment, chain: C
 // Whether the citizen's request may move them to `place`.
 pub fn Schedule.can_move(self, citizen: Str, place: Place, now: Moment) -> Bool {
   @appointments.get(citizen) is some(current)
+    and @has_place(place)
     and current.prefers(place, now)
     and @has_room(citizen, place.counter, place.start, current.size, :by_request)
 }

@@ -4,7 +4,7 @@ part rules
 import server/private_rows { Private }
 import server/saved_state { Tx }
 import server/store
-import ./appointment { Appointment, max_household, StandingRequest }
+import ./appointment { Appointment, max_household, Place, StandingRequest }
 import ./audit
 import ./calendar { Quarter }
 import ./history { Cause, Chain, History, Origin }
@@ -135,6 +135,10 @@ pub State is saved_state.Stored {
     tx.guard_rule(
       "a name is saved for each person with an appointment, and no others",
       names_match(before, after),
+    )
+    tx.guard_rule(
+      "each slot has its counter's office and its own day",
+      places_are_real(before, after),
     )
 
     if not tx.skips_proof {

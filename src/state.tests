@@ -19,10 +19,12 @@ const request: StandingRequest = StandingRequest {
 
 fn names(owner: Str, names: Names) -> Private<Household> { Private(owner, Household { names }) }
 
-// Returns the name of the rule that stops `user_id`, who isn't a clerk, from making this edit.
+// Returns the name of the rule that stops `user_id` from making this edit.
 // Quarters 40 to 44 are staffed. Ann has 42 and would like an earlier one, and Bo has 44.
 fn broken_rule(user_id: Str, make_edit: fn(edit State)) -> Text? {
   var before = State {}
+  for office in ["tartu", "narva"] { before.offices.put(office, Office { name: "An office" }) }
+  before.counters.put("1", Counter { office: "tartu", name: "1" })
   for start in 40..45 { _ = before.schedule.open(place(start), chain) }
   before.schedule.publish("1", 40, 45)
   before.schedule.book("bo", Appointment { place: place(44), size: 1 }, chain)
@@ -31,7 +33,8 @@ fn broken_rule(user_id: Str, make_edit: fn(edit State)) -> Text? {
   before.schedule.publish("1", 43, 44)
   for citizen in ["ann", "bo"] { before.households.put(citizen, names(citizen, ["Mari"])) }
 
-  var after = copy before, tx = saved_state.fake_tx(user_id, now)
+  var after = copy before
+  var tx = saved_state.fake_tx(user_id, now, if user_id == "clerk" { clerk_role } else { 0 })
   make_edit(edit after)
   saved_state.run_rules(before, after, edit tx)
   tx.broken_rule.map(rule => "{rule.text()}")
@@ -135,6 +138,7 @@ test "each part of a move's record has to be true" {
     Move { ..made, people: 2 },
     Move { ..made, from: place(43) },
     Move { ..made, to: place(41) },
+    Move { ..made, to: Place { ..place(40), office: "narva" } },
     Move { ..made, at: now - 1s },
   )
   expect broken_rule("", state => {
@@ -177,4 +181,44 @@ test "the saved names match the appointment, whichever of them changes" {
   expect broken_rule("bo", state => state.households.remove("bo")) == rule
   expect broken_rule("bo", state => state.schedule.cancel("bo", chain)) == rule
   expect broken_rule("kai", state => state.households.put("kai", names("kai", ["Kai"]))) == rule
+}
+
+test "not even a clerk can give a slot the wrong office or day" {
+  rule = "each slot has its counter's office and its own day"
+  tomorrow = time.date(now + 24h)
+
+  // In 1970, Tallinn's midnight was the start of quarter 84.
+  right = each(place(82), Place { ..place(84), day: tomorrow })
+  expect broken_rule("clerk", state => { _ = state.schedule.open(right, chain) }) is none
+
+  wrong = each(
+    Place { ..place(39), office: "narva" },
+    Place { ..place(39), counter: "2" },
+    Place { ..place(39), day: tomorrow },
+    place(83),
+    place(84),
+  )
+  expect broken_rule("clerk", state => { _ = state.schedule.open(wrong, chain) }) == rule
+
+  expect broken_rule("clerk", state => state.counters.put("1", Counter {
+    office: "narva",
+    name: "1",
+  })) == rule
+
+  expect broken_rule("clerk", state => state.counters.put("2", Counter {
+    office: "pärnu",
+    name: "2",
+  })) == rule
+
+  expect broken_rule("clerk", state => state.counters.remove("1")) == rule
+  expect broken_rule("clerk", state => state.offices.remove("tartu")) == rule
+}
+
+test "nobody is moved on the strength of an office or a day that isn't the slot's" {
+  _ = broken_rule("", state => {
+    _ = state.schedule.open(Place { ..place(39), office: "narva" }, chain)
+    expect not state.schedule.can_move("ann", place(39), now)
+    expect not state.schedule.can_move("ann", Place { ..place(40), day: time.date(now + 24h) }, now)
+    expect state.schedule.can_move("ann", place(40), now)
+  })
 }
