@@ -94,3 +94,44 @@ fn State.is_real(self, place: Place) -> Bool {
     and calendar.day_at(calendar.start_of(place.start)) == place.day
     and calendar.day_at(calendar.start_of(place.start + 1)) == place.day
 }
+
+// Time that has ended keeps the mark that it had.
+fn marks_follow_closures(before: State, after: State, now: Moment) -> Bool {
+  present = calendar.quarter_at(now)
+  var affected = List<(SlotKey, Slot)>()
+  _ = after.closures.all_changes(before.closures, (_, was, closure) => {
+    if was is some(lifted) { affected.append(after.slots_under(lifted, present)) }
+    if closure is some(added) { affected.append(after.slots_under(added, present)) }
+    true
+  })
+
+  _ = after.schedule.slots.all_changes(before.schedule.slots, (key, was, saved) => {
+    if saved is some(slot) and was?.is_closed != slot.is_closed { affected.push((key, slot)) }
+    true
+  })
+
+  var closures = Map<Text, List<Closure>>()  // by office
+  for ((counter, quarter), slot) in affected {
+    at_office = closures.get_or_insert_by(slot.office, () => after.closures_at(slot.office))
+    if quarter < present
+        or slot.is_closed != at_office.any(closure => closure.covers(counter, quarter)) {
+      return false
+    }
+  }
+
+  true
+}
+
+fn State.slots_under(self, closure: Closure, present: Quarter) -> List<(SlotKey, Slot)> {
+  if closure.end <= present { return [] }
+  start = max(closure.start, present)
+  counters = if closure.counter is some(only) {
+    [only]
+  } else {
+    @counters.all_with_key(it => it.office, closure.office).keys()
+  }
+
+  counters.flat_map(counter => {
+    @schedule.slots.all().from((counter, start)).before((counter, closure.end)).to_list()
+  })
+}

@@ -8,7 +8,7 @@ import ./appointment { Appointment, max_household, Place, StandingRequest }
 import ./audit
 import ./calendar { Quarter }
 import ./history { Cause, Chain, History, Origin }
-import ./schedule { Schedule }
+import ./schedule { Schedule, Slot, SlotKey }
 
 // A citizen's role is 0. A higher role includes the lower ones.
 pub const clerk_role = 1
@@ -139,6 +139,10 @@ pub State is saved_state.Stored {
     tx.guard_rule(
       "each slot has its counter's office and its own day",
       places_are_real(before, after),
+    )
+    tx.guard_rule(
+      "a slot is closed just while a closure covers it",
+      marks_follow_closures(before, after, tx.now),
     )
 
     if not tx.skips_proof {

@@ -19,9 +19,14 @@ const request: StandingRequest = StandingRequest {
 
 fn names(owner: Str, names: Names) -> Private<Household> { Private(owner, Household { names }) }
 
+fn flood(start: Quarter, end: Quarter, counter: Text? = none) -> Closure {
+  Closure { office: "tartu", counter, start, end, reason: "Flood" }
+}
+
 // Returns the name of the rule that stops `user_id` from making this edit.
 // Quarters 40 to 44 are staffed. Ann has 42 and would like an earlier one, and Bo has 44.
-fn broken_rule(user_id: Str, make_edit: fn(edit State)) -> Text? {
+// Quarter 50 is staffed too, but closed.
+fn broken_rule(user_id: Str, make_edit: fn(edit State), at: Moment = now) -> Text? {
   var before = State {}
   for office in ["tartu", "narva"] { before.offices.put(office, Office { name: "An office" }) }
   before.counters.put("1", Counter { office: "tartu", name: "1" })
@@ -32,9 +37,12 @@ fn broken_rule(user_id: Str, make_edit: fn(edit State)) -> Text? {
   before.history.record(chain, "1", before.schedule.move("ann", place(42), now, chain))
   before.schedule.publish("1", 43, 44)
   for citizen in ["ann", "bo"] { before.households.put(citizen, names(citizen, ["Mari"])) }
+  _ = before.schedule.open(place(50), chain)
+  before.schedule.set_closed(("1", 50), true, chain)
+  before.closures.put("flood", flood(50, 52))
 
   var after = copy before
-  var tx = saved_state.fake_tx(user_id, now, if user_id == "clerk" { clerk_role } else { 0 })
+  var tx = saved_state.fake_tx(user_id, at, if user_id == "clerk" { clerk_role } else { 0 })
   make_edit(edit after)
   saved_state.run_rules(before, after, edit tx)
   tx.broken_rule.map(rule => "{rule.text()}")
@@ -42,14 +50,13 @@ fn broken_rule(user_id: Str, make_edit: fn(edit State)) -> Text? {
 
 test "only clerks manage the offices" {
   rule = "only clerks manage the offices"
-  closure = Closure { office: "tartu", counter: none, start: 1, end: 2, reason: "Flood" }
   expect broken_rule("ann", state => state.offices.put("tartu", Office { name: "Tartu" })) == rule
   expect broken_rule("ann", state => state.counters.put("2", Counter {
     office: "tartu",
     name: "2",
   })) == rule
 
-  expect broken_rule("ann", state => state.closures.put("1", closure)) == rule
+  expect broken_rule("ann", state => state.closures.put("1", flood(1, 2))) == rule
   expect broken_rule("ann", state => state.schedule.set_closed(("1", 40), true, chain)) == rule
   expect broken_rule("ann", state => { _ = state.schedule.open(place(39), chain) }) == rule
   expect broken_rule("", state => { _ = state.schedule.forget(("1", 40), now) }) == rule
@@ -221,4 +228,33 @@ test "nobody is moved on the strength of an office or a day that isn't the slot'
     expect not state.schedule.can_move("ann", Place { ..place(40), day: time.date(now + 24h) }, now)
     expect state.schedule.can_move("ann", place(40), now)
   })
+}
+
+const marks_rule = "a slot is closed just while a closure covers it"
+
+test "a closure marks all of its slots, and no others" {
+  counter: Text? = each(none, "1")
+  marked: List<Quarter> = each([41, 42], [41], [42], [40, 41, 42])
+  expect broken_rule("clerk", state => {
+    state.closures.put("1", flood(41, 43, counter))
+    for quarter in marked { state.schedule.set_closed(("1", quarter), true, chain) }
+  }) == if marked == [41, 42] { none } else { marks_rule }
+}
+
+test "a mark doesn't come or go without its closure" {
+  expect broken_rule("clerk", state => state.schedule.set_closed(("1", 42), true, chain))
+    == marks_rule
+  expect broken_rule("clerk", state => state.schedule.set_closed(("1", 50), false, chain))
+    == marks_rule
+  expect broken_rule("clerk", state => state.closures.remove("flood")) == marks_rule
+  expect broken_rule("clerk", state => state.closures.put("flood", flood(51, 52))) == marks_rule
+  expect broken_rule("clerk", state => { _ = state.schedule.open(place(51), chain) }) == marks_rule
+}
+
+test "lifting a closure reopens the time that hasn't ended, and only that" {
+  (quarter, reopens) = (each(50, 51), each(true, false))
+  expect broken_rule("clerk", at: calendar.start_of(quarter), state => {
+    state.closures.remove("flood")
+    state.schedule.set_closed(("1", 50), not reopens, chain)
+  }) == if reopens == (quarter == 50) { none } else { marks_rule }
 }
