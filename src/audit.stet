@@ -1,8 +1,9 @@
 // Checks the matching's work for `State.rules`. One change may make many moves, and a rule only
 // sees its start and its end, so these go through the moves that it recorded.
 import ./appointment { Place }
+import ./gap { Gap }
 import ./history { Chain, Move }
-import ./schedule { Schedule }
+import ./schedule { Schedule, SlotKey }
 
 // Makes the recorded moves again. Returns none if a record isn't of a move that could be made then.
 fn replay(before: Schedule, moves: [(Chain, Move)], now: Moment) -> Schedule? {
@@ -33,4 +34,37 @@ pub fn is_true_record(
 
 fn place_of(schedule: Schedule, citizen: Str) -> Place? {
   schedule.appointments.get(citizen)?.place
+}
+
+// Whether the time that has become public is of no use to any request, even with the public time
+// around it.
+pub fn is_public_time_unwanted(before: Schedule, after: Schedule, now: Moment) -> Bool {
+  for office, gaps in newly_public(before, after).group_by(gap => gap.place.office) {
+    for row in after.appointments.all_by(it => it.line).under(office) {
+      if gaps.any(gap => gap.earliest_for(after, row.key(), row.value(), now) is not none) {
+        return false
+      }
+    }
+  }
+
+  true
+}
+
+fn newly_public(before: Schedule, after: Schedule) -> List<Gap> {
+  var gaps = List<Gap>(), covered = Set<SlotKey>()
+  _ = after.slots.all_changes(before.slots, (key, was, saved) => {
+    was_public = was is some(earlier) and earlier.is_vacant(:by_hand)
+    if saved is some(slot)
+        and slot.is_vacant(:by_hand)
+        and not was_public
+        and not covered.has(key) {
+      gap = Gap.around(after, slot.place(key), :by_hand)
+      for quarter in gap.place.start..gap.end { covered.add((key.0, quarter)) }
+      gaps.push(gap)
+    }
+
+    true
+  })
+
+  gaps
 }

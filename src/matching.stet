@@ -1,19 +1,15 @@
 // Decides who gets the time that has opened, one move at a time.
 import ./appointment { Appointment, Place }
-import ./calendar { Quarter }
+import ./gap { Gap }
 import ./history { Chain, Move }
 import ./schedule { Schedule }
-
-// A run of unbooked time at one counter, from `place` up to `end`. It's offered as a whole, so that
-// a household can't take a part that someone ahead of it would have fitted.
-data Gap { place: Place, end: Quarter }
 
 // Does one piece of the matching that's waiting, and returns any move that it made. Held time goes
 // first, so that a new request can't take free time which someone ahead of it needs along with the
 // held time.
 pub fn step(edit schedule: Schedule, now: Moment) -> (Chain, Move)? {
   match schedule.earliest_held() {
-    some((held, chain)) => offer(edit schedule, gap_around(schedule, held), chain, now)
+    some((held, chain)) => offer(edit schedule, Gap.around(schedule, held, :by_request), chain, now)
     none => try_next_request(edit schedule, now)
   }
 }
@@ -37,45 +33,12 @@ fn try_next_request(edit schedule: Schedule, now: Moment) -> (Chain, Move)? {
   (chain, schedule.move(citizen, place, now, chain))
 }
 
-// Counters close before midnight, so a gap is all on one day.
-fn gap_around(schedule: Schedule, held: Place) -> Gap {
-  var gap = Gap { place: held, end: held.start + 1 }
-  while schedule.is_vacant(held.counter, gap.place.start - 1) { gap.place.start -= 1 }
-  while schedule.is_vacant(held.counter, gap.end) { gap.end += 1 }
-  gap
-}
-
 // The citizen who has waited longest of those who fit the gap, their household's size, and where
 // they'd start.
 fn first_in_line(schedule: Schedule, gap: Gap, now: Moment) -> (Text, Int, Place)? {
   for row in schedule.appointments.all_by(it => it.line).under(gap.place.office) {
-    if earliest_in_gap(schedule, row.key(), row.value(), gap, now) is some(place) {
+    if gap.earliest_for(schedule, row.key(), row.value(), now) is some(place) {
       return (row.key(), row.value().size, place)
-    }
-  }
-
-  none
-}
-
-fn earliest_in_gap(
-  schedule: Schedule,
-  citizen: Str,
-  current: Appointment,
-  gap: Gap,
-  now: Moment,
-) -> Place? {
-  request = try current.request
-  (first, last) = current.start_limits(request.wants, now)
-  if last < gap.place.start - current.size or not request.wants.allows_day(gap.place.day) {
-    return none
-  }
-
-  // A household next to the gap can slide into it, and keep the rest of the time that it has.
-  overhang = if current.place.counter == gap.place.counter { current.size - 1 } else { 0 }
-  (leftmost, rightmost) = (gap.place.start - overhang, gap.end - current.size + overhang)
-  for start in max(first, leftmost)..=min(last, rightmost) {
-    if schedule.has_room(citizen, gap.place.counter, start, current.size, :by_request) {
-      return Place { ..gap.place, start }
     }
   }
 

@@ -2,6 +2,7 @@
 // Events also arrive in the middle of chains.
 import random
 import ./appointment { StandingRequest }
+import ./audit
 import ./history { Origin }
 import ./model { Cell, date_of, Model, Party, random_preferences }
 
@@ -24,14 +25,34 @@ data World {
   moves: Int = 0,
 }
 
-fn World.check_step(edit self) {
-  if step(edit @schedule, Moment.from_seconds(@model.minute * 60)) is some((_, move)) {
+fn World.now(self) -> Moment { Moment.from_seconds(@model.minute * 60) }
+
+fn World.check_step(edit self) -> (Chain, Move)? {
+  made = step(edit @schedule, @now())
+  if made is some((_, move)) {
     @model.move(move.citizen, cell_at(move.from), cell_at(move.to))
     @moves += 1
   }
 
   for cell in @listed() { expect @public.has(cell) or not @model.is_wanted(cell) }
   @public = @listed()
+  made
+}
+
+// Takes as many steps as one change might. If the audit refused those, the matching would be stuck.
+fn World.check_change(
+  edit self,
+  edit rng: random.Rng,
+  take_step: fn(edit World) -> (Chain, Move)?,
+) {
+  before = copy @schedule
+  var moves = List<(Chain, Move)>()
+  for _ in 0..[0, 0, 0, 0, 1, 1, 3, 50, 50][rng.below(9)] {
+    if @schedule.needs_matching() and take_step(edit self) is some(made) { moves.push(made) }
+  }
+
+  expect audit.is_true_record(before, @schedule, moves, "", @now())
+  expect audit.is_public_time_unwanted(before, @schedule, @now())
 }
 
 fn World.listed(self) -> List<Cell> {
@@ -108,10 +129,7 @@ fn play(seed: u32) -> Int {
   var world = World {}, rng = random.new(seed)
   for turn in 0..500 {
     world.play_event(edit rng, turn)
-    for _ in 0..[0, 0, 1, 50][rng.below(4)] {
-      if world.schedule.needs_matching() { world.check_step() }
-    }
-
+    world.check_change(edit rng, (edit same) => same.check_step())
     world.check_state()
   }
 
@@ -126,3 +144,21 @@ test "each move is preferred and fair, and nothing that a request could use beco
 }
 
 test "the random events do lead to moves" { expect play(1) + play(2) + play(3) >= 30 }
+
+// A request that was tried may then have notice enough for public time that it didn't take, so the
+// model can't judge these moves.
+test "the audit accepts the matching's work even if the clock is set back" (seed: u32) {
+  set_time_limit(120s)
+  var world = World {}, rng = random.new(seed)
+  for turn in 0..500 {
+    world.play_event(edit rng, turn)
+    if rng.below(10) == 0 { world.model.minute = 60 * rng.below(48) }
+    world.check_change(edit rng, (edit same) => {
+      (chain, move) = try step(edit same.schedule, same.now())
+      same.model.parties[move.citizen].first = cell_at(move.to)
+      (chain, move)
+    })
+
+    world.public = world.listed()
+  }
+}

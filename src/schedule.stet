@@ -120,13 +120,16 @@ pub fn Schedule.has_room(
   true
 }
 
-fn Slot.is_free_for(self, citizen: Str, way: Way) -> Bool {
-  if @is_closed { return false }
-  match @use {
+pub fn Slot.is_vacant(self, way: Way) -> Bool {
+  not @is_closed and match @use {
     :held(_) => way == :by_request
     :public => true
-    :booked(holder) => holder == citizen
+    :booked(_) => false
   }
+}
+
+fn Slot.is_free_for(self, citizen: Str, way: Way) -> Bool {
+  if @use is :booked(holder) { holder == citizen and not @is_closed } else { @is_vacant(way) }
 }
 
 // Gives the citizen this appointment, in place of any that they had.
@@ -229,8 +232,8 @@ fn Schedule.set_use(edit self, booked: Appointment, use: Use) {
   }
 }
 
-pub fn Schedule.is_vacant(self, counter: Str, quarter: Quarter) -> Bool {
-  @slots.get((counter, quarter)) is some(slot) and not slot.is_closed and slot.use is not :booked(_)
+pub fn Schedule.is_vacant(self, counter: Str, quarter: Quarter, way: Way) -> Bool {
+  @slots.get((counter, quarter)) is some(slot) and slot.is_vacant(way)
 }
 
 pub fn Schedule.earliest_held(self) -> (Place, Chain)? {

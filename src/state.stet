@@ -131,6 +131,10 @@ pub State is saved_state.Stored {
       "the record has each automatic move, and nothing else",
       audit.is_true_record(before.schedule, schedule, moves, tx.user_id, tx.now),
     )
+    tx.guard_rule(
+      "time becomes public only if no request could use it",
+      audit.is_public_time_unwanted(before.schedule, schedule, tx.now),
+    )
     tx.guard_rule("the record of moves never changes", record_only_grows(before.history, history))
     tx.guard_rule(
       "a name is saved for each person with an appointment, and no others",

@@ -25,7 +25,7 @@ fn flood(start: Quarter, end: Quarter, counter: Text? = none) -> Closure {
 
 // Returns the name of the rule that stops `user_id` from making this edit.
 // Quarters 40 to 44 are staffed. Ann has 42 and would like an earlier one, and Bo has 44.
-// Quarter 50 is staffed too, but closed.
+// Quarters 30, 46 and 50 are staffed too, but 30 and 46 are held, and 50 is closed.
 fn broken_rule(user_id: Str, make_edit: fn(edit State), at: Moment = now) -> Text? {
   var before = State {}
   for office in ["tartu", "narva"] { before.offices.put(office, Office { name: "An office" }) }
@@ -37,7 +37,7 @@ fn broken_rule(user_id: Str, make_edit: fn(edit State), at: Moment = now) -> Tex
   before.history.record(chain, "1", before.schedule.move("ann", place(42), now, chain))
   before.schedule.publish("1", 43, 44)
   for citizen in ["ann", "bo"] { before.households.put(citizen, names(citizen, ["Mari"])) }
-  _ = before.schedule.open(place(50), chain)
+  for start in [30, 46, 50] { _ = before.schedule.open(place(start), chain) }
   before.schedule.set_closed(("1", 50), true, chain)
   before.closures.put("flood", flood(50, 52))
 
@@ -257,4 +257,16 @@ test "lifting a closure reopens the time that hasn't ended, and only that" {
     state.closures.remove("flood")
     state.schedule.set_closed(("1", 50), not reopens, chain)
   }) == if reopens == (quarter == 50) { none } else { marks_rule }
+}
+
+test "time that a request could use can't be made public" {
+  rule = "time becomes public only if no request could use it"
+  expect broken_rule("", state => state.schedule.publish("1", 46, 47)) is none
+  expect broken_rule("", state => state.schedule.publish("1", 30, 31)) == rule
+  expect broken_rule("", at: calendar.start_of(30), state => state.schedule.publish("1", 30, 31))
+    is none
+  expect broken_rule("clerk", state => {
+    _ = state.schedule.open(place(20), chain)
+    state.schedule.publish("1", 20, 21)
+  }) == rule
 }
