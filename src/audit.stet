@@ -1,34 +1,49 @@
 // Checks the matching's work for `State.rules`. One change may make many moves, and a rule only
 // sees its start and its end, so these go through the moves that it recorded.
-import ./appointment { Place }
+import ./appointment { Appointment, Place }
 import ./gap { Gap }
 import ./history { Chain, Move }
 import ./schedule { Schedule, SlotKey }
 
-// Makes the recorded moves again. Returns none if a record isn't of a move that could be made then.
-fn replay(before: Schedule, moves: [(Chain, Move)], now: Moment) -> Schedule? {
-  var schedule = copy before
+// One recorded move, with the schedule as it stood just before it and the gap that it went into.
+data Turn { schedule: Schedule, citizen: Text, ticket: Text, gap: Gap, was_held: Bool }
+
+// The schedule after a change's recorded moves, and nothing else that the change did.
+pub type Replay { schedule: Schedule, turns: List<Turn> = [] }
+
+// Returns none if a record isn't of a move that could be made at that point.
+pub fn replay(before: Schedule, moves: [(Chain, Move)], now: Moment) -> Replay? {
+  var replayed = Replay { schedule: copy before }
   for (chain, move) in moves {
-    if not schedule.can_move(move.citizen, move.to, now) { return none }
-    if schedule.move(move.citizen, move.to, now, chain) != move { return none }
+    if not replayed.schedule.can_move(move.citizen, move.to, now) { return none }
+    replayed.turns.push(turn_of(replayed.schedule, move))
+    if replayed.schedule.move(move.citizen, move.to, now, chain) != move { return none }
   }
 
-  schedule
+  replayed
+}
+
+fn turn_of(schedule: Schedule, move: Move) -> Turn {
+  current = schedule.appointments.get(move.citizen) else panic("only an appointment can move")
+  request = current.request else panic("only a request can move it")
+
+  // A household that slides to a later time starts in its own.
+  var vacant = move.to
+  if not schedule.is_vacant(vacant.counter, vacant.start, :by_request) {
+    vacant.start = current.end()
+  }
+
+  gap = Gap.around(schedule, vacant, :by_request)
+  was_held = schedule.chain_in(gap.place.counter, gap.place.start, gap.end) is not none
+  Turn { schedule: copy schedule, citizen: move.citizen, ticket: request.ticket, gap, was_held }
 }
 
 // Whether the records lead everyone from where they were to where they are. What `user` does to
 // their own appointment needs no record.
-pub fn is_true_record(
-  before: Schedule,
-  after: Schedule,
-  moves: [(Chain, Move)],
-  user: Str,
-  now: Moment,
-) -> Bool {
-  replayed = replay(before, moves, now) else return false
-  moves.all(((_, move)) => place_of(replayed, move.citizen) == place_of(after, move.citizen))
+pub fn Replay.is_true_record(self, before: Schedule, after: Schedule, user: Str) -> Bool {
+  @turns.all(turn => place_of(@schedule, turn.citizen) == place_of(after, turn.citizen))
     and after.appointments.all_changes(before.appointments, (citizen, _, current) => {
-      citizen == user or current is none or current?.place == place_of(replayed, citizen)
+      citizen == user or current is none or current?.place == place_of(@schedule, citizen)
     })
 }
 
@@ -36,12 +51,49 @@ fn place_of(schedule: Schedule, citizen: Str) -> Place? {
   schedule.appointments.get(citizen)?.place
 }
 
+// Whether no move went into a gap that someone who had waited longer could have used. Reading the
+// line is what takes the time, so it's read once for all of an office's moves.
+pub fn Replay.is_fair(self, now: Moment) -> Bool {
+  moved = Set.of(@turns.map(turn => turn.citizen))
+  for office, turns in @turns.group_by(turn => turn.gap.place.office) {
+    last = turns.map(turn => turn.ticket).max() else panic("no group is empty")
+    for row in @schedule.appointments.all_by(it => it.line).under(office).before((office, last)) {
+      (citizen, current) = (row.key(), row.value())
+      is_passed_over = if moved.has(citizen) {
+        turns.any(
+          turn => turn.passes_over(
+            citizen,
+            turn.schedule.appointments.get(citizen) else panic("a move keeps it"),
+            now,
+          )
+        )
+      } else {
+        turns.any(turn => turn.passes_over(citizen, current, now))
+      }
+
+      if is_passed_over { return false }
+    }
+  }
+
+  true
+}
+
+// Public time isn't offered again to a request that has been tried. It could only want some if the
+// clock had been set back, and that mustn't stop the matching.
+fn Turn.passes_over(self, citizen: Str, current: Appointment, now: Moment) -> Bool {
+  current.request is some(request)
+    and request.ticket < @ticket
+    and (@was_held or request.untried is not none)
+    and @gap.earliest_for(@schedule, citizen, current, now) is not none
+}
+
 // Whether the time that has become public is of no use to any request, even with the public time
 // around it.
 pub fn is_public_time_unwanted(before: Schedule, after: Schedule, now: Moment) -> Bool {
   for office, gaps in newly_public(before, after).group_by(gap => gap.place.office) {
     for row in after.appointments.all_by(it => it.line).under(office) {
-      if gaps.any(gap => gap.earliest_for(after, row.key(), row.value(), now) is not none) {
+      (citizen, current) = (row.key(), row.value())
+      if gaps.any(gap => gap.earliest_for(after, citizen, current, now) is not none) {
         return false
       }
     }

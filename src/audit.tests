@@ -36,6 +36,16 @@ fn may_publish(before: Schedule, start: Int, end: Int) -> Bool {
   is_public_time_unwanted(before, after, now)
 }
 
+// Each move is a citizen, and where they start at counter 1.
+fn is_fair(before: Schedule, moves: [(Str, Int)]) -> Bool {
+  var after = copy before, made = List<(Chain, Move)>()
+  for (citizen, start) in moves {
+    made.push((chain, after.move(citizen, place(start), now, chain)))
+  }
+
+  (replay(before, made, now) else panic("they were made")).is_fair(now)
+}
+
 test "time that a household could use can't be made public a piece at a time" {
   var schedule = Schedule()
   schedule.seat("ann", place(40, "2"), 3)
@@ -59,4 +69,38 @@ test "the last request in a long line counts too" {
   expect may_publish(schedule, 10, 11)
   schedule.seat("bo", place(40), 1)
   expect not may_publish(schedule, 10, 11)
+  schedule.seat("kai", place(41), 1)
+  expect is_fair(schedule, [("bo", 10)]) and not is_fair(schedule, [("kai", 10)])
+}
+
+test "a household isn't passed over by someone who takes a part of its gap" {
+  var schedule = Schedule()
+  size = each(2, 3)
+  schedule.seat("ann", place(40, "2"), size)
+  schedule.seat("bo", place(50), 1)
+  schedule.hold(10, 12)
+  expect is_fair(schedule, [("bo", each(10, 11))]) == (size == 3)
+}
+
+test "each move in a change is judged by where everyone was at that point" {
+  var schedule = Schedule()
+  for i, citizen in ["ann", "bo", "kai"] { schedule.seat(citizen, place(40 + 2 * i), 1) }
+  schedule.hold(10, 11)
+  schedule.hold(20, 21)
+  expect is_fair(schedule, [("ann", 10), ("bo", 20), ("kai", 40)])
+  expect not is_fair(schedule, [("bo", 20), ("ann", 10)])
+  expect not is_fair(schedule, [("ann", 20), ("bo", 10)])
+  expect not is_fair(schedule, [("ann", 10), ("kai", 40), ("bo", 20)])
+}
+
+test "new requests take public time in the order of the line" {
+  var schedule = Schedule()
+  schedule.hold(10, 11)
+  schedule.publish("1", 10, 11)
+  for i, citizen in ["ann", "bo"] {
+    schedule.seat(citizen, place(40 + 2 * i), 1)
+    schedule.set_untried(citizen, chain)
+  }
+
+  expect is_fair(schedule, [("ann", 10)]) and not is_fair(schedule, [("bo", 10)])
 }

@@ -51,7 +51,8 @@ fn World.check_change(
     if @schedule.needs_matching() and take_step(edit self) is some(made) { moves.push(made) }
   }
 
-  expect audit.is_true_record(before, @schedule, moves, "", @now())
+  replayed = audit.replay(before, moves, @now()) else panic("a move can't be made again")
+  expect replayed.is_true_record(before, @schedule, "") and replayed.is_fair(@now())
   expect audit.is_public_time_unwanted(before, @schedule, @now())
 }
 

@@ -108,7 +108,7 @@ pub State is saved_state.Stored {
     // A new table won't compile until it's listed here.
     State { schedule, history, offices: _, counters: _, closures: _, households: _, wake_up: _ } =
       after
-    moves = history.moves_since(before.history)
+    replayed = audit.replay(before.schedule, history.moves_since(before.history), tx.now)
 
     tx.guard_rule("only clerks manage the offices", only_clerks_manage(before, after, tx))
     tx.guard_rule(
@@ -129,7 +129,11 @@ pub State is saved_state.Stored {
     )
     tx.guard_rule(
       "the record has each automatic move, and nothing else",
-      audit.is_true_record(before.schedule, schedule, moves, tx.user_id, tx.now),
+      replayed is some(moves) and moves.is_true_record(before.schedule, schedule, tx.user_id),
+    )
+    tx.guard_rule(
+      "time goes to whoever has waited longest of those that it fits",
+      replayed is some(moves) and moves.is_fair(tx.now),
     )
     tx.guard_rule(
       "time becomes public only if no request could use it",

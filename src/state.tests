@@ -24,8 +24,9 @@ fn flood(start: Quarter, end: Quarter, counter: Text? = none) -> Closure {
 }
 
 // Returns the name of the rule that stops `user_id` from making this edit.
-// Quarters 40 to 44 are staffed. Ann has 42 and would like an earlier one, and Bo has 44.
-// Quarters 30, 46 and 50 are staffed too, but 30 and 46 are held, and 50 is closed.
+// Quarters 40 to 44 are staffed. Ann has 42 and would like an earlier one, Bo has 44 and no
+// request, and Liis has 47 and is behind Ann in the line.
+// Quarters 30, 46 and 48 are held, and 50 is closed.
 fn broken_rule(user_id: Str, make_edit: fn(edit State), at: Moment = now) -> Text? {
   var before = State {}
   for office in ["tartu", "narva"] { before.offices.put(office, Office { name: "An office" }) }
@@ -36,8 +37,15 @@ fn broken_rule(user_id: Str, make_edit: fn(edit State), at: Moment = now) -> Tex
   before.schedule.book("ann", Appointment { place: place(43), size: 1, request }, chain)
   before.history.record(chain, "1", before.schedule.move("ann", place(42), now, chain))
   before.schedule.publish("1", 43, 44)
-  for citizen in ["ann", "bo"] { before.households.put(citizen, names(citizen, ["Mari"])) }
-  for start in [30, 46, 50] { _ = before.schedule.open(place(start), chain) }
+  _ = before.schedule.open(place(47), chain)
+  before.schedule.publish("1", 47, 48)
+  before.schedule.book(
+    "liis",
+    Appointment { place: place(47), size: 1, request: StandingRequest { ..request, ticket: "55" } },
+    chain,
+  )
+  for citizen in ["ann", "bo", "liis"] { before.households.put(citizen, names(citizen, ["Mari"])) }
+  for start in [30, 46, 48, 50] { _ = before.schedule.open(place(start), chain) }
   before.schedule.set_closed(("1", 50), true, chain)
   before.closures.put("flood", flood(50, 52))
 
@@ -261,7 +269,7 @@ test "lifting a closure reopens the time that hasn't ended, and only that" {
 
 test "time that a request could use can't be made public" {
   rule = "time becomes public only if no request could use it"
-  expect broken_rule("", state => state.schedule.publish("1", 46, 47)) is none
+  expect broken_rule("", state => state.schedule.publish("1", 48, 49)) is none
   expect broken_rule("", state => state.schedule.publish("1", 30, 31)) == rule
   expect broken_rule("", at: calendar.start_of(30), state => state.schedule.publish("1", 30, 31))
     is none
@@ -269,4 +277,16 @@ test "time that a request could use can't be made public" {
     _ = state.schedule.open(place(20), chain)
     state.schedule.publish("1", 20, 21)
   }) == rule
+}
+
+test "nobody is moved into time that someone ahead of them could use" {
+  (start, is_fair) = each((30, false), (46, true))
+  expect broken_rule("", state => {
+    state.history.record(chain, "2", state.schedule.move("liis", place(start), now, chain))
+  })
+    == if is_fair {
+      none
+    } else {
+      "time goes to whoever has waited longest of those that it fits"
+    }
 }
