@@ -3,7 +3,7 @@
 import ./appointment { Appointment, Place }
 import ./gap { Gap }
 import ./history { Chain, Move }
-import ./schedule { Schedule, SlotKey }
+import ./schedule { Schedule, SlotChange, SlotKey }
 
 // One recorded move, with the schedule as it stood just before it and the gap that it went into.
 data Turn { schedule: Schedule, citizen: Text, ticket: Text, gap: Gap, was_held: Bool }
@@ -89,8 +89,8 @@ fn Turn.passes_over(self, citizen: Str, current: Appointment, now: Moment) -> Bo
 
 // Whether the time that has become public is of no use to any request, even with the public time
 // around it.
-pub fn is_public_time_unwanted(before: Schedule, after: Schedule, now: Moment) -> Bool {
-  for office, gaps in newly_public(before, after).group_by(gap => gap.place.office) {
+pub fn is_public_time_unwanted(after: Schedule, slots: [SlotChange], now: Moment) -> Bool {
+  for office, gaps in newly_public(after, slots).group_by(gap => gap.place.office) {
     for row in after.appointments.all_by(it => it.line).under(office) {
       (citizen, current) = (row.key(), row.value())
       if gaps.any(gap => gap.earliest_for(after, citizen, current, now) is not none) {
@@ -102,9 +102,9 @@ pub fn is_public_time_unwanted(before: Schedule, after: Schedule, now: Moment) -
   true
 }
 
-fn newly_public(before: Schedule, after: Schedule) -> List<Gap> {
+fn newly_public(after: Schedule, slots: [SlotChange]) -> List<Gap> {
   var gaps = List<Gap>(), covered = Set<SlotKey>()
-  _ = after.slots.all_changes(before.slots, (key, was, saved) => {
+  for SlotChange { key, was, saved } in slots {
     was_public = was is some(earlier) and earlier.is_vacant(:by_hand)
     if saved is some(slot)
         and slot.is_vacant(:by_hand)
@@ -114,9 +114,7 @@ fn newly_public(before: Schedule, after: Schedule) -> List<Gap> {
       for quarter in gap.place.start..gap.end { covered.add((key.0, quarter)) }
       gaps.push(gap)
     }
-
-    true
-  })
+  }
 
   gaps
 }

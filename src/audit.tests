@@ -33,7 +33,7 @@ fn Schedule.seat(edit self, citizen: Str, first: Place, size: Int) {
 fn may_publish(before: Schedule, start: Int, end: Int) -> Bool {
   var after = copy before
   after.publish("1", start, end)
-  is_public_time_unwanted(before, after, now)
+  is_public_time_unwanted(after, after.slots_changed_since(before), now)
 }
 
 // Each move is a citizen, and where they start at counter 1.

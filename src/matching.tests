@@ -53,7 +53,7 @@ fn World.check_change(
 
   replayed = audit.replay(before, moves, @now()) else panic("a move can't be made again")
   expect replayed.is_true_record(before, @schedule, "") and replayed.is_fair(@now())
-  expect audit.is_public_time_unwanted(before, @schedule, @now())
+  expect audit.is_public_time_unwanted(@schedule, @schedule.slots_changed_since(before), @now())
 }
 
 fn World.listed(self) -> List<Cell> {

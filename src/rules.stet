@@ -3,15 +3,15 @@
 // for.
 part of state
 
-fn only_clerks_manage(before: State, after: State, tx: Tx) -> Bool {
+fn only_clerks_manage(before: State, after: State, slots: [SlotChange], tx: Tx) -> Bool {
   (is_clerk, present) = (tx.role >= clerk_role, calendar.quarter_at(tx.now))
   after.offices.all_changes(before.offices, (_, _, _) => is_clerk)
     and after.counters.all_changes(before.counters, (_, _, _) => is_clerk)
     and after.closures.all_changes(before.closures, (_, was, closure) => {
       is_clerk or (closure is none and was is some(ended) and ended.end <= present)
     })
-    and after.schedule.slots.all_changes(before.schedule.slots, (key, was, slot) => {
-      is_clerk or was?.is_closed == slot?.is_closed or (slot is none and key.1 < present)
+    and slots.all((SlotChange { key, was, saved }) => {
+      is_clerk or was?.is_closed == saved?.is_closed or (saved is none and key.1 < present)
     })
 }
 
@@ -75,14 +75,14 @@ fn State.has_right_names(self, citizen: Str) -> Bool {
 }
 
 // A request is compared with a slot's office and day, so those have to be right, and stay right.
-fn places_are_real(before: State, after: State) -> Bool {
+fn places_are_real(before: State, after: State, slots: [SlotChange]) -> Bool {
   after.offices.all_changes(before.offices, (_, _, office) => office is not none)
     and after.counters.all_changes(before.counters, (_, was, counter) => {
       counter is some(kept)
         and after.offices.has(kept.office)
         and (was?.office else kept.office) == kept.office
     })
-    and after.schedule.slots.all_changes(before.schedule.slots, (key, was, saved) => {
+    and slots.all((SlotChange { key, was, saved }) => {
       slot = saved else return true
       (was?.office == slot.office and was?.day == slot.day) or after.is_real(slot.place(key))
     })
@@ -96,7 +96,7 @@ fn State.is_real(self, place: Place) -> Bool {
 }
 
 // Time that has ended keeps the mark that it had.
-fn marks_follow_closures(before: State, after: State, now: Moment) -> Bool {
+fn marks_follow_closures(before: State, after: State, slots: [SlotChange], now: Moment) -> Bool {
   present = calendar.quarter_at(now)
   var affected = List<(SlotKey, Slot)>()
   _ = after.closures.all_changes(before.closures, (_, was, closure) => {
@@ -105,10 +105,9 @@ fn marks_follow_closures(before: State, after: State, now: Moment) -> Bool {
     true
   })
 
-  _ = after.schedule.slots.all_changes(before.schedule.slots, (key, was, saved) => {
+  for SlotChange { key, was, saved } in slots {
     if saved is some(slot) and was?.is_closed != slot.is_closed { affected.push((key, slot)) }
-    true
-  })
+  }
 
   var closures = Map<Text, List<Closure>>()  // by office
   for ((counter, quarter), slot) in affected {

@@ -74,6 +74,20 @@ pub Schedule is store.Tables
 
 pub fn Schedule.new() -> Schedule { Schedule {} }
 
+// A slot before and after a change, which is none if it wasn't there.
+pub data SlotChange { key: SlotKey, was: Slot?, saved: Slot? }
+
+// `before` is the schedule as this change began.
+pub fn Schedule.slots_changed_since(self, before: Schedule) -> List<SlotChange> {
+  var changes = List<SlotChange>()
+  _ = @slots.all_changes(before.slots, (key, was, saved) => {
+    changes.push(SlotChange { key, was, saved })
+    true
+  })
+
+  changes
+}
+
 // Adds a slot, and returns false if there's one already.
 pub fn Schedule.open(edit self, place: Place, chain: Chain) -> Bool {
   claim if (old self).is_valid() { @is_valid() }

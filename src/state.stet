@@ -8,7 +8,7 @@ import ./appointment { Appointment, max_household, Place, StandingRequest }
 import ./audit
 import ./calendar { Quarter }
 import ./history { Cause, Chain, History, Origin }
-import ./schedule { Schedule, Slot, SlotKey }
+import ./schedule { Schedule, Slot, SlotChange, SlotKey }
 
 // A citizen's role is 0. A higher role includes the lower ones.
 pub const clerk_role = 1
@@ -108,9 +108,10 @@ pub State is saved_state.Stored {
     // A new table won't compile until it's listed here.
     State { schedule, history, offices: _, counters: _, closures: _, households: _, wake_up: _ } =
       after
+    slots = schedule.slots_changed_since(before.schedule)
     replayed = audit.replay(before.schedule, history.moves_since(before.history), tx.now)
 
-    tx.guard_rule("only clerks manage the offices", only_clerks_manage(before, after, tx))
+    tx.guard_rule("only clerks manage the offices", only_clerks_manage(before, after, slots, tx))
     tx.guard_rule(
       "a citizen changes only their own household",
       only_own_household(before, after, tx),
@@ -137,7 +138,7 @@ pub State is saved_state.Stored {
     )
     tx.guard_rule(
       "time becomes public only if no request could use it",
-      audit.is_public_time_unwanted(before.schedule, schedule, tx.now),
+      audit.is_public_time_unwanted(schedule, slots, tx.now),
     )
     tx.guard_rule("the record of moves never changes", record_only_grows(before.history, history))
     tx.guard_rule(
@@ -146,11 +147,11 @@ pub State is saved_state.Stored {
     )
     tx.guard_rule(
       "each slot has its counter's office and its own day",
-      places_are_real(before, after),
+      places_are_real(before, after, slots),
     )
     tx.guard_rule(
       "a slot is closed just while a closure covers it",
-      marks_follow_closures(before, after, tx.now),
+      marks_follow_closures(before, after, slots, tx.now),
     )
 
     if not tx.skips_proof {
