@@ -51,8 +51,28 @@ pub type Schedule {
     store.Table(),
 }
 
-// Each appointment has its whole run of slots at one counter, and its citizen has no other slot.
+// Each appointment has its whole run of slots at one counter, and its citizen has no other slot. It
+// has the office and the day of its first slot, and it's marked as closed just if one of them is.
 pub spec fn Schedule.is_valid(self) -> Bool {
+  @has_whole_runs() and every citizen: Text {
+    if @appointments.row(citizen) is some(current) { @agrees_with_slots(current) }
+  }
+}
+
+spec fn Schedule.agrees_with_slots(self, booked: Appointment) -> Bool {
+  @slots.row((booked.place.counter, booked.place.start)) is some(first)
+    and first.office == booked.place.office
+    and first.day == booked.place.day
+    and booked.is_closed == any quarter: Quarter {
+      covers(booked, booked.place.counter, quarter) and @is_closed_at(booked.place.counter, quarter)
+    }
+}
+
+spec fn Schedule.is_closed_at(self, counter: Text, quarter: Quarter) -> Bool {
+  @slots.row((counter, quarter)) is some(slot) and slot.is_closed
+}
+
+spec fn Schedule.has_whole_runs(self) -> Bool {
   every citizen: Text {
     every counter: Text {
       every quarter: Quarter {
@@ -149,7 +169,7 @@ fn Slot.is_free_for(self, citizen: Str, way: Way) -> Bool {
 // Gives the citizen this appointment, in place of any that they had.
 // allow(slow-guard): It checks one household's few slots.
 pub fn Schedule.book(edit self, citizen: Str, take booked: Appointment, chain: Chain) {
-  require @has_place(booked.place)
+  require @has_place(booked.place) and not booked.is_closed
   require @has_room(citizen, booked.place.counter, booked.place.start, booked.size, :by_hand)
   claim if (old self).is_valid() { @is_valid() }
 
@@ -182,12 +202,19 @@ pub fn Schedule.move(edit self, citizen: Str, place: Place, now: Moment, chain: 
     and result.to == place
   claim @appointments.differs_only_at(old @appointments, citizen)
 
+  // What the request preferred is the very slot that it gets.
+  claim (old @appointments).row(citizen) is some(before)
+    and @slots.row((place.counter, place.start)) is some(slot)
+    and slot.use == :booked(citizen)
+    and before.prefers(slot.place((place.counter, place.start)), now)
+
   was = @appointments.get(citizen) else panic("that's required")
   @replace(citizen, Appointment { ..was, place, is_closed: false }, chain)
   Move { citizen, people: was.size, from: was.place, to: place, at: now }
 }
 
 fn Schedule.replace(edit self, citizen: Str, take booked: Appointment, chain: Chain) {
+  proved require @has_place(booked.place) and not booked.is_closed
   proved require every quarter: Quarter {
     if covers(booked, booked.place.counter, quarter) {
       @slots.row((booked.place.counter, quarter)) is some(slot)
@@ -231,7 +258,8 @@ fn Schedule.set_use(edit self, booked: Appointment, use: Use) {
   claim every counter: Text {
     every quarter: Quarter {
       if covers(booked, counter, quarter) {
-        @slots.row((counter, quarter))?.use == use
+        (old @slots).row((counter, quarter)) is some(slot)
+          and @slots.row((counter, quarter)) == Slot { ..slot, use }
       } else {
         @slots.row((counter, quarter)) == (old @slots).row((counter, quarter))
       }
@@ -325,6 +353,18 @@ pub fn Schedule.forget(edit self, key: SlotKey, cutoff: Moment) -> Text? {
   current = @appointments.get(citizen) else panic("a booked slot has its appointment")
   if current.status(cutoff) != :past { return none }
   for quarter in current.place.start..current.end() {
+    invariant identical(@appointments, old @appointments)
+    invariant every counter: Text {
+      every other: Quarter {
+        @slots.row((counter, other))
+          == if covers(current, counter, other) and other < quarter {
+            none
+          } else {
+            (old @slots).row((counter, other))
+          }
+      }
+    }
+
     @slots.remove((current.place.counter, quarter))
   }
 
