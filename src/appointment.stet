@@ -79,7 +79,12 @@ pub fn Appointment.prefers(self, place: Place, now: Moment) -> Bool {
   first <= place.start <= last and wants.offices.has(place.office) and wants.allows_day(place.day)
 }
 
-spec fn was_asked_for(current: Appointment, wants: Preferences, place: Place, now: Moment) -> Bool {
+pub spec fn was_asked_for(
+  current: Appointment,
+  wants: Preferences,
+  place: Place,
+  now: Moment,
+) -> Bool {
   micros_ahead = place.start * 900_000_000 - now.micros()
   minutes_gained = 15 * (current.place.start - place.start)
   is_early_enough = minutes_gained > 0 and minutes_gained >= 60 * wants.min_gain_hours

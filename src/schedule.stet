@@ -36,10 +36,32 @@ pub data AppointmentIndexes {
 
 pub AppointmentIndexes is store.Indexes<Text, Appointment> {
   fn add_keys(edit self, _citizen: Text, current: Appointment) {
+    // A request is in the line of each office that it lists, under its ticket, and in no other.
+    claim every office: Text {
+      every ticket: Text {
+        @line.has((office, ticket))
+          == ((old @line).has((office, ticket))
+            or (current.request is some(request)
+              and request.ticket == ticket
+              and request.wants.offices.has(office)))
+      }
+    }
+
     @agenda.add((current.place.office, current.place.day, current.place.start))
     request = current.request else return
     @ticket.add_unique(request.ticket)
-    for office in request.wants.offices { @line.add((office, request.ticket)) }
+    for done, listed in request.wants.offices {
+      invariant every office: Text {
+        every ticket: Text {
+          @line.has((office, ticket))
+            == ((old @line).has((office, ticket))
+              or (request.ticket == ticket and request.wants.offices[..done].has(office)))
+        }
+      }
+
+      @line.add((listed, request.ticket))
+    }
+
     if request.untried is not none { @untried.add(request.ticket) }
   }
 }
