@@ -8,6 +8,9 @@ import ./schedule { Schedule }
 // first, so that a new request can't take free time which someone ahead of it needs along with the
 // held time.
 pub fn step(edit schedule: Schedule, now: Moment) -> (Chain, Move)? {
+  claim if (old schedule).is_valid() { schedule.is_valid() }
+  claim schedule.has_only_moved_as_asked(old schedule, now)
+
   match schedule.earliest_held() {
     some((held, chain)) => offer(edit schedule, Gap.around(schedule, held, :by_request), chain, now)
     none => try_next_request(edit schedule, now)

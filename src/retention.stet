@@ -11,6 +11,8 @@ pub fn add_jobs(edit router: http.Router<Text>) {
 }
 
 fn forget_the_past(edit state: State, edit tx: Tx) {
+  claim state.schedule.has_only_lost_the_past(old state.schedule, old tx.now - 24h)
+
   day_ago = tx.now - 24h
   cutoff = calendar.quarter_at(day_ago)
   for (id, closure) in state.closures.all().to_list() {

@@ -1,7 +1,7 @@
 // Each counter's time, and who has it. Only this module can edit that.
 import time { Date }
 import server/store
-import ./appointment { Appointment, HouseholdSize, Place, StandingRequest }
+import ./appointment { Appointment, HouseholdSize, Place, StandingRequest, was_asked_for }
 import ./calendar { Quarter }
 import ./history { Chain, Move }
 
@@ -112,6 +112,38 @@ spec fn covers(booked: Appointment, counter: Str, quarter: Quarter) -> Bool {
     and booked.place.start <= quarter < booked.place.start + booked.size
 }
 
+// Each appointment is as it was `before`, or at a place that its request asked for then.
+pub spec fn Schedule.has_only_moved_as_asked(self, before: Schedule, now: Moment) -> Bool {
+  every citizen: Text {
+    match (before.appointments.row(citizen), @appointments.row(citizen)) {
+      (some(was), some(current)) => is_as_asked(was, current, now)
+      (was, current) => was is none and current is none
+    }
+  }
+}
+
+spec fn is_as_asked(was: Appointment, current: Appointment, now: Moment) -> Bool {
+  current.size == was.size
+    and current.request?.wants == was.request?.wants
+    and current.request?.ticket == was.request?.ticket
+    and current.request?.since == was.request?.since
+    and ((current.place == was.place and current.is_closed == was.is_closed)
+      or (not current.is_closed
+        and was.request is some(request)
+        and was_asked_for(was, request.wants, current.place, now)))
+}
+
+// Each appointment is as it was `before`, unless it had taken place by `cutoff` and is gone.
+pub spec fn Schedule.has_only_lost_the_past(self, before: Schedule, cutoff: Moment) -> Bool {
+  every citizen: Text {
+    @appointments.row(citizen) == before.appointments.row(citizen)
+      or (@appointments.row(citizen) is none
+        and before.appointments.row(citizen) is some(was)
+        and not was.is_closed
+        and 900 * (was.place.start + was.size) <= cutoff.seconds())
+  }
+}
+
 pub Schedule is store.Tables
 
 pub fn Schedule.new() -> Schedule { Schedule {} }
@@ -217,6 +249,7 @@ pub fn Schedule.move(edit self, citizen: Str, place: Place, now: Moment, chain: 
   claim (old @appointments).row(citizen) is some(before)
     and @appointments.row(citizen) is some(after)
     and after.place == place
+    and not after.is_closed
     and after.size == before.size
     and after.request == before.request
     and result.citizen == citizen
@@ -366,6 +399,7 @@ fn Schedule.has_closed_slot(self, booked: Appointment) -> Bool {
 // had goes too, with all of its slots, and its citizen is returned.
 pub fn Schedule.forget(edit self, key: SlotKey, cutoff: Moment) -> Text? {
   claim if (old self).is_valid() { @is_valid() }
+  claim @has_only_lost_the_past(old self, cutoff)
 
   :booked(citizen) = (try @slots.get(key)).use else {
     @slots.remove(key)

@@ -112,18 +112,24 @@ pub State is saved_state.Stored {
     replayed = audit.replay(before.schedule, history.moves_since(before.history), tx.now)
 
     tx.guard_rule("only clerks manage the offices", only_clerks_manage(before, after, slots, tx))
-    tx.guard_rule(
+    kept_households = tx.keeps_rule(
       "a citizen changes only their own household",
       only_own_household(before, after, tx),
     )
-    tx.guard_rule(
+    proved require kept_households
+
+    kept_preferred = tx.keeps_rule(
       "others can only move an appointment to a time that its holder prefers",
       only_preferred_moves(before.schedule, schedule, tx),
     )
-    tx.guard_rule(
+    proved require kept_preferred
+
+    kept_requests = tx.keeps_rule(
       "only its citizen can leave, edit or withdraw a request",
       only_own_request(before.schedule, schedule, tx),
     )
+    proved require kept_requests
+
     tx.guard_rule(
       "a request joins the back of the line, and keeps its place",
       line_keeps_its_order(before.schedule, schedule, tx.now),

@@ -16,8 +16,15 @@ pub fn add_jobs(edit router: http.Router<Text>) {
 }
 
 fn match_requests(edit state: State, edit tx: Tx, key: Int) {
+  claim if (old state.schedule).is_valid() { state.schedule.is_valid() }
+  claim state.schedule.has_only_moved_as_asked(old state.schedule, old tx.now)
+
   deadline = Clock.monotonic() + max_time_per_change
   for _ in 0..max_steps_per_change {
+    invariant tx.now == old tx.now
+    invariant if (old state.schedule).is_valid() { state.schedule.is_valid() }
+    invariant state.schedule.has_only_moved_as_asked(old state.schedule, tx.now)
+
     if matching.step(edit state.schedule, tx.now) is some((chain, move)) {
       state.history.record(chain, tx.new_id(), move)
     }
