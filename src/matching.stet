@@ -10,6 +10,7 @@ import ./schedule { Schedule }
 pub fn step(edit schedule: Schedule, now: Moment) -> (Chain, Move)? {
   claim if (old schedule).is_valid() { schedule.is_valid() }
   claim schedule.has_only_moved_as_asked(old schedule, now)
+  claim Schedule.move.calls.size == if result is none { 0 } else { 1 }
 
   match schedule.earliest_held() {
     some((held, chain)) => offer(edit schedule, Gap.around(schedule, held, :by_request), chain, now)

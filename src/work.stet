@@ -3,7 +3,9 @@
 import server/http
 import server/jobs
 import server/saved_state { Tx }
+import ./history { History }
 import ./matching
+import ./schedule { Schedule }
 import ./state { database, State }
 
 const max_steps_per_change = 200
@@ -19,10 +21,14 @@ fn match_requests(edit state: State, edit tx: Tx, key: Int) {
   claim if (old state.schedule).is_valid() { state.schedule.is_valid() }
   claim state.schedule.has_only_moved_as_asked(old state.schedule, old tx.now)
 
+  // The rules can't tell two moves of one citizen from a single move that skips the first.
+  claim if succeeds { History.record.calls.size == Schedule.move.calls.size }
+
   deadline = Clock.monotonic() + max_time_per_change
   for _ in 0..max_steps_per_change {
     invariant tx.now == old tx.now
     invariant if (old state.schedule).is_valid() { state.schedule.is_valid() }
+    invariant History.record.calls.size == Schedule.move.calls.size
     invariant state.schedule.has_only_moved_as_asked(old state.schedule, tx.now)
 
     if matching.step(edit state.schedule, tx.now) is some((chain, move)) {
