@@ -1,17 +1,19 @@
 // Tests of the server as a whole, which find each route by themselves.
+import json
 import server/access_test { Customer }
 import server/request_search
 import server/scenarios { anonymous, day, wait }
-import ./scenes { at, Desk, log_in, new_desk, sign_up, with_server }
+import ./scenes { at, Desk, log_in, new_desk, sign_up, texts, with_server }
 
 with scenarios
 
-// The office is nobody's own, so it's there before any citizen is.
+// The offices are nobody's own, so they're there before any citizen is.
 fn with_office(scene: fn()) {
   with_server(() => {
     desk = new_desk()
     _ = desk.open(2, "09:00", "12:00")
     _ = desk.close(at(2, "09:00"), at(2, "09:15"))
+    _ = new_desk()
     scene()
   })
 }
@@ -23,7 +25,8 @@ fn set_up_customer(name: Str) -> Customer {
   times = desk.times()
   _ = desk.book(citizen, times[times.size - 3], [name, "{name} senior"])
   _ = desk.rebook(citizen, times[times.size - 2], [name, "{name} junior"])
-  _ = desk.ask(citizen)
+  wants = json.object().put("offices", texts(listed, "offices", "id")).put("notice_hours", 0)
+  _ = citizen.put("/appointment/request", wants.finish())
   Customer {
     people: [citizen, sign_up("{name}-partner")],
     leavers: [(spare, spare.new_request("POST", "/logout", ""))],
@@ -45,9 +48,6 @@ test "each route keeps citizens apart" {
   access_test.run(with_office, set_up_customer, [
     :shared("GET /offices"),
     :shared("GET /offices/:office/times"),
-    // One citizen's cancellation moves another. `State.rules` limits that to preferred times.
-    :shared_table("schedule.appointments"),
-    :shared_table("schedule.slots"),
   ])
 }
 
