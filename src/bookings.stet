@@ -22,10 +22,27 @@ pub fn add_routes(edit router: http.Router<Text>) {
 
 fn show(citizen: SignedIn<Text>, request: Request) -> AppointmentView {
   now = Clock.now()
-  database.read(request, state => {
-    current = error.found(state.schedule.appointments.get(citizen.id))
-    views.of_appointment(current, access.own_names(state, citizen), now)
-  })
+  database.read(request, state => error.found(own_appointment(state, citizen, now)))
+}
+
+fn own_appointment(state: State, citizen: SignedIn<Text>, now: Moment) -> AppointmentView? {
+  current = try state.schedule.appointments.get(citizen.id)
+  views.of_appointment(current, access.own_names(state, citizen), now)
+}
+
+// What a citizen is shown of their appointment depends on nothing that's saved about anyone else.
+pub proof fn only_own_rows_are_shown(
+  one: State,
+  other: State,
+  citizen: SignedIn<Text>,
+  now: Moment,
+) {
+  require identical(
+    one.schedule.appointments.row(citizen.id),
+    other.schedule.appointments.row(citizen.id),
+  )
+  require identical(one.households.row(citizen.id), other.households.row(citizen.id))
+  claim own_appointment(one, citizen, now) == own_appointment(other, citizen, now)
 }
 
 data Booking is Json { counter: Text, start: Moment, people: Names }
