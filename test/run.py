@@ -133,6 +133,22 @@ def check_long_chain(citizen_count):
             wait_until(lambda: free_times(office, f"first_day={day(668)}"))
 
 
+def check_most_closures():
+    """The rules compare each slot that a change closes or reopens with its office's closures."""
+    with Server():
+        admin = log_in("admin")
+        office, _ = add_office(admin)
+        path = f"/offices/{office}/closures"
+        night = {"start": f"{day(2)}T00:00:00Z", "end": f"{day(2)}T00:15:00Z", "reason": "Drill"}
+        for _ in range(999):
+            call(admin, "POST", path, night, 201)
+        with timed("closing and reopening it all, beside 999 other closures"):
+            closed = call(admin, "POST", path, night | {"end": "9999-01-01T00:00:00Z"}, 201)
+            assert not free_times(office)
+            call(admin, "DELETE", f"/closures/{closed['id']}", status=204)
+            wait_until(lambda: free_times(office, f"first_day={day(668)}"))
+
+
 def check_widest_search(office_count):
     """The largest household searches offices in which only the very last day has room for it."""
     with Server() as process:
@@ -154,4 +170,5 @@ def check_widest_search(office_count):
 
 if __name__ == "__main__":
     check_long_chain(int(os.environ.get("CITIZENS", 300)))
+    check_most_closures()
     check_widest_search(int(os.environ.get("OFFICES", 50)))
