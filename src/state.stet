@@ -70,7 +70,8 @@ pub type State {
   // The key is the citizen.
   pub households: store.Table<Text, Private<Household>, store.InMemory, HouseholdIndexes> =
     store.Table(),
-  // This has one row while there's matching to do, which starts the job in work.stet.
+  // This has rows while there's matching to do, which start the job in work.stet. Row 0 starts it
+  // at once. Row 1 is long overdue, so it's found less promptly, but even if the clock is set back.
   pub wake_up: store.Table<Int, Moment, store.InMemory, WakeUpIndexes> = store.Table(),
 }
 
@@ -101,7 +102,9 @@ pub State is saved_state.Stored {
   keeps_jobs = true
 
   fn add_to_change(_before: State, edit after: State, edit tx: Tx) {
-    if not after.wake_up.has(0) and after.schedule.needs_matching() { after.wake_up.put(0, tx.now) }
+    if after.wake_up.has(0) or not after.schedule.needs_matching() { return }
+    after.wake_up.put(0, tx.now)
+    after.wake_up.put(1, Moment.epoch())
   }
 
   fn rules(before: State, after: State, edit tx: Tx) {

@@ -41,6 +41,6 @@ fn match_requests(edit state: State, edit tx: Tx, key: Int) {
   if state.schedule.needs_matching() {
     _ = state.wake_up.update(key, due => { due += 1ms })
   } else {
-    state.wake_up.remove(key)
+    for row in [0, 1] { state.wake_up.remove(row) }
   }
 }

@@ -134,3 +134,33 @@ test "whatever fails, a chain runs to its end and is recorded once" {
     }
   })
 }
+
+test "a new request joins the back of the line, even after a restart with the clock set back" {
+  with_server(() => {
+    (desk, ann, bo, kai) = (new_desk(), sign_up("ann"), sign_up("bo"), sign_up("kai"))
+    for i, citizen in [ann, bo, kai] { desk.seat(citizen, 2 + i) }
+    _ = desk.ask(kai)
+    scenarios.power_loss()
+    scenarios.move_clock(-1h)
+    scenarios.start([])
+    expect desk.ask(bo).status() == 200
+    _ = ann.delete("/appointment")
+    scenarios.wait(3s)
+    expect start_for(kai) == at(2, "09:00") and start_for(bo) == at(3, "09:00")
+  })
+}
+
+test "a chain that's waiting when the clock is set back doesn't wait for it to catch up" {
+  with_server(() => {
+    (desk, ann, bo) = (new_desk(), sign_up("ann"), sign_up("bo"))
+    for i, citizen in [ann, bo] { desk.seat(citizen, 2 + i) }
+    _ = desk.ask(bo)
+    settle()
+    _ = ann.delete("/appointment")
+    scenarios.power_loss()
+    scenarios.move_clock(-1h)
+    scenarios.start([])
+    scenarios.wait(3s)
+    expect start_for(bo) == at(2, "09:00")
+  })
+}
