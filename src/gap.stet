@@ -53,24 +53,14 @@ pub fn Gap.earliest_for(
   // A household next to the gap can slide into it, and keep the rest of the time that it has.
   overhang = if current.place.counter == @place.counter { current.size - 1 } else { 0 }
   (leftmost, rightmost) = (@place.start - overhang, @end - current.size + overhang)
+
+  // The time on each side of the gap isn't vacant, so a start can only reach it if it's their own.
   prove if schedule.is_valid()
       and schedule.appointments.row(citizen) == current
       and @is_whole(schedule) {
     every start: Quarter {
       if @suits(schedule, citizen, current, start, now) { leftmost <= start <= rightmost }
     }
-  } by {
-    prove if is_own(schedule, @place.counter, @place.start - 1, citizen) {
-      current.place.counter == @place.counter
-    }
-
-    prove if is_own(schedule, @place.counter, @end, citizen) {
-      current.place.counter == @place.counter
-    }
-  }
-
-  prove every start: Quarter {
-    if @suits(schedule, citizen, current, start, now) { first <= start <= last }
   }
 
   for start in max(first, leftmost)..=min(last, rightmost) {

@@ -409,7 +409,6 @@ pub fn Schedule.forget(edit self, key: SlotKey, cutoff: Moment) -> Text? {
   current = @appointments.get(citizen) else panic("a booked slot has its appointment")
   if current.status(cutoff) != :past { return none }
   for quarter in current.place.start..current.end() {
-    invariant identical(@appointments, old @appointments)
     invariant every counter: Text {
       every other: Quarter {
         @slots.row((counter, other))

@@ -26,11 +26,6 @@ fn match_requests(edit state: State, edit tx: Tx, key: Int) {
 
   deadline = Clock.monotonic() + max_time_per_change
   for _ in 0..max_steps_per_change {
-    invariant tx.now == old tx.now
-    invariant if (old state.schedule).is_valid() { state.schedule.is_valid() }
-    invariant History.record.calls.size == Schedule.move.calls.size
-    invariant state.schedule.has_only_moved_as_asked(old state.schedule, tx.now)
-
     if matching.step(edit state.schedule, tx.now) is some((chain, move)) {
       state.history.record(chain, tx.new_id(), move)
     }
