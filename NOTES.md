@@ -15,6 +15,8 @@
 5. A vacancy becomes public only after every standing request has been tried.
 6. Every automatic move is recorded in its chain, and the record never changes.
 7. Only I and the clerks can see my appointment, and only clerks can change counters and closures.
+8. Only I can change my request, and nobody can jump the line.
+9. My appointment is closed only because a closure covered some of its time, and it has a name for each of its people.
 
 ## Other rules
 - A request's place in the line is from when it was first left. Editing it or being moved keeps that place, and withdrawing it or canceling the appointment loses it.
@@ -23,6 +25,8 @@
 - When several times are open, the earliest is offered first, together with the free time on both sides of it. Whoever takes it gets the earliest start there that suits them.
 - Time isn't saved up for a household. A gap that's too short for it goes to the next in line, or to the public.
 - A new or edited request is also tried against the times that are already public. A tie goes to the office that it lists first.
+- If the clock is set back, matching goes on and the line keeps its order. A request that has been tried isn't tried again against the public times, though it may now have notice enough for one.
+- A counter closes by 23:45, so no appointment runs past midnight.
 - Hours aren't opened inside a closure, so a clerk who lifts it has to open those again. Opening the same hours twice adds nothing.
 - Lifting a closure reopens only the time that hasn't passed, so someone who missed their appointment because of it still sees it as closed.
 - Offices and counters are never deleted, since the record of moves names them. A closure takes one out of use.
