@@ -66,10 +66,10 @@ The limits are 16 people in a household, 50 offices in a request, and 60 booking
 ## What's proved, and what isn't
 **Proved,** taking the store at its word:
 - After any change, by any route or job, each appointment has one unbroken run of time at one counter. Nobody else has any of that time, and its citizen has no other. It's marked as closed just when some of that time is, and it has the office and the day that are saved with its start.
-- No route or job, unless it's acting for that citizen, can leave, edit or withdraw their request, change its place in the line or change their names. Nor can it resize their appointment, or remove it before it has passed.
+- No route or job, unless it's acting for that citizen, can leave, edit or withdraw their request, or change its place in the line. Nor can it resize their appointment or edit its names, or remove either before it has passed.
 - A move leaves the citizen with an appointment at the new place, for as many people and with the same request. It changes nobody else's appointment. The matching writes as many records as it makes moves.
 - The test of whether a time is preferred accepts exactly those with a listed office, an allowed day, enough notice and enough gain. It never accepts one that has begun, nor one that isn't earlier unless the appointment is closed and its request allows that. No route or job can move someone else's appointment to a time that fails it, since each move runs it first.
-- Time that opens is searched together with all the free time around it. For any one request, that search finds the earliest start that it asked for and has room at, and finds nothing only if there's none. Going through the line of requests isn't proved, but its outcome is checked, as below.
+- Time that opens is searched together with all the free time around it. For any one request that lists the office, that search finds the earliest start that it asked for and has room at, and finds nothing only if there's none. Going through the line of requests isn't proved, but its outcome is checked, as below.
 - Saved names are read through just two functions, one for their own citizen and one for a clerk. What `GET /appointment` shows depends on nothing that's saved about anyone else, provided that it's given the right citizen.
 
 **Checked on every change,** which is refused otherwise:
