@@ -3,17 +3,25 @@
 import random
 import ./appointment { StandingRequest }
 import ./audit
+import ./calendar
 import ./history { Origin }
 import ./model { Cell, date_of, Model, Party, random_preferences }
 
-fn Cell.key(self) -> (Text, Int) { ("{@counter}", @quarter) }
+const first_quarter: Int = calendar.first_quarter_of(date_of(0))
+
+fn Cell.start(self) -> Int { first_quarter + @quarter }
+fn Cell.key(self) -> (Text, Int) { ("{@counter}", @start()) }
 
 fn Cell.place(self) -> Place {
-  Place { office: @office(), counter: "{@counter}", day: date_of(@day()), start: @quarter }
+  Place { office: @office(), counter: "{@counter}", day: date_of(@day()), start: @start() }
 }
 
 fn cell_at(place: Place) -> Cell {
-  cell = Cell { counter: place.counter.to_int() else panic("it's a number"), quarter: place.start }
+  cell = Cell {
+    counter: place.counter.to_int() else panic("it's a number"),
+    quarter: place.start - first_quarter,
+  }
+
   expect cell.place() == place
   cell
 }
@@ -25,11 +33,13 @@ data World {
   moves: Int = 0,
 }
 
-fn World.now(self) -> Moment { Moment.from_seconds(@model.minute * 60) }
+fn World.now(self) -> Moment { calendar.start_of(first_quarter) + 1m * @model.minute }
 
 fn World.check_step(edit self) -> (Chain, Move)? {
+  is_all_public = @schedule.earliest_held() is none
   made = step(edit @schedule, @now())
   if made is some((_, move)) {
+    if is_all_public { expect cell_at(move.to) == @model.first_choice(move.citizen) }
     @model.move(move.citizen, cell_at(move.from), cell_at(move.to))
     @moves += 1
   }
@@ -90,7 +100,7 @@ fn World.play_event(edit self, edit rng: random.Rng, turn: Int) {
       own = party.map(was => was.first.run_of(was.size)) else []
       can_book =
         cells.all(cell => @model.is_free(cell, name) and (@public.has(cell) or own.has(cell)))
-      expect @schedule.has_room(name, "{first.counter}", first.quarter, size, :by_hand) == can_book
+      expect @schedule.has_room(name, "{first.counter}", first.start(), size, :by_hand) == can_book
       if can_book {
         @schedule.book(name, Appointment { place: first.place(), size }, chain)
         @model.parties[name] = Party { first, size }

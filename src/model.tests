@@ -60,6 +60,14 @@ pub fn Model.is_wanted(self, cell: Cell, turn: Int = Int.max_value()) -> Bool {
   )
 }
 
+// The earliest start that a request could use. A tie goes to the office that it lists first.
+pub fn Model.first_choice(self, name: Str) -> Cell? {
+  party = try @parties.get(name)
+  wants = try party.wants
+  starts = @staffed.filter(cell => @fits(name, party, cell))
+  starts.min_by(cell => (cell.quarter, cell.office() != wants.offices[0], cell.counter))
+}
+
 // Follows an automatic move, which has to be preferred and fair.
 pub fn Model.move(edit self, name: Str, from: Cell, to: Cell) {
   party = copy @parties.get(name) else panic("only a party can move")
