@@ -103,6 +103,18 @@ def book(citizen, place, people):
     call(citizen, "POST", "/appointment", booking, 201)
 
 
+def write_until(admin, office, condition):
+    """Makes one write after another until the condition is true, and returns their times."""
+    waits, is_done = [], False
+    while not is_done:
+        assert sum(waits) < 60, "the matching didn't finish"
+        began = time.monotonic()
+        call(admin, "PUT", f"/offices/{office}", {"name": f"Tartu {len(waits)}"}, 204)
+        is_done = condition()
+        waits.append(time.monotonic() - began)
+    return waits
+
+
 def check_long_chain(citizen_count):
     """One cancellation moves everyone else up, though the server is killed as it begins to."""
     with Server():
@@ -163,7 +175,8 @@ def check_widest_search(office_count):
         wants = {"offices": [one for one, _ in offices], "notice_hours": 0}
         with timed("the widest search"):
             call(citizen, "PUT", "/appointment/request", wants)
-            wait_until(lambda: start_of(citizen) == earlier["start"])
+            waits = write_until(admin, office, lambda: start_of(citizen) == earlier["start"])
+        assert max(waits) < 0.75 * sum(waits), f"a write waited for the whole search: {waits}"
         process.terminate()
         assert process.wait(30) == 0
 
