@@ -1,0 +1,77 @@
+// Other writers wait for each step of the matching, and all offices share it. So these check that a
+// step does no more work as the data grows. Reading a row copies it, so the memory that a step asks
+// for measures its work, and is the same on any machine.
+import sim
+import time { Date }
+import ./appointment { Appointment, HouseholdSize, Place, Preferences, StandingRequest }
+import ./calendar
+import ./history { Chain, Origin }
+import ./matching
+import ./schedule { Schedule }
+
+const today: Date = Date.of(2027, 3, 1) else panic("that's a date")
+const now: Moment = today.start_of_day()
+const chain: Chain = Chain { id: "1", origin: Origin { cause: :request, at: now } }
+
+// `quarter` is counted from the first of the day's hours.
+fn place(office: Str, counter: Int, days_ahead: Int, quarter: Int) -> Place {
+  day = today.plus_days(days_ahead) else panic("that's a date")
+  start = calendar.first_quarter_of(day) + 36 + quarter
+  Place { office, counter: "{office} {counter}", day, start }
+}
+
+fn Schedule.add_public(edit self, first: Place, size: Int) {
+  for start in first.start..first.start + size { _ = @open(Place { ..first, start }, chain) }
+  @publish(first.counter, first.start, first.start + size)
+}
+
+// Citizens wait in the order of their names.
+fn Schedule.seat(edit self, citizen: Str, first: Place, size: HouseholdSize, wants: Preferences) {
+  @add_public(first, size)
+  request = StandingRequest { ticket: citizen, since: now, wants }
+  @book(citizen, Appointment { place: first, size, request }, chain)
+}
+
+// Does all of the matching, and returns the work of its longest step.
+fn Schedule.longest_step(edit self) -> Int {
+  var longest = 0
+  while @needs_matching() {
+    longest = max(longest, sim.bytes_allocated(() => { _ = matching.step(edit self, now) }))
+  }
+
+  longest
+}
+
+// Two offices have days that are just too short for the largest household.
+fn longest_search(days: Int, size: HouseholdSize, wants: Preferences) -> Int {
+  var schedule = Schedule()
+  for day in 1..=days {
+    for office in wants.offices {
+      for counter in 0..3 { schedule.add_public(place(office, counter, day, 0), 15) }
+    }
+  }
+
+  own = place("tartu", 3, if wants.later_if_closed { 0 } else { days + 1 }, 0)
+  schedule.seat("ann", own, size, wants)
+  schedule.set_closed((own.counter, own.start), wants.later_if_closed, chain)
+  schedule.longest_step()
+}
+
+test "however little suits a request, no step of its search grows with the calendar" {
+  set_time_limit(120s)
+  any_time = Preferences {
+    offices: ["tartu", "narva"],
+    notice_hours: 0,
+    later_if_closed: each(false, true),
+  }
+
+  (size, wants) = each(
+    (1, any_time),
+    (16, any_time),
+    (16, Preferences { ..any_time, weekdays: [:mon, :tue, :wed, :thu, :fri] }),
+    (1, Preferences { ..any_time, last_day: today }),
+    (1, Preferences { ..any_time, first_day: today.plus_days(700) }),
+    (1, Preferences { ..any_time, notice_hours: 24 * 700 }),
+  )
+  expect longest_search(240, size, wants) < 2 * longest_search(20, 16, any_time)
+}
