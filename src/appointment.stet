@@ -31,8 +31,15 @@ pub Preferences is Json
 
 // Tickets sort in the order that they were given out, and no two are the same. A request is
 // untried from when it changes until it has been compared with the times that are already public.
-// Meanwhile `untried` has the chain that a move there would begin.
-pub data StandingRequest { ticket: Text, since: Moment, wants: Preferences, untried: Chain? = none }
+// Meanwhile `untried` has the chain that a move there would begin, and no public start before
+// `tried_until` suits it.
+pub data StandingRequest {
+  ticket: Text,
+  since: Moment,
+  wants: Preferences,
+  untried: Chain? = none,
+  tried_until: Quarter = 0,
+}
 
 // A household is seen at one counter, for one quarter after another. A person who comes alone is a
 // household of one. The appointment is closed if a closure covers any of its time.

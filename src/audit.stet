@@ -78,12 +78,12 @@ pub fn Replay.is_fair(self, now: Moment) -> Bool {
   true
 }
 
-// Public time isn't offered again to a request that has been tried. It could only want some if the
-// clock had been set back, and that mustn't stop the matching.
+// Public time isn't offered again to a request that has been tried against it. It could only want
+// some if the clock had been set back, and that mustn't stop the matching.
 fn Turn.passes_over(self, citizen: Str, current: Appointment, now: Moment) -> Bool {
   current.request is some(request)
     and request.ticket < @ticket
-    and (@was_held or request.untried is not none)
+    and (@was_held or (request.untried is not none and request.tried_until <= @gap.place.start))
     and @gap.earliest_for(@schedule, citizen, current, now) is not none
 }
 

@@ -104,3 +104,13 @@ test "new requests take public time in the order of the line" {
 
   expect is_fair(schedule, [("ann", 10)]) and not is_fair(schedule, [("bo", 10)])
 }
+
+test "a request whose search has paused is only ahead for the public time that's left to try" {
+  var schedule = Schedule()
+  schedule.hold(10, 11)
+  schedule.publish("1", 10, 11)
+  for i, citizen in ["ann", "bo"] { schedule.seat(citizen, place(40 + 2 * i), 1) }
+  tried_until = each(10, 11)
+  schedule.set_untried("ann", chain, tried_until)
+  expect is_fair(schedule, [("bo", 10)]) == (tried_until == 11)
+}

@@ -30,6 +30,10 @@ pub fn day_at(moment: Moment) -> Date { estonia.to_local(moment).date }
 
 pub fn first_quarter_of(day: Date) -> Quarter { quarter_at(estonia.start_of_day(day)) }
 
+pub fn first_quarter_after(day: Date) -> Quarter {
+  first_quarter_of(day.plus_days(1) else panic("no counter is open in the year 9999"))
+}
+
 // The first quarter in which the clocks show at least `wall_time`. They skip an hour in spring and
 // repeat one in autumn.
 pub fn quarter_on(day: Date, wall_time: TimeOfDay) -> Quarter {

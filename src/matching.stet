@@ -1,20 +1,21 @@
 // Decides who gets the time that has opened, one move at a time.
-import ./appointment { Appointment, Place }
+import ./appointment { Place }
 import ./gap { Gap }
 import ./history { Chain, Move }
 import ./schedule { Schedule }
+import ./search
 
 // Does one piece of the matching that's waiting, and returns any move that it made. Held time goes
 // first, so that a new request can't take free time which someone ahead of it needs along with the
-// held time.
-pub fn step(edit schedule: Schedule, now: Moment) -> (Chain, Move)? {
+// held time. A search of the public times pauses after about `max_rows`.
+pub fn step(edit schedule: Schedule, now: Moment, max_rows: Int = 1_000) -> (Chain, Move)? {
   claim if (old schedule).is_valid() { schedule.is_valid() }
   claim schedule.has_only_moved_as_asked(old schedule, now)
   claim Schedule.move.calls.size == if result is none { 0 } else { 1 }
 
   match schedule.earliest_held() {
     some((held, chain)) => offer(edit schedule, Gap.around(schedule, held, :by_request), chain, now)
-    none => try_next_request(edit schedule, now)
+    none => try_next_request(edit schedule, now, max_rows)
   }
 }
 
@@ -29,11 +30,19 @@ fn offer(edit schedule: Schedule, gap: Gap, offered_by: Chain, now: Moment) -> (
   (chain, schedule.move(citizen, place, now, chain))
 }
 
-fn try_next_request(edit schedule: Schedule, now: Moment) -> (Chain, Move)? {
+fn try_next_request(edit schedule: Schedule, now: Moment, max_rows: Int) -> (Chain, Move)? {
   (citizen, current) = try schedule.first_untried()
   chain = current.request?.untried else panic("it's untried")
+  outcome = search.earliest_public(schedule, citizen, current, now, max_rows)
+
+  // Time that opens behind a paused search isn't missed, since it's offered to the whole line.
+  if outcome is :paused_at(quarter) {
+    schedule.set_untried(citizen, chain, tried_until: quarter)
+    return none
+  }
+
   schedule.set_untried(citizen, none)
-  place = try earliest_public(schedule, citizen, current, now)
+  :found(place) = outcome else return none
   (chain, schedule.move(citizen, place, now, chain))
 }
 
@@ -47,41 +56,4 @@ fn first_in_line(schedule: Schedule, gap: Gap, now: Moment) -> (Text, Int, Place
   }
 
   none
-}
-
-// The earliest public time that suits a request. A tie goes to the office that it lists first.
-fn earliest_public(schedule: Schedule, citizen: Str, current: Appointment, now: Moment) -> Place? {
-  wants = try current.request?.wants
-  (first, last) = current.start_limits(wants, now)
-  var found = List<Place>()
-  for office in wants.offices {
-    for row in schedule.slots
-        .all_by(it => it.public)
-        .from((office, first))
-        .through((office, last)) {
-      (counter, start) = row.key()
-      if wants.allows_day(row.value().day)
-          and schedule.has_room(citizen, counter, start, current.size, :by_hand) {
-        found.push(row.value().place(row.key()))
-        break
-      }
-    }
-  }
-
-  // A household whose time is partly closed can also start in what's left of it.
-  for start in current.place.start + 1..current.end() {
-    place = Place { ..current.place, start }
-    if current.prefers(place, now)
-        and schedule.has_room(citizen, place.counter, start, current.size, :by_hand) {
-      found.push(place)
-    }
-  }
-
-  found.min_by(
-    place => (
-      place.start,
-      wants.offices.find(place.office) else panic("it's listed"),
-      place.counter[..],
-    )
-  )
 }

@@ -1,7 +1,7 @@
 // Plays random events on a Schedule and on the plain model, which judges each step of the matching.
 // Events also arrive in the middle of chains.
 import random
-import ./appointment { StandingRequest }
+import ./appointment { Appointment, StandingRequest }
 import ./audit
 import ./calendar
 import ./history { Origin }
@@ -31,13 +31,16 @@ data World {
   model: Model = Model {},
   public: List<Cell> = [],
   moves: Int = 0,
+  max_rows: Int = 1,
 }
 
 fn World.now(self) -> Moment { calendar.start_of(first_quarter) + 1m * @model.minute }
 
+fn World.step(edit self) -> (Chain, Move)? { step(edit @schedule, @now(), @max_rows) }
+
 fn World.check_step(edit self) -> (Chain, Move)? {
   is_all_public = @schedule.earliest_held() is none
-  made = step(edit @schedule, @now())
+  made = @step()
   if made is some((_, move)) {
     if is_all_public { expect cell_at(move.to) == @model.first_choice(move.citizen) }
     @model.move(move.citizen, cell_at(move.from), cell_at(move.to))
@@ -55,6 +58,7 @@ fn World.check_change(
   edit rng: random.Rng,
   take_step: fn(edit World) -> (Chain, Move)?,
 ) {
+  @max_rows = [1, 1, 1_000][rng.below(3)]  // so that most searches pause after each day
   before = copy @schedule
   var moves = List<(Chain, Move)>()
   for _ in 0..[0, 0, 0, 0, 1, 1, 3, 50, 50][rng.below(9)] {
@@ -165,7 +169,7 @@ test "the audit accepts the matching's work even if the clock is set back" (seed
     world.play_event(edit rng, turn)
     if rng.below(10) == 0 { world.model.minute = 60 * rng.below(48) }
     world.check_change(edit rng, (edit same) => {
-      (chain, move) = try step(edit same.schedule, same.now())
+      (chain, move) = try same.step()
       same.model.parties[move.citizen].first = cell_at(move.to)
       (chain, move)
     })

@@ -40,10 +40,10 @@ fn only_own_request(before: Schedule, after: Schedule, tx: Tx) -> Bool {
   })
 }
 
-// Whether it's still to be tried is left out, since a closure or the matching may change that.
+// How far it has been tried is left out, since a closure or the matching may change that.
 fn is_same_request(before: StandingRequest?, after: StandingRequest?) -> Bool {
-  before.map(request => StandingRequest { ..request, untried: none })
-    == after.map(request => StandingRequest { ..request, untried: none })
+  before.map(request => StandingRequest { ..request, untried: none, tried_until: 0 })
+    == after.map(request => StandingRequest { ..request, untried: none, tried_until: 0 })
 }
 
 fn line_keeps_its_order(before: Schedule, after: Schedule, now: Moment) -> Bool {

@@ -301,11 +301,16 @@ pub fn Schedule.set_request(edit self, citizen: Str, take request: StandingReque
 }
 
 // Does nothing if the citizen has no request.
-pub fn Schedule.set_untried(edit self, citizen: Str, take untried: Chain?) {
+pub fn Schedule.set_untried(
+  edit self,
+  citizen: Str,
+  take untried: Chain?,
+  tried_until: Quarter = 0,
+) {
   claim if (old self).is_valid() { @is_valid() }
 
   request = @appointments.get(citizen)?.request else return
-  @set_request(citizen, StandingRequest { ..request, untried })
+  @set_request(citizen, StandingRequest { ..request, untried, tried_until })
 }
 
 fn Schedule.set_use(edit self, booked: Appointment, use: Use) {

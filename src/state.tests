@@ -110,6 +110,7 @@ test "nobody else can leave, edit or withdraw a request" {
   })) == rule
 
   expect broken_rule(other, state => state.schedule.set_untried("ann", none)) is none
+  expect broken_rule(other, state => state.schedule.set_untried("ann", chain, 40)) is none
 }
 
 test "a citizen can't jump the line, or lose their place by an edit" {
