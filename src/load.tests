@@ -32,14 +32,14 @@ fn Schedule.seat(edit self, citizen: Str, first: Place, size: HouseholdSize, wan
   @book(citizen, Appointment { place: first, size, request }, chain)
 }
 
-// Does all of the matching, and returns the work of its longest step.
-fn Schedule.longest_step(edit self) -> Int {
-  var longest = 0
+// Does all of the matching, and returns the work of each step.
+fn Schedule.match_all(edit self) -> List<Int> {
+  var work = List<Int>()
   while @needs_matching() {
-    longest = max(longest, sim.bytes_allocated(() => { _ = matching.step(edit self, now) }))
+    work.push(sim.bytes_allocated(() => { _ = matching.step(edit self, now) }))
   }
 
-  longest
+  work
 }
 
 // Two offices have days that are just too short for the largest household.
@@ -54,7 +54,7 @@ fn longest_search(days: Int, size: HouseholdSize, wants: Preferences) -> Int {
   own = place("tartu", 3, if wants.later_if_closed { 0 } else { days + 1 }, 0)
   schedule.seat("ann", own, size, wants)
   schedule.set_closed((own.counter, own.start), wants.later_if_closed, chain)
-  schedule.longest_step()
+  schedule.match_all().max() else panic("the request was untried")
 }
 
 test "however little suits a request, no step of its search grows with the calendar" {
@@ -74,4 +74,24 @@ test "however little suits a request, no step of its search grows with the calen
     (1, Preferences { ..any_time, notice_hours: 24 * 700 }),
   )
   expect longest_search(240, size, wants) < 2 * longest_search(20, 16, any_time)
+}
+
+// Everyone booked the first free time and left a request, so a cancellation moves them all.
+fn work_of_chain(citizens: Int) -> Int {
+  var schedule = Schedule()
+  wants = Preferences { offices: ["tartu"], notice_hours: 0 }
+  for i in 0..citizens {
+    schedule.seat(i.zero_pad(4), place("tartu", 0, 1 + i / 32, i % 32), 1, wants)
+  }
+
+  _ = schedule.match_all()
+  schedule.cancel("0000", chain)
+  work = schedule.match_all()
+  expect work.size == citizens
+  work.sum()
+}
+
+test "a chain's work doesn't grow with the square of its length" {
+  set_time_limit(120s)
+  expect work_of_chain(1_200) < 6 * work_of_chain(300)
 }
