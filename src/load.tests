@@ -4,6 +4,7 @@
 import sim
 import time { Date }
 import ./appointment { Appointment, HouseholdSize, Place, Preferences, StandingRequest }
+import ./audit
 import ./calendar
 import ./history { Chain, Origin }
 import ./matching
@@ -94,4 +95,42 @@ fn work_of_chain(citizens: Int) -> Int {
 test "a chain's work doesn't grow with the square of its length" {
   set_time_limit(120s)
   expect work_of_chain(1_200) < 6 * work_of_chain(300)
+}
+
+// Offers one vacancy, 100 days ahead, and checks the outcome as `State.rules` does.
+fn work_of_offer(citizens: Int, their_day: Int, wants: Preferences, is_wanted: Bool) -> Int {
+  var before = Schedule()
+  for i in 0..citizens {
+    before.seat("ann {i}", place("tartu", 1 + i, their_day, 0), 1, wants)
+  }
+
+  if is_wanted {
+    before.seat("bo", place("tartu", 0, 200, 0), 1, Preferences {
+      offices: ["tartu"],
+      notice_hours: 0,
+    })
+  }
+
+  _ = before.match_all()
+  _ = before.open(place("tartu", 0, 100, 0), chain)
+  var after = copy before
+  sim.bytes_allocated(() => {
+    moves = matching.step(edit after, now).map(made => List.filled(1, made)) else []
+    expect moves.is_empty() != is_wanted
+    expect audit.replay(before, moves, now) is some(replayed) and replayed.is_fair(now)
+    expect audit.is_public_time_unwanted(after, after.slots_changed_since(before), now)
+  })
+}
+
+test "requests that a vacancy is too late for add no work to the matching or its checks" {
+  set_time_limit(120s)
+  any_time = Preferences { offices: ["tartu"], notice_hours: 0 }
+  (day, wants) = each(
+    (50, any_time),
+    (-50, any_time),
+    (150, Preferences { ..any_time, min_gain_hours: 24 * 100 }),
+    (150, Preferences { ..any_time, last_day: today }),
+  )
+  is_wanted = each(true, false)
+  expect work_of_offer(2_000, day, wants, is_wanted) < 2 * work_of_offer(200, day, wants, is_wanted)
 }
