@@ -1,7 +1,7 @@
 // An appointment and its standing request, and which times that request prefers.
 import json { Json }
 import time { Date }
-import ./calendar { Quarter, Weekday, Weekdays }
+import ./calendar { Quarter, Week, Weekday, Weekdays }
 import ./history { Chain }
 
 // Where and when something starts. `day` is the local date of `start`.
@@ -69,6 +69,14 @@ pub fn Appointment.start_limits(self, wants: Preferences, now: Moment) -> (Quart
   first = max(with_notice, calendar.quarter_at(now) + 1)
   if @is_closed and wants.later_if_closed { return (first, Int.max_value()) }
   (first, @place.start - max(4 * wants.min_gain_hours, 1))
+}
+
+// These preferences want no start after this week, whatever the time is now.
+pub fn Appointment.deadline(self, wants: Preferences) -> Week {
+  (_, last) = @start_limits(wants, Moment.epoch())
+  calendar.week_of(
+    if wants.last_day is some(day) { min(last, calendar.utc_midnight_after(day)) } else { last }
+  )
 }
 
 // Whether the holder has said that they'd rather start at `place`.

@@ -1,6 +1,7 @@
 // Checks the matching's work for `State.rules`. One change may make many moves, and a rule only
 // sees its start and its end, so these go through the moves that it recorded.
 import ./appointment { Appointment, Place }
+import ./calendar { Week }
 import ./gap { Gap }
 import ./history { Chain, Move }
 import ./schedule { Schedule, SlotChange, SlotKey }
@@ -9,14 +10,20 @@ import ./schedule { Schedule, SlotChange, SlotKey }
 data Turn { schedule: Schedule, citizen: Text, ticket: Text, gap: Gap, was_held: Bool }
 
 // The schedule after a change's recorded moves, and nothing else that the change did.
-pub type Replay { schedule: Schedule, turns: List<Turn> = [] }
+pub type Replay {
+  schedule: Schedule,
+  moved: Set<Text> = Set(),
+  turns: Map<Text, List<Turn>> = Map(),  // by office
+}
 
 // Returns none if a record isn't of a move that could be made at that point.
 pub fn replay(before: Schedule, moves: [(Chain, Move)], now: Moment) -> Replay? {
   var replayed = Replay { schedule: copy before }
   for (chain, move) in moves {
     if not replayed.schedule.can_move(move.citizen, move.to, now) { return none }
-    replayed.turns.push(turn_of(replayed.schedule, move))
+    turn = turn_of(replayed.schedule, move)
+    replayed.turns.get_or_insert(move.to.office, []).push(turn)
+    replayed.moved.add(move.citizen)
     if replayed.schedule.move(move.citizen, move.to, now, chain) != move { return none }
   }
 
@@ -41,7 +48,7 @@ fn turn_of(schedule: Schedule, move: Move) -> Turn {
 // Whether the records lead everyone from where they were to where they are. What `user` does to
 // their own appointment needs no record.
 pub fn Replay.is_true_record(self, before: Schedule, after: Schedule, user: Str) -> Bool {
-  @turns.all(turn => place_of(@schedule, turn.citizen) == place_of(after, turn.citizen))
+  @moved.all(citizen => place_of(@schedule, citizen) == place_of(after, citizen))
     and after.appointments.all_changes(before.appointments, (citizen, _, current) => {
       citizen == user or current is none or current?.place == place_of(@schedule, citizen)
     })
@@ -54,19 +61,23 @@ fn place_of(schedule: Schedule, citizen: Str) -> Place? {
 // Whether no move went into a gap that someone who had waited longer could have used. Reading the
 // line is what takes the time, so it's read once for all of an office's moves.
 pub fn Replay.is_fair(self, now: Moment) -> Bool {
-  moved = Set.of(@turns.map(turn => turn.citizen))
-  for office, turns in @turns.group_by(turn => turn.gap.place.office) {
-    last = turns.map(turn => turn.ticket).max() else panic("no group is empty")
-    for row in @schedule.appointments.all_by(it => it.line).under(office).before((office, last)) {
+  @turns.all((office, turns) => @is_fair_at(office, turns, now))
+}
+
+fn Replay.is_fair_at(self, office: Str, turns: [Turn], now: Moment) -> Bool {
+  last = turns.map(turn => turn.ticket).max() else panic("no group is empty")
+
+  // No move makes a deadline later, so the line before the first move has everyone who counts.
+  schedule = turns[0].schedule
+  for deadline in schedule.deadlines_from(office, first_week_of(turns.map(turn => turn.gap))) {
+    part = schedule.appointments.all_by(it => it.line).under((office, deadline))
+    for row in part.before((office, deadline, last)) {
       (citizen, current) = (row.key(), row.value())
-      is_passed_over = if moved.has(citizen) {
-        turns.any(
-          turn => turn.passes_over(
-            citizen,
-            turn.schedule.appointments.get(citizen) else panic("a move keeps it"),
-            now,
-          )
-        )
+      is_passed_over = if @moved.has(citizen) {
+        turns.any(turn => {
+          by_then = turn.schedule.appointments.get(citizen) else panic("a move keeps it")
+          turn.passes_over(citizen, by_then, now)
+        })
       } else {
         turns.any(turn => turn.passes_over(citizen, current, now))
       }
@@ -76,6 +87,10 @@ pub fn Replay.is_fair(self, now: Moment) -> Bool {
   }
 
   true
+}
+
+fn first_week_of(gaps: [Gap]) -> Week {
+  gaps.map(gap => gap.first_week()).min() else panic("no group is empty")
 }
 
 // Public time isn't offered again to a request that has been tried against it. It could only want
@@ -91,7 +106,8 @@ fn Turn.passes_over(self, citizen: Str, current: Appointment, now: Moment) -> Bo
 // around it.
 pub fn is_public_time_unwanted(after: Schedule, slots: [SlotChange], now: Moment) -> Bool {
   for office, gaps in newly_public(after, slots).group_by(gap => gap.place.office) {
-    for row in after.appointments.all_by(it => it.line).under(office) {
+    line = after.appointments.all_by(it => it.line).under(office)
+    for row in line.from((office, first_week_of(gaps))) {
       (citizen, current) = (row.key(), row.value())
       if gaps.any(gap => gap.earliest_for(after, citizen, current, now) is not none) {
         return false

@@ -114,3 +114,12 @@ test "a request whose search has paused is only ahead for the public time that's
   schedule.set_untried("ann", chain, tried_until)
   expect is_fair(schedule, [("bo", 10)]) == (tried_until == 11)
 }
+
+test "someone who was passed over counts, even if they're then moved to an earlier day" {
+  var schedule = Schedule()
+  for i, citizen in ["ann", "bo"] { schedule.seat(citizen, place(900 - 200 * i), 1) }
+  schedule.hold(10, 11)
+  schedule.hold(500, 501)
+  expect is_fair(schedule, [("ann", 10), ("bo", 500)])
+  expect not is_fair(schedule, [("bo", 500), ("ann", 10)])
+}

@@ -26,6 +26,14 @@ pub fn quarter_starting(moment: Moment) -> Quarter? {
   if start_of(quarter) == moment { quarter } else { none }
 }
 
+// Seven days, counted from the start of 1970 in UTC.
+pub type Week = Int
+
+pub fn week_of(quarter: Quarter) -> Week { quarter.floor_div(7 * 96) }
+
+// Estonia is ahead of UTC, so all of its `day` is before this.
+pub fn utc_midnight_after(day: Date) -> Quarter { 96 * (day.day_number() + 1) }
+
 pub fn day_at(moment: Moment) -> Date { estonia.to_local(moment).date }
 
 pub fn first_quarter_of(day: Date) -> Quarter { quarter_at(estonia.start_of_day(day)) }

@@ -1,6 +1,6 @@
 // A run of unbooked time at one counter, and where in it a request could start.
-import ./appointment { Appointment, Place, was_asked_for }
-import ./calendar { Quarter }
+import ./appointment { Appointment, max_household, Place, was_asked_for }
+import ./calendar { Quarter, Week }
 import ./schedule { Schedule, Way }
 
 // It runs from `place` up to `end`, and has the time that can be taken in that `way`. It's offered
@@ -17,6 +17,23 @@ pub fn Gap.around(schedule: Schedule, vacant: Place, way: Way) -> Gap {
   while schedule.is_vacant(vacant.counter, gap.place.start - 1, way) { gap.place.start -= 1 }
   while schedule.is_vacant(vacant.counter, gap.end, way) { gap.end += 1 }
   gap
+}
+
+// The gap is too late for a request whose deadline is before this. A household that slides into it
+// starts a little before it.
+pub fn Gap.first_week(self) -> Week { calendar.week_of(@place.start - max_household) }
+
+pub proof fn no_deadline_hides_a_request(
+  gap: Gap,
+  schedule: Schedule,
+  citizen: Str,
+  current: Appointment,
+  start: Quarter,
+  now: Moment,
+) {
+  require gap.suits(schedule, citizen, current, start, now)
+  require start < calendar.utc_midnight_after(gap.place.day)
+  claim current.request is some(request) and gap.first_week() <= current.deadline(request.wants)
 }
 
 // The earliest place that the citizen's request prefers, of those that use some of the gap.

@@ -6,7 +6,7 @@ import time { Date }
 import ./appointment { Appointment, HouseholdSize, Place, Preferences, StandingRequest }
 import ./audit
 import ./calendar
-import ./history { Chain, Origin }
+import ./history { Chain, Move, Origin }
 import ./matching
 import ./schedule { Schedule }
 
@@ -97,29 +97,37 @@ test "a chain's work doesn't grow with the square of its length" {
   expect work_of_chain(1_200) < 6 * work_of_chain(300)
 }
 
-// Offers one vacancy, 100 days ahead, and checks the outcome as `State.rules` does.
-fn work_of_offer(citizens: Int, their_day: Int, wants: Preferences, is_wanted: Bool) -> Int {
-  var before = Schedule()
+// One quarter is held, 100 days ahead. Only Bo, at the back of the line, may want it.
+fn line_at_vacancy(citizens: Int, their_day: Int, wants: Preferences, has_bo: Bool) -> Schedule {
+  var schedule = Schedule()
   for i in 0..citizens {
-    before.seat("ann {i}", place("tartu", 1 + i, their_day, 0), 1, wants)
+    schedule.seat("ann {i}", place("tartu", 1 + i, their_day, 0), 1, wants)
   }
 
-  if is_wanted {
-    before.seat("bo", place("tartu", 0, 200, 0), 1, Preferences {
-      offices: ["tartu"],
-      notice_hours: 0,
-    })
-  }
+  any_time = Preferences { offices: ["tartu"], notice_hours: 0 }
+  if has_bo { schedule.seat("bo", place("tartu", 0, 200, 0), 1, any_time) }
+  _ = schedule.match_all()
+  _ = schedule.open(place("tartu", 0, 100, 0), chain)
+  schedule
+}
 
-  _ = before.match_all()
-  _ = before.open(place("tartu", 0, 100, 0), chain)
-  var after = copy before
-  sim.bytes_allocated(() => {
-    moves = matching.step(edit after, now).map(made => List.filled(1, made)) else []
-    expect moves.is_empty() != is_wanted
-    expect audit.replay(before, moves, now) is some(replayed) and replayed.is_fair(now)
-    expect audit.is_public_time_unwanted(after, after.slots_changed_since(before), now)
+// Offers the vacancy, and checks the outcome as `State.rules` does. Outside a store, editing a copy
+// of a table copies its rows, so the schedule is built twice and the replay isn't counted.
+fn work_of_offer(citizens: Int, their_day: Int, wants: Preferences, is_wanted: Bool) -> Int {
+  before = line_at_vacancy(citizens, their_day, wants, is_wanted)
+  var after = line_at_vacancy(citizens, their_day, wants, is_wanted), moves = List<(Chain, Move)>()
+  offering = sim.bytes_allocated(() => {
+    if matching.step(edit after, now) is some(made) { moves.push(made) }
   })
+
+  expect moves.is_empty() != is_wanted
+  replayed = audit.replay(before, moves, now) else panic("they were made")
+  slots = after.slots_changed_since(before)
+  checking = sim.bytes_allocated(() => {
+    expect replayed.is_fair(now) and audit.is_public_time_unwanted(after, slots, now)
+  })
+
+  offering + checking
 }
 
 test "requests that a vacancy is too late for add no work to the matching or its checks" {

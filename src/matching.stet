@@ -20,7 +20,7 @@ pub fn step(edit schedule: Schedule, now: Moment, max_rows: Int = 1_000) -> (Cha
 }
 
 fn offer(edit schedule: Schedule, gap: Gap, offered_by: Chain, now: Moment) -> (Chain, Move)? {
-  (citizen, size, place) = first_in_line(schedule, gap, now) else {
+  Candidate { citizen, size, place, .. } = first_in_line(schedule, gap, now) else {
     schedule.publish(gap.place.counter, gap.place.start, gap.end)
     return none
   }
@@ -46,14 +46,24 @@ fn try_next_request(edit schedule: Schedule, now: Moment, max_rows: Int) -> (Cha
   (chain, schedule.move(citizen, place, now, chain))
 }
 
-// The citizen who has waited longest of those who fit the gap, their household's size, and where
-// they'd start.
-fn first_in_line(schedule: Schedule, gap: Gap, now: Moment) -> (Text, Int, Place)? {
-  for row in schedule.appointments.all_by(it => it.line).under(gap.place.office) {
-    if gap.earliest_for(schedule, row.key(), row.value(), now) is some(place) {
-      return (row.key(), row.value().size, place)
+// Someone who fits a gap, and where they'd start.
+data Candidate { citizen: Text, ticket: Text, size: Int, place: Place }
+
+// Whoever has waited longest of those who fit the gap.
+fn first_in_line(schedule: Schedule, gap: Gap, now: Moment) -> Candidate? {
+  office = gap.place.office
+  var first: Candidate? = none
+  for deadline in schedule.deadlines_from(office, gap.first_week()) {
+    for row in schedule.appointments.all_by(it => it.line).under((office, deadline)) {
+      ticket = row.walk_key().2
+      if first is some(ahead) and ahead.ticket < ticket { break }
+      citizen = row.key()
+      if row.read(current => gap.earliest_for(schedule, citizen, current, now)) is some(place) {
+        first = Candidate { citizen, ticket, size: row.value().size, place }
+        break
+      }
     }
   }
 
-  none
+  first
 }

@@ -2,7 +2,7 @@
 import time { Date }
 import server/store
 import ./appointment { Appointment, HouseholdSize, Place, StandingRequest, was_asked_for }
-import ./calendar { Quarter }
+import ./calendar { Quarter, Week }
 import ./history { Chain, Move }
 
 // Time that opens is held for the standing requests, and is public once they've all been tried.
@@ -26,9 +26,11 @@ pub SlotIndexes is store.Indexes<SlotKey, Slot> {
   }
 }
 
-// Each office has a line of the requests that list it, in the order of their tickets.
+// Each office has a line of the requests that list it. The line is split by their deadlines, so
+// that an offer needn't read those that it's too late for, and each part is in the order of its
+// tickets.
 pub data AppointmentIndexes {
-  line: store.Index<(Text, Text)>,
+  line: store.Index<(Text, Week, Text)>,
   ticket: store.Index<Text>,
   untried: store.Index<Text>,
   agenda: store.Index<(Text, Date, Quarter)>,
@@ -36,30 +38,31 @@ pub data AppointmentIndexes {
 
 pub AppointmentIndexes is store.Indexes<Text, Appointment> {
   fn add_keys(edit self, _citizen: Text, current: Appointment) {
-    // A request is in the line of each office that it lists, under its ticket, and in no other.
-    claim every office: Text {
-      every ticket: Text {
-        @line.has((office, ticket))
-          == ((old @line).has((office, ticket))
-            or (current.request is some(request)
-              and request.ticket == ticket
-              and request.wants.offices.has(office)))
-      }
+    // A request is in the line of each office that it lists, under its deadline and its ticket, and
+    // in no other.
+    claim every key: (Text, Week, Text) {
+      @line.has(key)
+        == ((old @line).has(key)
+          or (current.request is some(request)
+            and request.wants.offices.has(key.0)
+            and key.1 == current.deadline(request.wants)
+            and key.2 == request.ticket))
     }
 
     @agenda.add((current.place.office, current.place.day, current.place.start))
     request = current.request else return
     @ticket.add_unique(request.ticket)
+    deadline = current.deadline(request.wants)
     for done, listed in request.wants.offices {
-      invariant every office: Text {
-        every ticket: Text {
-          @line.has((office, ticket))
-            == ((old @line).has((office, ticket))
-              or (request.ticket == ticket and request.wants.offices[..done].has(office)))
-        }
+      invariant every key: (Text, Week, Text) {
+        @line.has(key)
+          == ((old @line).has(key)
+            or (request.wants.offices[..done].has(key.0)
+              and key.1 == deadline
+              and key.2 == request.ticket))
       }
 
-      @line.add((listed, request.ticket))
+      @line.add((listed, deadline, request.ticket))
     }
 
     if request.untried is not none { @untried.add(request.ticket) }
@@ -356,6 +359,17 @@ pub fn Schedule.chain_in(self, counter: Str, start: Quarter, end: Quarter) -> Ch
 // The citizen who has waited longest of those whose request is untried.
 pub fn Schedule.first_untried(self) -> (Text, Appointment)? {
   @appointments.all_by(it => it.untried).limit(1).to_list().first()
+}
+
+// The deadlines that the requests in an office's line have, from `first` on.
+pub fn Schedule.deadlines_from(self, office: Str, first: Week) -> List<Week> {
+  var deadlines = List<Week>(), next = first
+  loop {
+    rest = @appointments.all_by(it => it.line).under(office).from((office, next))
+    deadline = rest.limit(1).map(row => row.walk_key().1).first() else return deadlines
+    deadlines.push(deadline)
+    next = deadline + 1
+  }
 }
 
 pub fn Schedule.is_behind_everyone(self, ticket: Str) -> Bool {
