@@ -1,7 +1,7 @@
 // Plays random events on a Schedule and on the plain model, which judges each step of the matching.
 // Events also arrive in the middle of chains.
 import random
-import ./appointment { Appointment, StandingRequest }
+import ./appointment { Appointment, Preferences, StandingRequest }
 import ./audit
 import ./calendar
 import ./history { Origin }
@@ -24,6 +24,10 @@ fn cell_at(place: Place) -> Cell {
 
   expect cell.place() == place
   cell
+}
+
+fn chain_named(id: Str) -> Chain {
+  Chain { id, origin: Origin { cause: :request, at: Moment.epoch() } }
 }
 
 data World {
@@ -94,7 +98,7 @@ fn World.play_event(edit self, edit rng: random.Rng, turn: Int) {
   (name, size) = ("citizen {rng.below(10)}", [1, 1, 2, 3][rng.below(4)])
   first = Cell { counter: rng.below(3), quarter: 96 * rng.below(3) + 34 + rng.below(7 - size) }
   (cells, party) = (first.run_of(size), copy @model.parties.get(name))
-  chain = Chain { id: "{turn}", origin: Origin { cause: :request, at: Moment.epoch() } }
+  chain = chain_named("{turn}")
   match rng.below(20) {
     0..=3 => for cell in cells {
       _ = @schedule.open(cell.place(), chain)
@@ -176,4 +180,24 @@ test "the audit accepts the matching's work even if the clock is set back" (seed
 
     world.public = world.listed()
   }
+}
+
+test "a new request's move isn't filed under a cancellation whose time it doesn't use" {
+  var schedule = Schedule()
+  (cells, hours) = (Cell { counter: 0, quarter: 40 }.run_of(3), chain_named("hours"))
+  for cell in cells { _ = schedule.open(cell.place(), hours) }
+  schedule.publish("0", cells[0].start(), cells[2].start() + 1)
+  schedule.book("bo", Appointment { place: cells[1].place(), size: 1 }, hours)
+  schedule.cancel("bo", chain_named("cancellation"))
+
+  wants = Preferences { offices: ["office 0"], notice_hours: 0 }
+  request = StandingRequest { ticket: "1", since: Moment.epoch(), wants }
+  schedule.book(
+    "ann",
+    Appointment { place: cells[2].place(), size: 1, request },
+    chain_named("request"),
+  )
+  (chain, move) = step(edit schedule, Moment.epoch()) else panic("Ann wasn't moved")
+  expect move.to == cells[0].place()
+  expect chain.id == "request"
 }
