@@ -36,18 +36,46 @@ data World {
   public: List<Cell> = [],
   moves: Int = 0,
   max_rows: Int = 1,
+  freed_by: Map<Cell, Text> = Map(),  // the chain that each free cell came from
+  asked_by: Map<Text, Text> = Map(),  // the chain of the last change to what each citizen could use
 }
 
 fn World.now(self) -> Moment { calendar.start_of(first_quarter) + 1m * @model.minute }
 
 fn World.step(edit self) -> (Chain, Move)? { step(edit @schedule, @now(), @max_rows) }
 
+// Time that has come free since the last call belongs to this chain.
+fn World.credit(edit self, chain: Chain) {
+  free = @model.staffed.filter(cell => @model.is_free(cell, ""))
+  @freed_by = Map.of(free, cell => (cell, copy @freed_by.get(cell) else chain.id))
+}
+
+// A move follows from the first vacancy that it uses, or else from the request itself.
+fn World.cause_of(self, move: Move) -> Text {
+  cells = cell_at(move.to).run_of(move.people)
+  match cells.first_where(cell => @freed_by.has(cell) and not @public.has(cell)) {
+    some(held) => @freed_by[held]
+    none => @asked_by[move.citizen]
+  }
+}
+
+fn World.set_closed(edit self, cell: Cell, is_closed: Bool, chain: Chain) {
+  @schedule.set_closed(cell.key(), is_closed, chain)
+  if @model.closed.has(cell) == is_closed { return }
+  if is_closed { @model.closed.push(cell) } else { @model.closed.retain(other => other != cell) }
+  for name, party in @model.parties {
+    if party.cells().has(cell) { @asked_by[name] = chain.id }
+  }
+}
+
 fn World.check_step(edit self) -> (Chain, Move)? {
   is_all_public = @schedule.earliest_held() is none
   made = @step()
-  if made is some((_, move)) {
+  if made is some((chain, move)) {
+    expect chain.id == @cause_of(move)
     if is_all_public { expect cell_at(move.to) == @model.first_choice(move.citizen) }
     @model.move(move.citizen, cell_at(move.from), cell_at(move.to))
+    @credit(chain)
     @moves += 1
   }
 
@@ -125,18 +153,20 @@ fn World.play_event(edit self, edit rng: random.Rng, turn: Int) {
       })
 
       @model.parties[name] = Party { ..was, wants, turn: kept }
+      @asked_by[name] = chain.id
     }
     16 => {
       @schedule.cancel(name, chain)
       _ = @model.parties.swap_remove(name)
     }
     17 => for cell in cells.filter(one => @model.staffed.has(one)) {
-      @schedule.set_closed(cell.key(), true, chain)
-      _ = @model.closed.push_unique(cell)
+      @set_closed(cell, true, chain)
     }
-    18 => if @model.closed.pop() is some(cell) { @schedule.set_closed(cell.key(), false, chain) }
+    18 => if @model.closed.last() is some(cell) { @set_closed(cell, false, chain) }
     else => @model.minute += [5, 15, 15, 240][rng.below(4)]
   }
+
+  @credit(chain)
 
   // Only the matching makes time public.
   expect @listed().all(cell => @public.has(cell))
