@@ -1,5 +1,5 @@
 // Decides who gets the time that has opened, one move at a time.
-import ./appointment { Place }
+import ./appointment { Appointment, Place }
 import ./gap { Gap }
 import ./history { Chain, Move }
 import ./schedule { Schedule }
@@ -20,13 +20,15 @@ pub fn step(edit schedule: Schedule, now: Moment, max_rows: Int = 1_000) -> (Cha
 }
 
 fn offer(edit schedule: Schedule, gap: Gap, offered_by: Chain, now: Moment) -> (Chain, Move)? {
-  Candidate { citizen, size, place, .. } = first_in_line(schedule, gap, now) else {
+  Candidate { citizen, current, place, .. } = first_in_line(schedule, gap, now) else {
     schedule.publish(gap.place.counter, gap.place.start, gap.end)
     return none
   }
 
-  // Vacancies from several chains can meet in one gap.
-  chain = schedule.chain_in(place.counter, place.start, place.start + size) else offered_by
+  // Vacancies from several chains can meet in one gap, and an untried request may use none of them.
+  // One that has been tried only does that if the clock was set back.
+  vacancy = schedule.chain_in(place.counter, place.start, place.start + current.size)
+  chain = vacancy else current.request?.untried else offered_by
   (chain, schedule.move(citizen, place, now, chain))
 }
 
@@ -47,7 +49,7 @@ fn try_next_request(edit schedule: Schedule, now: Moment, max_rows: Int) -> (Cha
 }
 
 // Someone who fits a gap, and where they'd start.
-data Candidate { citizen: Text, ticket: Text, size: Int, place: Place }
+data Candidate { citizen: Text, ticket: Text, current: Appointment, place: Place }
 
 // Whoever has waited longest of those who fit the gap.
 fn first_in_line(schedule: Schedule, gap: Gap, now: Moment) -> Candidate? {
@@ -59,7 +61,7 @@ fn first_in_line(schedule: Schedule, gap: Gap, now: Moment) -> Candidate? {
       if first is some(ahead) and ahead.ticket < ticket { break }
       citizen = row.key()
       if row.read(current => gap.earliest_for(schedule, citizen, current, now)) is some(place) {
-        first = Candidate { citizen, ticket, size: row.value().size, place }
+        first = Candidate { citizen, ticket, current: row.value(), place }
         break
       }
     }
