@@ -54,6 +54,14 @@ pub fn Replay.is_true_record(self, before: Schedule, after: Schedule, user: Str)
     })
 }
 
+// Whether the records account for all the held time that was booked, even by the change's own user.
+pub fn Replay.explains_bookings(self, slots: [SlotChange]) -> Bool {
+  slots.all((SlotChange { key, was, saved }) => match (was?.use, saved?.use) {
+    (some(:held(_)), some(:booked(citizen))) => @schedule.slots.get(key)?.use == :booked(citizen)
+    else => true
+  })
+}
+
 fn place_of(schedule: Schedule, citizen: Str) -> Place? {
   schedule.appointments.get(citizen)?.place
 }

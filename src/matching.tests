@@ -99,7 +99,9 @@ fn World.check_change(
 
   replayed = audit.replay(before, moves, @now()) else panic("a move can't be made again")
   expect replayed.is_true_record(before, @schedule, "") and replayed.is_fair(@now())
-  expect audit.is_public_time_unwanted(@schedule, @schedule.slots_changed_since(before), @now())
+  slots = @schedule.slots_changed_since(before)
+  expect replayed.explains_bookings(slots)
+  expect audit.is_public_time_unwanted(@schedule, slots, @now())
 }
 
 fn World.listed(self) -> List<Cell> {

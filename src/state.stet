@@ -142,6 +142,10 @@ pub State is saved_state.Stored {
       replayed is some(moves) and moves.is_true_record(before.schedule, schedule, tx.user_id),
     )
     tx.guard_rule(
+      "held time is only taken by a recorded move",
+      replayed is some(moves) and moves.explains_bookings(slots),
+    )
+    tx.guard_rule(
       "time goes to whoever has waited longest of those that it fits",
       replayed is some(moves) and moves.is_fair(tx.now),
     )

@@ -291,3 +291,13 @@ test "nobody is moved into time that someone ahead of them could use" {
       "time goes to whoever has waited longest of those that it fits"
     }
 }
+
+test "a citizen can't help themselves to held time" {
+  rule = "held time is only taken by a recorded move"
+  expect broken_rule("liis", state => { _ = state.schedule.move("liis", place(30), now, chain) })
+    == rule
+  expect broken_rule("bo", state => {
+    state.schedule.publish("1", 30, 31)
+    state.schedule.book("bo", Appointment { place: place(30), size: 1 }, chain)
+  }) == rule
+}
