@@ -147,13 +147,12 @@ fn World.play_event(edit self, edit rng: random.Rng, turn: Int) {
     11..=15 => if party is some(was) {
       (wants, kept) =
         (random_preferences(edit rng), if was.wants is none { turn } else { was.turn })
-      @schedule.set_request(name, StandingRequest {
-        ticket: kept.zero_pad(5),
-        since: Moment.epoch(),
-        wants,
-        untried: chain,
+      @schedule.set_request(name, match @schedule.appointments.get(name)?.request {
+        some(earlier) => StandingRequest { ..earlier, wants }
+        none => StandingRequest { ticket: kept.zero_pad(5), since: Moment.epoch(), wants }
       })
 
+      @schedule.set_untried(name, chain)
       @model.parties[name] = Party { ..was, wants, turn: kept }
       @asked_by[name] = chain.id
     }
