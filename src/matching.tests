@@ -232,3 +232,30 @@ test "a new request's move isn't filed under a cancellation whose time it doesn'
   expect move.to == cells[0].place()
   expect chain.id == "request"
 }
+
+test "a search that has paused starts again if the request or the household changes" {
+  var schedule = Schedule()
+  (chain, now) = (chain_named("1"), Moment.epoch())
+  days = [0, 1, 2].map(day => Cell { counter: 0, quarter: 96 * day + 40 })
+  for cell in days[..2] + days[2].run_of(2) {
+    _ = schedule.open(cell.place(), chain)
+    schedule.publish("0", cell.start(), cell.start() + 1)
+  }
+
+  any_day = Preferences { offices: ["office 0"], notice_hours: 0 }
+  (size, wants) = each((2, any_day), (1, Preferences { ..any_day, weekdays: [:sun] }))
+  request = StandingRequest { ticket: "1", since: now, wants }
+  schedule.book("ann", Appointment { place: days[2].place(), size, request }, chain)
+  expect step(edit schedule, now, max_rows: 1) is none and schedule.needs_matching()
+
+  paused = copy schedule.appointments.get("ann")?.request else panic("she has one")
+  if size == 2 {
+    schedule.book("ann", Appointment { place: days[2].place(), size: 1, request: paused }, chain)
+  } else {
+    schedule.set_request("ann", StandingRequest { ..paused, wants: any_day })
+    schedule.set_untried("ann", chain)
+  }
+
+  while schedule.needs_matching() { _ = step(edit schedule, now) }
+  expect schedule.appointments.get("ann")?.place == days[0].place()
+}
