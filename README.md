@@ -69,12 +69,13 @@ The limits are 16 people in a household, 50 offices in a request, and 60 booking
 - No route or job, unless it's acting for that citizen, can leave, edit or withdraw their request, or change its place in the line. Nor can it resize their appointment or edit its names, or remove either before it has passed.
 - A move leaves the citizen with an appointment at the new place, for as many people and with the same request. It changes nobody else's appointment. The matching writes as many records as it makes moves.
 - The test of whether a time is preferred accepts exactly those with a listed office, an allowed day, enough notice and enough gain. It never accepts one that has begun, nor one that isn't earlier unless the appointment is closed and its request allows that. No route or job can move someone else's appointment to a time that fails it, since each move runs it first.
-- Time that opens is searched together with all the free time around it. For any one request that lists the office, that search finds the earliest start that it asked for and has room at, and finds nothing only if there's none. Going through the line of requests isn't proved, but its outcome is checked, as below.
-- Saved names are read through just two functions, one for their own citizen and one for a clerk. What `GET /appointment` shows depends on nothing that's saved about anyone else, provided that it's given the right citizen.
+- Time that opens is searched together with all the free time around it. For any one request that lists the office, that search finds the earliest start that it asked for and has room at, and finds nothing only if there's none. The part of the line that's skipped, as wanting only earlier weeks, has nobody who could use the time, provided that its saved date is right. Going through the rest of the line isn't proved, but its outcome is checked, as below.
+- Apart from an index that counts them, a household's saved names are read through just two functions, one for their own citizen and one for a clerk. What `GET /appointment` shows depends on nothing that's saved about anyone else, provided that it's given the right citizen.
 
 **Checked on every change,** which is refused otherwise:
 - No time becomes public if a request could use it, alone or with the public time around it.
-- No move goes into free time that someone who has waited longer could use. If that time is all public already, only the requests that are still to be tried count.
+- No move goes into free time that someone who has waited longer could use. If that time is all public already, only the requests that are still to be tried against it count.
+- Held time is only taken by a recorded move, even in a citizen's own change.
 - A new request joins the back of the line, and an edit keeps its place.
 - An automatic move passes the test above with the office and the day of the very time that it gets, and that time isn't closed.
 - Each quarter hour has its counter's office and its own Estonian date. Until it ends, it's closed just while a closure covers it.
@@ -82,13 +83,14 @@ The limits are 16 people in a household, 50 offices in a request, and 60 booking
 - A citizen has as many saved names as their appointment has people, and none without one.
 - Only clerks change offices, counters, hours and closures, apart from the forgetting of what's past.
 
-The first two use the proved search, and the same index of each office's line as the matching does. They'd miss a request that the store left out of that index. No check or proof looks again at rows that were saved before it was written.
+The first two use the proved search, and the same index of each office's line as the matching does. They'd miss a request that the store left out of that index, and the second shares the matching's list of the weeks in it. No check or proof looks again at rows that were saved before it was written.
 
 **Only tested:**
-- A new or edited request takes the earliest public time that suits it, and all held time is offered in the end. A plain model judges each step of thousands of random events, both on the schedule alone and through the routes, with power failures.
+- A new or edited request takes the earliest public time that suits it, unless held time reaches it first, and all held time is offered once events stop arriving. A plain model judges each step of thousands of random events, both on the schedule alone and through the routes, with power failures.
 - The checks above accept the matching's fair work, even if the clock is set back.
+- A step of a request's search doesn't grow with the number of days that are open, nor an offer with the number of requests that it's too late for.
 - Working out a time's Estonian date and weekday.
 - A move is filed under the right chain, and a chain runs to its end and is recorded once, through races, crashes and disk faults.
 - No other route shows one citizen another's data. A citizen or a guest gets the same replies whether or not someone else has a request or was moved, and whoever has each time. Which times are free is public, so they can see one being taken. How long a reply takes isn't tested.
 
-On the built server, a chain of 5,000 moves took 7 s, during which other writes go on between its batches. About an eighth of that is the checks, which read the line once more for each batch. The widest search, of 500,000 free quarter hours, took 0.3 s.
+On the built server, a chain of 10,000 moves took 3 s, or 8 s when each request listed 50 offices. A search of 3,000,000 free quarter hours, for a household that only fitted at the end, took 6 s. Other writes went on during both, and those that were timed waited less than 0.1 s. Listing the times for that household at one office, with 150,000 of those quarter hours, took 0.3 s.
