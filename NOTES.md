@@ -1,14 +1,8 @@
 # Notes
 
 ## Open questions
-- **Who is a citizen?** Anyone can sign up with a name and a password, and the names in a household aren't checked. So one person with two accounts can hold two appointments. Limits are per account too, so someone with many can keep the matching busy, and delay the trying of newer requests. Stopping that takes the national eID.
-- **Is there more than one kind of appointment?** We assume one, which takes 15 minutes a person at any counter.
-- **What should a closure do to the people who are booked in it?** The spec forbids moving them to a time that they didn't ask for, and leaving them with nothing. So they keep the appointment, marked as closed, until they or their request find another. Nobody is sent a message, about a closure or about a move.
-- **Is a better office worth a time that isn't earlier?** We assume not. A request's offices and days only narrow which earlier times will do.
-- **Does a request end when it's first met?** We assume that it stands, and keeps its place in the line. So one cancellation may move many people by a few minutes each, unless they've asked for a least gain.
 - **Should a request stand when its citizen replaces a closed appointment with a later one?** It does, so that a closure doesn't cost them their place in the line. But "earlier" then means earlier than the new time: someone who passes over 5 March and books 19 March is moved to 5 March at once, if their request allows that day. The alternative is to end the request, as any other later rebooking does.
 - **How long should an abandoned closed appointment be kept?** It stays for good, with its names. The alternative is to forget it after a set time.
-- **Should `GET /healthz` fail when the matching is stuck or far behind?** It doesn't, since booking and canceling still work, and a restart wouldn't help. Only the log says so, and the wait that it gives is counted from 1970.
 
 ## Rules that must always hold
 1. I'm only moved to a time that I said I'd prefer: an earlier one, at one of my offices, on one of my days, with the notice that I need.
@@ -22,11 +16,18 @@
 9. My appointment is closed only because a closure covered some of its time, and it has a name for each of its people.
 
 ## Other rules
+- There's no eID. Anyone can sign up with a name and a password, and the names in a household aren't checked. So one person with two accounts can hold two appointments.
+- There's one kind of appointment, which takes 15 minutes a person at any counter.
+- A closure keeps the appointments in it, marked as closed. Nobody is sent a message, about a closure or about a move.
+- A better office never justifies a time that isn't earlier. A request's offices and days only narrow which times will do.
+- A request stands after a move. So one cancellation may move many people by a few minutes each, unless they've asked for a least gain.
 - A request's place in the line is from when it was first left. Editing it or being moved keeps that place, and withdrawing it or canceling the appointment loses it.
 - Rebooking to a later time ends the request, which would otherwise move the citizen straight back. It stands if the old time was closed.
 - Moves are made just after the change that opened the time, and not in its reply. Until then the time is held, so it isn't listed and can't be booked.
 - When several times are open, the earliest is offered first, together with the free time on both sides of it. Whoever takes it gets the earliest start there that suits them.
 - All offices share one matching job. It offers all held time before it tries a new request, so a long chain at one office delays the others.
+- Limits are per account, so someone with many accounts can keep the matching busy, and delay the trying of newer requests.
+- `GET /healthz` doesn't fail when the matching is stuck or behind, since booking and canceling still work. Only the log says so, and the wait that it gives is counted from 1970.
 - Time isn't saved up for a household. A gap that's too short for it goes to the next in line, or to the public.
 - A new or edited request is also tried against the times that are already public. A tie goes to the office that it lists first.
 - If the clock is set back, matching goes on and the line keeps its order. A request that has been tried isn't tried again against the public times, though it may now have notice enough for one.
