@@ -32,13 +32,14 @@ pub Preferences is Json
 // Tickets sort in the order that they were given out, and no two are the same. A request is
 // untried from when it changes until it has been compared with the times that are already public.
 // Meanwhile `untried` has the chain that a move there would begin, and no public start before
-// `tried_until` suits it.
+// `tried_until` suits it. A paused request keeps its place in the line, but wants no time at all.
 pub data StandingRequest {
   ticket: Text,
   since: Moment,
   wants: Preferences,
   untried: Chain? = none,
   tried_until: Quarter = 0,
+  is_paused: Bool = false,
 }
 
 // A household is seen at one counter, for one quarter after another. A person who comes alone is a
@@ -51,6 +52,8 @@ pub data Appointment {
 }
 
 pub fn Appointment.end(self) -> Quarter { @place.start + @size }
+
+pub fn Appointment.is_paused(self) -> Bool { @request is some(request) and request.is_paused }
 
 pub type Status = booked | closed | past
 
@@ -103,7 +106,8 @@ pub spec fn was_asked_for(
   micros_ahead = place.start * 900_000_000 - now.micros()
   minutes_gained = 15 * (current.place.start - place.start)
   is_early_enough = minutes_gained > 0 and minutes_gained >= 60 * wants.min_gain_hours
-  wants.offices.has(place.office)
+  not (current.request is some(request) and request.is_paused)
+    and wants.offices.has(place.office)
     and wants.weekdays.has(calendar.weekday_of(place.day))
     and not (wants.first_day is some(first) and place.day < first)
     and not (wants.last_day is some(last) and place.day > last)

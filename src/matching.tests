@@ -147,13 +147,14 @@ fn World.play_event(edit self, edit rng: random.Rng, turn: Int) {
     11..=15 => if party is some(was) {
       (wants, kept) =
         (random_preferences(edit rng), if was.wants is none { turn } else { was.turn })
+      is_paused = was.wants is not none and rng.below(4) == 0
       @schedule.set_request(name, match @schedule.appointments.get(name)?.request {
-        some(earlier) => StandingRequest { ..earlier, wants }
+        some(earlier) => StandingRequest { ..earlier, wants, is_paused }
         none => StandingRequest { ticket: kept.zero_pad(5), since: Moment.epoch(), wants }
       })
 
       @schedule.set_untried(name, chain)
-      @model.parties[name] = Party { ..was, wants, turn: kept }
+      @model.parties[name] = Party { ..was, wants, turn: kept, is_paused }
       @asked_by[name] = chain.id
     }
     16 => {

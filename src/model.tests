@@ -18,7 +18,13 @@ pub fn Cell.run_of(self, size: Int) -> List<Cell> {
   List.filled_by(size, i => Cell { counter: @counter, quarter: @quarter + i })
 }
 
-pub data Party { first: Cell, size: Int, wants: Preferences? = none, turn: Int = 0 }
+pub data Party {
+  first: Cell,
+  size: Int,
+  wants: Preferences? = none,
+  turn: Int = 0,
+  is_paused: Bool = false,
+}
 
 pub fn Party.cells(self) -> List<Cell> { @first.run_of(@size) }
 
@@ -39,6 +45,7 @@ pub fn Model.is_closed(self, party: Party) -> Bool { party.cells().any(cell => @
 
 fn Model.fits(self, name: Str, party: Party, first: Cell) -> Bool {
   wants = party.wants else return false
+  if party.is_paused { return false }
   (ahead, gain) = (first.quarter * 15 - @minute, (party.first.quarter - first.quarter) * 15)
   wants.offices.has(first.office())
     and wants.weekdays.has([Weekday.thu, :fri, :sat][first.day()])

@@ -25,6 +25,7 @@ data World {
   closures: List<Closure> = [],
   chains: Int = 0,
   moves: Int = 0,
+  pauses: Int = 0,
 }
 
 fn new_world() -> World {
@@ -81,13 +82,21 @@ fn World.book(edit self, id: Str, first: Cell, size: Int) {
 
   expect reply.status() == if is_new { 201 } else { 200 }
   @model.parties[id] = match was {
-    some(party) if first.quarter <= party.first.quarter or @model.is_closed(party) => Party {
-      ..party,
-      first,
-      size,
+    some(party) if first.quarter <= party.first.quarter => Party { ..party, first, size }
+    some(party) if @model.is_closed(party) and party.wants is not none => {
+      @pauses += 1
+      Party { ..party, first, size, is_paused: true }
     }
     else => Party { first, size }
   }
+}
+
+// Someone whose time is closed picks any that's free, which a random booking seldom does.
+fn World.replace_closed(edit self, edit rng: random.Rng) {
+  closed = @model.parties.keys().filter(id => @model.is_closed(@model.parties[id]))
+  id = rng.choice(closed) else return
+  free = @model.staffed.filter(cell => @model.is_free(cell, id))
+  @book(id, rng.choice(free) else return, 1)
 }
 
 fn World.sent(self, wants: Preferences) -> Text {
@@ -108,6 +117,7 @@ fn World.ask(edit self, id: Str, wants: Preferences, turn: Int) {
     ..party,
     wants,
     turn: if party.wants is none { turn } else { party.turn },
+    is_paused: false,
   }
 }
 
@@ -148,7 +158,7 @@ fn World.lift(edit self, which: Int) {
 fn World.play_event(edit self, edit rng: random.Rng, turn: Int) -> Str {
   (id, size) = (@citizens.keys()[rng.below(@citizens.size)], [1, 1, 2, 3][rng.below(4)])
   first = Cell { counter: rng.below(3), quarter: 96 * rng.below(3) + 2 + rng.below(7 - size) }
-  match rng.below(24) {
+  match rng.below(27) {
     0..=3 => {
       @open(first, size)
       "new_hours"
@@ -180,6 +190,15 @@ fn World.play_event(edit self, edit rng: random.Rng, turn: Int) -> Str {
     21 | 22 => {
       if not @closures.is_empty() { @lift(rng.below(@closures.size)) }
       "reopening"
+    }
+    23 => {
+      waiting = @model.parties.values().filter(party => party.wants is not none)
+      @close(copy rng.choice(waiting)?.first else first, 1, is_whole_office: false)
+      "closure"
+    }
+    24 | 25 => {
+      @replace_closed(edit rng)
+      "rebooking"
     }
     else => {
       move_clock(15m)
@@ -224,7 +243,8 @@ fn World.check_replies(self) {
     expect @cell_in(shown, "") == party.first and shown.text_at("status") == @status(party)
     expect texts(shown, "people", "name") == List<Text>.filled(party.size, id)
     expect shown.contains("preferences") == (party.wants is not none)
-    if party.wants is some(wants) { expect shown.json_at("request.preferences") == @sent(wants) }
+    wants = party.wants else continue
+    expect shown.json_at("request.preferences") == @sent(wants)
   }
 
   var listed = List<Cell>()
@@ -238,12 +258,11 @@ fn World.check_replies(self) {
   expect not listed.any(cell => @model.is_wanted(cell))
 }
 
-// Returns how many moves were made.
-fn play(seed: u32) -> Int {
+fn play(seed: u32) -> World {
   var world = new_world(), rng = random.new(seed)
   for counter in 0..3 { world.open(Cell { counter, quarter: 2 * 96 + 2 }, 6) }
   settle()
-  for turn in 0..200 {
+  for turn in 0..225 {
     cause = world.play_event(edit rng, turn)
 
     // Time that has ended stays as it was.
@@ -261,7 +280,7 @@ fn play(seed: u32) -> Int {
     world.check_replies()
   }
 
-  world.moves
+  world
 }
 
 test "whatever is asked of the routes, each move is preferred, fair and recorded" (seed: u32) {
@@ -269,7 +288,10 @@ test "whatever is asked of the routes, each move is preferred, fair and recorded
   with_server(() => { _ = play(seed) })
 }
 
-test "the random requests do lead to moves" {
+test "the random requests do lead to moves and pauses" {
   set_time_limit(120s)
-  with_server(() => { expect play(each(1, 2)) >= 10 })
+  with_server(() => {
+    world = play(each(1, 2))
+    expect world.moves >= 10 and world.pauses >= 2
+  })
 }

@@ -46,6 +46,19 @@ fn is_same_request(before: StandingRequest?, after: StandingRequest?) -> Bool {
     == after.map(request => StandingRequest { ..request, untried: none, tried_until: 0 })
 }
 
+// No request is left that could undo the citizen's choice, and a closure costs them no place. The
+// matching acts for nobody, so its moves to a later time aren't a choice.
+fn later_choice_stands(before: Schedule, after: Schedule, tx: Tx) -> Bool {
+  was = before.appointments.get(tx.user_id) else return true
+  chosen = after.appointments.get(tx.user_id) else return true
+  if tx.user_id == "" or chosen.place.start <= was.place.start { return true }
+  if was.is_closed and was.request is not none {
+    chosen.is_paused()
+  } else {
+    chosen.request is none
+  }
+}
+
 fn line_keeps_its_order(before: Schedule, after: Schedule, now: Moment) -> Bool {
   after.appointments.all_changes(before.appointments, (_, was, current) => {
     request = current?.request else return true

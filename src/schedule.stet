@@ -130,6 +130,7 @@ spec fn is_as_asked(was: Appointment, current: Appointment, now: Moment) -> Bool
     and current.request?.wants == was.request?.wants
     and current.request?.ticket == was.request?.ticket
     and current.request?.since == was.request?.since
+    and current.request?.is_paused == was.request?.is_paused
     and ((current.place == was.place and current.is_closed == was.is_closed)
       or (not current.is_closed
         and was.request is some(request)

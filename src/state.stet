@@ -133,6 +133,12 @@ pub State is saved_state.Stored {
     )
     proved require kept_requests
 
+    kept_choice = tx.keeps_rule(
+      "choosing a later time pauses a request if the old time was closed, and else ends it",
+      later_choice_stands(before.schedule, schedule, tx),
+    )
+    proved require kept_choice
+
     tx.guard_rule(
       "a request joins the back of the line, and keeps its place",
       line_keeps_its_order(before.schedule, schedule, tx.now),

@@ -23,11 +23,14 @@ fn flood(start: Quarter, end: Quarter, counter: Text? = none) -> Closure {
   Closure { office: "tartu", counter, start, end, reason: "Flood" }
 }
 
-// Returns the name of the rule that stops `user_id` from making this edit.
+fn broken_rule(user_id: Str, make_edit: fn(edit State), at: Moment = now) -> Text? {
+  usual_state().rule_against(user_id, make_edit, at)
+}
+
 // Quarters 40 to 44 are staffed. Ann has 42 and would like an earlier one, Bo has 44 and no
 // request, and Liis has 47 and is behind Ann in the line.
 // Quarters 30, 46 and 48 are held, and 50 is closed.
-fn broken_rule(user_id: Str, make_edit: fn(edit State), at: Moment = now) -> Text? {
+fn usual_state() -> State {
   var before = State {}
   for office in ["tartu", "narva"] { before.offices.put(office, Office { name: "An office" }) }
   before.counters.put("1", Counter { office: "tartu", name: "1" })
@@ -48,11 +51,20 @@ fn broken_rule(user_id: Str, make_edit: fn(edit State), at: Moment = now) -> Tex
   for start in [30, 46, 48, 50] { _ = before.schedule.open(place(start), chain) }
   before.schedule.set_closed(("1", 50), true, chain)
   before.closures.put("flood", flood(50, 52))
+  before
+}
 
-  var after = copy before
+fn State.close_anns_time(edit self) {
+  @closures.put("leak", flood(42, 43))
+  @schedule.set_closed(("1", 42), true, chain)
+}
+
+// Returns the name of the rule that stops `user_id` from making this edit.
+fn State.rule_against(self, user_id: Str, make_edit: fn(edit State), at: Moment = now) -> Text? {
+  var after = copy self
   var tx = saved_state.fake_tx(user_id, at, if user_id == "clerk" { clerk_role } else { 0 })
   make_edit(edit after)
-  saved_state.run_rules(before, after, edit tx)
+  saved_state.run_rules(self, after, edit tx)
   tx.broken_rule.map(rule => "{rule.text()}")
 }
 
@@ -89,9 +101,12 @@ test "nobody else can cancel, put back or resize an appointment" {
   }) is none
 }
 
-test "nobody else can leave, edit or withdraw a request" {
+test "nobody else can leave, edit, pause or withdraw a request" {
   rule = "only its citizen can leave, edit or withdraw a request"
-  edited = StandingRequest { ..request, wants: Preferences { ..request.wants, notice_hours: 1 } }
+  edited = each(
+    StandingRequest { ..request, wants: Preferences { ..request.wants, notice_hours: 1 } },
+    StandingRequest { ..request, is_paused: true },
+  )
   expect broken_rule("ann", state => state.schedule.set_request("ann", edited)) is none
   expect broken_rule("ann", state => state.schedule.set_request("ann", none)) is none
 
@@ -111,6 +126,26 @@ test "nobody else can leave, edit or withdraw a request" {
 
   expect broken_rule(other, state => state.schedule.set_untried("ann", none)) is none
   expect broken_rule(other, state => state.schedule.set_untried("ann", chain, 40)) is none
+}
+
+test "nobody else can resume a request" {
+  var before = usual_state()
+  before.schedule.set_request("ann", StandingRequest { ..request, is_paused: true })
+  user = each("ann", "", "kai", "clerk")
+  expect before.rule_against(user, state => state.schedule.set_request("ann", request))
+    == if user == "ann" { none } else { "only its citizen can leave, edit or withdraw a request" }
+}
+
+test "choosing a later time leaves no active request, and a closure costs no place" {
+  rule = "choosing a later time pauses a request if the old time was closed, and else ends it"
+  (paused, is_closed) = (StandingRequest { ..request, is_paused: true }, each(true, false))
+  var before = usual_state()
+  if is_closed { before.close_anns_time() }
+  left: StandingRequest? = each(request, paused, none)
+  chosen = Appointment { place: place(43), size: 1, request: left }
+  is_right = if is_closed { left == paused } else { left is none }
+  expect before.rule_against("ann", state => state.schedule.book("ann", chosen, chain))
+    == if is_right { none } else { rule }
 }
 
 test "a citizen can't jump the line, or lose their place by an edit" {
