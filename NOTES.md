@@ -1,7 +1,6 @@
 # Notes
 
 ## Open questions
-- **Should a request stand when its citizen replaces a closed appointment with a later one?** It does, so that a closure doesn't cost them their place in the line. But "earlier" then means earlier than the new time: someone who passes over 5 March and books 19 March is moved to 5 March at once, if their request allows that day. The alternative is to end the request, as any other later rebooking does.
 - **How long should an abandoned closed appointment be kept?** It stays for good, with its names. The alternative is to forget it after a set time.
 
 ## Rules that must always hold
@@ -12,8 +11,9 @@
 5. A vacancy becomes public only after every standing request has been tried.
 6. Every automatic move is recorded in its chain, and the record never changes.
 7. Only I and the clerks can see my appointment, and only clerks can change counters and closures.
-8. Only I can change my request, and nobody can jump the line.
+8. Only I can change, pause or resume my request, and nobody can jump the line.
 9. My appointment is closed only because a closure covered some of its time, and it has a name for each of its people.
+10. When I replace a closed appointment with a later one, I'm not moved from it until I send my request again, and I lose no place in the line.
 
 ## Other rules
 - There's no eID. Anyone can sign up with a name and a password, and the names in a household aren't checked. So one person with two accounts can hold two appointments.
@@ -22,7 +22,9 @@
 - A better office never justifies a time that isn't earlier. A request's offices and days only narrow which times will do.
 - A request stands after a move. So one cancellation may move many people by a few minutes each, unless they've asked for a least gain.
 - A request's place in the line is from when it was first left. Editing it or being moved keeps that place, and withdrawing it or canceling the appointment loses it.
-- Rebooking to a later time ends the request, which would otherwise move the citizen straight back. It stands if the old time was closed.
+- Rebooking to a later time ends the request, which would otherwise move the citizen straight back. If the old time was closed, the request is paused instead. Rebooking to the same or an earlier start neither pauses nor resumes one, and nor does an automatic move.
+- A paused request keeps its preferences, its `waiting_since` and its place. It wants no time at all, even if the appointment is closed again, and it ends as any other does.
+- A resumed request is tried as any edited one is, and "earlier" means earlier than the appointment that its citizen now has.
 - Moves are made just after the change that opened the time, and not in its reply. Until then the time is held, so it isn't listed and can't be booked.
 - When several times are open, the earliest is offered first, together with the free time on both sides of it. Whoever takes it gets the earliest start there that suits them.
 - All offices share one matching job. It offers all held time before it tries a new request, so a long chain at one office delays the others.

@@ -60,6 +60,7 @@ Bodies are JSON, and a field in brackets is optional. A time is RFC 3339, on a q
 - Weekdays are `"mon"` to `"sun"`. Hours default to Monday to Friday, and a request to every day.
 - `min_gain_hours` is how much earlier a time has to be, to be worth a move.
 - An appointment's status is `booked`, `closed` or `past`. A closure doesn't cancel one. It's only moved to a later time if its request says `later_if_closed`.
+- A request is shown with `paused`. Rebooking a closed appointment to a later start pauses it, and `PUT /appointment/request` resumes it, with the same preferences or new ones.
 
 The limits are 16 people in a household, 50 offices in a request, and 60 bookings and requests an hour for each citizen. There may be 200 offices, each with 100 counters and 1,000 closures. Hours go up to two years ahead, and one call opens or closes up to 10,000 quarter hours.
 

@@ -55,6 +55,14 @@ pub fn Appointment.end(self) -> Quarter { @place.start + @size }
 
 pub fn Appointment.is_paused(self) -> Bool { @request is some(request) and request.is_paused }
 
+// A request would move someone who chose a later time straight back, so that choice ends it. If a
+// closure forced the choice, the request is paused instead, and keeps its place in the line.
+pub fn Appointment.request_after_choosing(self, start: Quarter) -> StandingRequest? {
+  request = try @request
+  if start <= @place.start { return request }
+  if @is_closed { StandingRequest { ..request, is_paused: true } } else { none }
+}
+
 pub type Status = booked | closed | past
 
 pub fn Appointment.status(self, now: Moment) -> Status {
@@ -67,9 +75,11 @@ pub fn Preferences.allows_day(self, day: Date) -> Bool {
 }
 
 // The first and the last start that are far enough ahead, and early enough, for these preferences.
+// No start is within them while the request is paused.
 pub fn Appointment.start_limits(self, wants: Preferences, now: Moment) -> (Quarter, Quarter) {
   with_notice = calendar.quarter_from(now) + 4 * wants.notice_hours
   first = max(with_notice, calendar.quarter_at(now) + 1)
+  if @is_paused() { return (first, Int.min_value()) }
   if @is_closed and wants.later_if_closed { return (first, Int.max_value()) }
   (first, @place.start - max(4 * wants.min_gain_hours, 1))
 }

@@ -71,15 +71,7 @@ fn rebook(citizen: SignedIn<Text>, request: Request, booking: Booking) -> Respon
 fn save_booking(edit state: State, edit tx: Tx, booking: Booking) -> AppointmentView {
   start = views.quarter_in("start", booking.start)
   slot = state.schedule.slots.get((booking.counter, start)) else fail unavailable()
-
-  // A request would move someone who chose a later time straight back, so that choice ends it.
-  current = state.schedule.appointments.get(tx.user_id)
-  request = if current is some(was) and (start <= was.place.start or was.is_closed) {
-    was.request
-  } else {
-    none
-  }
-
+  request = state.schedule.appointments.get(tx.user_id)?.request_after_choosing(start)
   place = slot.place((booking.counter, start))
   booked = Appointment { place, size: booking.people.size, request }
   if start <= calendar.quarter_at(tx.now)

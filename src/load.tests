@@ -77,6 +77,17 @@ test "however little suits a request, no step of its search grows with the calen
   expect longest_search(240, size, wants) < 2 * longest_search(20, 16, any_time)
 }
 
+test "a paused request's search is one step, however much time is public" {
+  var schedule = Schedule()
+  for day in 1..=240 { schedule.add_public(place("tartu", 0, day, 0), 15) }
+  wants = Preferences { offices: ["tartu"], notice_hours: 0 }
+  own = place("tartu", 1, 241, 0)
+  schedule.add_public(own, 1)
+  request = StandingRequest { ticket: "ann", since: now, wants, is_paused: true }
+  schedule.book("ann", Appointment { place: own, size: 1, request }, chain)
+  expect schedule.match_all().size == 1
+}
+
 // Everyone booked the first free time and left a request, so a cancellation moves them all.
 fn work_of_chain(citizens: Int) -> Int {
   var schedule = Schedule()

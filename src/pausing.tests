@@ -1,4 +1,5 @@
 // What becomes of a request when its citizen replaces a closed appointment by hand.
+import json
 import server/scenarios { day, move_clock, Reply, start, TestClient, wait }
 import ./scenes { at, Desk, new_desk, settle, sign_up, start_for, with_server }
 
@@ -45,5 +46,88 @@ test "someone who replaces a closed time with a later one stays there until they
     expect resumed.json_at("paused") == "false" and resumed.text_at("waiting_since") == since
     settle()
     expect start_for(ann) == at(5, "09:00")
+  })
+}
+
+// Ann's request is paused on the 19th, and Bo's has taken the 5th past her.
+fn after_bo_passes_ann() -> Scene {
+  scene = after_closure()
+  _ = scene.desk.choose(scene.ann, 19)
+  _ = scene.desk.ask(scene.bo, notice_hours: 24)
+  settle()
+  expect start_for(scene.bo) == at(5, "09:00")
+  scene
+}
+
+test "time goes past a paused request, to the next in line or to the public" {
+  with_server(() => {
+    Scene { desk, ann, bo, .. } = after_bo_passes_ann()
+    _ = desk.open(3, "09:00", "09:15")
+    expect start_for(bo) == at(3, "09:00") and start_for(ann) == at(19, "09:00")
+    expect desk.times() == [at(5, "09:00"), at(26, "09:00")]
+  })
+}
+
+test "a request that's resumed has its old place in the line" {
+  with_server(() => {
+    Scene { desk, ann, bo, .. } = after_bo_passes_ann()
+    _ = desk.ask(ann, notice_hours: 24)
+    settle()
+    expect start_for(ann) == at(19, "09:00")
+
+    _ = desk.open(3, "09:00", "09:15")
+    expect start_for(ann) == at(3, "09:00") and start_for(bo) == at(5, "09:00")
+  })
+}
+
+test "choosing the same or an earlier time leaves a request paused, and a later one ends it" {
+  with_server(() => {
+    Scene { desk, ann, .. } = after_closure()
+    for chosen in [19, 19, 5] {
+      expect desk.choose(ann, chosen).json_at("request.paused") == "true"
+    }
+
+    expect not desk.choose(ann, 19).contains("waiting_since")
+    expect ann.delete("/appointment/request").status() == 404
+  })
+}
+
+fn Desk.ask_even_for_later(self, citizen: TestClient, notice_hours: Int = 24) {
+  wants = json.object().put("offices", [@office]).put("notice_hours", notice_hours)
+  reply = citizen.put("/appointment/request", wants.put("later_if_closed", true).finish())
+  expect reply.status() == 200
+  settle()
+}
+
+test "an automatic move to a later time doesn't pause the request" {
+  with_server(() => {
+    Scene { desk, ann, closure, .. } = after_closure()
+    desk.ask_even_for_later(ann)
+    expect start_for(ann) == at(5, "09:00")
+    expect ann.get("/appointment").json_at("request.paused") == "false"
+
+    desk.lift(closure)
+    expect start_for(ann) == at(1, "09:00")
+  })
+}
+
+test "a paused request wants no time even if the appointment is closed again" {
+  with_server(() => {
+    (desk, ann) = (new_desk(), sign_up("ann"))
+    desk.seat(ann, 5)
+    _ = desk.close(at(5, "00:00"), at(6, "00:00"))
+
+    // The 19th is too soon for her request, so she can choose it by hand. The 26th isn't.
+    _ = desk.open(19, "09:00", "09:15")
+    desk.ask_even_for_later(ann, notice_hours: 24 * 20)
+    _ = desk.choose(ann, 19)
+    _ = desk.close(at(19, "00:00"), at(20, "00:00"))
+    _ = desk.open(26, "09:00", "09:15")
+    expect start_for(ann) == at(19, "09:00") and desk.times() == [at(26, "09:00")]
+    listed = desk.clerk.get("/offices/{desk.office}/appointments")
+    expect listed.json_at("appointments.0.appointment.request.paused") == "true"
+
+    desk.ask_even_for_later(ann, notice_hours: 24 * 20)
+    expect start_for(ann) == at(26, "09:00")
   })
 }

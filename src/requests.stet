@@ -17,7 +17,7 @@ pub fn limit_changes(citizen: SignedIn<Text>) {
   rate.enforce(rate.Rate { name: "appointment_changes", n: 60, per: 1h }, citizen.id)
 }
 
-// Editing a request keeps its place in the line.
+// Editing a request keeps its place in the line, and resumes it if it's paused.
 fn leave_request(citizen: SignedIn<Text>, request: Request, wants: Preferences) -> Response {
   limit_changes(citizen)
   if (wants.first_day, wants.last_day) is (some(first), some(last)) {
@@ -36,7 +36,7 @@ fn leave_request(citizen: SignedIn<Text>, request: Request, wants: Preferences) 
     }
 
     standing = match current.request {
-      some(earlier) => StandingRequest { ..earlier, wants }
+      some(earlier) => StandingRequest { ..earlier, wants, is_paused: false }
       none => StandingRequest { ticket: tx.new_id(), since: tx.now, wants }
     }
 

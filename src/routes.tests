@@ -91,12 +91,17 @@ fn World.book(edit self, id: Str, first: Cell, size: Int) {
   }
 }
 
-// Someone whose time is closed picks any that's free, which a random booking seldom does.
+// Someone who's waiting on a closed time picks a free one, which a random booking seldom does. The
+// later of two is taken, since only a later one pauses the request.
 fn World.replace_closed(edit self, edit rng: random.Rng) {
-  closed = @model.parties.keys().filter(id => @model.is_closed(@model.parties[id]))
+  closed = @model.parties.keys().filter(id => {
+    @model.is_closed(@model.parties[id]) and @model.parties[id].wants is not none
+  })
+
   id = rng.choice(closed) else return
-  free = @model.staffed.filter(cell => @model.is_free(cell, id))
-  @book(id, rng.choice(free) else return, 1)
+  free = @model.staffed.filter(cell => not @has_begun(cell) and @model.is_free(cell, id))
+  picks = [copy rng.choice(free) else return, copy rng.choice(free) else return]
+  @book(id, picks.max_by(cell => cell.quarter) else panic("there are two"), 1)
 }
 
 fn World.sent(self, wants: Preferences) -> Text {
@@ -158,7 +163,7 @@ fn World.lift(edit self, which: Int) {
 fn World.play_event(edit self, edit rng: random.Rng, turn: Int) -> Str {
   (id, size) = (@citizens.keys()[rng.below(@citizens.size)], [1, 1, 2, 3][rng.below(4)])
   first = Cell { counter: rng.below(3), quarter: 96 * rng.below(3) + 2 + rng.below(7 - size) }
-  match rng.below(27) {
+  match rng.below(29) {
     0..=3 => {
       @open(first, size)
       "new_hours"
@@ -191,12 +196,12 @@ fn World.play_event(edit self, edit rng: random.Rng, turn: Int) -> Str {
       if not @closures.is_empty() { @lift(rng.below(@closures.size)) }
       "reopening"
     }
-    23 => {
+    23 | 24 => {
       waiting = @model.parties.values().filter(party => party.wants is not none)
       @close(copy rng.choice(waiting)?.first else first, 1, is_whole_office: false)
       "closure"
     }
-    24 | 25 => {
+    25..=27 => {
       @replace_closed(edit rng)
       "rebooking"
     }
@@ -245,6 +250,7 @@ fn World.check_replies(self) {
     expect shown.contains("preferences") == (party.wants is not none)
     wants = party.wants else continue
     expect shown.json_at("request.preferences") == @sent(wants)
+    expect shown.json_at("request.paused") == "{party.is_paused}"
   }
 
   var listed = List<Cell>()
@@ -262,7 +268,7 @@ fn play(seed: u32) -> World {
   var world = new_world(), rng = random.new(seed)
   for counter in 0..3 { world.open(Cell { counter, quarter: 2 * 96 + 2 }, 6) }
   settle()
-  for turn in 0..225 {
+  for turn in 0..240 {
     cause = world.play_event(edit rng, turn)
 
     // Time that has ended stays as it was.

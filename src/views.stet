@@ -19,10 +19,14 @@ pub fn of_place(place: Place) -> PlaceView {
   PlaceView { office: place.office, counter: place.counter, start: calendar.text_of(place.start) }
 }
 
-pub data RequestView is Json { waiting_since: Moment, preferences: Preferences }
+pub data RequestView is Json { waiting_since: Moment, paused: Bool, preferences: Preferences }
 
 pub fn of_request(request: StandingRequest) -> RequestView {
-  RequestView { waiting_since: request.since, preferences: request.wants }
+  RequestView {
+    waiting_since: request.since,
+    paused: request.is_paused,
+    preferences: request.wants,
+  }
 }
 
 pub data PersonView { name: Text, start: Text }
