@@ -3,6 +3,13 @@
 // for.
 part of state
 
+// The library lets only an admin's own change remove them, and lets nobody lower their role.
+fn an_admin_remains(tx: Tx) -> Bool {
+  tx.role < admin_role
+    or tx.members.get(tx.user_id)?.role == admin_role
+    or has_admin_besides(tx.members, tx.user_id)
+}
+
 fn only_clerks_manage(before: State, after: State, slots: [SlotChange], tx: Tx) -> Bool {
   (is_clerk, present) = (tx.role >= clerk_role, calendar.quarter_at(tx.now))
   after.offices.all_changes(before.offices, (_, _, _) => is_clerk)

@@ -1,6 +1,7 @@
 // The stored data, and the rules that every change to it has to follow.
 part rules
 
+import server/members { Members }
 import server/private_rows { Private }
 import server/saved_state { Tx }
 import server/store
@@ -13,6 +14,16 @@ import ./schedule { Schedule, Slot, SlotChange, SlotKey }
 // A citizen's role is 0. A higher role includes the lower ones.
 pub const clerk_role = 1
 pub const admin_role = 2
+
+// Every citizen is a member, so they're read a page at a time.
+pub fn has_admin_besides(accounts: Members, id: Str) -> Bool {
+  var after = ""
+  loop {
+    page = accounts.list(after, 1_000)
+    if page.items.any(member => member.role >= admin_role and member.id != id) { return true }
+    after = page.next else return false
+  }
+}
 
 // Other writers wait for a change, so one that would open or close more than this is refused.
 pub const max_slots_per_change = 10_000
@@ -114,6 +125,7 @@ pub State is saved_state.Stored {
     slots = schedule.slots_changed_since(before.schedule)
     replayed = audit.replay(before.schedule, history.moves_since(before.history), tx.now)
 
+    tx.guard_rule("an admin remains", an_admin_remains(tx))
     tx.guard_rule("only clerks manage the offices", only_clerks_manage(before, after, slots, tx))
     kept_households = tx.keeps_rule(
       "a citizen changes only their own household",

@@ -68,6 +68,21 @@ fn State.rule_against(self, user_id: Str, make_edit: fn(edit State), at: Moment 
   tx.broken_rule.map(rule => "{rule.text()}")
 }
 
+fn add_member(edit tx: Tx, name: Str, role: Int) {
+  member = members.add_account(edit tx, name, members.no_password(), database)
+  members.set_role(edit tx, member.id, role, members.allowed_by_app(), database)
+}
+
+test "an admin can't be gone unless another remains, however many joined before that one" {
+  (citizens, role) = (each(0, 999, 1_000, 2_500), each(clerk_role, admin_role))
+  var tx = saved_state.fake_tx("gone", now, admin_role)
+  for i in 0..citizens { add_member(edit tx, "citizen{i}", 0) }
+  add_member(edit tx, "kai", role)
+  saved_state.run_rules(State {}, State {}, edit tx)
+  expect tx.broken_rule.map(rule => "{rule.text()}")
+    == if role == admin_role { none } else { "an admin remains" }
+}
+
 test "only clerks manage the offices" {
   rule = "only clerks manage the offices"
   expect broken_rule("ann", state => state.offices.put("tartu", Office { name: "Tartu" })) == rule
