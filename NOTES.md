@@ -14,6 +14,7 @@
 8. Only I can change, pause or resume my request, and nobody can jump the line.
 9. My appointment is closed only because a closure covered some of its time, and it has a name for each of its people.
 10. When I replace a closed appointment with a later one, I'm not moved from it until I send my request again, and I lose no place in the line.
+11. The last admin can't be deleted, even if two try to leave at once.
 
 ## Other rules
 - There's no eID. Anyone can sign up with a name and a password, and the names in a household aren't checked. So one person with two accounts can hold two appointments.
@@ -39,4 +40,4 @@
 - Offices and counters are never deleted, since the record of moves names them. A closure takes one out of use.
 - A day after it ends, an appointment is forgotten with its names, and so is a closure. A closed appointment stays until it's replaced or canceled. The record of moves is kept for good, and has account ids but no names.
 - The reply to a write with an `idempotency-key` is kept for a day, with any names in it, even if the appointment is canceled.
-- Deleting an account cancels its appointment. The admin can delete theirs too, and then the server has to be started with a new `ADMIN_NAME`.
+- Deleting an account cancels its appointment.

@@ -57,6 +57,7 @@ Bodies are JSON, and a field in brackets is optional. A time is RFC 3339, on a q
 | | `GET /chains`, `GET /chains/:id` | |
 | Admin | `PUT`, `DELETE /clerks/:name` | |
 
+- An admin may only leave while another remains, and otherwise gets 409 `last_admin`. To add one, start the server with a new `ADMIN_NAME`.
 - Weekdays are `"mon"` to `"sun"`. Hours default to Monday to Friday, and a request to every day.
 - `min_gain_hours` is how much earlier a time has to be, to be worth a move.
 - An appointment's status is `booked`, `closed` or `past`. A closure doesn't cancel one. It's only moved to a later time if its request says `later_if_closed`.

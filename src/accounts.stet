@@ -4,7 +4,7 @@ import server/account
 import server/http { Anyone, NoLimit, Request, Response, SignedIn, Staff }
 import server/members
 import server/verbs { Verbs }
-import ./state { admin_role, clerk_role, database, State }
+import ./state { admin_role, clerk_role, database, has_admin_besides, State }
 
 pub fn add_routes(edit router: http.Router<Text>) {
   router.write("POST /logout", log_out)
@@ -38,7 +38,16 @@ fn log_out(caller: SignedIn<Text>, request: Request) -> Response {
 // Ten minutes after logging in, a member has to send their password to do this.
 fn leave(caller: SignedIn<Text>, request: Request) -> Response {
   password = account.password_if_sent(request)
-  members.delete_account(request, caller, password, database, password_grace: 600s)
+  members.confirm_caller(request, caller, password, database, grace: 600s)
+  database.write(request, caller, (_, tx) => {
+    if tx.role >= admin_role and not has_admin_besides(tx.members, tx.user_id) {
+      fail error.conflict("The only admin can't leave.", code: "last_admin")
+    }
+
+    tx.allow_when_full()
+    members.remove_account(edit tx, tx.user_id, members.as_self(), database)
+    http.empty(204)
+  })
 }
 
 fn appoint_clerk(admin: Staff<Text>, request: Request, name: Str) -> Response {

@@ -22,6 +22,15 @@ test "an admin can only leave while another remains" {
   })
 }
 
+test "a clerk or a citizen may always leave" {
+  with_server(() => {
+    (admin, kai) = (log_in("admin"), sign_up("kai"))
+    if each(true, false) { expect admin.put("/clerks/kai", "").status() == 204 }
+    expect kai.delete("/me").status() == 204
+    expect kai.get("/appointment").status() == 401
+  })
+}
+
 const admin_names: List<Text> = ["admin", "second", "third"]
 
 type Admin = Int where 0 <= it <= 2
