@@ -1,5 +1,5 @@
-import server/scenarios { wait }
-import ./scenes { at, new_desk, sign_up, with_server }
+import server/scenarios { day, move_clock, wait }
+import ./scenes { at, Desk, log_in, new_desk, settle, sign_up, start_for, texts, with_server }
 
 test "what has been over for a day is forgotten, apart from a closed appointment" with scenarios {
   with_server(() => {
@@ -16,5 +16,34 @@ test "what has been over for a day is forgotten, apart from a closed appointment
     expect bo.get("/appointment").text_at("status") == "closed"
     expect desk.clerk.get("/offices/{desk.office}/closures").int_at("closures.size") == 0
     expect bo.delete("/appointment").status() == 204
+  })
+}
+
+test "a closed appointment is forgotten 90 days after its end, and its moves stay" with scenarios {
+  with_server(() => {
+    (desk, kai) = (new_desk(), sign_up("kai"))
+    _ = desk.open(1, "12:00", "12:30")
+    _ = desk.book(kai, at(1, "12:15"), ["Kai"])
+    _ = desk.ask(kai)
+    settle()
+    expect start_for(kai) == at(1, "12:00")
+    _ = desk.close(at(1, "12:00"), at(1, "12:15"))
+
+    // It ends at 12:15, and this leads to 11:15 on the 90th day. Sessions don't last that long.
+    move_clock(day * 90 - 2h)
+    wait(2h + 15m)
+    (clerk, returning) = (log_in("admin"), log_in("kai"))
+    (agenda, shown) = ("/offices/{desk.office}/appointments", returning.get("/appointment"))
+    expect shown.text_at("status") == "closed" and texts(shown, "people", "name") == ["Kai"]
+    expect clerk.get(agenda).json_at("appointments.0.appointment") == shown.body
+
+    wait(3h)
+    expect returning.get("/appointment").status() == 404
+    expect clerk.get(agenda).int_at("appointments.size") == 0
+    chain = clerk.get("/chains").text_at("chains.0.id")
+    expect texts(clerk.get("/chains/{chain}"), "moves", "to.start") == [at(1, "12:00")]
+
+    _ = Desk { ..desk, clerk }.open_days("2027-06-01", "2027-06-01", "09:00", "09:15")
+    expect desk.book(returning, "2027-06-01T09:00:00+03:00").status() == 201
   })
 }
