@@ -11,10 +11,9 @@ pub fn add_jobs(edit router: http.Router<Text>) {
 }
 
 fn forget_the_past(edit state: State, edit tx: Tx) {
-  claim state.schedule.has_only_lost_the_past(old state.schedule, old tx.now - 24h)
+  claim state.schedule.has_only_lost_the_past(old state.schedule, old tx.now)
 
-  day_ago = tx.now - 24h
-  cutoff = calendar.quarter_at(day_ago)
+  cutoff = calendar.quarter_at(tx.now - 24h)
   for (id, closure) in state.closures.all().to_list() {
     if closure.end <= cutoff { state.closures.remove(id) }
   }
@@ -22,7 +21,7 @@ fn forget_the_past(edit state: State, edit tx: Tx) {
   slots_before = state.schedule.slots.size()
   for counter in state.counters.all().keys() {
     for key in state.schedule.slots.all().under(counter).before((counter, cutoff)).keys() {
-      if state.schedule.forget(key, day_ago) is some(citizen) { state.households.remove(citizen) }
+      if state.schedule.forget(key, tx.now) is some(citizen) { state.households.remove(citizen) }
       if slots_before - state.schedule.slots.size() >= max_slots_per_change { return }
     }
   }

@@ -47,3 +47,45 @@ test "a closed appointment is forgotten 90 days after its end, and its moves sta
     expect desk.book(returning, "2027-06-01T09:00:00+03:00").status() == 201
   })
 }
+
+type Quarters = Int where 0 <= it <= 3
+
+// What becomes of a closure of one quarter, which may or may not be in the appointment.
+type Fate = stands | is_lifted_in_time | is_lifted_too_late
+
+fn after_noon(quarters: Int) -> Text {
+  at(1, "{12 + quarters / 4}:{(quarters % 4 * 15).zero_pad(2)}")
+}
+
+// `State.rules` has the names go with the appointment.
+test "any appointment is kept for its time, and is gone an hour later" (
+  first: Quarters,
+  companions: Quarters,
+  shut: Quarters,
+  fate: Fate,
+  has_request: Bool,
+) with scenarios {
+  set_time_limit(120s)
+  with_server(() => {
+    (desk, kai, end) = (new_desk(), sign_up("kai"), first + companions + 1)
+    _ = desk.open(1, "12:00", "14:00")
+    _ = desk.book(kai, after_noon(first), List<Text>.filled(companions + 1, "Little Mari"))
+    if has_request { _ = desk.ask(kai, notice_hours: 24) }
+    closure = desk.close(after_noon(shut), after_noon(shut + 1))
+    if fate == :is_lifted_in_time { desk.lift(closure) }
+    move_clock(3h)
+    if fate == :is_lifted_too_late { desk.lift(closure) }
+
+    // It's 14:00. The clearing at the last whole hour before the time is up leaves everything.
+    is_closed = first <= shut < end and fate != :is_lifted_in_time
+    time_left = 15m * end - 2h + if is_closed { day * 90 } else { day }
+    move_clock(time_left - 61m)
+    wait(1h, jumps: 10)
+    (clerk, agenda) = (log_in("admin"), "/offices/{desk.office}/appointments")
+    kept = clerk.get(agenda)
+    expect kept.contains("Little Mari") and kept.contains("waiting_since") == has_request
+
+    wait(62m, jumps: 10)
+    expect clerk.get(agenda).int_at("appointments.size") == 0
+  })
+}

@@ -137,15 +137,19 @@ spec fn is_as_asked(was: Appointment, current: Appointment, now: Moment) -> Bool
         and was_asked_for(was, request.wants, current.place, now)))
 }
 
-// Each appointment is as it was `before`, unless it had taken place by `cutoff` and is gone.
-pub spec fn Schedule.has_only_lost_the_past(self, before: Schedule, cutoff: Moment) -> Bool {
+// Each appointment is as it was `before`, unless it had been kept for long enough and is gone.
+pub spec fn Schedule.has_only_lost_the_past(self, before: Schedule, now: Moment) -> Bool {
   every citizen: Text {
     @appointments.row(citizen) == before.appointments.row(citizen)
       or (@appointments.row(citizen) is none
         and before.appointments.row(citizen) is some(was)
-        and not was.is_closed
-        and 900 * (was.place.start + was.size) <= cutoff.seconds())
+        and was_kept_long_enough(was, now))
   }
+}
+
+spec fn was_kept_long_enough(booked: Appointment, now: Moment) -> Bool {
+  seconds_since_end = now.seconds() - 900 * (booked.place.start + booked.size)
+  seconds_since_end >= 86_400 * if booked.is_closed { 90 } else { 1 }
 }
 
 pub Schedule is store.Tables
@@ -415,11 +419,18 @@ fn Schedule.has_closed_slot(self, booked: Appointment) -> Bool {
   }
 }
 
-// Removes a slot, unless it's part of an appointment that hadn't taken place by `cutoff`. One that
-// had goes too, with all of its slots, and its citizen is returned.
-pub fn Schedule.forget(edit self, key: SlotKey, cutoff: Moment) -> Text? {
+// Removes a slot, unless it's part of an appointment that's still to be kept. Any other
+// goes too, with all of its slots, and its citizen is returned.
+pub fn Schedule.forget(edit self, key: SlotKey, now: Moment) -> Text? {
   claim if (old self).is_valid() { @is_valid() }
-  claim @has_only_lost_the_past(old self, cutoff)
+  claim @has_only_lost_the_past(old self, now)
+
+  // Whatever has become of an appointment, it isn't kept for longer.
+  claim if (old @slots).row(key)?.use is some(:booked(holder))
+      and (old @appointments).row(holder) is some(was)
+      and was_kept_long_enough(was, now) {
+    result == holder and @appointments.row(holder) is none
+  }
 
   :booked(citizen) = (try @slots.get(key)).use else {
     @slots.remove(key)
@@ -427,7 +438,7 @@ pub fn Schedule.forget(edit self, key: SlotKey, cutoff: Moment) -> Text? {
   }
 
   current = @appointments.get(citizen) else panic("a booked slot has its appointment")
-  if current.status(cutoff) != :past { return none }
+  if current.status(now - 24h) != :past { return none }
   for quarter in current.place.start..current.end() {
     invariant every counter: Text {
       every other: Quarter {
