@@ -1,7 +1,7 @@
 # Notes
 
 ## Open questions
-- **How long should an abandoned closed appointment be kept?** It stays for good, with its names. The alternative is to forget it after a set time.
+None.
 
 ## Rules that must always hold
 1. I'm only moved to a time that I said I'd prefer: an earlier one, at one of my offices, on one of my days, with the notice that I need.
@@ -38,6 +38,7 @@
 - Hours aren't opened inside a closure, so a clerk who lifts it has to open those again. Opening the same hours twice adds nothing.
 - Lifting a closure reopens only the time that hasn't passed, so someone who missed their appointment because of it still sees it as closed.
 - Offices and counters are never deleted, since the record of moves names them. A closure takes one out of use.
-- A day after it ends, an appointment is forgotten with its names, and so is a closure. A closed appointment stays until it's replaced or canceled. The record of moves is kept for good, and has account ids but no names.
+- A day after it ends, an appointment is forgotten with its names and any request, and so is a closure. A closed appointment is forgotten 90 days (of 24 hours) after its end. The record of moves is kept for good, and has account ids but no names.
+- Those go at the next hourly clearing, and never sooner. One clearing forgets about 10,000 quarter hours at most, and leaves the rest to the next.
 - The reply to a write with an `idempotency-key` is kept for a day, with any names in it, even if the appointment is canceled.
 - Deleting an account cancels its appointment.

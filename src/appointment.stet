@@ -70,6 +70,13 @@ pub fn Appointment.status(self, now: Moment) -> Status {
   if calendar.quarter_at(now) >= @end() { :past } else { :booked }
 }
 
+// An appointment is kept for some days after its end. A closed one is kept longer, since its
+// citizen hasn't been seen, and may come back to replace it.
+pub fn Appointment.has_expired(self, now: Moment) -> Bool {
+  days_kept = if @is_closed { 90 } else { 1 }
+  calendar.quarter_at(now) >= @end() + 96 * days_kept
+}
+
 pub fn Preferences.allows_day(self, day: Date) -> Bool {
   (@first_day else day) <= day <= (@last_day else day) and @weekdays.has(calendar.weekday_of(day))
 }

@@ -1,5 +1,6 @@
-// Forgets what has been over for a day, so that the data in memory doesn't grow for ever, and names
-// aren't kept for longer than they're needed. The record of moves stays.
+// Forgets what has been over for a day, or a closed appointment after 90, so that the data in
+// memory doesn't grow for ever, and names aren't kept for longer than they're needed. The record of
+// moves stays.
 import server/http
 import server/jobs
 import server/saved_state { Tx }

@@ -37,7 +37,7 @@ fn only_preferred_moves(before: Schedule, after: Schedule, tx: Tx) -> Bool {
 // Whether an appointment may change like this without its holder's doing.
 fn is_welcome(before: Appointment?, after: Appointment?, now: Moment) -> Bool {
   was = before else return false
-  current = after else return was.status(now) == :past
+  current = after else return was.has_expired(now)
   current.size == was.size and (current.place == was.place or was.prefers(current.place, now))
 }
 

@@ -438,7 +438,7 @@ pub fn Schedule.forget(edit self, key: SlotKey, now: Moment) -> Text? {
   }
 
   current = @appointments.get(citizen) else panic("a booked slot has its appointment")
-  if current.status(now - 24h) != :past { return none }
+  if not current.has_expired(now) { return none }
   for quarter in current.place.start..current.end() {
     invariant every counter: Text {
       every other: Quarter {

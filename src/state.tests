@@ -116,6 +116,22 @@ test "nobody else can cancel, put back or resize an appointment" {
   }) is none
 }
 
+test "nobody else can remove an appointment until it has been kept for its time" {
+  (is_closed, kept_for) = each((false, 24h), (true, 24h * 90))
+  var before = usual_state()
+  if is_closed { before.close_anns_time() }
+  (due, is_early) = (calendar.start_of(43) + kept_for, each(true, false))
+  expect before.rule_against("", at: if is_early { due - 1ms } else { due }, state => {
+    state.schedule.cancel("ann", chain)
+    state.households.remove("ann")
+  })
+    == if is_early {
+      "others can only move an appointment to a time that its holder prefers"
+    } else {
+      none
+    }
+}
+
 test "nobody else can leave, edit, pause or withdraw a request" {
   rule = "only its citizen can leave, edit or withdraw a request"
   edited = each(
