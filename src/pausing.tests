@@ -1,5 +1,6 @@
 // What becomes of a request when its citizen replaces a closed appointment by hand.
 import json
+import tasks
 import server/scenarios { day, move_clock, Reply, start, TestClient, wait }
 import ./scenes { at, Desk, new_desk, settle, sign_up, start_for, with_server }
 
@@ -65,6 +66,21 @@ test "time goes past a paused request, to the next in line or to the public" {
     _ = desk.open(3, "09:00", "09:15")
     expect start_for(bo) == at(3, "09:00") and start_for(ann) == at(19, "09:00")
     expect desk.times() == [at(5, "09:00"), at(26, "09:00")]
+  })
+}
+
+test "time that opens just as someone replaces their closed time doesn't move them" {
+  with_server(() => {
+    Scene { desk, ann, bo, .. } = after_closure()
+    statuses = simulate(only: [], () => tasks.map_index(3, i => match i {
+      0 => desk.rebook(ann, at(19, "09:00")).status()
+      1 => desk.open(3, "09:00", "09:15").status()
+      else => desk.ask(bo, notice_hours: 24).status()
+    }))
+
+    wait(1s)
+    expect statuses == [200, 200, 200]
+    expect start_for(ann) == at(19, "09:00") and start_for(bo) == at(3, "09:00")
   })
 }
 

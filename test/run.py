@@ -161,6 +161,23 @@ def check_most_closures():
             wait_until(lambda: free_times(office, f"first_day={day(668)}"))
 
 
+def check_pause(admin, citizen, wants, earlier, later):
+    """The household replaces its closed time, and is only moved back once it has asked again."""
+    office = earlier["office"]
+    closure = {"start": earlier["start"], "end": later["start"], "reason": "Flood"}
+    closed = call(admin, "POST", f"/offices/{office}/closures", closure, 201)
+    wait_until(lambda: free_times(office, "people=16") == [later])
+    booking = {"counter": later["counter"], "start": later["start"], "people": ["n" * 200] * 16}
+    with timed("pausing the widest request"):
+        assert call(citizen, "PUT", "/appointment", booking)["request"]["paused"]
+        call(admin, "DELETE", f"/closures/{closed['id']}", status=204)
+        wait_until(lambda: free_times(office, "people=16") == [earlier])
+    assert start_of(citizen) == later["start"]
+    with timed("resuming it"):
+        assert not call(citizen, "PUT", "/appointment/request", wants)["paused"]
+        wait_until(lambda: start_of(citizen) == earlier["start"])
+
+
 def check_widest_search(office_count):
     """The largest household searches offices in which only the very last day has room for it."""
     with Server() as process:
@@ -177,6 +194,7 @@ def check_widest_search(office_count):
             call(citizen, "PUT", "/appointment/request", wants)
             waits = write_until(admin, office, lambda: start_of(citizen) == earlier["start"])
         assert max(waits) < 0.75 * sum(waits), f"a write waited for the whole search: {waits}"
+        check_pause(admin, citizen, wants, earlier, later)
         process.terminate()
         assert process.wait(30) == 0
 
