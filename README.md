@@ -2,7 +2,7 @@
 
 An HTTP service that moves citizens into earlier government appointments as cancellations appear.
 
-A citizen books any free time, for themselves or a household, and leaves a standing request. Time that opens is held back from the public and goes to the longest-waiting request that fits. The time that this leaves is offered in the same way, and each such chain of moves is recorded. Each person is seen for 15 minutes, and days and hours are Estonian. NOTES.md has the finer rules and the open questions.
+A citizen books any free time, for themselves or a household, and leaves a standing request. Time that opens is held back from the public and goes to the longest-waiting request that fits. The time that this leaves is offered in the same way, and each such chain of moves is recorded. Each person is seen for 15 minutes, and days and hours are Estonian. NOTES.md has the finer rules.
 
 ## Running it
 
@@ -68,10 +68,12 @@ The limits are 16 people in a household, 50 offices in a request, and 60 booking
 ## What's proved, and what isn't
 **Proved,** taking the store at its word:
 - After any change, by any route or job, each appointment has one unbroken run of time at one counter. Nobody else has any of that time, and its citizen has no other. It's marked as closed just when some of that time is, and it has the office and the day that are saved with its start.
-- No route or job, unless it's acting for that citizen, can leave, edit or withdraw their request, or change its place in the line. Nor can it resize their appointment or edit its names, or remove either before it has passed.
+- No route or job, unless it's acting for that citizen, can leave, edit, pause, resume or withdraw their request, or change its place in the line. Nor can it resize their appointment or edit its names. It can only remove those, and the request with them, a day after the appointment's end, or 90 days after if it's closed.
+- When a citizen's own change gives them a later time, their request is kept and paused if the old time was closed, and ends if it wasn't.
 - A move leaves the citizen with an appointment at the new place, for as many people and with the same request. It changes nobody else's appointment. The matching writes as many records as it makes moves.
-- The test of whether a time is preferred accepts exactly those with a listed office, an allowed day, enough notice and enough gain. It never accepts one that has begun, nor one that isn't earlier unless the appointment is closed and its request allows that. No route or job can move someone else's appointment to a time that fails it, since each move runs it first.
+- The test of whether a time is preferred accepts exactly those with a listed office, an allowed day, enough notice and enough gain. It accepts none for a paused request. It never accepts one that has begun, nor one that isn't earlier unless the appointment is closed and its request allows that. No route or job can move someone else's appointment to a time that fails it, since each move runs it first.
 - Time that opens is searched together with all the free time around it. For any one request that lists the office, that search finds the earliest start that it asked for and has room at, and finds nothing only if there's none. The part of the line that's skipped, as wanting only earlier weeks, has nobody who could use the time, provided that its saved date is right. Going through the rest of the line isn't proved, but its outcome is checked, as below.
+- When the clearing reaches an appointment that has been kept for its time, it removes it. Reaching it is only tested.
 - Apart from an index that counts them, a household's saved names are read through just two functions, one for their own citizen and one for a clerk. What `GET /appointment` shows depends on nothing that's saved about anyone else, provided that it's given the right citizen.
 
 **Checked on every change,** which is refused otherwise:
@@ -84,15 +86,17 @@ The limits are 16 people in a household, 50 offices in a request, and 60 booking
 - The moves that a change records, made again in order, lead everyone from where they were to where they are, apart from what a citizen does to their own appointment. Each has the right citizen, size, places and time, and no record is edited or removed.
 - A citizen has as many saved names as their appointment has people, and none without one.
 - Only clerks change offices, counters, hours and closures, apart from the forgetting of what's past.
+- An admin's change leaves at least one admin. That nobody else can remove or demote an admin is left to the accounts library, and tested.
 
 The first two use the proved search, and the same index of each office's line as the matching does. They'd miss a request that the store left out of that index, and the second shares the matching's list of the weeks in it. No check or proof looks again at rows that were saved before it was written.
 
 **Only tested:**
 - A new or edited request takes the earliest public time that suits it, unless held time reaches it first, and all held time is offered once events stop arriving. A plain model judges each step of thousands of random events, both on the schedule alone and through the routes, with power failures.
+- Rebooking to the same or an earlier start neither pauses nor resumes a request, and sending the request again resumes it. The same model judges those.
 - The checks above accept the matching's fair work, even if the clock is set back.
 - A step of a request's search doesn't grow with the number of days that are open, nor an offer with the number of requests that it's too late for.
 - Working out a time's Estonian date and weekday.
 - A move is filed under the right chain, and a chain runs to its end and is recorded once, through races, crashes and disk faults.
 - No other route shows one citizen another's data. A citizen or a guest gets the same replies whether or not someone else has a request or was moved, and whoever has each time. Which times are free is public, so they can see one being taken. How long a reply takes isn't tested.
 
-On the built server, a chain of 10,000 moves took 3 s, or 8 s when each request listed 50 offices. A search of 3,000,000 free quarter hours, for a household that only fitted at the end, took 6 s. Other writes went on during both, and those that were timed waited less than 0.1 s. Listing the times for that household at one office, with 150,000 of those quarter hours, took 0.3 s.
+On the built server, a chain of 10,000 moves took 3 s, or 8 s when each request listed 50 offices. A search of 3,000,000 free quarter hours, for a household that only fitted at the end, took 6 s. Other writes went on during both, and those that were timed waited less than 0.1 s. Listing the times for that household at one office, with 150,000 of those quarter hours, took 0.3 s. Two rare jobs do hold up other writes: an admin's `DELETE /me` took 0.2 s among 1,000,000 accounts, and the largest clearing, of 10,000 appointments whose requests each listed 50 offices, took 1.7 s.
