@@ -3,7 +3,8 @@
 // for.
 part of state
 
-// The library lets only an admin's own change remove them, and lets nobody lower their role.
+// Only an admin's own change can remove them, since `members.as_staff` covers only lower roles. The
+// other accounts are only read if they have gone.
 fn an_admin_remains(tx: Tx) -> Bool {
   tx.role < admin_role
     or tx.members.get(tx.user_id)?.role == admin_role

@@ -419,7 +419,7 @@ fn Schedule.has_closed_slot(self, booked: Appointment) -> Bool {
   }
 }
 
-// Removes a slot, unless it's part of an appointment that's still to be kept. Any other
+// Removes a slot, unless it's part of an appointment that's still to be kept. One that has expired
 // goes too, with all of its slots, and its citizen is returned.
 pub fn Schedule.forget(edit self, key: SlotKey, now: Moment) -> Text? {
   claim if (old self).is_valid() { @is_valid() }

@@ -15,16 +15,6 @@ import ./schedule { Schedule, Slot, SlotChange, SlotKey }
 pub const clerk_role = 1
 pub const admin_role = 2
 
-// Every citizen is a member, so they're read a page at a time.
-pub fn has_admin_besides(accounts: Members, id: Str) -> Bool {
-  var after = ""
-  loop {
-    page = accounts.list(after, 1_000)
-    if page.items.any(member => member.role >= admin_role and member.id != id) { return true }
-    after = page.next else return false
-  }
-}
-
 // Other writers wait for a change, so one that would open or close more than this is refused.
 pub const max_slots_per_change = 10_000
 
@@ -96,6 +86,16 @@ pub fn new_chain(edit tx: Tx, cause: Cause) -> Chain {
 
 pub fn State.closures_at(self, office: Str) -> List<Closure> {
   @closures.all_with_key(it => it.office, office).values()
+}
+
+// Every citizen is a member, so they're read a page at a time.
+pub fn has_admin_besides(accounts: Members, id: Str) -> Bool {
+  var after = ""
+  loop {
+    page = accounts.list(after, 1_000)
+    if page.items.any(member => member.role >= admin_role and member.id != id) { return true }
+    after = page.next else return false
+  }
 }
 
 // Cancels any appointment of the citizen whom the change is for.
