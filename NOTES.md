@@ -15,11 +15,14 @@ None.
 9. My appointment is closed only because a closure covered some of its time, and it has a name for each of its people.
 10. When I replace a closed appointment with a later one, I'm not moved from it until I send my request again, and I lose no place in the line.
 11. The last admin can't be deleted, even if two try to leave at once.
+12. Whenever my appointment is moved, closed or reopened, it has news until that very change is acknowledged, or I rebook or cancel. If I keep a time, it's the one that I was shown.
+13. A crash may repeat a notice, but never loses one, and an older notice is never sent after a newer.
+14. Only I and the clerks see my news and contact details, and notices go only to the address that I've confirmed.
 
 ## Other rules
 - There's no eID. Anyone can sign up with a name and a password, and the names in a household aren't checked. So one person with two accounts can hold two appointments.
 - There's one kind of appointment, which takes 15 minutes a person at any counter.
-- A closure keeps the appointments in it, marked as closed. Nobody is sent a message, about a closure or about a move.
+- A closure keeps the appointments in it, marked as closed.
 - A better office never justifies a time that isn't earlier. A request's offices and days only narrow which times will do.
 - A request stands after a move. So one cancellation may move many people by a few minutes each, unless they've asked for a least gain.
 - A request's place in the line is from when it was first left. Editing it or being moved keeps that place, and withdrawing it or canceling the appointment loses it.
@@ -41,4 +44,12 @@ None.
 - A day after it ends, an appointment is forgotten with its names and any request, and so is a closure. A closed appointment is forgotten 90 days (of 24 hours) after its end. The record of moves is kept for good, and has account ids but no names.
 - Those go at the next hourly clearing, and never sooner. One clearing forgets about 10,000 quarter hours at most, and leaves the rest to the next.
 - The reply to a write with an `idempotency-key` is kept for a day, with any names in it, even if the appointment is canceled.
-- Deleting an account cancels its appointment.
+- Deleting an account cancels its appointment, and deletes its contact details.
+- A closure is only news if it closes an appointment that was open, and lifting one only if no other still covers it. So `reason` stays that of the closure that closed it, even once that one is lifted.
+- An appointment that was saved before there was news counts as acknowledged where it stood.
+- `keep` pauses a request whatever the news is, even `closed`. Acknowledging without it neither pauses nor resumes one.
+- `mail` is about the address that's confirmed now. So it goes back to `none` when that's replaced or removed, and news that still stands is mailed again to the next one.
+- An address is compared exactly as it's written, so another spelling needs a new code. Only the latest code works, and its hour runs from when it was asked for.
+- The five codes are counted over the last 60 minutes, whatever their addresses. A `PUT /me/contact` that's refused changes nothing, not even the phone number.
+- `MAIL_GAP` runs from when the relay took the citizen's last notice, whatever appointment or address that was for. Codes don't count, and aren't held back by it.
+- Once an appointment's time is over, even a closed one's, its news isn't mailed.
