@@ -1,4 +1,4 @@
-// An appointment and its standing request, and which times that request prefers.
+// An appointment with its news and its standing request, and which times that request prefers.
 import json { Json }
 import time { Date }
 import ./calendar { Quarter, Week, Weekday, Weekdays }
@@ -42,6 +42,12 @@ pub data StandingRequest {
   is_paused: Bool = false,
 }
 
+pub type NewsKind = moved | closed | reopened
+
+// The latest change that an appointment's citizen didn't make, until it's acknowledged. `was` is
+// where they last knew it to be, and `reason` is a closure's.
+pub data News { id: Text, kind: NewsKind, was: Place, reason: Text? = none }
+
 // A household is seen at one counter, for one quarter after another. A person who comes alone is a
 // household of one. The appointment is closed if a closure covers any of its time.
 pub data Appointment {
@@ -49,9 +55,13 @@ pub data Appointment {
   size: HouseholdSize,
   request: StandingRequest? = none,
   is_closed: Bool = false,
+  news: News? = none,
 }
 
 pub fn Appointment.end(self) -> Quarter { @place.start + @size }
+
+// The place that was last booked by hand or acknowledged.
+pub fn Appointment.known_place(self) -> Place { @news?.was else @place }
 
 pub fn Appointment.is_paused(self) -> Bool { @request is some(request) and request.is_paused }
 

@@ -24,7 +24,9 @@ pub fn replay(before: Schedule, moves: [(Chain, Move)], now: Moment) -> Replay? 
     turn = turn_of(replayed.schedule, move)
     replayed.turns.get_or_insert(move.to.office, []).push(turn)
     replayed.moved.add(move.citizen)
-    if replayed.schedule.move(move.citizen, move.to, now, chain) != move { return none }
+    if replayed.schedule.move(move.citizen, move.to, now, chain, news_id: "") != move {
+      return none
+    }
   }
 
   replayed

@@ -40,7 +40,7 @@ fn may_publish(before: Schedule, start: Int, end: Int) -> Bool {
 fn is_fair(before: Schedule, moves: [(Str, Int)]) -> Bool {
   var after = copy before, made = List<(Chain, Move)>()
   for (citizen, start) in moves {
-    made.push((chain, after.move(citizen, place(start), now, chain)))
+    made.push((chain, after.move(citizen, place(start), now, chain, "news")))
   }
 
   (replay(before, made, now) else panic("they were made")).is_fair(now)

@@ -51,7 +51,10 @@ fn close(clerk: Staff<Text>, request: Request, office: Str, new: NewClosure) -> 
     }
 
     (id, chain) = (tx.new_id(), new_chain(edit tx, :closure))
-    for key in slots_within(state, closure, tx.now) { state.schedule.set_closed(key, true, chain) }
+    for key in slots_within(state, closure, tx.now) {
+      state.schedule.set_closed(key, true, chain, tx.new_id(), closure.reason)
+    }
+
     state.closures.insert(id, closure)
     http.json_of(201, view_of(id, closure))
   })
@@ -63,7 +66,8 @@ fn lift(clerk: Staff<Text>, request: Request, id: Str) -> Response {
     state.closures.remove(id)
     (others, chain) = (state.closures_at(lifted.office), new_chain(edit tx, :reopening))
     for key in slots_within(state, lifted, tx.now) {
-      state.schedule.set_closed(key, others.any(other => other.covers(key.0, key.1)), chain)
+      stays_closed = others.any(other => other.covers(key.0, key.1))
+      state.schedule.set_closed(key, stays_closed, chain, tx.new_id())
     }
 
     http.empty(204)

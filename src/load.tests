@@ -37,7 +37,7 @@ fn Schedule.seat(edit self, citizen: Str, first: Place, size: HouseholdSize, wan
 fn Schedule.match_all(edit self) -> List<Int> {
   var work = List<Int>()
   while @needs_matching() {
-    work.push(sim.bytes_allocated(() => { _ = matching.step(edit self, now) }))
+    work.push(sim.bytes_allocated(() => { _ = matching.step(edit self, now, "news") }))
   }
 
   work
@@ -54,7 +54,7 @@ fn longest_search(days: Int, size: HouseholdSize, wants: Preferences) -> Int {
 
   own = place("tartu", 3, if wants.later_if_closed { 0 } else { days + 1 }, 0)
   schedule.seat("ann", own, size, wants)
-  schedule.set_closed((own.counter, own.start), wants.later_if_closed, chain)
+  schedule.set_closed((own.counter, own.start), wants.later_if_closed, chain, "news")
   schedule.match_all().max() else panic("the request was untried")
 }
 
@@ -128,7 +128,7 @@ fn work_of_offer(citizens: Int, their_day: Int, wants: Preferences, is_wanted: B
   before = line_at_vacancy(citizens, their_day, wants, is_wanted)
   var after = line_at_vacancy(citizens, their_day, wants, is_wanted), moves = List<(Chain, Move)>()
   offering = sim.bytes_allocated(() => {
-    if matching.step(edit after, now) is some(made) { moves.push(made) }
+    if matching.step(edit after, now, "news") is some(made) { moves.push(made) }
   })
 
   expect moves.is_empty() != is_wanted

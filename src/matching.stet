@@ -7,19 +7,31 @@ import ./search
 
 // Does one piece of the matching that's waiting, and returns any move that it made. Held time goes
 // first, so that a new request can't take free time which someone ahead of it needs along with the
-// held time. A search of the public times pauses after about `max_rows`.
-pub fn step(edit schedule: Schedule, now: Moment, max_rows: Int = 1_000) -> (Chain, Move)? {
+// held time. A search of the public times pauses after about `max_rows`. `id` is for a move's news.
+pub fn step(
+  edit schedule: Schedule,
+  now: Moment,
+  id: Str,
+  max_rows: Int = 1_000,
+) -> (Chain, Move)? {
   claim if (old schedule).is_valid() { schedule.is_valid() }
   claim schedule.has_only_moved_as_asked(old schedule, now)
   claim Schedule.move.calls.size == if result is none { 0 } else { 1 }
 
   match schedule.earliest_held() {
-    some((held, chain)) => offer(edit schedule, Gap.around(schedule, held, :by_request), chain, now)
-    none => try_next_request(edit schedule, now, max_rows)
+    some((held, chain)) =>
+      offer(edit schedule, Gap.around(schedule, held, :by_request), chain, now, id)
+    none => try_next_request(edit schedule, now, id, max_rows)
   }
 }
 
-fn offer(edit schedule: Schedule, gap: Gap, offered_by: Chain, now: Moment) -> (Chain, Move)? {
+fn offer(
+  edit schedule: Schedule,
+  gap: Gap,
+  offered_by: Chain,
+  now: Moment,
+  id: Str,
+) -> (Chain, Move)? {
   Candidate { citizen, current, place, .. } = first_in_line(schedule, gap, now) else {
     schedule.publish(gap.place.counter, gap.place.start, gap.end)
     return none
@@ -29,10 +41,15 @@ fn offer(edit schedule: Schedule, gap: Gap, offered_by: Chain, now: Moment) -> (
   // One that has been tried only does that if the clock was set back.
   vacancy = schedule.chain_in(place.counter, place.start, place.start + current.size)
   chain = vacancy else current.request?.untried else offered_by
-  (chain, schedule.move(citizen, place, now, chain))
+  (chain, schedule.move(citizen, place, now, chain, id))
 }
 
-fn try_next_request(edit schedule: Schedule, now: Moment, max_rows: Int) -> (Chain, Move)? {
+fn try_next_request(
+  edit schedule: Schedule,
+  now: Moment,
+  id: Str,
+  max_rows: Int,
+) -> (Chain, Move)? {
   (citizen, current) = try schedule.first_untried()
   chain = current.request?.untried else panic("it's untried")
   outcome = search.earliest_public(schedule, citizen, current, now, max_rows)
@@ -45,7 +62,7 @@ fn try_next_request(edit schedule: Schedule, now: Moment, max_rows: Int) -> (Cha
 
   schedule.set_untried(citizen, none)
   :found(place) = outcome else return none
-  (chain, schedule.move(citizen, place, now, chain))
+  (chain, schedule.move(citizen, place, now, chain, id))
 }
 
 // Someone who fits a gap, and where they'd start.

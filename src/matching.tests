@@ -42,7 +42,7 @@ data World {
 
 fn World.now(self) -> Moment { calendar.start_of(first_quarter) + 1m * @model.minute }
 
-fn World.step(edit self) -> (Chain, Move)? { step(edit @schedule, @now(), @max_rows) }
+fn World.step(edit self) -> (Chain, Move)? { step(edit @schedule, @now(), "news", @max_rows) }
 
 // Time that has come free since the last call belongs to this chain.
 fn World.credit(edit self, chain: Chain) {
@@ -60,7 +60,7 @@ fn World.cause_of(self, move: Move) -> Text {
 }
 
 fn World.set_closed(edit self, cell: Cell, is_closed: Bool, chain: Chain) {
-  @schedule.set_closed(cell.key(), is_closed, chain)
+  @schedule.set_closed(cell.key(), is_closed, chain, "news")
   if @model.closed.has(cell) == is_closed { return }
   if is_closed { @model.closed.push(cell) } else { @model.closed.retain(other => other != cell) }
   for name, party in @model.parties {
@@ -229,7 +229,7 @@ test "a new request's move isn't filed under a cancellation whose time it doesn'
     Appointment { place: cells[2].place(), size: 1, request },
     chain_named("request"),
   )
-  (chain, move) = step(edit schedule, Moment.epoch()) else panic("Ann wasn't moved")
+  (chain, move) = step(edit schedule, Moment.epoch(), "news") else panic("Ann wasn't moved")
   expect move.to == cells[0].place()
   expect chain.id == "request"
 }
@@ -247,7 +247,7 @@ test "a search that has paused starts again if the request or the household chan
   (size, wants) = each((2, any_day), (1, Preferences { ..any_day, weekdays: [:sun] }))
   request = StandingRequest { ticket: "1", since: now, wants }
   schedule.book("ann", Appointment { place: days[2].place(), size, request }, chain)
-  expect step(edit schedule, now, max_rows: 1) is none and schedule.needs_matching()
+  expect step(edit schedule, now, "news", max_rows: 1) is none and schedule.needs_matching()
 
   paused = copy schedule.appointments.get("ann")?.request else panic("she has one")
   if size == 2 {
@@ -257,6 +257,6 @@ test "a search that has paused starts again if the request or the household chan
     schedule.set_untried("ann", chain)
   }
 
-  while schedule.needs_matching() { _ = step(edit schedule, now) }
+  while schedule.needs_matching() { _ = step(edit schedule, now, "news") }
   expect schedule.appointments.get("ann")?.place == days[0].place()
 }

@@ -77,6 +77,36 @@ fn line_keeps_its_order(before: Schedule, after: Schedule, now: Moment) -> Bool 
   })
 }
 
+// A citizen's own choice of a place or a size isn't news. A clerk may close their own appointment,
+// and that is.
+fn changes_are_news(before: Schedule, after: Schedule, tx: Tx) -> Bool {
+  after.appointments.all_changes(before.appointments, (citizen, earlier, later) => {
+    (some(was), some(current)) = (earlier, later) else return later?.news is none
+    is_own = citizen == tx.user_id
+    if is_own and (current.place != was.place or current.size != was.size) {
+      return current.news is none
+    }
+
+    if current.place == was.place and current.is_closed == was.is_closed {
+      return current.news == was.news or (current.news is none and is_own)
+    }
+
+    kind: NewsKind = if current.place != was.place {
+      :moved
+    } else if current.is_closed {
+      :closed
+    } else {
+      :reopened
+    }
+
+    current.news is some(news)
+      and news.id != was.news?.id
+      and news.kind == kind
+      and news.was == (was.news?.was else was.place)
+      and (news.reason is not none) == current.is_closed
+  })
+}
+
 fn record_only_grows(before: History, after: History) -> Bool {
   after.moves.all_old_rows(before.moves, _ => false)
     and after.chains.all_old_rows(before.chains, _ => false)

@@ -1,7 +1,7 @@
 // Helpers for the tests that run the real server on a simulated network, disk and clock. Each scene
 // begins on Monday 2027-03-01, just after 11:00 in Tallinn.
 import json
-import server/scenarios { Reply, TestClient, anonymous, as_user }
+import server/scenarios { Reply, TestClient, anonymous, as_user, move_clock }
 import ./main
 
 pub fn with_server(scene: fn()) {
@@ -87,8 +87,14 @@ pub fn Desk.ask(self, citizen: TestClient, notice_hours: Int = 0) -> Reply {
 }
 
 // Closes this desk's office, or just one counter in it.
-pub fn Desk.close(self, start: Str, end: Str, counter: Text? = none) -> Reply {
-  var body = json.object().put("start", start).put("end", end).put("reason", "Training")
+pub fn Desk.close(
+  self,
+  start: Str,
+  end: Str,
+  counter: Text? = none,
+  reason: Str = "Training",
+) -> Reply {
+  var body = json.object().put("start", start).put("end", end).put("reason", reason)
   if counter is some(id) { body = body.put("counter", id) }
   reply = @clerk.post("/offices/{@office}/closures", body.finish())
   settle()
@@ -99,3 +105,28 @@ pub fn Desk.lift(self, closure: Reply) {
   expect @clerk.delete("/closures/{closure.text_at("id")}").status() == 204
   settle()
 }
+
+// Opens 09:00 on this day of March.
+pub fn Desk.open_morning(self, day: Int) { expect @open(day, "09:00", "09:15").status() == 200 }
+
+pub data Line { desk: Desk, ann: TestClient, bo: TestClient, anns_since: Text }
+
+// It's January. Ann has 19 March and Bo the 26th, and her request is ahead of his.
+pub fn ann_and_bo() -> Line {
+  move_clock(scenarios.day * -50)
+  scenarios.wait(2s)  // Jobs take this long to notice.
+  (desk, ann, bo) = (new_desk(), sign_up("ann"), sign_up("bo"))
+  for day in [19, 26] { desk.open_morning(day) }
+  expect desk.book(ann, at(19, "09:00"), ["Little Mari"]).status() == 201
+  expect desk.book(bo, at(26, "09:00"), ["Bo"]).status() == 201
+  anns_since = desk.ask(ann, notice_hours: 24).text_at("waiting_since")
+  _ = desk.ask(bo, notice_hours: 24)
+  settle()
+  Line { desk, ann, bo, anns_since }
+}
+
+pub fn news_for(citizen: TestClient, field: Str) -> Text {
+  citizen.get("/appointment").text_at("news.{field}")
+}
+
+pub fn has_news(citizen: TestClient) -> Bool { citizen.get("/appointment").body.contains(`"news"`) }

@@ -1,7 +1,9 @@
 // Each counter's time, and who has it. Only this module can edit that.
 import time { Date }
 import server/store
-import ./appointment { Appointment, HouseholdSize, Place, StandingRequest, was_asked_for }
+import ./appointment {
+  Appointment, HouseholdSize, News, NewsKind, Place, StandingRequest, was_asked_for,
+}
 import ./calendar { Quarter, Week }
 import ./history { Chain, Move }
 
@@ -247,9 +249,16 @@ pub fn Schedule.can_move(self, citizen: Str, place: Place, now: Moment) -> Bool 
     and @has_room(citizen, place.counter, place.start, current.size, :by_request)
 }
 
-// Makes an automatic move, and returns the record of it.
+// Makes an automatic move, which is news, and returns the record of it.
 // allow(slow-guard): It checks one household's few slots.
-pub fn Schedule.move(edit self, citizen: Str, place: Place, now: Moment, chain: Chain) -> Move {
+pub fn Schedule.move(
+  edit self,
+  citizen: Str,
+  place: Place,
+  now: Moment,
+  chain: Chain,
+  news_id: Str,
+) -> Move {
   require @can_move(citizen, place, now)
   claim if (old self).is_valid() { @is_valid() }
 
@@ -272,7 +281,8 @@ pub fn Schedule.move(edit self, citizen: Str, place: Place, now: Moment, chain: 
     and before.prefers(slot.place((place.counter, place.start)), now)
 
   was = @appointments.get(citizen) else panic("that's required")
-  @replace(citizen, Appointment { ..was, place, is_closed: false }, chain)
+  news = News { id: news_id, kind: :moved, was: was.known_place() }
+  @replace(citizen, Appointment { ..was, place, is_closed: false, news }, chain)
   Move { citizen, people: was.size, from: was.place, to: place, at: now }
 }
 
@@ -396,8 +406,16 @@ pub fn Schedule.publish(edit self, counter: Str, start: Quarter, end: Quarter) {
   }
 }
 
-// Closes or reopens a slot. Whoever has booked it keeps it, and their request is tried again.
-pub fn Schedule.set_closed(edit self, key: SlotKey, is_closed: Bool, chain: Chain) {
+// Closes or reopens a slot. Whoever has booked it keeps it, and their request is tried again. They
+// get news if that closes or reopens their appointment as a whole.
+pub fn Schedule.set_closed(
+  edit self,
+  key: SlotKey,
+  is_closed: Bool,
+  chain: Chain,
+  news_id: Str,
+  reason: Text? = none,
+) {
   claim if (old self).is_valid() { @is_valid() }
 
   slot = @slots.get(key) else panic("only a slot can be closed")
@@ -409,7 +427,12 @@ pub fn Schedule.set_closed(edit self, key: SlotKey, is_closed: Bool, chain: Chai
 
   @slots.put(key, Slot { ..slot, is_closed })
   current = @appointments.get(citizen) else panic("a booked slot has its appointment")
-  @appointments.put(citizen, Appointment { ..current, is_closed: @has_closed_slot(current) })
+  if @has_closed_slot(current) != current.is_closed {
+    kind: NewsKind = if current.is_closed { :reopened } else { :closed }
+    news = News { id: news_id, kind, was: current.known_place(), reason }
+    @appointments.put(citizen, Appointment { ..current, is_closed: not current.is_closed, news })
+  }
+
   @set_untried(citizen, chain)
 }
 

@@ -5,7 +5,7 @@ import server/members { Members }
 import server/private_rows { Private }
 import server/saved_state { Tx }
 import server/store
-import ./appointment { Appointment, max_household, Place, StandingRequest }
+import ./appointment { Appointment, max_household, NewsKind, Place, StandingRequest }
 import ./audit
 import ./calendar { Quarter }
 import ./history { Cause, Chain, History, Origin }
@@ -183,6 +183,10 @@ pub State is saved_state.Stored {
     tx.guard_rule(
       "a slot is closed just while a closure covers it",
       marks_follow_closures(before, after, slots, tx.now),
+    )
+    tx.guard_rule(
+      "each move, closing or reopening is news",
+      changes_are_news(before.schedule, schedule, tx),
     )
 
     if not tx.skips_proof {

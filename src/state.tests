@@ -1,7 +1,7 @@
 // These tests break each rule in `State.rules` on purpose. The routes never do, so nothing else
 // would notice if a rule were weakened or removed.
 import time
-import ./appointment { Place, Preferences, StandingRequest }
+import ./appointment { News, Place, Preferences, StandingRequest }
 import ./history { Move }
 
 const now = Moment.epoch()
@@ -38,7 +38,7 @@ fn usual_state() -> State {
   before.schedule.publish("1", 40, 45)
   before.schedule.book("bo", Appointment { place: place(44), size: 1 }, chain)
   before.schedule.book("ann", Appointment { place: place(43), size: 1, request }, chain)
-  before.history.record(chain, "1", before.schedule.move("ann", place(42), now, chain))
+  before.history.record(chain, "1", before.schedule.move("ann", place(42), now, chain, "old news"))
   before.schedule.publish("1", 43, 44)
   _ = before.schedule.open(place(47), chain)
   before.schedule.publish("1", 47, 48)
@@ -49,14 +49,14 @@ fn usual_state() -> State {
   )
   for citizen in ["ann", "bo", "liis"] { before.households.put(citizen, names(citizen, ["Mari"])) }
   for start in [30, 46, 48, 50] { _ = before.schedule.open(place(start), chain) }
-  before.schedule.set_closed(("1", 50), true, chain)
+  before.schedule.set_closed(("1", 50), true, chain, "news", "Flood")
   before.closures.put("flood", flood(50, 52))
   before
 }
 
 fn State.close_anns_time(edit self) {
   @closures.put("leak", flood(42, 43))
-  @schedule.set_closed(("1", 42), true, chain)
+  @schedule.set_closed(("1", 42), true, chain, "news", "Flood")
 }
 
 // Returns the name of the rule that stops `user_id` from making this edit.
@@ -92,7 +92,10 @@ test "only clerks manage the offices" {
   })) == rule
 
   expect broken_rule("ann", state => state.closures.put("1", flood(1, 2))) == rule
-  expect broken_rule("ann", state => state.schedule.set_closed(("1", 40), true, chain)) == rule
+  expect broken_rule(
+    "ann",
+    state => state.schedule.set_closed(("1", 40), true, chain, "news", "Flood"),
+  ) == rule
   expect broken_rule("ann", state => { _ = state.schedule.open(place(39), chain) }) == rule
   expect broken_rule("", state => { _ = state.schedule.forget(("1", 40), now) }) == rule
 }
@@ -196,20 +199,21 @@ test "a citizen can't jump the line, or lose their place by an edit" {
 const record_rule = "the record has each automatic move, and nothing else"
 
 fn State.move_ann(edit self, start: Quarter) -> Move {
-  @schedule.move("ann", place(start), now, chain)
+  @schedule.move("ann", place(start), now, chain, "news")
 }
 
 test "every automatic move is recorded, for good" {
   expect broken_rule("", state => {
-    state.history.record(chain, "2", state.schedule.move("ann", place(40), now, chain))
+    state.history.record(chain, "2", state.schedule.move("ann", place(40), now, chain, "news"))
   }) is none
 
-  expect broken_rule("", state => { _ = state.schedule.move("ann", place(40), now, chain) })
-    == record_rule
+  expect broken_rule("", state => {
+    _ = state.schedule.move("ann", place(40), now, chain, "news")
+  }) == record_rule
 
   rewritten = Chain { ..chain, origin: Origin { cause: :closure, at: now } }
   expect broken_rule("", state => {
-    state.history.record(rewritten, "2", state.schedule.move("ann", place(40), now, chain))
+    state.history.record(rewritten, "2", state.schedule.move("ann", place(40), now, chain, "news"))
   }) == "the record of moves never changes"
 }
 
@@ -312,14 +316,18 @@ test "a closure marks all of its slots, and no others" {
   marked: List<Quarter> = each([41, 42], [41], [42], [40, 41, 42])
   expect broken_rule("clerk", state => {
     state.closures.put("1", flood(41, 43, counter))
-    for quarter in marked { state.schedule.set_closed(("1", quarter), true, chain) }
+    for quarter in marked {
+      state.schedule.set_closed(("1", quarter), true, chain, "news", "Flood")
+    }
   }) == if marked == [41, 42] { none } else { marks_rule }
 }
 
 test "a mark doesn't come or go without its closure" {
-  expect broken_rule("clerk", state => state.schedule.set_closed(("1", 42), true, chain))
-    == marks_rule
-  expect broken_rule("clerk", state => state.schedule.set_closed(("1", 50), false, chain))
+  expect broken_rule(
+    "clerk",
+    state => state.schedule.set_closed(("1", 42), true, chain, "news", "Flood"),
+  ) == marks_rule
+  expect broken_rule("clerk", state => state.schedule.set_closed(("1", 50), false, chain, "news"))
     == marks_rule
   expect broken_rule("clerk", state => state.closures.remove("flood")) == marks_rule
   expect broken_rule("clerk", state => state.closures.put("flood", flood(51, 52))) == marks_rule
@@ -330,7 +338,7 @@ test "lifting a closure reopens the time that hasn't ended, and only that" {
   (quarter, reopens) = (each(50, 51), each(true, false))
   expect broken_rule("clerk", at: calendar.start_of(quarter), state => {
     state.closures.remove("flood")
-    state.schedule.set_closed(("1", 50), not reopens, chain)
+    state.schedule.set_closed(("1", 50), not reopens, chain, "news")
   }) == if reopens == (quarter == 50) { none } else { marks_rule }
 }
 
@@ -349,7 +357,7 @@ test "time that a request could use can't be made public" {
 test "nobody is moved into time that someone ahead of them could use" {
   (start, is_fair) = each((30, false), (46, true))
   expect broken_rule("", state => {
-    state.history.record(chain, "2", state.schedule.move("liis", place(start), now, chain))
+    state.history.record(chain, "2", state.schedule.move("liis", place(start), now, chain, "news"))
   })
     == if is_fair {
       none
@@ -360,10 +368,59 @@ test "nobody is moved into time that someone ahead of them could use" {
 
 test "a citizen can't help themselves to held time" {
   rule = "held time is only taken by a recorded move"
-  expect broken_rule("liis", state => { _ = state.schedule.move("liis", place(30), now, chain) })
-    == rule
+  expect broken_rule("liis", state => {
+    _ = state.schedule.move("liis", place(30), now, chain, "news")
+  }) == rule
+
   expect broken_rule("bo", state => {
     state.schedule.publish("1", 30, 31)
     state.schedule.book("bo", Appointment { place: place(30), size: 1 }, chain)
   }) == rule
+}
+
+const news_rule = "each move, closing or reopening is news"
+
+test "a move or a closing needs news with a new id, even in its citizen's own change" {
+  (id, rule): (Text, Text?) = each(("news", none), ("old news", news_rule))
+  expect broken_rule("", state => {
+    state.history.record(chain, "2", state.schedule.move("ann", place(40), now, chain, id))
+  }) == rule
+
+  var tx = saved_state.fake_tx(each("clerk", "ann"), now, clerk_role)
+  before = usual_state()
+  var after = copy before
+  after.closures.put("leak", flood(42, 43))
+  after.schedule.set_closed(("1", 42), true, chain, id, "Flood")
+  saved_state.run_rules(before, after, edit tx)
+  expect tx.broken_rule.map(broken => "{broken.text()}") == rule
+}
+
+test "each part of the news has to be true" {
+  true_news = News { id: "news", kind: :moved, was: place(43) }
+  news: News? = each(
+    true_news,
+    none,
+    News { ..true_news, kind: :reopened },
+    News { ..true_news, was: place(42) },
+    News { ..true_news, reason: "Flood" },
+  )
+  expect broken_rule("", state => {
+    state.history.record(chain, "2", state.move_ann(40))
+    state.rewrite_anns_news(news)
+  }) == if news == true_news { none } else { news_rule }
+}
+
+fn State.rewrite_anns_news(edit self, news: News?) {
+  current = @schedule.appointments.get("ann") else panic("she has one")
+  @schedule.book("ann", Appointment { ..current, news }, chain)
+}
+
+test "nobody else can clear or make up news, and a citizen's own choice leaves none" {
+  (user, made_up) = (each("ann", "bo", ""), News { id: "news", kind: :moved, was: place(43) })
+  expect broken_rule(user, state => state.rewrite_anns_news(made_up)) == news_rule
+  expect broken_rule(user, state => state.rewrite_anns_news(none))
+    == if user == "ann" { none } else { news_rule }
+
+  chosen = Appointment { place: place(41), size: 1, request, news: made_up }
+  expect broken_rule("ann", state => state.schedule.book("ann", chosen, chain)) == news_rule
 }

@@ -2,7 +2,7 @@
 import error
 import json { Json }
 import server/http
-import ./appointment { Appointment, Place, Preferences, StandingRequest, Status }
+import ./appointment { Appointment, News, NewsKind, Place, Preferences, StandingRequest, Status }
 import ./calendar { Quarter }
 
 pub type PageSize = Int where 1 <= it <= 500
@@ -29,6 +29,12 @@ pub fn of_request(request: StandingRequest) -> RequestView {
   }
 }
 
+pub data NewsView { id: Text, kind: NewsKind, was: PlaceView, reason: Text? }
+
+fn of_news(news: News) -> NewsView {
+  NewsView { id: news.id, kind: news.kind, was: of_place(news.was), reason: news.reason }
+}
+
 pub data PersonView { name: Text, start: Text }
 
 pub data AppointmentView is Json {
@@ -39,6 +45,7 @@ pub data AppointmentView is Json {
   end: Text,
   people: List<PersonView>,
   request: RequestView?,
+  news: NewsView?,
 }
 
 pub fn of_appointment(booked: Appointment, names: [Text], now: Moment) -> AppointmentView {
@@ -50,6 +57,7 @@ pub fn of_appointment(booked: Appointment, names: [Text], now: Moment) -> Appoin
     start: calendar.text_of(start),
     end: calendar.text_of(booked.end()),
     request: booked.request.map(of_request),
+    news: booked.news.map(of_news),
     people: List.filled_by(booked.size, i => PersonView {
       name: names[i],
       start: calendar.text_of(start + i),

@@ -26,8 +26,9 @@ fn match_requests(edit state: State, edit tx: Tx, key: Int) {
 
   deadline = Clock.monotonic() + max_time_per_change
   for _ in 0..max_steps_per_change {
-    if matching.step(edit state.schedule, tx.now) is some((chain, move)) {
-      state.history.record(chain, tx.new_id(), move)
+    id = tx.new_id()
+    if matching.step(edit state.schedule, tx.now, id) is some((chain, move)) {
+      state.history.record(chain, id, move)
     }
 
     if not state.schedule.needs_matching() or Clock.monotonic() >= deadline { break }
