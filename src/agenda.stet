@@ -1,4 +1,5 @@
-// The route that shows clerks who is coming to an office, and whom a closure has hit.
+// The route that shows clerks who is coming to an office, whom a closure has hit, and who
+// hasn't seen their news.
 import error
 import json { Json }
 import time { Date }
@@ -13,7 +14,14 @@ pub fn add_routes(edit router: http.Router<Text>) {
   router.read("GET /offices/:office/appointments", list)
 }
 
-data Search is http.Query { day: Date?, status: Status?, cursor: Text = "", limit: PageSize = 100 }
+data Search is http.Query {
+  day: Date?,
+  status: Status?,
+  unseen: Bool = false,
+  cursor: Text = "",
+  limit: PageSize = 100,
+}
+
 data Entry { citizen: Text, appointment: AppointmentView }
 data Agenda is Json { appointments: List<Entry>, next: Text? }
 
@@ -25,6 +33,7 @@ fn list(clerk: Staff<Text>, request: Request, office: Str, search: Search) -> Ag
     wanted = if search.day is some(day) { rows.under((office, day)) } else { rows.under(office) }
     page = wanted.page(search.cursor, search.limit, (citizen, current) => {
       if search.status is some(status) and current.status(now) != status { return none }
+      if search.unseen and current.news is none { return none }
       names = access.names_for_clerk(state, clerk, citizen)
       Entry { citizen, appointment: views.of_appointment(current, names, now) }
     })

@@ -20,6 +20,7 @@ import ./hours
 import ./offices
 import ./requests
 import ./retention
+import ./seen
 import ./state { admin_role, clerk_role, database }
 import ./work
 
@@ -33,6 +34,7 @@ fn add_routes(edit router: http.Router<Text>) {
   closures.add_routes(edit router)
   bookings.add_routes(edit router)
   requests.add_routes(edit router)
+  seen.add_routes(edit router)
   agenda.add_routes(edit router)
   chains.add_routes(edit router)
   work.add_jobs(edit router)

@@ -3,7 +3,9 @@ import json
 import server/access_test { Customer }
 import server/request_search
 import server/scenarios { anonymous, day, wait }
-import ./scenes { at, Desk, log_in, new_desk, sign_up, texts, with_server }
+import ./scenes {
+  acknowledge, at, Desk, log_in, new_desk, news_for, settle, sign_up, texts, with_server,
+}
 
 with scenarios
 
@@ -27,6 +29,17 @@ fn set_up_customer(name: Str) -> Customer {
   _ = desk.rebook(citizen, times[times.size - 2], [name, "{name} junior"])
   wants = json.object().put("offices", texts(listed, "offices", "id")).put("notice_hours", 0)
   _ = citizen.put("/appointment/request", wants.finish())
+  settle()
+  _ = acknowledge(citizen, news_for(citizen, "id"))
+
+  shown = citizen.get("/appointment")
+  closure = desk.close(shown.text_at("start"), shown.text_at("end"))
+  id = citizen.get("/appointment/moves").text_at("moves.0.citizen")
+  _ = desk.clerk.post(
+    "/citizens/{id}/seen",
+    json.object().put("id", news_for(citizen, "id")).finish(),
+  )
+  desk.lift(closure)  // This leaves the customer with news.
   Customer {
     people: [citizen, sign_up("{name}-partner")],
     leavers: [(spare, spare.new_request("POST", "/logout", ""))],
@@ -37,6 +50,7 @@ fn set_up_customer(name: Str) -> Customer {
       "/clerks/*",
       "/chains/*",
       "/closures/*",
+      "/citizens/*",
       "/offices/:office/closures",
       "/offices/:office/appointments",
     ],

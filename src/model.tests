@@ -18,12 +18,16 @@ pub fn Cell.run_of(self, size: Int) -> List<Cell> {
   List.filled_by(size, i => Cell { counter: @counter, quarter: @quarter + i })
 }
 
+// `number` counts the changes that have been news, so that each has its own.
+pub data Unseen { number: Int, kind: Text, was: Cell }
+
 pub data Party {
   first: Cell,
   size: Int,
   wants: Preferences? = none,
   turn: Int = 0,
   is_paused: Bool = false,
+  news: Unseen? = none,
 }
 
 pub fn Party.cells(self) -> List<Cell> { @first.run_of(@size) }
@@ -33,6 +37,7 @@ pub data Model {
   closed: List<Cell> = [],
   parties: Map<Text, Party> = Map(),
   minute: Int = 0,
+  news_count: Int = 0,
 }
 
 pub fn Model.is_free(self, cell: Cell, name: Str) -> Bool {
@@ -75,13 +80,20 @@ pub fn Model.first_choice(self, name: Str) -> Cell? {
   starts.min_by(cell => (cell.quarter, cell.office() != wants.offices[0], cell.counter))
 }
 
+pub fn Model.tell(edit self, name: Str, kind: Str) {
+  @news_count += 1
+  was = copy @parties[name].news?.was else @parties[name].first
+  @parties[name].news = Unseen { number: @news_count, kind, was }
+}
+
 // Follows an automatic move, which has to be preferred and fair.
 pub fn Model.move(edit self, name: Str, from: Cell, to: Cell) {
   party = copy @parties.get(name) else panic("only a party can move")
   expect from == party.first
   expect @fits(name, party, to)
   expect not to.run_of(party.size).any(cell => @is_wanted(cell, party.turn))
-  @parties[name] = Party { ..party, first: to }
+  @tell(name, "moved")
+  @parties[name].first = to
 }
 
 pub fn random_preferences(edit rng: random.Rng) -> Preferences {

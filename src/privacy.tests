@@ -2,7 +2,7 @@
 // a guest differently. Everyone may know which times are taken, but not by whom, or why.
 import server/scenarios { TestClient, anonymous }
 import server/two_worlds
-import ./scenes { at, Desk, new_desk, settle, sign_up, with_server }
+import ./scenes { acknowledge, at, Desk, new_desk, news_for, settle, sign_up, with_server }
 
 with scenarios
 
@@ -19,6 +19,8 @@ fn new_outsider(desk: Desk) -> TestClient {
 // The writes that two_worlds makes up seldom name a real time, so Bo also tries each by hand.
 fn pry(desk: Desk, bo: TestClient) {
   settle()
+  desk.lift(desk.close(at(4, "09:30"), at(4, "09:45")))
+  _ = acknowledge(bo, news_for(bo, "id"))
   for start in [at(2, "09:00"), at(2, "09:15"), at(4, "09:00"), at(4, "09:15"), at(4, "09:45")] {
     _ = desk.rebook(bo, start)
     _ = desk.ask(bo, notice_hours: 100)

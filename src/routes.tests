@@ -26,6 +26,8 @@ data World {
   chains: Int = 0,
   moves: Int = 0,
   pauses: Int = 0,
+  keeps: Int = 0,
+  news_ids: Map<Int, Text> = Map(),  // by the model's number for each that has been shown
 }
 
 fn new_world() -> World {
@@ -82,10 +84,15 @@ fn World.book(edit self, id: Str, first: Cell, size: Int) {
 
   expect reply.status() == if is_new { 201 } else { 200 }
   @model.parties[id] = match was {
-    some(party) if first.quarter <= party.first.quarter => Party { ..party, first, size }
+    some(party) if first.quarter <= party.first.quarter => Party {
+      ..party,
+      first,
+      size,
+      news: none,
+    }
     some(party) if @model.is_closed(party) and party.wants is not none => {
       @pauses += 1
-      Party { ..party, first, size, is_paused: true }
+      Party { ..party, first, size, is_paused: true, news: none }
     }
     else => Party { first, size }
   }
@@ -137,6 +144,32 @@ fn World.cancel(edit self, id: Str) {
   expect status == if @model.parties.swap_remove(id) is none { 404 } else { 204 }
 }
 
+// Sends the id of the citizen's news, or that of any news that there has been.
+fn World.acknowledge(edit self, id: Str, edit rng: random.Rng) {
+  own = @model.parties.get(id)?.news?.number
+  number = if rng.below(3) > 0 and own is some(current) {
+    current
+  } else {
+    copy rng.choice(@news_ids.keys()) else return
+  }
+
+  (is_by_clerk, keep) = (rng.below(4) == 0, rng.below(3) > 0)
+  reply = if is_by_clerk {
+    @desks[0].clerk.post("/citizens/{id}/seen", json.object().put("id", @news_ids[number]).finish())
+  } else {
+    scenes.acknowledge(@citizens[id], @news_ids[number], keep)
+  }
+
+  expect reply.status()
+    == if not @model.parties.has(id) { 404 } else if own == number { 200 } else { 409 }
+  if reply.status() != 200 { return }
+  @model.parties[id].news = none
+  if keep and not is_by_clerk and @model.parties[id].wants is not none {
+    @model.parties[id].is_paused = true
+    @keeps += 1
+  }
+}
+
 fn World.close(edit self, first: Cell, size: Int, is_whole_office: Bool) {
   counters = [0, 1, 2].filter(counter => {
     counter == first.counter or (is_whole_office and counter / 2 == first.counter / 2)
@@ -163,7 +196,7 @@ fn World.lift(edit self, which: Int) {
 fn World.play_event(edit self, edit rng: random.Rng, turn: Int) -> Str {
   (id, size) = (@citizens.keys()[rng.below(@citizens.size)], [1, 1, 2, 3][rng.below(4)])
   first = Cell { counter: rng.below(3), quarter: 96 * rng.below(3) + 2 + rng.below(7 - size) }
-  match rng.below(29) {
+  match rng.below(32) {
     0..=3 => {
       @open(first, size)
       "new_hours"
@@ -205,6 +238,11 @@ fn World.play_event(edit self, edit rng: random.Rng, turn: Int) -> Str {
       @replace_closed(edit rng)
       "rebooking"
     }
+    28..=30 => {
+      unaware = @model.parties.keys().filter(other => @model.parties[other].news is not none)
+      @acknowledge(rng.choice(unaware) else id, edit rng)
+      ""
+    }
     else => {
       move_clock(15m)
       @model.minute += 15
@@ -235,6 +273,33 @@ fn World.follow_chain(edit self, cause: Str) {
     @model.move(id, @cell_in(moves, "moves.{i}.from."), @cell_in(moves, "moves.{i}.to."))
     @moves += 1
   }
+}
+
+// Time that has ended stays as it was.
+fn World.follow_closures(edit self) {
+  before = copy @model
+  @model.closed = @model.staffed.filter(cell => {
+    if @has_ended(cell) { before.closed.has(cell) } else { @is_shut(cell) }
+  })
+
+  for id, party in before.parties {
+    if @model.is_closed(party) == before.is_closed(party) { continue }
+    @model.tell(id, if before.is_closed(party) { "reopened" } else { "closed" })
+  }
+}
+
+fn World.check_news(edit self) {
+  for id, party in copy @model.parties {
+    shown = @citizens[id].get("/appointment")
+    expect shown.contains("news") == (party.news is not none)
+    news = party.news else continue
+    expect shown.text_at("news.kind") == news.kind and @cell_in(shown, "news.was.") == news.was
+    expect shown.contains("reason") == (news.kind == "closed")
+    expect @news_ids.get_or_insert(news.number, shown.text_at("news.id"))
+      == shown.text_at("news.id")
+  }
+
+  expect Set.of(@news_ids.values()).size == @news_ids.size
 }
 
 fn World.check_replies(self) {
@@ -270,12 +335,7 @@ fn play(seed: u32) -> World {
   settle()
   for turn in 0..240 {
     cause = world.play_event(edit rng, turn)
-
-    // Time that has ended stays as it was.
-    world.model.closed = world.model.staffed.filter(cell => {
-      if world.has_ended(cell) { world.model.closed.has(cell) } else { world.is_shut(cell) }
-    })
-
+    world.follow_closures()
     if rng.below(12) == 0 {
       power_loss()
       start([])
@@ -284,6 +344,7 @@ fn play(seed: u32) -> World {
     settle()
     world.follow_chain(cause)
     world.check_replies()
+    world.check_news()
   }
 
   world
@@ -294,10 +355,10 @@ test "whatever is asked of the routes, each move is preferred, fair and recorded
   with_server(() => { _ = play(seed) })
 }
 
-test "the random requests do lead to moves and pauses" {
+test "the random requests do lead to moves, pauses and kept times" {
   set_time_limit(120s)
   with_server(() => {
     world = play(each(1, 2))
-    expect world.moves >= 10 and world.pauses >= 2
+    expect world.moves >= 10 and world.pauses >= 2 and world.keeps >= 2
   })
 }

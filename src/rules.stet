@@ -88,7 +88,8 @@ fn changes_are_news(before: Schedule, after: Schedule, tx: Tx) -> Bool {
     }
 
     if current.place == was.place and current.is_closed == was.is_closed {
-      return current.news == was.news or (current.news is none and is_own)
+      may_clear = is_own or tx.role >= clerk_role
+      return current.news == was.news or (current.news is none and may_clear)
     }
 
     kind: NewsKind = if current.place != was.place {

@@ -130,3 +130,9 @@ pub fn news_for(citizen: TestClient, field: Str) -> Text {
 }
 
 pub fn has_news(citizen: TestClient) -> Bool { citizen.get("/appointment").body.contains(`"news"`) }
+
+pub fn acknowledge(citizen: TestClient, id: Str, keep: Bool = false) -> Reply {
+  var body = json.object().put("id", id)
+  if keep { body = body.put("keep", true) }
+  citizen.post("/appointment/seen", body.finish())
+}

@@ -318,6 +318,19 @@ pub fn Schedule.set_request(edit self, citizen: Str, take request: StandingReque
   @appointments.put(citizen, current)
 }
 
+// Clears the citizen's news, and returns their appointment. `keep` also pauses any request. Returns
+// none, and changes nothing, unless that's the id of the news that they have now.
+pub fn Schedule.acknowledge(edit self, citizen: Str, news_id: Str, keep: Bool) -> Appointment? {
+  claim if (old self).is_valid() { @is_valid() }
+
+  var current = try @appointments.get(citizen)
+  if current.news?.id != news_id { return none }
+  current.news = none
+  if keep and edit current.request is some(request) { request.is_paused = true }
+  @appointments.put(citizen, current)
+  current
+}
+
 // Does nothing if the citizen has no request.
 pub fn Schedule.set_untried(
   edit self,

@@ -415,11 +415,12 @@ fn State.rewrite_anns_news(edit self, news: News?) {
   @schedule.book("ann", Appointment { ..current, news }, chain)
 }
 
-test "nobody else can clear or make up news, and a citizen's own choice leaves none" {
-  (user, made_up) = (each("ann", "bo", ""), News { id: "news", kind: :moved, was: place(43) })
+test "only its citizen or a clerk can clear news, nobody can make it up, and a choice leaves none" {
+  (user, made_up) =
+    (each("ann", "clerk", "bo", ""), News { id: "news", kind: :moved, was: place(43) })
   expect broken_rule(user, state => state.rewrite_anns_news(made_up)) == news_rule
   expect broken_rule(user, state => state.rewrite_anns_news(none))
-    == if user == "ann" { none } else { news_rule }
+    == if user == "ann" or user == "clerk" { none } else { news_rule }
 
   chosen = Appointment { place: place(41), size: 1, request, news: made_up }
   expect broken_rule("ann", state => state.schedule.book("ann", chosen, chain)) == news_rule
