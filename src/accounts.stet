@@ -39,12 +39,13 @@ fn log_out(caller: SignedIn<Text>, request: Request) -> Response {
 fn leave(caller: SignedIn<Text>, request: Request) -> Response {
   password = account.password_if_sent(request)
   members.confirm_caller(request, caller, password, database, grace: 600s)
-  database.write(request, caller, (_, tx) => {
+  database.write(request, caller, (state, tx) => {
     if tx.role >= admin_role and not has_admin_besides(tx.members, tx.user_id) {
       fail error.conflict("The only admin can't leave.", code: "last_admin")
     }
 
     tx.allow_when_full()
+    state.directory.remove(tx.user_id)  // now, though the rest of their rows go just after
     members.remove_account(edit tx, tx.user_id, members.as_self(), database)
     http.empty(204)
   })

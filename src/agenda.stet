@@ -8,7 +8,7 @@ import server/verbs { Verbs }
 import ./access
 import ./appointment { Status }
 import ./state { database }
-import ./views { AppointmentView, PageSize }
+import ./views { AppointmentView, ContactView, PageSize }
 
 pub fn add_routes(edit router: http.Router<Text>) {
   router.read("GET /offices/:office/appointments", list)
@@ -22,7 +22,7 @@ data Search is http.Query {
   limit: PageSize = 100,
 }
 
-data Entry { citizen: Text, appointment: AppointmentView }
+data Entry { citizen: Text, contact: ContactView, appointment: AppointmentView }
 data Agenda is Json { appointments: List<Entry>, next: Text? }
 
 fn list(clerk: Staff<Text>, request: Request, office: Str, search: Search) -> Agenda {
@@ -35,7 +35,8 @@ fn list(clerk: Staff<Text>, request: Request, office: Str, search: Search) -> Ag
       if search.status is some(status) and current.status(now) != status { return none }
       if search.unseen and current.news is none { return none }
       names = access.names_for_clerk(state, clerk, citizen)
-      Entry { citizen, appointment: views.of_appointment(current, names, now) }
+      contact = views.of_contact(state.directory.for_clerk(clerk, citizen))
+      Entry { citizen, contact, appointment: views.of_appointment(current, names, now) }
     })
 
     Agenda { appointments: page.items, next: page.next }

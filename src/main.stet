@@ -16,6 +16,7 @@ import ./agenda
 import ./bookings
 import ./chains
 import ./closures
+import ./contacts
 import ./hours
 import ./offices
 import ./requests
@@ -29,6 +30,7 @@ claim never uses private_rows.read_as except [access.own_names, access.names_for
 
 fn add_routes(edit router: http.Router<Text>) {
   accounts.add_routes(edit router)
+  contacts.add_routes(edit router)
   offices.add_routes(edit router)
   hours.add_routes(edit router)
   closures.add_routes(edit router)

@@ -24,6 +24,7 @@ fn set_up_customer(name: Str) -> Customer {
   (citizen, spare, listed) = (sign_up(name), log_in(name), anonymous().get("/offices"))
   (office, counter) = (listed.text_at("offices.0.id"), listed.text_at("offices.0.counters.0.id"))
   desk = Desk { clerk: log_in("admin"), office, counter }
+  _ = citizen.put("/me/contact", json.object().put("phone", "{name} at home").finish())
   times = desk.times()
   _ = desk.book(citizen, times[times.size - 3], [name, "{name} senior"])
   _ = desk.rebook(citizen, times[times.size - 2], [name, "{name} junior"])

@@ -8,6 +8,7 @@ import server/store
 import ./appointment { Appointment, max_household, NewsKind, Place, StandingRequest }
 import ./audit
 import ./calendar { Quarter }
+import ./directory { Directory }
 import ./history { Cause, Chain, History, Origin }
 import ./schedule { Schedule, Slot, SlotChange, SlotKey }
 
@@ -71,6 +72,7 @@ pub type State {
   // The key is the citizen.
   pub households: store.Table<Text, Private<Household>, store.InMemory, HouseholdIndexes> =
     store.Table(),
+  pub directory: Directory = Directory(),
   // This has rows while there's matching to do, which start the job in work.stet. Row 0 starts it
   // at once. Row 1 is long overdue, so it's found less promptly, but even if the clock is set back.
   pub wake_up: store.Table<Int, Moment, store.InMemory, WakeUpIndexes> = store.Table(),
@@ -120,8 +122,17 @@ pub State is saved_state.Stored {
 
   fn rules(before: State, after: State, edit tx: Tx) {
     // A new table won't compile until it's listed here.
-    State { schedule, history, offices: _, counters: _, closures: _, households: _, wake_up: _ } =
-      after
+    State {
+      schedule,
+      history,
+      directory,
+      offices: _,
+      counters: _,
+      closures: _,
+      households: _,
+      wake_up: _,
+    } = after
+
     slots = schedule.slots_changed_since(before.schedule)
     replayed = audit.replay(before.schedule, history.moves_since(before.history), tx.now)
 
@@ -132,6 +143,12 @@ pub State is saved_state.Stored {
       only_own_household(before, after, tx),
     )
     proved require kept_households
+
+    kept_contacts = tx.keeps_rule(
+      "a citizen changes only their own contact details",
+      directory.has_only_changed_for(before.directory, tx.user_id),
+    )
+    proved require kept_contacts
 
     kept_preferred = tx.keeps_rule(
       "others can only move an appointment to a time that its holder prefers",

@@ -2,6 +2,7 @@
 // would notice if a rule were weakened or removed.
 import time
 import ./appointment { News, Place, Preferences, StandingRequest }
+import ./contact { Contact }
 import ./history { Move }
 
 const now = Moment.epoch()
@@ -105,6 +106,19 @@ test "a citizen changes only their own household" {
   expect broken_rule("ann", state => state.households.put("ann", household)) is none
   expect broken_rule("bo", state => state.households.put("ann", household))
     == "a citizen changes only their own household"
+}
+
+test "a citizen changes only their own contact details" {
+  (user, is_removed) = (each("ann", "bo", "clerk", ""), each(true, false))
+  var before = usual_state()
+  before.directory.put("ann", Contact { phone: "1" })
+  expect before.rule_against(user, state => {
+    if is_removed {
+      state.directory.remove("ann")
+    } else {
+      state.directory.put("ann", Contact { phone: "2" })
+    }
+  }) == if user == "ann" { none } else { "a citizen changes only their own contact details" }
 }
 
 test "nobody else can cancel, put back or resize an appointment" {

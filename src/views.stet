@@ -4,6 +4,7 @@ import json { Json }
 import server/http
 import ./appointment { Appointment, News, NewsKind, Place, Preferences, StandingRequest, Status }
 import ./calendar { Quarter }
+import ./contact { Contact }
 
 pub type PageSize = Int where 1 <= it <= 500
 pub data Paging is http.Query { cursor: Text = "", limit: PageSize = 100 }
@@ -27,6 +28,12 @@ pub fn of_request(request: StandingRequest) -> RequestView {
     paused: request.is_paused,
     preferences: request.wants,
   }
+}
+
+pub data ContactView is Json { phone: Text?, confirmed: Bool }
+
+pub fn of_contact(contact: Contact) -> ContactView {
+  ContactView { phone: contact.phone, confirmed: false }
 }
 
 pub data NewsView { id: Text, kind: NewsKind, was: PlaceView, reason: Text? }
