@@ -1,5 +1,59 @@
-// How to reach a citizen.
+// How to reach a citizen, and how they show that an address is theirs.
 
 pub type Phone = Text where it.char_count() <= 30, "must have at most 30 characters"
 
-pub data Contact { phone: Phone? = none }
+const code_lifetime = 1h
+const max_wrong_tries = 5
+const max_codes_per_hour = 5
+
+// A code is kept with its address, so it can't confirm another.
+pub data Code { address: Text, digits: Text, asked_at: Moment, wrong_tries: Int = 0 }
+
+pub fn Code.is_live(self, now: Moment) -> Bool {
+  now < @asked_at + code_lifetime and @wrong_tries < max_wrong_tries
+}
+
+pub type Email = unconfirmed(Code) | confirmed(address: Text)
+
+pub data Contact {
+  phone: Phone? = none,
+  email: Email? = none,
+  codes_asked_at: List<Moment> = [],  // those that count against the hourly limit
+}
+
+pub fn Contact.address(self) -> Text? {
+  match try @email {
+    :unconfirmed(code) => code.address
+    :confirmed(address) => address
+  }
+}
+
+pub fn Contact.confirmed_address(self) -> Text? {
+  if @email is some(:confirmed(address)) { address } else { none }
+}
+
+pub fn Contact.live_code(self, now: Moment) -> Code? {
+  if @email is some(:unconfirmed(code)) and code.is_live(now) { code } else { none }
+}
+
+pub data TooManyCodes { wait: Duration }
+
+// Replaces any address with this one, which `digits` will confirm.
+pub fn Contact.ask_for_code(edit self, address: Str, digits: Str, now: Moment) {
+  recent = @codes_asked_at.filter(asked_at => now < asked_at + 1h)
+  if recent.size >= max_codes_per_hour { fail TooManyCodes { wait: recent[0] + 1h - now } }
+  @codes_asked_at = recent + [now]
+  @email = :unconfirmed(Code { address, digits, asked_at: now })
+}
+
+// Returns false for a bad code, and counts the try.
+pub fn Contact.confirm(edit self, digits: Str, now: Moment) -> Bool {
+  code = @live_code(now) else return false
+  if digits != code.digits {
+    @email = :unconfirmed(Code { ..code, wrong_tries: code.wrong_tries + 1 })
+    return false
+  }
+
+  @email = :confirmed(code.address)
+  true
+}

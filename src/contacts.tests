@@ -1,6 +1,10 @@
 import json
-import server/scenarios { count_files_containing, wait }
-import ./scenes { ann_and_bo, Line, sign_up, with_server }
+import tasks
+import server/scenarios { checkpoint, count_files_containing, move_clock, set_peer, start, wait }
+import ./scenes {
+  ann_and_bo, confirm_address, give_address, last_code_to, Line, mails_to, send_code, sign_up,
+  with_mail, with_server,
+}
 
 with scenarios
 
@@ -43,5 +47,112 @@ test "clerks see the details, which outlast an appointment and go with the accou
     if is_leaving { expect bo.delete("/me").status() == 204 }
     wait(26h)
     expect (count_files_containing("5550 0102") == 0) == is_leaving
+  })
+}
+
+const anns = "ann@example.com"
+
+test "an address is confirmed by the code that it's mailed, and stays so until it's replaced" {
+  with_mail(() => {
+    (ann, since) = (sign_up("ann"), checkpoint())
+    expect give_address(ann, anns).body == `{"email":"ann@example.com","confirmed":false}`
+    code = last_code_to(anns)
+    expect send_code(ann, "wrong").status() == 400
+    expect send_code(ann, code).body == `{"email":"ann@example.com","confirmed":true}`
+    expect since.places_reached(code) == [:mail(anns)]
+
+    with_phone = ann.put("/me/contact", `{"email":"ann@example.com","phone":"1"}`)
+    expect with_phone.json_at("confirmed") == "true"
+    expect ann.put("/me/contact", `{"phone":"1"}`).body == `{"phone":"1","confirmed":false}`
+    expect send_code(ann, code).status() == 400 and mails_to(anns).size == 1
+    expect give_address(ann, anns).json_at("confirmed") == "false" and mails_to(anns).size == 2
+  })
+}
+
+test "what isn't one address is refused" {
+  with_mail(() => {
+    bad = each(
+      "",
+      "ann",
+      "ann@",
+      "a@example.com, b@example.com",
+      "a@example.com\r\nBcc: b@example.com",
+    )
+    expect give_address(sign_up("ann"), bad).status() == 400
+  })
+}
+
+test "a code confirms only its own address for its own account, though accounts may share one" {
+  with_mail(() => {
+    (ann, bo) = (sign_up("ann"), sign_up("bo"))
+    _ = give_address(ann, anns)
+    first = last_code_to(anns)
+    _ = give_address(bo, anns)
+    expect send_code(bo, first).status() == 400
+    expect send_code(bo, last_code_to(anns)).status() == 200
+
+    _ = give_address(ann, each(anns, "other@example.com"))
+    expect send_code(ann, first).status() == 400
+    confirm_address(ann, anns)
+    expect bo.get("/me/contact").json_at("confirmed") == "true"
+  })
+}
+
+test "a code lasts an hour" {
+  with_mail(() => {
+    ann = sign_up("ann")
+    _ = give_address(ann, anns)
+    (age, status) = each((59m, 200), (1h, 400))
+    move_clock(age)
+    expect send_code(ann, last_code_to(anns)).status() == status
+  })
+}
+
+test "a code lasts five wrong tries, even if they come at once or before a restart" {
+  with_mail(() => {
+    ann = sign_up("ann")
+    _ = give_address(ann, anns)
+    (tries, status) = each((4, 200), (5, 400))
+    expect tasks.map_index(tries, i => send_code(ann, "{i}").status()).all(one => one == 400)
+    start([])
+    expect send_code(ann, last_code_to(anns)).status() == status
+    confirm_address(ann, "other@example.com")
+  })
+}
+
+test "an account gets five codes in any hour, whatever else it does" {
+  with_mail(() => {
+    ann = sign_up("ann")
+    confirm_address(ann, anns)
+    move_clock(30m)
+    expect give_address(ann, anns).status() == 200  // It's confirmed, so this needs no code.
+    statuses = tasks.map_index(6, i => give_address(ann, "ann{i}@example.com").status())
+    expect statuses.sorted() == [200, 200, 200, 200, 429, 429]
+
+    emptied = ann.put("/me/contact", `{}`)
+    start([])
+    expect ann.put("/me/contact", `{"email":"ann@example.com","phone":"1"}`).status() == 429
+    expect ann.get("/me/contact").body == emptied.body and mails_to(anns).size == 1
+    expect give_address(sign_up("bo"), anns).status() == 200
+
+    move_clock(30m)
+    expect give_address(ann, anns).status() == 200 and give_address(ann, anns).status() == 429
+  })
+}
+
+test "a code waits for the relay, unless its address is given up meanwhile" {
+  with_mail(() => {
+    ann = sign_up("ann")
+    set_peer("smtp", :down)
+    expect give_address(ann, anns).status() == 200
+    then = each("nothing", "replace", "remove", "leave")
+    if then == "replace" { _ = give_address(ann, "other@example.com") }
+    if then == "remove" { _ = ann.put("/me/contact", `{}`) }
+    if then == "leave" { _ = ann.delete("/me") }
+    start([])
+    set_peer("smtp", :ok)
+    wait(2m)
+    expect mails_to(anns).size == if then == "nothing" { 1 } else { 0 }
+    expect mails_to("other@example.com").size == if then == "replace" { 1 } else { 0 }
   })
 }

@@ -1,6 +1,7 @@
 // Everyone's contact details. Only this module can read the table, and it only gives a citizen's
-// row to that citizen or to a clerk.
+// row to that citizen, to a clerk, or to a job that mails them.
 import server/http { SignedIn, Staff }
+import server/jobs
 import server/store
 import ./contact { Contact }
 
@@ -16,6 +17,8 @@ fn Directory.of(self, citizen: Str) -> Contact { @contacts.get(citizen) else Con
 pub fn Directory.own(self, citizen: SignedIn<Text>) -> Contact { @of(citizen.id) }
 
 pub fn Directory.for_clerk(self, _clerk: Staff<Text>, citizen: Str) -> Contact { @of(citizen) }
+
+pub fn Directory.for_mailing(self, job: jobs.Job<Text>) -> Contact { @of(job.value) }
 
 pub fn Directory.put(edit self, citizen: Str, take contact: Contact) {
   @contacts.put(citizen, contact)

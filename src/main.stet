@@ -18,6 +18,7 @@ import ./chains
 import ./closures
 import ./contacts
 import ./hours
+import ./mailer
 import ./offices
 import ./requests
 import ./retention
@@ -61,7 +62,8 @@ pub fn main() {
 
   // Check the settings first, since opening the data may upgrade it, and that can't be undone.
   http_config.validate(host)
-  with saved_state.Store = saved_state_disk.open(database) {
+  with settings.Given = settings.give(mailer.from_settings()),
+      saved_state.Store = saved_state_disk.open(database) {
     members.add_admin_from_env("ADMIN_NAME", "ADMIN_PASSWORD", database, role: admin_role)
     cores.each(config.core_count(port), _ => {
       http.serve(

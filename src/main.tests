@@ -4,14 +4,15 @@ import server/access_test { Customer }
 import server/request_search
 import server/scenarios { anonymous, day, wait }
 import ./scenes {
-  acknowledge, at, Desk, log_in, new_desk, news_for, settle, sign_up, texts, with_server,
+  acknowledge, at, Desk, log_in, new_desk, news_for, settle, sign_up, texts, with_mail, with_server,
+  confirm_address,
 }
 
 with scenarios
 
 // The offices are nobody's own, so they're there before any citizen is.
 fn with_office(scene: fn()) {
-  with_server(() => {
+  with_mail(() => {
     desk = new_desk()
     _ = desk.open(2, "09:00", "12:00")
     _ = desk.close(at(2, "09:00"), at(2, "09:15"))
@@ -24,7 +25,9 @@ fn set_up_customer(name: Str) -> Customer {
   (citizen, spare, listed) = (sign_up(name), log_in(name), anonymous().get("/offices"))
   (office, counter) = (listed.text_at("offices.0.id"), listed.text_at("offices.0.counters.0.id"))
   desk = Desk { clerk: log_in("admin"), office, counter }
-  _ = citizen.put("/me/contact", json.object().put("phone", "{name} at home").finish())
+  confirm_address(citizen, "{name}@example.com")
+  details = json.object().put("email", "{name}@example.com").put("phone", "{name} at home")
+  _ = citizen.put("/me/contact", details.finish())
   times = desk.times()
   _ = desk.book(citizen, times[times.size - 3], [name, "{name} senior"])
   _ = desk.rebook(citizen, times[times.size - 2], [name, "{name} junior"])

@@ -2,7 +2,10 @@
 // a guest differently. Everyone may know which times are taken, but not by whom, or why.
 import server/scenarios { TestClient, anonymous }
 import server/two_worlds
-import ./scenes { acknowledge, at, Desk, new_desk, news_for, settle, sign_up, with_server }
+import ./scenes {
+  acknowledge, at, Desk, new_desk, confirm_address, give_address, news_for, with_mail, settle,
+  sign_up,
+}
 
 with scenarios
 
@@ -21,6 +24,7 @@ fn pry(desk: Desk, bo: TestClient) {
   settle()
   desk.lift(desk.close(at(4, "09:30"), at(4, "09:45")))
   _ = acknowledge(bo, news_for(bo, "id"))
+  confirm_address(bo, "bo@example.com")
   for start in [at(2, "09:00"), at(2, "09:15"), at(4, "09:00"), at(4, "09:15"), at(4, "09:45")] {
     _ = desk.rebook(bo, start)
     _ = desk.ask(bo, notice_hours: 100)
@@ -35,7 +39,7 @@ fn pry(desk: Desk, bo: TestClient) {
 
 test "nobody else can tell that Ann has a request, or what it asks for" {
   set_time_limit(5m)
-  two_worlds.run(with_server, worlds => {
+  two_worlds.run(with_mail, worlds => {
     (desk, ann) = (new_desk(), sign_up("ann"))
     bo = new_outsider(desk)
     _ = desk.book(ann, at(2, "09:00"))
@@ -51,7 +55,7 @@ test "nobody else can tell that Ann has a request, or what it asks for" {
 
 test "nobody else can tell which time is Ann's, or who comes with her" {
   set_time_limit(5m)
-  two_worlds.run(with_server, worlds => {
+  two_worlds.run(with_mail, worlds => {
     (desk, ann, kai) = (new_desk(), sign_up("ann"), sign_up("kai"))
     bo = new_outsider(desk)
     _ = worlds.secretly_either(
@@ -73,7 +77,7 @@ test "nobody else can tell which time is Ann's, or who comes with her" {
 
 test "nobody else can tell that Ann was moved" {
   set_time_limit(5m)
-  two_worlds.run(with_server, worlds => {
+  two_worlds.run(with_mail, worlds => {
     (desk, ann) = (new_desk(), sign_up("ann"))
     bo = new_outsider(desk)
     _ = worlds.secretly_either(
@@ -88,6 +92,21 @@ test "nobody else can tell that Ann was moved" {
       () => desk.book(ann, at(2, "09:00")),
     )
 
+    pry(desk, bo)
+  })
+}
+
+test "nobody else can tell that Ann has an address, even by giving the same one" {
+  set_time_limit(5m)
+  two_worlds.run(with_mail, worlds => {
+    (desk, ann) = (new_desk(), sign_up("ann"))
+    bo = new_outsider(desk)
+    _ = worlds.secretly(owner: ann, outsiders: [bo, anonymous()], () => {
+      confirm_address(ann, "ann@example.com")
+      ann.put("/me/contact", `{"email":"ann@example.com","phone":"5550 0101"}`)
+    })
+
+    _ = give_address(bo, "ann@example.com")
     pry(desk, bo)
   })
 }

@@ -1,15 +1,21 @@
 // Helpers for the tests that run the real server on a simulated network, disk and clock. Each scene
 // begins on Monday 2027-03-01, just after 11:00 in Tallinn.
 import json
-import server/scenarios { Reply, TestClient, anonymous, as_user, move_clock }
+import server/scenarios {
+  Reply, TestClient, anonymous, as_user, Checkpoint, mail_relay_address, move_clock,
+}
 import ./main
 
-pub fn with_server(scene: fn()) {
-  scenarios.run(
-    main.main,
-    settings: ["ADMIN_NAME=admin", "ADMIN_PASSWORD=admin pass phrase"],
-    scene,
-  )
+pub fn with_server(scene: fn()) { with_settings([], scene) }
+
+// The relay is the peer "smtp".
+pub fn with_mail(scene: fn()) {
+  with_settings(["SMTP={mail_relay_address("smtp")}", "MAIL_FROM=agency@example.com"], scene)
+}
+
+pub fn with_settings(more: [Str], scene: fn()) {
+  admin: List<Str> = ["ADMIN_NAME=admin", "ADMIN_PASSWORD=admin pass phrase"]
+  scenarios.run(main.main, settings: admin + more, scene)
 }
 
 pub fn sign_up(name: Str) -> TestClient { enter("/join", name) }
@@ -135,4 +141,29 @@ pub fn acknowledge(citizen: TestClient, id: Str, keep: Bool = false) -> Reply {
   var body = json.object().put("id", id)
   if keep { body = body.put("keep", true) }
   citizen.post("/appointment/seen", body.finish())
+}
+
+// The text of each mail that the relay has been sent for this address.
+pub fn mails_to(address: Str) -> List<Text> {
+  Checkpoint {}.outgoing_calls("MAIL {address}").map(call => call.body)
+}
+
+pub fn give_address(citizen: TestClient, address: Str) -> Reply {
+  reply = citizen.put("/me/contact", json.object().put("email", address).finish())
+  scenarios.wait(1s)
+  reply
+}
+
+pub fn last_code_to(address: Str) -> Text {
+  text = copy mails_to(address).last() else panic("it has had no mail")
+  text.words().first_where(word => word.to_int() is not none) else panic("that has no code")
+}
+
+pub fn send_code(citizen: TestClient, code: Str) -> Reply {
+  citizen.post("/me/contact/confirm", json.object().put("code", code).finish())
+}
+
+pub fn confirm_address(citizen: TestClient, address: Str) {
+  _ = give_address(citizen, address)
+  expect send_code(citizen, last_code_to(address)).json_at("confirmed") == "true"
 }

@@ -30,10 +30,11 @@ pub fn of_request(request: StandingRequest) -> RequestView {
   }
 }
 
-pub data ContactView is Json { phone: Text?, confirmed: Bool }
+pub data ContactView is Json { email: Text?, phone: Text?, confirmed: Bool }
 
 pub fn of_contact(contact: Contact) -> ContactView {
-  ContactView { phone: contact.phone, confirmed: false }
+  confirmed = contact.confirmed_address() is not none
+  ContactView { email: contact.address(), phone: contact.phone, confirmed }
 }
 
 pub data NewsView { id: Text, kind: NewsKind, was: PlaceView, reason: Text? }
