@@ -36,7 +36,8 @@ fn list(clerk: Staff<Text>, request: Request, office: Str, search: Search) -> Ag
       if search.unseen and current.news is none { return none }
       names = access.names_for_clerk(state, clerk, citizen)
       contact = views.of_contact(state.directory.for_clerk(clerk, citizen))
-      Entry { citizen, contact, appointment: views.of_appointment(current, names, now) }
+      appointment = views.of_appointment(citizen, current, names, state.directory, now)
+      Entry { citizen, contact, appointment }
     })
 
     Agenda { appointments: page.items, next: page.next }

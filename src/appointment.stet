@@ -73,11 +73,13 @@ pub fn Appointment.request_after_choosing(self, start: Quarter) -> StandingReque
   if @is_closed { StandingRequest { ..request, is_paused: true } } else { none }
 }
 
+pub fn Appointment.has_ended(self, now: Moment) -> Bool { calendar.quarter_at(now) >= @end() }
+
 pub type Status = booked | closed | past
 
 pub fn Appointment.status(self, now: Moment) -> Status {
   if @is_closed { return :closed }
-  if calendar.quarter_at(now) >= @end() { :past } else { :booked }
+  if @has_ended(now) { :past } else { :booked }
 }
 
 // An appointment is kept for some days after its end. A closed one is kept longer, since its

@@ -27,7 +27,7 @@ fn show(citizen: SignedIn<Text>, request: Request) -> AppointmentView {
 
 fn own_appointment(state: State, citizen: SignedIn<Text>, now: Moment) -> AppointmentView? {
   current = try state.schedule.appointments.get(citizen.id)
-  views.of_appointment(current, access.own_names(state, citizen), now)
+  views.of_appointment(citizen.id, current, access.own_names(state, citizen), state.directory, now)
 }
 
 // What a citizen is shown of their appointment depends on nothing that's saved about anyone else.
@@ -42,6 +42,7 @@ pub proof fn only_own_rows_are_shown(
     other.schedule.appointments.row(citizen.id),
   )
   require identical(one.households.row(citizen.id), other.households.row(citizen.id))
+  require one.directory.has_same_row(other.directory, citizen.id)
   claim own_appointment(one, citizen, now) == own_appointment(other, citizen, now)
 }
 
@@ -82,7 +83,7 @@ fn save_booking(edit state: State, edit tx: Tx, booking: Booking) -> Appointment
   chain = new_chain(edit tx, :rebooking)
   state.schedule.book(tx.user_id, booked, chain)
   state.households.put(tx.user_id, Private(tx.user_id, Household { names: booking.people }))
-  views.of_appointment(booked, booking.people, tx.now)
+  views.of_appointment(tx.user_id, booked, booking.people, state.directory, tx.now)
 }
 
 fn unavailable() -> error.Error {

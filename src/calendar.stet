@@ -54,6 +54,11 @@ pub fn quarter_on(day: Date, wall_time: TimeOfDay) -> Quarter {
 // Such as 2027-03-02T09:15:00+02:00.
 pub fn text_of(quarter: Quarter) -> Text { estonia.format("%FT%T%:z", start_of(quarter)) }
 
+// Such as Tuesday 2 March 2027 at 09:15.
+pub fn in_words(quarter: Quarter) -> Text {
+  estonia.format("%A %-d %B %Y at %H:%M", start_of(quarter))
+}
+
 pub type Weekday = mon | tue | wed | thu | fri | sat | sun
 pub type Weekdays = List<Weekday> where 1 <= it.size <= 7
 

@@ -1,4 +1,5 @@
-// How to reach a citizen, and how they show that an address is theirs.
+// How to reach a citizen, how they show that an address is theirs, and what has been mailed there.
+import json { Json }
 
 pub type Phone = Text where it.char_count() <= 30, "must have at most 30 characters"
 
@@ -13,7 +14,13 @@ pub fn Code.is_live(self, now: Moment) -> Bool {
   now < @asked_at + code_lifetime and @wrong_tries < max_wrong_tries
 }
 
-pub type Email = unconfirmed(Code) | confirmed(address: Text)
+// How the mailing of one piece of news ended.
+pub data Delivery { news_id: Text, is_sent: Bool }
+
+// The last delivery is kept with its address, so a new address starts with none.
+pub data Mailbox { address: Text, last: Delivery? = none }
+
+pub type Email = unconfirmed(Code) | confirmed(Mailbox)
 
 pub data Contact {
   phone: Phone? = none,
@@ -24,12 +31,12 @@ pub data Contact {
 pub fn Contact.address(self) -> Text? {
   match try @email {
     :unconfirmed(code) => code.address
-    :confirmed(address) => address
+    :confirmed(mailbox) => mailbox.address
   }
 }
 
 pub fn Contact.confirmed_address(self) -> Text? {
-  if @email is some(:confirmed(address)) { address } else { none }
+  if @email is some(:confirmed(mailbox)) { mailbox.address } else { none }
 }
 
 pub fn Contact.live_code(self, now: Moment) -> Code? {
@@ -54,6 +61,28 @@ pub fn Contact.confirm(edit self, digits: Str, now: Moment) -> Bool {
     return false
   }
 
-  @email = :confirmed(code.address)
+  @email = :confirmed(Mailbox { address: code.address })
   true
+}
+
+pub type MailStatus = no_address | waiting | sent | failed
+pub MailStatus is Json { no_address as "none" }
+
+pub fn Contact.mail_for(self, news_id: Str) -> MailStatus {
+  some(:confirmed(mailbox)) = @email else return :no_address
+  match mailbox.last {
+    some(last) if last.news_id == news_id => if last.is_sent { :sent } else { :failed }
+    else => :waiting
+  }
+}
+
+// The address may have been replaced while the relay was taking the notice.
+pub fn Contact.record(edit self, to: Str, delivery: Delivery) {
+  if @confirmed_address() == to { @email = :confirmed(Mailbox { address: to, last: delivery }) }
+}
+
+// What only its citizen can change.
+pub fn Contact.without_deliveries(self) -> Contact {
+  address = @confirmed_address() else return self
+  Contact { ..self, email: :confirmed(Mailbox { address }) }
 }

@@ -19,6 +19,7 @@ import ./closures
 import ./contacts
 import ./hours
 import ./mailer
+import ./notices
 import ./offices
 import ./requests
 import ./retention
@@ -41,6 +42,7 @@ fn add_routes(edit router: http.Router<Text>) {
   agenda.add_routes(edit router)
   chains.add_routes(edit router)
   work.add_jobs(edit router)
+  notices.add_jobs(edit router)
   retention.add_jobs(edit router)
   router.health("/healthz", () => true)
 }

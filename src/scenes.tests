@@ -167,3 +167,17 @@ pub fn confirm_address(citizen: TestClient, address: Str) {
   _ = give_address(citizen, address)
   expect send_code(citizen, last_code_to(address)).json_at("confirmed") == "true"
 }
+
+pub const anns_address = "ann@example.com"
+
+// Ann has confirmed her address, and Bo has only given a phone number.
+pub fn ann_and_bo_with_contacts() -> Line {
+  line = ann_and_bo()
+  confirm_address(line.ann, anns_address)
+  _ = line.bo.put("/me/contact", `{"phone":"5550 0102"}`)
+  line
+}
+
+pub fn notices_to(address: Str) -> List<Text> {
+  mails_to(address).filter(text => text.starts_with("Your appointment"))
+}

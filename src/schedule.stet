@@ -172,6 +172,17 @@ pub fn Schedule.slots_changed_since(self, before: Schedule) -> List<SlotChange> 
   changes
 }
 
+// The citizens whose news has changed. `before` is the schedule as this change began.
+pub fn Schedule.given_news_since(self, before: Schedule) -> List<Text> {
+  var citizens = List<Text>()
+  _ = @appointments.all_changes(before.appointments, (citizen, was, current) => {
+    if current?.news != was?.news { citizens.push(citizen) }
+    true
+  })
+
+  citizens
+}
+
 // Adds a slot, and returns false if there's one already.
 pub fn Schedule.open(edit self, place: Place, chain: Chain) -> Bool {
   claim if (old self).is_valid() { @is_valid() }

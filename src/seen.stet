@@ -18,7 +18,8 @@ data Seen is Json { id: Text, keep: Bool = false }
 fn by_citizen(citizen: SignedIn<Text>, request: Request, seen: Seen) -> Response {
   database.write(request, citizen, (state, tx) => {
     current = clear_news(edit state, tx.user_id, seen.id, seen.keep)
-    http.json_of(200, views.of_appointment(current, access.own_names(state, citizen), tx.now))
+    names = access.own_names(state, citizen)
+    http.json_of(200, views.of_appointment(tx.user_id, current, names, state.directory, tx.now))
   })
 }
 
@@ -29,7 +30,7 @@ fn by_clerk(clerk: Staff<Text>, request: Request, citizen: Str, told: Told) -> R
   database.write(request, clerk, (state, tx) => {
     current = clear_news(edit state, citizen, told.id, keep: false)
     names = access.names_for_clerk(state, clerk, citizen)
-    http.json_of(200, views.of_appointment(current, names, tx.now))
+    http.json_of(200, views.of_appointment(citizen, current, names, state.directory, tx.now))
   })
 }
 

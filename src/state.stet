@@ -10,6 +10,7 @@ import ./audit
 import ./calendar { Quarter }
 import ./directory { Directory }
 import ./history { Cause, Chain, History, Origin }
+import ./notices
 import ./schedule { Schedule, Slot, SlotChange, SlotKey }
 
 // A citizen's role is 0. A higher role includes the lower ones.
@@ -114,7 +115,8 @@ pub State is saved_state.Stored {
   keeps_members = true
   keeps_jobs = true
 
-  fn add_to_change(_before: State, edit after: State, edit tx: Tx) {
+  fn add_to_change(before: State, edit after: State, edit tx: Tx) {
+    notices.queue_for_change(before, after, edit tx)
     if after.wake_up.has(0) or not after.schedule.needs_matching() { return }
     after.wake_up.put(0, tx.now)
     after.wake_up.put(1, Moment.epoch())

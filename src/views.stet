@@ -4,7 +4,8 @@ import json { Json }
 import server/http
 import ./appointment { Appointment, News, NewsKind, Place, Preferences, StandingRequest, Status }
 import ./calendar { Quarter }
-import ./contact { Contact }
+import ./contact { Contact, MailStatus }
+import ./directory { Directory }
 
 pub type PageSize = Int where 1 <= it <= 500
 pub data Paging is http.Query { cursor: Text = "", limit: PageSize = 100 }
@@ -37,10 +38,12 @@ pub fn of_contact(contact: Contact) -> ContactView {
   ContactView { email: contact.address(), phone: contact.phone, confirmed }
 }
 
-pub data NewsView { id: Text, kind: NewsKind, was: PlaceView, reason: Text? }
+pub data NewsView { id: Text, kind: NewsKind, was: PlaceView, reason: Text?, mail: MailStatus }
 
-fn of_news(news: News) -> NewsView {
-  NewsView { id: news.id, kind: news.kind, was: of_place(news.was), reason: news.reason }
+// A notice that's waiting fails as the appointment ends, though its job only finds that out later.
+fn of_news(news: News, saved: MailStatus, has_ended: Bool) -> NewsView {
+  mail = if saved == :waiting and has_ended { :failed } else { saved }
+  NewsView { id: news.id, kind: news.kind, was: of_place(news.was), reason: news.reason, mail }
 }
 
 pub data PersonView { name: Text, start: Text }
@@ -56,7 +59,13 @@ pub data AppointmentView is Json {
   news: NewsView?,
 }
 
-pub fn of_appointment(booked: Appointment, names: [Text], now: Moment) -> AppointmentView {
+pub fn of_appointment(
+  citizen: Str,
+  booked: Appointment,
+  names: [Text],
+  directory: Directory,
+  now: Moment,
+) -> AppointmentView {
   Place { office, counter, start, .. } = booked.place
   AppointmentView {
     status: booked.status(now),
@@ -65,7 +74,9 @@ pub fn of_appointment(booked: Appointment, names: [Text], now: Moment) -> Appoin
     start: calendar.text_of(start),
     end: calendar.text_of(booked.end()),
     request: booked.request.map(of_request),
-    news: booked.news.map(of_news),
+    news: booked.news.map(
+      news => of_news(news, directory.mail_for(citizen, news), booked.has_ended(now))
+    ),
     people: List.filled_by(booked.size, i => PersonView {
       name: names[i],
       start: calendar.text_of(start + i),

@@ -1,0 +1,101 @@
+// Mails each citizen their news. A citizen has one job at most, which looks up their news and their
+// address at each try. So a run of moves makes one notice, and no notice can overtake another.
+import server/http
+import server/jobs
+import server/saved_state { Tx }
+import ./appointment { Appointment, News, Place }
+import ./calendar
+import ./contact { Delivery }
+import ./mailer { Letter }
+import ./state { database, State }
+
+// A job holds its citizen's id.
+data Notices {}
+Notices is jobs.Queue { name = "notices" }
+
+pub fn add_jobs(edit router: http.Router<Text>) {
+  options = jobs.Options { ..mailer.queue_options, max_concurrent_per_owner: 1 }
+  router.background(() => {
+    if mailer.is_set_up() { Notices {}.run(database, :exact, send, save, options) }
+  })
+}
+
+// Every change ends with this, so news is saved together with the job that mails it.
+pub fn queue_for_change(before: State, after: State, edit tx: Tx) {
+  for citizen in after.schedule.given_news_since(before.schedule)
+      + after.directory.given_address_since(before.directory) {
+    if not is_owed(after, citizen) { continue }
+    if Notices {}.count_for(tx, citizen) == 0 {
+      Notices {}.add(edit tx, citizen, citizen)
+    } else {
+      Notices {}.retry_now_for(edit tx, citizen)
+    }
+  }
+}
+
+fn is_owed(state: State, citizen: Str) -> Bool {
+  state.schedule.appointments.get(citizen)?.news is some(news)
+    and state.directory.mail_for(citizen, news) == :waiting
+}
+
+data Notice { news_id: Text, letter: Letter, has_ended: Bool }
+
+fn notice_for(state: State, job: jobs.Job<Text>, now: Moment) -> Notice? {
+  if not is_owed(state, job.value) { return none }
+  current = try state.schedule.appointments.get(job.value)
+  (news, to) = (try current.news, try state.directory.for_mailing(job).confirmed_address())
+  Notice {
+    news_id: news.id,
+    letter: letter_about(state, current, news, to),
+    has_ended: current.has_ended(now),
+  }
+}
+
+data Result { to: Text, delivery: Delivery }
+
+// Returns none if there's nothing to send, or if the notice was out of date before the relay had
+// it.
+fn send(job: jobs.Job<Text>) -> Result? {
+  notice = try notice_for(database.state(), job, Clock.now())
+  (news_id, to) = (notice.news_id, notice.letter.to)
+  if notice.has_ended {
+    return Result { to, delivery: Delivery { news_id, is_sent: false } }
+  }
+
+  outcome = mailer.send("{news_id} {to}", notice.letter, () => {
+    notice_for(database.state(), job, Clock.now()) == notice
+  })
+
+  if outcome == :withdrawn { return none }
+  Result { to, delivery: Delivery { news_id, is_sent: outcome == :sent } }
+}
+
+// This job is about to go, so whatever came while it was being tried needs another.
+fn save(edit state: State, edit tx: Tx, citizen: Text, result: Result?) {
+  if result is some(Result { to, delivery }) { state.directory.record(citizen, to, delivery) }
+  if is_owed(state, citizen) { Notices {}.add(edit tx, citizen, citizen) }
+}
+
+fn letter_about(state: State, current: Appointment, news: News, to: Str) -> Letter {
+  (what, advice) = match news.kind {
+    :moved => ("has been moved", "Please come at the new time.")
+    :closed => ("is closed", "Please don't come at this time. You can book another.")
+    :reopened => ("has been reopened", "It will go ahead at this time.")
+  }
+
+  var text = "Your appointment {what}.\n\n{describe(state, current.place)}\n"
+  if news.reason is some(reason) { text.add("Reason: {reason}\n") }
+  text.add("\n{advice}\n")
+  if news.was != current.place { text.add("\nIt used to be:\n{describe(state, news.was)}\n") }
+  Letter { to, subject: "Your appointment {what}", text }
+}
+
+fn describe(state: State, place: Place) -> Text {
+  office = state.offices.get(place.office) else panic("offices are never deleted")
+  counter = state.counters.get(place.counter) else panic("counters are never deleted")
+  """
+    When: {calendar.in_words(place.start)}, Estonian time
+    Office: {office.name}
+    Counter: {counter.name}
+    """
+}
