@@ -26,6 +26,7 @@ pub data Contact {
   phone: Phone? = none,
   email: Email? = none,
   codes_asked_at: List<Moment> = [],  // those that count against the hourly limit
+  last_notice_at: Moment? = none,
 }
 
 pub fn Contact.address(self) -> Text? {
@@ -77,12 +78,14 @@ pub fn Contact.mail_for(self, news_id: Str) -> MailStatus {
 }
 
 // The address may have been replaced while the relay was taking the notice.
-pub fn Contact.record(edit self, to: Str, delivery: Delivery) {
+pub fn Contact.record(edit self, to: Str, delivery: Delivery, now: Moment) {
+  if delivery.is_sent { @last_notice_at = now }
   if @confirmed_address() == to { @email = :confirmed(Mailbox { address: to, last: delivery }) }
 }
 
 // What only its citizen can change.
 pub fn Contact.without_deliveries(self) -> Contact {
-  address = @confirmed_address() else return self
-  Contact { ..self, email: :confirmed(Mailbox { address }) }
+  var own = Contact { ..self, last_notice_at: none }
+  if @confirmed_address() is some(address) { own.email = :confirmed(Mailbox { address }) }
+  own
 }

@@ -26,8 +26,8 @@ pub fn Directory.mail_for(self, citizen: Str, news: News) -> MailStatus {
 }
 
 // Does nothing if the account has gone.
-pub fn Directory.record(edit self, citizen: Str, to: Str, delivery: Delivery) {
-  _ = @contacts.update(citizen, contact => contact.record(to, delivery))
+pub fn Directory.record(edit self, citizen: Str, to: Str, delivery: Delivery, now: Moment) {
+  _ = @contacts.update(citizen, contact => contact.record(to, delivery, now))
 }
 
 pub fn Directory.put(edit self, citizen: Str, take contact: Contact) {

@@ -4,7 +4,7 @@ import smtp
 import server/jobs
 import server/mail
 
-pub type Mailer { relay: mail.Relay, sender: smtp.Address }
+pub type Mailer { relay: mail.Relay, sender: smtp.Address, gap: Duration }
 
 // Returns none if there's no relay.
 pub fn from_settings() -> Mailer? {
@@ -12,12 +12,19 @@ pub fn from_settings() -> Mailer? {
   sender = settings.parsed("MAIL_FROM", smtp.Address.parse_international, "an email address")
     else fail settings.invalid("MAIL_FROM", "is needed with SMTP")
 
+  gap = Duration.from_seconds(settings.int("MAIL_GAP", min: 0) else 600)
+
   // The library only gives a relay without TLS if it's on this machine.
   relay = mail.relay_plain("SMTP") catch _ { mail.relay("SMTP") }
-  Mailer { relay, sender }
+  Mailer { relay, sender, gap }
 }
 
 pub fn is_set_up() -> Bool { settings.Given<Mailer?>.get() is not none }
+
+// The least time between one citizen's notices.
+pub fn gap() -> Duration {
+  settings.Given<Mailer?>.get()?.gap else panic("no queue is run without a relay")
+}
 
 // A try and the wait after it come to less than five minutes. The pace of each queue is `:exact`,
 // since any other would let the failures of one address slow the rest.

@@ -62,6 +62,9 @@ fn send(job: jobs.Job<Text>) -> Result? {
     return Result { to, delivery: Delivery { news_id, is_sent: false } }
   }
 
+  wait = time_until_next(job, Clock.now())
+  if wait > 0s { fail jobs.again_in(wait) }
+
   outcome = mailer.send("{news_id} {to}", notice.letter, () => {
     notice_for(database.state(), job, Clock.now()) == notice
   })
@@ -70,9 +73,19 @@ fn send(job: jobs.Job<Text>) -> Result? {
   Result { to, delivery: Delivery { news_id, is_sent: outcome == :sent } }
 }
 
+// A job is added after the notice before it has gone, so it only seems older if the clock has been
+// set back. It then waits one gap, and not for the clock to catch up.
+fn time_until_next(job: jobs.Job<Text>, now: Moment) -> Duration {
+  last = database.state().directory.for_mailing(job).last_notice_at else return 0s
+  min(last, job.added_at) + mailer.gap() - now
+}
+
 // This job is about to go, so whatever came while it was being tried needs another.
 fn save(edit state: State, edit tx: Tx, citizen: Text, result: Result?) {
-  if result is some(Result { to, delivery }) { state.directory.record(citizen, to, delivery) }
+  if result is some(Result { to, delivery }) {
+    state.directory.record(citizen, to, delivery, tx.now)
+  }
+
   if is_owed(state, citizen) { Notices {}.add(edit tx, citizen, citizen) }
 }
 

@@ -1,9 +1,9 @@
 // What's mailed when the relay works.
-import server/scenarios { checkpoint, wait }
+import server/scenarios { checkpoint, move_clock, start, wait }
 import ./scenes {
   acknowledge, ann_and_bo, anns_address, at, confirm_address, Desk, give_address, has_news,
   last_code_to, Line, mails_to, news_for, notices_to, send_code, start_for, texts,
-  ann_and_bo_with_contacts, with_mail, with_server,
+  ann_and_bo_with_contacts, with_mail, with_relay, with_server,
 }
 
 with scenarios
@@ -119,5 +119,72 @@ test "without a relay there's still news" {
     desk.open_and_mail(12)
     expect news_for(ann, "mail") == "none"
     expect desk.rebook(ann, at(26, "09:00")).status() == 200 and not has_news(ann)
+  })
+}
+
+// Ann has had a notice for 12 March, and two minutes later she has been moved twice more.
+fn after_a_run_of_moves() -> Line {
+  line = ann_and_bo_with_contacts()
+  for day in [12, 5, 1] {
+    line.desk.open_and_mail(day)
+    if day != 1 { wait(1m) }
+  }
+
+  expect notices_to(anns_address).size == 1 and news_for(line.ann, "mail") == "waiting"
+  line
+}
+
+test "a run of moves makes one more notice, ten minutes after the first" {
+  with_relay([], () => {
+    since = checkpoint()
+    Line { ann, .. } = after_a_run_of_moves()
+    if each(true, false) { start([]) }
+    wait(30m, jumps: 400)
+    [_code, first, second] = since.outgoing_calls("MAIL") else panic("there should be two notices")
+    expect 600_000 <= second.at - first.at <= 660_000
+    expect second.body.contains(" 1 March") and not second.body.contains("5 March")
+    expect news_for(ann, "mail") == "sent"
+  })
+}
+
+test "news that's cleared while it waits isn't mailed" {
+  with_relay([], () => {
+    Line { desk, ann, .. } = after_a_run_of_moves()
+    reply = match each("acknowledge", "cancel", "rebook", "leave", "remove the address") {
+      "acknowledge" => acknowledge(ann, news_for(ann, "id"))
+      "cancel" => ann.delete("/appointment")
+      "rebook" => desk.rebook(ann, at(26, "09:00"))
+      "leave" => ann.delete("/me")
+      else => ann.put("/me/contact", `{}`)
+    }
+
+    wait(30m)
+    expect reply.status() < 300 and notices_to(anns_address).size == 1
+  })
+}
+
+test "the gap is a citizen's own, whatever their address" {
+  with_relay([], () => {
+    Line { ann, bo, .. } = after_a_run_of_moves()
+    _ = ann.put("/me/contact", `{}`)
+    confirm_address(ann, "new@example.com")
+    confirm_address(bo, "bo@example.com")
+    wait(7m)
+    expect notices_to("new@example.com").is_empty() and notices_to("bo@example.com").size == 1
+    wait(2m)
+    expect notices_to("new@example.com").size == 1
+  })
+}
+
+test "a notice doesn't wait for a clock that was set back to catch up" {
+  with_relay(["MAIL_GAP=30"], () => {
+    Line { desk, .. } = ann_and_bo_with_contacts()
+    desk.open_and_mail(12)
+    move_clock(-1h)
+    wait(3s)
+    desk.open_and_mail(5)
+    expect notices_to(anns_address).size == 1
+    wait(1m)
+    expect notices_to(anns_address).size == 2
   })
 }

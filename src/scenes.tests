@@ -9,11 +9,14 @@ import ./main
 pub fn with_server(scene: fn()) { with_settings([], scene) }
 
 // The relay is the peer "smtp".
-pub fn with_mail(scene: fn()) {
-  with_settings(["SMTP={mail_relay_address("smtp")}", "MAIL_FROM=agency@example.com"], scene)
+pub fn with_mail(scene: fn()) { with_relay(["MAIL_GAP=0"], scene) }
+
+pub fn with_relay(more: List<Str>, scene: fn()) {
+  relay = "SMTP={mail_relay_address("smtp")}"
+  with_settings(more + [relay, "MAIL_FROM=agency@example.com"], scene)
 }
 
-pub fn with_settings(more: [Str], scene: fn()) {
+fn with_settings(more: [Str], scene: fn()) {
   admin: List<Str> = ["ADMIN_NAME=admin", "ADMIN_PASSWORD=admin pass phrase"]
   scenarios.run(main.main, settings: admin + more, scene)
 }
