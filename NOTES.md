@@ -52,4 +52,6 @@ None.
 - An address is compared exactly as it's written, so another spelling needs a new code. Only the latest code works, and its hour runs from when it was asked for.
 - The five codes are counted over the last 60 minutes, whatever their addresses. A `PUT /me/contact` that's refused changes nothing, not even the phone number.
 - `MAIL_GAP` runs from when the relay took the citizen's last notice, whatever appointment or address that was for. Codes don't count, and aren't held back by it.
+- A refusal is for good if it's a 5xx to the address or the message. If the relay refuses the connection or the sender, or asks for a login, that's the service's fault, so the notice keeps waiting.
+- A relay has three minutes to confirm a mail. If it doesn't, or the server crashes first, the notice counts as not sent, so the next try may repeat it or come within `MAIL_GAP`.
 - Once an appointment's time is over, even a closed one's, its news isn't mailed.

@@ -1,5 +1,8 @@
 // The mail relay, and one try at handing it a letter.
+import codec
+import error
 import settings
+import sha256
 import smtp
 import server/jobs
 import server/mail
@@ -9,7 +12,7 @@ pub type Mailer { relay: mail.Relay, sender: smtp.Address, gap: Duration }
 // Returns none if there's no relay.
 pub fn from_settings() -> Mailer? {
   if not settings.has("SMTP") { return none }
-  sender = settings.parsed("MAIL_FROM", smtp.Address.parse_international, "an email address")
+  sender = settings.parsed("MAIL_FROM", smtp.Address.parse, "an email address")
     else fail settings.invalid("MAIL_FROM", "is needed with SMTP")
 
   gap = Duration.from_seconds(settings.int("MAIL_GAP", min: 0) else 600)
@@ -41,26 +44,54 @@ pub data Letter { to: Text, subject: Text, text: Text }
 
 pub type Outcome = sent | refused | withdrawn
 
+data Withdrawn {}
+
 // Fails if it's worth another try. A relay may be slow, so `is_wanted` is asked at the last moment
 // at which the letter can be withdrawn. `key` lets a mailbox hide a repeat.
+//
+// `mail.try_send_smtp_if` would either retry many of a letter's final refusals, or give up on every
+// letter when the relay refuses the service itself. So this reads the receipt.
 pub fn send(key: Str, letter: Letter, is_wanted: fn() -> Bool) -> Outcome {
   some(mailer) = settings.Given<Mailer?>.get() else panic("no queue is run without a relay")
-  address = smtp.Address.parse_international(letter.to) else return :refused
+  to = smtp.Address.parse_international(letter.to)?.with_ascii_domain() else return :refused
+  message = write_message(mailer.sender, to, letter, key)
+  var session = mail.new_session(mailer.relay, try_options)
+  result = session.send_raw(
+    mailer.sender,
+    [to],
+    mail.RawOptions { eight_bit: :allow },
+    (edit body) => {
+      body.write(message)
+      if not is_wanted() { fail Withdrawn {} }
+    },
+  ) catch Withdrawn(_) {
+    return :withdrawn
+  }
+
+  session.close()
+  match result {
+    :accepted(_) => :sent
+    :rejected(receipt) if receipt.stage != :sender => :refused
+    :rejected(receipt)
+        | :retry(receipt)
+        | :outcome_unknown(receipt)
+        | :partly_accepted(receipt) => {
+      why = receipt.connect_error else "code {receipt.code} at {receipt.stage}"
+      fail error.other("the relay didn't take the mail: {why}")
+    }
+  }
+}
+
+fn write_message(sender: smtp.Address, to: smtp.Address, letter: Letter, key: Str) -> Text {
   email = smtp.Mail {
-    sender: smtp.Mailbox { name: "", address: mailer.sender },
-    to: [smtp.Mailbox { name: "", address }],
+    sender: smtp.Mailbox { name: "", address: sender },
+    to: [smtp.Mailbox { name: "", address: to }],
     subject: letter.subject,
     text: letter.text,
   }
 
-  var is_withdrawn = false
-  verdict = mail.try_send_smtp_if(mailer.relay, key, email, try_options, confirm: () => {
-    is_withdrawn = not is_wanted()
-    not is_withdrawn
-  })
-
-  if is_withdrawn { return :withdrawn }
-  if verdict is :give_up(_, _) { return :refused }
-  jobs.require_sent(verdict)
-  :sent
+  var message = ""
+  id = codec.hex(sha256.sha256("{key} {letter.to}")[..16])
+  email.write(Clock.now(), id, edit message) catch _ { panic("the headers are the program's own") }
+  message
 }

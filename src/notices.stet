@@ -65,7 +65,7 @@ fn send(job: jobs.Job<Text>) -> Result? {
   wait = time_until_next(job, Clock.now())
   if wait > 0s { fail jobs.again_in(wait) }
 
-  outcome = mailer.send("{news_id} {to}", notice.letter, () => {
+  outcome = mailer.send(news_id, notice.letter, () => {
     notice_for(database.state(), job, Clock.now()) == notice
   })
 
