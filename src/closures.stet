@@ -51,7 +51,10 @@ fn close(clerk: Staff<Text>, request: Request, office: Str, new: NewClosure) -> 
     }
 
     (id, chain) = (tx.new_id(), new_chain(edit tx, :closure))
+    spec before = state.schedule
     for key in slots_within(state, closure, tx.now) {
+      invariant state.schedule.has_only_marked_with_news(before)
+
       state.schedule.set_closed(key, true, chain, tx.new_id(), closure.reason)
     }
 
@@ -65,7 +68,10 @@ fn lift(clerk: Staff<Text>, request: Request, id: Str) -> Response {
     lifted = error.found(state.closures.get(id))
     state.closures.remove(id)
     (others, chain) = (state.closures_at(lifted.office), new_chain(edit tx, :reopening))
+    spec before = state.schedule
     for key in slots_within(state, lifted, tx.now) {
+      invariant state.schedule.has_only_marked_with_news(before)
+
       stays_closed = others.any(other => other.covers(key.0, key.1))
       state.schedule.set_closed(key, stays_closed, chain, tx.new_id())
     }

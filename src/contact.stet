@@ -11,7 +11,7 @@ const max_codes_per_hour = 5
 pub data Code { address: Text, digits: Text, asked_at: Moment, wrong_tries: Int = 0 }
 
 pub fn Code.is_live(self, now: Moment) -> Bool {
-  now < @asked_at + code_lifetime and @wrong_tries < max_wrong_tries
+  now - @asked_at < code_lifetime and @wrong_tries < max_wrong_tries
 }
 
 // How the mailing of one piece of news ended.
@@ -56,6 +56,20 @@ pub fn Contact.ask_for_code(edit self, address: Str, digits: Str, now: Moment) {
 
 // Returns false for a bad code, and counts the try.
 pub fn Contact.confirm(edit self, digits: Str, now: Moment) -> Bool {
+  claim result
+    == ((old @email) is some(:unconfirmed(code))
+      and digits == code.digits
+      and now.micros() - code.asked_at.micros() < 3_600_000_000
+      and code.wrong_tries < 5)
+  claim @address() == (old self).address()
+  claim @confirmed_address()
+    == if result { (old self).address() } else { (old self).confirmed_address() }
+
+  // A wrong try is never free.
+  claim if not result and @live_code(now) is some(code) {
+    (old self).live_code(now) == Code { ..code, wrong_tries: code.wrong_tries - 1 }
+  }
+
   code = @live_code(now) else return false
   if digits != code.digits {
     @email = :unconfirmed(Code { ..code, wrong_tries: code.wrong_tries + 1 })

@@ -30,6 +30,9 @@ import ./work
 // A household's saved names are only read for the citizen who gave them, or for a clerk.
 claim never uses private_rows.read_as except [access.own_names, access.names_for_clerk]
 
+// Nothing is mailed but codes and notices.
+claim never uses mailer.send except [contacts.mail_code, notices.send]
+
 fn add_routes(edit router: http.Router<Text>) {
   accounts.add_routes(edit router)
   contacts.add_routes(edit router)

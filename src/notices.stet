@@ -41,6 +41,12 @@ fn is_owed(state: State, citizen: Str) -> Bool {
 data Notice { news_id: Text, letter: Letter, has_ended: Bool }
 
 fn notice_for(state: State, job: jobs.Job<Text>, now: Moment) -> Notice? {
+  claim if result is some(notice) {
+    state.directory.for_mailing(job).email is some(:confirmed(mailbox))
+      and notice.letter.to == mailbox.address
+      and notice.news_id == state.schedule.appointments.row(job.value)?.news?.id
+  }
+
   if not is_owed(state, job.value) { return none }
   current = try state.schedule.appointments.get(job.value)
   (news, to) = (try current.news, try state.directory.for_mailing(job).confirmed_address())
@@ -56,6 +62,12 @@ data Result { to: Text, delivery: Delivery }
 // Returns none if there's nothing to send, or if the notice was out of date before the relay had
 // it.
 fn send(job: jobs.Job<Text>) -> Result? {
+  claim before mailer.send(_, letter, _) {
+    any notice_for(_, asked, _) returned found {
+      asked.value == job.value and found?.letter == letter
+    }
+  }
+
   notice = try notice_for(database.state(), job, Clock.now())
   (news_id, to) = (notice.news_id, notice.letter.to)
   if notice.has_ended {

@@ -77,6 +77,21 @@ fn line_keeps_its_order(before: Schedule, after: Schedule, now: Moment) -> Bool 
   })
 }
 
+// The part of `changes_are_news` that's proved. It can't say that an id is new, or look at a
+// citizen's own changes, where only a valid schedule tells a closing from a rebooking.
+fn others_leave_news(before: Schedule, after: Schedule, tx: Tx) -> Bool {
+  after.appointments.all_changes(before.appointments, (citizen, earlier, later) => {
+    (some(was), some(current)) = (earlier, later) else return true
+    is_same = current.place == was.place and current.is_closed == was.is_closed
+    citizen == tx.user_id or match current.news {
+      some(news) => (is_same and was.news == news)
+        or (news.was == (was.news?.was else was.place)
+          and (news.kind == :closed) == current.is_closed)
+      none => is_same and (was.news is none or tx.role >= clerk_role)
+    }
+  })
+}
+
 // A citizen's own choice of a place or a size isn't news. A clerk may close their own appointment,
 // and that is.
 fn changes_are_news(before: Schedule, after: Schedule, tx: Tx) -> Bool {

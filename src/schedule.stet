@@ -117,7 +117,8 @@ spec fn covers(booked: Appointment, counter: Str, quarter: Quarter) -> Bool {
     and booked.place.start <= quarter < booked.place.start + booked.size
 }
 
-// Each appointment is as it was `before`, or at a place that its request asked for then.
+// Each appointment is as it was `before`, or has news of a move to a place that its request asked
+// for then.
 pub spec fn Schedule.has_only_moved_as_asked(self, before: Schedule, now: Moment) -> Bool {
   every citizen: Text {
     match (before.appointments.row(citizen), @appointments.row(citizen)) {
@@ -133,10 +134,29 @@ spec fn is_as_asked(was: Appointment, current: Appointment, now: Moment) -> Bool
     and current.request?.ticket == was.request?.ticket
     and current.request?.since == was.request?.since
     and current.request?.is_paused == was.request?.is_paused
-    and ((current.place == was.place and current.is_closed == was.is_closed)
+    and ((current.place == was.place
+        and current.is_closed == was.is_closed
+        and current.news == was.news)
       or (not current.is_closed
+        and current.news is some(news)
+        and news.kind == :moved
+        and news.was == was.known_place()
         and was.request is some(request)
         and was_asked_for(was, request.wants, current.place, now)))
+}
+
+// Each appointment is as it was `before`, or has news of being closed or reopened.
+pub spec fn Schedule.has_only_marked_with_news(self, before: Schedule) -> Bool {
+  every citizen: Text {
+    match (before.appointments.row(citizen), @appointments.row(citizen)) {
+      (some(was), some(current)) => current.place == was.place
+        and ((current.is_closed == was.is_closed and current.news == was.news)
+          or (current.news is some(news)
+            and news.was == was.known_place()
+            and (news.kind == :closed) == current.is_closed))
+      (was, current) => was is none and current is none
+    }
+  }
 }
 
 // Each appointment is as it was `before`, unless it had been kept for long enough and is gone.
@@ -333,6 +353,21 @@ pub fn Schedule.set_request(edit self, citizen: Str, take request: StandingReque
 // none, and changes nothing, unless that's the id of the news that they have now.
 pub fn Schedule.acknowledge(edit self, citizen: Str, news_id: Str, keep: Bool) -> Appointment? {
   claim if (old self).is_valid() { @is_valid() }
+  claim (result is not none) == ((old @appointments).row(citizen)?.news?.id == news_id)
+  claim if result is none { identical(self, old self) }
+  claim @appointments.differs_only_at(old @appointments, citizen)
+
+  // It stays where the news showed it, and a paused request wants no other time.
+  claim if result is some(seen) {
+    (old @appointments).row(citizen) is some(shown)
+      and @appointments.row(citizen) == seen
+      and seen == Appointment { ..shown, news: none, request: seen.request }
+      and match shown.request {
+        some(request) => seen.request
+          == StandingRequest { ..request, is_paused: keep or request.is_paused }
+        none => seen.request is none
+      }
+  }
 
   var current = try @appointments.get(citizen)
   if current.news?.id != news_id { return none }
@@ -451,12 +486,13 @@ pub fn Schedule.set_closed(
 
   @slots.put(key, Slot { ..slot, is_closed })
   current = @appointments.get(citizen) else panic("a booked slot has its appointment")
-  if @has_closed_slot(current) != current.is_closed {
-    kind: NewsKind = if current.is_closed { :reopened } else { :closed }
-    news = News { id: news_id, kind, was: current.known_place(), reason }
-    @appointments.put(citizen, Appointment { ..current, is_closed: not current.is_closed, news })
+  var marked = Appointment { ..current, is_closed: @has_closed_slot(current) }
+  if marked.is_closed != current.is_closed {
+    kind: NewsKind = if marked.is_closed { :closed } else { :reopened }
+    marked.news = News { id: news_id, kind, was: current.known_place(), reason }
   }
 
+  @appointments.put(citizen, marked)
   @set_untried(citizen, chain)
 }
 

@@ -203,6 +203,12 @@ pub State is saved_state.Stored {
       "a slot is closed just while a closure covers it",
       marks_follow_closures(before, after, slots, tx.now),
     )
+    kept_news = tx.keeps_rule(
+      "others can't change an appointment and leave it without news",
+      others_leave_news(before.schedule, schedule, tx),
+    )
+    proved require kept_news
+
     tx.guard_rule(
       "each move, closing or reopening is news",
       changes_are_news(before.schedule, schedule, tx),

@@ -2,7 +2,7 @@
 // would notice if a rule were weakened or removed.
 import time
 import ./appointment { News, Place, Preferences, StandingRequest }
-import ./contact { Contact }
+import ./contact { Code, Contact, Mailbox }
 import ./history { Move }
 
 const now = Moment.epoch()
@@ -119,6 +119,25 @@ test "a citizen changes only their own contact details" {
       state.directory.put("ann", Contact { phone: "2" })
     }
   }) == if user == "ann" { none } else { "a citizen changes only their own contact details" }
+}
+
+test "a job can record a delivery, but can't confirm or replace an address" {
+  (address, rule) = ("ann@example.com", "a citizen changes only their own contact details")
+  confirmed = Contact { email: :confirmed(Mailbox { address }) }
+  var before = usual_state()
+  before.directory.put("ann", confirmed)
+  expect before.rule_against("", state => {
+    state.directory.record("ann", address, contact.Delivery { news_id: "1", is_sent: true }, now)
+  }) is none
+
+  before.directory.put("ann", Contact {
+    email: each(
+      :confirmed(Mailbox { address: "old@example.com" }),
+      :unconfirmed(Code { address, digits: "1", asked_at: now }),
+    ),
+  })
+
+  expect before.rule_against("", state => state.directory.put("ann", confirmed)) == rule
 }
 
 test "nobody else can cancel, put back or resize an appointment" {
@@ -392,6 +411,7 @@ test "a citizen can't help themselves to held time" {
   }) == rule
 }
 
+const silence_rule = "others can't change an appointment and leave it without news"
 const news_rule = "each move, closing or reopening is news"
 
 test "a move or a closing needs news with a new id, even in its citizen's own change" {
@@ -411,17 +431,18 @@ test "a move or a closing needs news with a new id, even in its citizen's own ch
 
 test "each part of the news has to be true" {
   true_news = News { id: "news", kind: :moved, was: place(43) }
-  news: News? = each(
-    true_news,
-    none,
-    News { ..true_news, kind: :reopened },
-    News { ..true_news, was: place(42) },
-    News { ..true_news, reason: "Flood" },
+  (news, rule): (News?, Text?) = each(
+    (true_news, none),
+    (none, silence_rule),
+    (News { ..true_news, kind: :closed }, silence_rule),
+    (News { ..true_news, was: place(42) }, silence_rule),
+    (News { ..true_news, kind: :reopened }, news_rule),
+    (News { ..true_news, reason: "Flood" }, news_rule),
   )
   expect broken_rule("", state => {
     state.history.record(chain, "2", state.move_ann(40))
     state.rewrite_anns_news(news)
-  }) == if news == true_news { none } else { news_rule }
+  }) == rule
 }
 
 fn State.rewrite_anns_news(edit self, news: News?) {
@@ -434,7 +455,7 @@ test "only its citizen or a clerk can clear news, nobody can make it up, and a c
     (each("ann", "clerk", "bo", ""), News { id: "news", kind: :moved, was: place(43) })
   expect broken_rule(user, state => state.rewrite_anns_news(made_up)) == news_rule
   expect broken_rule(user, state => state.rewrite_anns_news(none))
-    == if user == "ann" or user == "clerk" { none } else { news_rule }
+    == if user == "ann" or user == "clerk" { none } else { silence_rule }
 
   chosen = Appointment { place: place(41), size: 1, request, news: made_up }
   expect broken_rule("ann", state => state.schedule.book("ann", chosen, chain)) == news_rule
