@@ -43,7 +43,7 @@ None.
 - Offices and counters are never deleted, since the record of moves names them. A closure takes one out of use.
 - A day after it ends, an appointment is forgotten with its names and any request, and so is a closure. A closed appointment is forgotten 90 days (of 24 hours) after its end. The record of moves is kept for good, and has account ids but no names.
 - Those go at the next hourly clearing, and never sooner. One clearing forgets about 10,000 quarter hours at most, and leaves the rest to the next.
-- The reply to a write with an `idempotency-key` is kept for a day, with any names in it, even if the appointment is canceled.
+- The reply to a write with an `idempotency-key` is kept for a day, with any names or contact details in it, even if those are removed.
 - Deleting an account cancels its appointment, and deletes its contact details.
 - A closure is only news if it closes an appointment that was open, and lifting one only if no other still covers it. So `reason` stays that of the closure that closed it, even once that one is lifted.
 - An appointment that was saved before there was news counts as acknowledged where it stood.
@@ -53,5 +53,7 @@ None.
 - The five codes are counted over the last 60 minutes, whatever their addresses. A `PUT /me/contact` that's refused changes nothing, not even the phone number.
 - `MAIL_GAP` runs from when the relay took the citizen's last notice, whatever appointment or address that was for. Codes don't count, and aren't held back by it.
 - A refusal is for good if it's a 5xx to the address or the message. If the relay refuses the connection or the sender, or asks for a login, that's the service's fault, so the notice keeps waiting.
-- A relay has three minutes to confirm a mail. If it doesn't, or the server crashes first, the notice counts as not sent, so the next try may repeat it or come within `MAIL_GAP`.
+- A relay has 30 seconds to answer each step, and three minutes in all to confirm a mail. If it doesn't, or the server crashes first, the notice counts as not sent, so the next try may repeat it or come within `MAIL_GAP`.
+- Up to 100 notices are tried at once. So if the relay hangs while many more are waiting, they take turns, and each may be tried less often than every five minutes.
+- If the server is restarted without `SMTP`, confirmed addresses stay, and their notices are `waiting` until it's set again.
 - Once an appointment's time is over, even a closed one's, its news isn't mailed.

@@ -31,13 +31,14 @@ pub fn gap() -> Duration {
 
 // A try and the wait after it come to less than five minutes. The pace of each queue is `:exact`,
 // since any other would let the failures of one address slow the rest.
-const try_options: mail.Options = mail.Options { command_timeout: 1m, timeout: 3m }
+const try_options: mail.Options = mail.Options { command_timeout: 30s, timeout: 3m }
 
 pub const queue_options: jobs.Options = jobs.Options {
   waits: jobs.doubling(1s, 90s),
   try_timeout: 200s,
   give_up: :not_ever,
-  max_concurrent: 50,
+  // Fewer would soon all be hanging, and many more overflow a relay's backlog of connections.
+  max_concurrent: 100,
 }
 
 pub data Letter { to: Text, subject: Text, text: Text }

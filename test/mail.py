@@ -144,8 +144,9 @@ def check_one_citizen(relay):
 
 
 def check_many_notices(relay, citizen_count):
-    """One closure is mailed to everyone, though the relay hangs and the server is killed."""
-    numbers, reason = range(1, citizen_count + 1), "õ" * 100
+    """One closure is mailed to everyone, though the relay hangs and the server is killed. Its
+    reason is the longest, and has lines that would end a message if they weren't escaped."""
+    numbers, reason = range(1, citizen_count + 1), "õ" * 96 + "\n.\n\0\r."
     with Server():
         admin = log_in("admin")
         office, _ = add_office(admin)
@@ -155,8 +156,11 @@ def check_many_notices(relay, citizen_count):
                 book(citizen, places[number - 1], ["Mari"])
                 confirm(relay, citizen, f"{number}@example.com")
         relay.is_quick.clear()
+        tries = relay.steps["DATA"]
         with timed(f"closing {citizen_count} appointments"):
             close_all(admin, office, reason)
+        # The tries that hang don't keep the others from beginning.
+        wait_until(lambda: relay.steps["DATA"] >= tries + min(citizen_count, 100))
 
     relay.is_quick.set()
     with Server():
@@ -164,7 +168,7 @@ def check_many_notices(relay, citizen_count):
             wait_until(lambda: all(relay.mails[f"{number}@example.com"] for number in numbers))
         for number in numbers:
             [text] = relay.mails[f"{number}@example.com"]
-            assert reason in text
+            assert "õ" * 96 in text and "book another" in text
 
 
 if __name__ == "__main__":
