@@ -48,6 +48,7 @@ None.
 - A closure is only news if it closes an appointment that was open, and lifting one only if no other still covers it. So `reason` stays that of the closure that closed it, even once that one is lifted.
 - An appointment that was saved before there was news counts as acknowledged where it stood.
 - `keep` pauses a request whatever the news is, even `closed`. Acknowledging without it neither pauses nor resumes one.
+- `keep` on the clerks' route gives 400 even if it's false, and either route gives 404 if there's no appointment.
 - `mail` is about the address that's confirmed now. So it goes back to `none` when that's replaced or removed, and news that still stands is mailed again to the next one.
 - An address is compared exactly as it's written, so another spelling needs a new code. Only the latest code works, and its hour runs from when it was asked for.
 - The five codes are counted over the last 60 minutes, whatever their addresses. A `PUT /me/contact` that's refused changes nothing, not even the phone number.

@@ -2,14 +2,16 @@
 
 An HTTP service that moves citizens into earlier government appointments as cancellations appear.
 
-A citizen books any free time, for themselves or a household, and leaves a standing request. Time that opens is held back from the public and goes to the longest-waiting request that fits. The time that this leaves is offered in the same way, and each such chain of moves is recorded. Each person is seen for 15 minutes, and days and hours are Estonian. NOTES.md has the finer rules.
+A citizen books any free time, for themselves or a household, and leaves a standing request. Time that opens is held back from the public and goes to the longest-waiting request that fits. The time that this leaves is offered in the same way, and each such chain of moves is recorded. Whoever is moved or closed out has news until they acknowledge it, and is mailed if they've confirmed an address. Each person is seen for 15 minutes, and days and hours are Estonian. NOTES.md has the finer rules.
 
 ## Running it
 
     stet build
     ADMIN_NAME=admin ADMIN_PASSWORD='a long admin phrase' tmp/main
 
-It listens on `HOST` and `PORT` (127.0.0.1:8080), and saves to the folder `DATA` (data). In this session, Ann's household is moved up when an earlier day opens:
+It listens on `HOST` and `PORT` (127.0.0.1:8080), and saves to the folder `DATA` (data). To send mail, set `SMTP` to the relay's host:port and `MAIL_FROM` to the sender's address. A relay on this machine is used without TLS, any other has to offer it, and there's no login. `MAIL_GAP` is the least number of seconds between a citizen's notices (600). The build puts a stet-tls file beside the program, which has to stay with it.
+
+In this session, Ann's household is moved up when an earlier day opens:
 
 ```sh
 api() { curl -s -X "$2" "127.0.0.1:8080$3" ${1:+-H "Authorization: Bearer $1"} ${4:+--json "$4"}; echo; }
@@ -47,13 +49,17 @@ Bodies are JSON, and a field in brackets is optional. A time is RFC 3339, on a q
 | | `POST /appointment` to book, `PUT` to rebook | counter, start, people |
 | | `PUT /appointment/request` | offices, notice_hours, [weekdays], [first_day], [last_day], [min_gain_hours], [later_if_closed] |
 | | `DELETE /appointment/request`, `GET /appointment/moves` | |
+| | `POST /appointment/seen` | id, [keep] |
+| | `GET /me/contact`, `PUT` to replace | [email], [phone] |
+| | `POST /me/contact/confirm` | code |
 | | `POST /logout`, `DELETE /me` | to delete after ten minutes, password |
 | Clerk | `POST /offices`, `PUT /offices/:office` | name |
 | | `POST /offices/:office/counters`, `PUT /counters/:counter` | name |
 | | `POST /counters/:counter/hours` | first_day, last_day, opens, closes, [weekdays] |
 | | `POST /offices/:office/closures` | start, end, reason, [counter] |
 | | `GET /offices/:office/closures`, `DELETE /closures/:id` | |
-| | `GET /offices/:office/appointments` | [day], [status] |
+| | `GET /offices/:office/appointments` | [day], [status], [unseen] |
+| | `POST /citizens/:citizen/seen` | id |
 | | `GET /chains`, `GET /chains/:id` | |
 | Admin | `PUT`, `DELETE /clerks/:name` | |
 
@@ -62,8 +68,12 @@ Bodies are JSON, and a field in brackets is optional. A time is RFC 3339, on a q
 - `min_gain_hours` is how much earlier a time has to be, to be worth a move.
 - An appointment's status is `booked`, `closed` or `past`. A closure doesn't cancel one. It's only moved to a later time if its request says `later_if_closed`.
 - A request is shown with `paused`. Rebooking a closed appointment to a later start pauses it, and `PUT /appointment/request` resumes it, with the same preferences or new ones.
+- An automatic move, a closing or a reopening gives an appointment `news`, which replaces any older. It has an `id`, a `kind` (`moved`, `closed` or `reopened`), the place that it `was` when last booked by hand or acknowledged, a closure's `reason`, and `mail` (`none`, `waiting`, `sent` or `failed`). Acknowledging, rebooking or canceling clears it.
+- The `seen` routes acknowledge the news with that `id`, and give 409 `outdated` for any other. `keep` also pauses the request. The clerks' list shows each citizen's `contact`, and with `unseen=true` only those who have news.
+- An address that isn't confirmed is mailed a code of six digits, which is sent back as a string. It lasts an hour or five wrong tries, and a bad one gives 400 `bad_code`. Without `SMTP`, an address gives 409 `no_mail`.
+- News is mailed to the confirmed address, and tried again until the relay takes it or refuses it for good, or the appointment ends.
 
-The limits are 16 people in a household, 50 offices in a request, and 60 bookings and requests an hour for each citizen. There may be 200 offices, each with 100 counters and 1,000 closures. Hours go up to two years ahead, and one call opens or closes up to 10,000 quarter hours.
+The limits are 16 people in a household, 50 offices in a request, 30 characters in a phone number, and 60 bookings and requests and five codes an hour for each citizen. There may be 200 offices, each with 100 counters and 1,000 closures. Hours go up to two years ahead, and one call opens or closes up to 10,000 quarter hours.
 
 ## What's proved, and what isn't
 **Proved,** taking the store at its word:
@@ -74,6 +84,11 @@ The limits are 16 people in a household, 50 offices in a request, and 60 booking
 - The test of whether a time is preferred accepts exactly those with a listed office, an allowed day, enough notice and enough gain. It accepts none for a paused request. It never accepts one that has begun, nor one that isn't earlier unless the appointment is closed and its request allows that. No route or job can move someone else's appointment to a time that fails it, since each move runs it first.
 - Time that opens is searched together with all the free time around it. For any one request that lists the office, that search finds the earliest start that it asked for and has room at, and finds nothing only if there's none. The part of the line that's skipped, as wanting only earlier weeks, has nobody who could use the time, provided that its saved date is right. Going through the rest of the line isn't proved, but its outcome is checked, as below.
 - When the clearing reaches an appointment that has been kept for its time, it removes it. Reaching it is only tested.
+- No route or job, unless it's acting for that citizen, can move, close or reopen their appointment and leave it without news that has the right `was`. Only they or a clerk can clear news. That it's new with each change is checked, as below.
+- Acknowledging works just when it's given the id of the current news, and otherwise changes nothing. It leaves the appointment where it is, and with `keep` it pauses the request and changes nothing else in it. That the routes pass on what they're sent is only tested.
+- No route or job, unless it's acting for that citizen, can change their phone number, their address or its code, or confirm it.
+- The test of a code accepts exactly the right digits, within the hour and before five wrong tries. It counts each wrong try, and confirms only the address that the code was for. Saving that count is only tested.
+- A notice is addressed to the confirmed address in the contact details that were looked up for it. Looking those up, and doing so again just before the relay takes the notice, are only tested.
 - Apart from an index that counts them, a household's saved names are read through just two functions, one for their own citizen and one for a clerk. What `GET /appointment` shows depends on nothing that's saved about anyone else, provided that it's given the right citizen.
 
 **Checked on every change,** which is refused otherwise:
@@ -84,6 +99,7 @@ The limits are 16 people in a household, 50 offices in a request, and 60 booking
 - An automatic move passes the test above with the office and the day of the very time that it gets, and that time isn't closed.
 - Each quarter hour has its counter's office and its own Estonian date. Until it ends, it's closed just while a closure covers it.
 - The moves that a change records, made again in order, lead everyone from where they were to where they are, apart from what a citizen does to their own appointment. Each has the right citizen, size, places and time, and no record is edited or removed.
+- Each move, closing or reopening leaves news of the right kind, with another id than the news before it, even when a clerk closes their own appointment. No other change adds or edits news, and booking another place or size leaves none.
 - A citizen has as many saved names as their appointment has people, and none without one.
 - Only clerks change offices, counters, hours and closures, apart from the forgetting of what's past.
 - An admin's change leaves at least one admin. That nobody else can remove or demote an admin is left to the accounts library, and tested.
@@ -93,10 +109,14 @@ The first two use the proved search, and the same index of each office's line as
 **Only tested:**
 - A new or edited request takes the earliest public time that suits it, unless held time reaches it first, and all held time is offered once events stop arriving. A plain model judges each step of thousands of random events, both on the schedule alone and through the routes, with power failures.
 - Rebooking to the same or an earlier start neither pauses nor resumes a request, and sending the request again resumes it. The same model judges those.
+- News has an id that no earlier news had, and a clerk only clears it by that id. The same model judges those.
+- What a notice says, its timing, and the limit on codes. The latest news is mailed through crashes, disk faults and a relay that's down or slow, and nothing older is mailed after it. Sending over TLS isn't tested.
 - The checks above accept the matching's fair work, even if the clock is set back.
 - A step of a request's search doesn't grow with the number of days that are open, nor an offer with the number of requests that it's too late for.
 - Working out a time's Estonian date and weekday.
 - A move is filed under the right chain, and a chain runs to its end and is recorded once, through races, crashes and disk faults.
-- No other route shows one citizen another's data. A citizen or a guest gets the same replies whether or not someone else has a request or was moved, and whoever has each time. Which times are free is public, so they can see one being taken. How long a reply takes isn't tested.
+- No other route shows one citizen another's data, such as news or contact details. A citizen or a guest gets the same replies whether or not someone else has a request or contact details or was moved, and whoever has each time. Which times are free is public, so they can see one being taken. How long a reply takes isn't tested.
 
 On the built server, a chain of 10,000 moves took 3 s, or 8 s when each request listed 50 offices. A search of 3,000,000 free quarter hours, for a household that only fitted at the end, took 6 s. Other writes went on during both, and those that were timed waited less than 0.1 s. Listing the times for that household at one office, with 150,000 of those quarter hours, took 0.3 s. Two rare jobs do hold up other writes: an admin's `DELETE /me` took 0.2 s among 1,000,000 accounts, and the largest clearing, of 10,000 appointments whose requests each listed 50 offices, took 1.7 s.
+
+Closing 9,990 such appointments at once, each with a confirmed address, held up other writes for 0.7 s, and lifting that closure for up to 1.1 s. A relay on the same machine had all the notices 8 s later. While the relay was turning them all away, a chain through those citizens took 7 s, as it does without mail.
