@@ -1,7 +1,7 @@
 # Notes
 
 ## Open questions
-None.
+- **What should happen to someone who is already booked in hours that a clerk removes?** The ticket doesn't say, and rules 2, 3 and 9 forbid canceling, shortening or closing their appointment. For now it stands, and they get no news. The reply counts such appointments as `appointments_kept`, and the clerk has to see those people or add a closure. Refusing the whole call would be the other choice, but one booking would then block a year of lunch breaks.
 
 ## Rules that must always hold
 1. I'm only moved to a time that I said I'd prefer: an earlier one, at one of my offices, on one of my days, with the notice that I need.
@@ -18,6 +18,8 @@ None.
 12. Whenever my appointment is moved, closed or reopened, it has news until that very change is acknowledged, or I rebook or cancel. If I keep a time, it's the one that I was shown.
 13. A crash may repeat a notice, but never loses one, and an older notice is never sent after a newer.
 14. Only I and the clerks see my news and contact details, and notices go only to the address that I've confirmed.
+15. Once hours are removed, nobody can book them or be moved into them until a clerk opens them again.
+16. Removing hours takes out no other time, at that counter or any other, and leaves every appointment as it was.
 
 ## Other rules
 - There's no eID. Anyone can sign up with a name and a password, and the names in a household aren't checked. So one person with two accounts can hold two appointments.
@@ -39,7 +41,9 @@ None.
 - If the clock is set back, matching goes on and the line keeps its order. A request that has been tried isn't tried again against the public times, though it may now have notice enough for one.
 - A counter closes by 23:45, so no appointment runs past midnight.
 - Hours aren't opened inside a closure, so a clerk who lifts it has to open those again. Opening the same hours twice adds nothing.
-- Lifting a closure reopens only the time that hasn't passed, so someone who missed their appointment because of it still sees it as closed.
+- Lifting a closure reopens only the time that hasn't passed or been removed. So someone who missed their appointment because of it still sees it as closed, and so does someone whose hours are gone.
+- Booked time counts in `slots_removed` when it's removed, and in `slots_added` if it's opened again. Opening it again also reopens an appointment that stayed closed only because it was removed.
+- Removed time can't be taken again even by the household that has it. So they can't rebook the same time to change their names, or slide to a start that would use some of it.
 - Offices and counters are never deleted, since the record of moves names them. A closure takes one out of use.
 - A day after it ends, an appointment is forgotten with its names and any request, and so is a closure. A closed appointment is forgotten 90 days (of 24 hours) after its end. The record of moves is kept for good, and has account ids but no names.
 - Those go at the next hourly clearing, and never sooner. One clearing forgets about 10,000 quarter hours at most, and leaves the rest to the next.
