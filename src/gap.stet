@@ -131,6 +131,7 @@ spec fn is_vacant(schedule: Schedule, counter: Text, quarter: Quarter, way: Way)
 spec fn is_own(schedule: Schedule, counter: Text, quarter: Quarter, citizen: Str) -> Bool {
   schedule.slots.row((counter, quarter)) is some(slot)
     and not slot.is_closed
+    and not slot.is_removed
     and slot.use is :booked(holder)
     and holder == citizen
 }

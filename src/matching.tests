@@ -59,6 +59,26 @@ fn World.cause_of(self, move: Move) -> Text {
   }
 }
 
+fn World.open(edit self, cell: Cell, chain: Chain) {
+  is_new = not @model.is_open(cell)
+  expect @schedule.open(cell.place(), chain) == is_new
+  if not is_new { return }
+  @model.open(cell)
+  match @model.holder_of(cell) {
+    some(name) => @asked_by[name] = chain.id
+    none => @model.closed.retain(other => other != cell)
+  }
+}
+
+fn World.remove(edit self, cell: Cell) {
+  expect @schedule.remove(cell.key()) == @model.is_open(cell)
+  if @model.is_open(cell) { @model.removed.push(cell) }
+}
+
+fn World.has_slot(self, cell: Cell) -> Bool {
+  @model.is_open(cell) or @model.holder_of(cell) is not none
+}
+
 fn World.set_closed(edit self, cell: Cell, is_closed: Bool, chain: Chain) {
   @schedule.set_closed(cell.key(), is_closed, chain, "news")
   if @model.closed.has(cell) == is_closed { return }
@@ -111,6 +131,7 @@ fn World.listed(self) -> List<Cell> {
 
 fn World.check_state(self) {
   expect @schedule.appointments.size() == @model.parties.size
+  expect @schedule.slots.size() == @model.staffed.count(cell => @has_slot(cell))
   for name, party in @model.parties {
     cells = party.first.run_of(party.size)
     current = @schedule.appointments.get(name) else panic("an appointment is lost")
@@ -129,11 +150,8 @@ fn World.play_event(edit self, edit rng: random.Rng, turn: Int) {
   first = Cell { counter: rng.below(3), quarter: 96 * rng.below(3) + 34 + rng.below(7 - size) }
   (cells, party) = (first.run_of(size), copy @model.parties.get(name))
   chain = chain_named("{turn}")
-  match rng.below(20) {
-    0..=3 => for cell in cells {
-      _ = @schedule.open(cell.place(), chain)
-      _ = @model.staffed.push_unique(cell)
-    }
+  match rng.below(21) {
+    0..=3 => for cell in cells { @open(cell, chain) }
     4..=10 => {
       own = party.map(was => was.first.run_of(was.size)) else []
       can_book =
@@ -161,10 +179,11 @@ fn World.play_event(edit self, edit rng: random.Rng, turn: Int) {
       @schedule.cancel(name, chain)
       _ = @model.parties.swap_remove(name)
     }
-    17 => for cell in cells.filter(one => @model.staffed.has(one)) {
-      @set_closed(cell, true, chain)
+    17 => for cell in cells.filter(one => @has_slot(one)) { @set_closed(cell, true, chain) }
+    18 => if @model.closed.last_where(one => @has_slot(one)) is some(cell) {
+      @set_closed(cell, false, chain)
     }
-    18 => if @model.closed.last() is some(cell) { @set_closed(cell, false, chain) }
+    19 => for cell in cells { @remove(cell) }
     else => @model.minute += [5, 15, 15, 240][rng.below(4)]
   }
 

@@ -35,13 +35,25 @@ pub fn Party.cells(self) -> List<Cell> { @first.run_of(@size) }
 pub data Model {
   staffed: List<Cell> = [],
   closed: List<Cell> = [],
+  removed: List<Cell> = [],  // These were staffed once, and a party may still be in them.
   parties: Map<Text, Party> = Map(),
   minute: Int = 0,
   news_count: Int = 0,
 }
 
+pub fn Model.is_open(self, cell: Cell) -> Bool { @staffed.has(cell) and not @removed.has(cell) }
+
+pub fn Model.open(edit self, cell: Cell) {
+  _ = @staffed.push_unique(cell)
+  @removed.retain(other => other != cell)
+}
+
+pub fn Model.holder_of(self, cell: Cell) -> Text? {
+  @parties.keys().first_where(name => @parties[name].cells().has(cell))
+}
+
 pub fn Model.is_free(self, cell: Cell, name: Str) -> Bool {
-  @staffed.has(cell)
+  @is_open(cell)
     and not @closed.has(cell)
     and @parties.all((other, party) => other == name or not party.cells().has(cell))
 }

@@ -10,8 +10,16 @@ import ./history { Chain, Move }
 // Time that opens is held for the standing requests, and is public once they've all been tried.
 pub type Use = held(Chain) | public | booked(citizen: Text)
 
-// A quarter hour in which a counter is staffed. Its key is the counter and the quarter.
-pub data Slot { office: Text, day: Date, use: Use, is_closed: Bool = false }
+// A quarter hour in which a counter is staffed. Its key is the counter and the quarter. One that's
+// removed while it's booked is only marked, and goes when its appointment leaves it.
+pub data Slot {
+  office: Text,
+  day: Date,
+  use: Use,
+  is_closed: Bool = false,
+  is_removed: Bool = false,
+}
+
 pub type SlotKey = (Text, Quarter)
 
 pub fn Slot.place(self, key: SlotKey) -> Place {
@@ -203,16 +211,36 @@ pub fn Schedule.given_news_since(self, before: Schedule) -> List<Text> {
   citizens
 }
 
-// Adds a slot, and returns false if there's one already.
+// Adds a quarter to its counter's hours, and returns false if it's in them already.
 pub fn Schedule.open(edit self, place: Place, chain: Chain) -> Bool {
   claim if (old self).is_valid() { @is_valid() }
 
-  if @slots.has((place.counter, place.start)) { return false }
-  @slots.insert((place.counter, place.start), Slot {
-    office: place.office,
-    day: place.day,
-    use: :held(chain),
-  })
+  key = (place.counter, place.start)
+  slot = @slots.get(key) else {
+    @slots.insert(key, Slot { office: place.office, day: place.day, use: :held(chain) })
+    return true
+  }
+
+  if not slot.is_removed { return false }
+  @slots.put(key, Slot { ..slot, is_removed: false })
+
+  // The household that kept it may now be able to slide.
+  if slot.use is :booked(citizen) { @set_untried(citizen, chain) }
+  true
+}
+
+// Takes a quarter out of its counter's hours, and returns false if it wasn't in them. Whoever has
+// booked it keeps it.
+pub fn Schedule.remove(edit self, key: SlotKey) -> Bool {
+  claim if (old self).is_valid() { @is_valid() }
+
+  slot = @slots.get(key) else return false
+  if slot.is_removed { return false }
+  if slot.use is :booked(_) {
+    @slots.put(key, Slot { ..slot, is_removed: true })
+  } else {
+    @slots.remove(key)
+  }
 
   true
 }
@@ -258,7 +286,8 @@ pub fn Slot.is_vacant(self, way: Way) -> Bool {
 }
 
 fn Slot.is_free_for(self, citizen: Str, way: Way) -> Bool {
-  if @use is :booked(holder) { holder == citizen and not @is_closed } else { @is_vacant(way) }
+  :booked(holder) = @use else return @is_vacant(way)
+  holder == citizen and not @is_closed and not @is_removed
 }
 
 // Gives the citizen this appointment, in place of any that they had.
@@ -390,13 +419,15 @@ pub fn Schedule.set_untried(
   @set_request(citizen, StandingRequest { ..request, untried, tried_until })
 }
 
+// A slot that has been removed has no further use, so it goes.
 fn Schedule.set_use(edit self, booked: Appointment, use: Use) {
   claim identical(@appointments, old @appointments)
   claim every counter: Text {
     every quarter: Quarter {
       if covers(booked, counter, quarter) {
         (old @slots).row((counter, quarter)) is some(slot)
-          and @slots.row((counter, quarter)) == Slot { ..slot, use }
+          and @slots.row((counter, quarter))
+            == if slot.is_removed { none } else { Slot { ..slot, use } }
       } else {
         @slots.row((counter, quarter)) == (old @slots).row((counter, quarter))
       }
@@ -404,10 +435,9 @@ fn Schedule.set_use(edit self, booked: Appointment, use: Use) {
   }
 
   for quarter in booked.place.start..booked.end() {
-    var slot =
-      @slots.get((booked.place.counter, quarter)) else panic("an appointment has its slots")
-    slot.use = use
-    @slots.put((booked.place.counter, quarter), slot)
+    key = (booked.place.counter, quarter)
+    slot = @slots.get(key) else panic("an appointment has its slots")
+    if slot.is_removed { @slots.remove(key) } else { @slots.put(key, Slot { ..slot, use }) }
   }
 }
 
