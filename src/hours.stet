@@ -1,4 +1,5 @@
-// The routes by which clerks open a counter's hours, and anyone finds the times that are free.
+// The routes by which clerks open and remove a counter's hours, and anyone finds the times that are
+// free.
 import error
 import json { Json }
 import time { Date, TimeOfDay }
@@ -13,6 +14,7 @@ const max_days_ahead = 731
 
 pub fn add_routes(edit router: http.Router<Text>) {
   router.write("POST /counters/:counter/hours", open_hours)
+  router.write("POST /counters/:counter/hours/remove", remove_hours)
   router.read("GET /offices/:office/times", list_times)
 }
 
@@ -63,6 +65,25 @@ fn open_hours(clerk: Staff<Text>, request: Request, counter: Str, hours: Hours) 
     }
 
     http.json_of(200, Opened { slots_added })
+  })
+}
+
+// `appointments_kept` is left out unless some appointments have time in the hours.
+data Removed is Json { slots_removed: Int, appointments_kept: Int? }
+
+fn remove_hours(clerk: Staff<Text>, request: Request, counter: Str, hours: Hours) -> Response {
+  database.write(request, clerk, (state, tx) => {
+    if not state.counters.has(counter) { fail error.not_found() }
+    var slots_removed = 0, holders = Set<Text>()
+    for (_, start) in hours.quarters(tx.now) {
+      if state.schedule.remove((counter, start)) { slots_removed += 1 }
+      if state.schedule.slots.get((counter, start))?.use is some(:booked(citizen)) {
+        holders.add(citizen)
+      }
+    }
+
+    appointments_kept: Int? = if holders.is_empty() { none } else { holders.size }
+    http.json_of(200, Removed { slots_removed, appointments_kept })
   })
 }
 

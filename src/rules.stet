@@ -11,6 +11,7 @@ fn an_admin_remains(tx: Tx) -> Bool {
     or has_admin_besides(tx.members, tx.user_id)
 }
 
+// A slot that a clerk has removed goes in whichever change its appointment leaves it.
 fn only_clerks_manage(before: State, after: State, slots: [SlotChange], tx: Tx) -> Bool {
   (is_clerk, present) = (tx.role >= clerk_role, calendar.quarter_at(tx.now))
   after.offices.all_changes(before.offices, (_, _, _) => is_clerk)
@@ -19,7 +20,9 @@ fn only_clerks_manage(before: State, after: State, slots: [SlotChange], tx: Tx) 
       is_clerk or (closure is none and was is some(ended) and ended.end <= present)
     })
     and slots.all((SlotChange { key, was, saved }) => {
-      is_clerk or was?.is_closed == saved?.is_closed or (saved is none and key.1 < present)
+      is_clerk
+        or (was?.is_closed == saved?.is_closed and was?.is_removed == saved?.is_removed)
+        or (saved is none and (key.1 < present or was?.is_removed == true))
     })
 }
 

@@ -52,11 +52,31 @@ pub fn Desk.open(self, day: Int, opens: Str, closes: Str) -> Reply {
 }
 
 pub fn Desk.open_days(self, first_day: Str, last_day: Str, opens: Str, closes: Str) -> Reply {
-  days = json.object().put("first_day", first_day).put("last_day", last_day)
-  body = days.put("opens", opens).put("closes", closes).finish()
-  reply = @clerk.post("/counters/{@counter}/hours", body)
+  reply = @clerk.post("/counters/{@counter}/hours", hours(first_day, last_day, opens, closes))
   settle()
   reply
+}
+
+pub fn Desk.remove(self, day: Int, opens: Str, closes: Str) -> Reply {
+  @remove_hours(hours(march(day), march(day), opens, closes))
+}
+
+pub fn Desk.remove_hours(self, body: Str) -> Reply {
+  reply = @clerk.post("/counters/{@counter}/hours/remove", body)
+  settle()
+  reply
+}
+
+pub fn hours(
+  first_day: Str,
+  last_day: Str,
+  opens: Str,
+  closes: Str,
+  weekdays: List<Text>? = none,
+) -> Text {
+  var days = json.object().put("first_day", first_day).put("last_day", last_day)
+  if weekdays is some(listed) { days = days.put("weekdays", listed) }
+  days.put("opens", opens).put("closes", closes).finish()
 }
 
 // The start of each time that the public is shown at this desk's office.
@@ -118,12 +138,16 @@ pub fn Desk.lift(self, closure: Reply) {
 // Opens 09:00 on this day of March.
 pub fn Desk.open_morning(self, day: Int) { expect @open(day, "09:00", "09:15").status() == 200 }
 
+pub fn go_back_to_january() {
+  move_clock(scenarios.day * -50)
+  scenarios.wait(2s)  // Jobs take this long to notice.
+}
+
 pub data Line { desk: Desk, ann: TestClient, bo: TestClient, anns_since: Text }
 
 // It's January. Ann has 19 March and Bo the 26th, and her request is ahead of his.
 pub fn ann_and_bo() -> Line {
-  move_clock(scenarios.day * -50)
-  scenarios.wait(2s)  // Jobs take this long to notice.
+  go_back_to_january()
   (desk, ann, bo) = (new_desk(), sign_up("ann"), sign_up("bo"))
   for day in [19, 26] { desk.open_morning(day) }
   expect desk.book(ann, at(19, "09:00"), ["Little Mari"]).status() == 201

@@ -17,7 +17,8 @@ import ./schedule { Schedule, Slot, SlotChange, SlotKey }
 pub const clerk_role = 1
 pub const admin_role = 2
 
-// Other writers wait for a change, so one that would open or close more than this is refused.
+// Other writers wait for a change, so one that would open, remove or close more than this is
+// refused.
 pub const max_slots_per_change = 10_000
 
 pub type Name = Text where not it.is_blank() and it.size <= 200, "must have 1 to 200 bytes"

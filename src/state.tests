@@ -99,6 +99,13 @@ test "only clerks manage the offices" {
   ) == rule
   expect broken_rule("ann", state => { _ = state.schedule.open(place(39), chain) }) == rule
   expect broken_rule("", state => { _ = state.schedule.forget(("1", 40), now) }) == rule
+  for quarter in [40, 42] {
+    expect broken_rule("ann", state => { _ = state.schedule.remove(("1", quarter)) }) == rule
+  }
+
+  var removed = usual_state()
+  _ = removed.schedule.remove(("1", 42))
+  expect removed.rule_against("ann", state => { _ = state.schedule.open(place(42), chain) }) == rule
 }
 
 test "a citizen changes only their own household" {

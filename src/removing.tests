@@ -1,0 +1,166 @@
+// A clerk takes hours back.
+import server/scenarios { anonymous, kill, start }
+import ./scenes {
+  at, Desk, go_back_to_january, hours, new_desk, settle, sign_up, start_for, texts, with_server,
+}
+
+with scenarios
+
+// It's January. Tartu's two counters are open from 09:00 to 13:00, Monday 15 to Friday 19 March.
+fn with_tartu(scene: fn(Desk, Desk)) {
+  with_server(() => {
+    go_back_to_january()
+    one = new_desk()
+    counter = one.clerk.post("/offices/{one.office}/counters", `{"name":"2"}`).text_at("id")
+    two = Desk { ..one, counter }
+    for desk in [one, two] {
+      _ = desk.open_days("2027-03-15", "2027-03-19", "09:00", "13:00")
+    }
+
+    expect one.times_at_office() == 160
+    scene(one, two)
+  })
+}
+
+fn Desk.times_at_office(self) -> Int {
+  anonymous().get("/offices/{@office}/times?limit=500").int_at("times.size")
+}
+
+// The wall times at which this counter is listed on a day of March.
+fn Desk.starts(self, day: Int, people: Int = 1) -> List<Text> {
+  listed = anonymous().get("/offices/{@office}/times?limit=500&people={people}")
+  var found = List<Text>()
+  for i, time in texts(listed, "times", "start") {
+    if listed.text_at("times.{i}.counter") == @counter and time.starts_with("2027-03-{day}") {
+      found.push(time[11..16])
+    }
+  }
+
+  found
+}
+
+// The wall time of each quarter from `first` through `last`.
+fn span(first: Str, last: Str) -> List<Text> {
+  all = List.filled_by(96, i => "{(i / 4).zero_pad(2)}:{(i % 4 * 15).zero_pad(2)}")
+  all.filter(time => first <= time <= last)
+}
+
+fn Desk.closure_count(self) -> Int {
+  @clerk.get("/offices/{@office}/closures").int_at("closures.size")
+}
+
+fn lunch_breaks() -> Text { hours("2027-03-15", "2027-03-19", "11:00", "11:30") }
+
+test "removed hours are gone from that counter alone, and aren't a closure" {
+  with_tartu((one, two) => {
+    removed = one.remove_hours(lunch_breaks())
+    expect removed.status() == 200 and removed.body == `{"slots_removed":10}`
+    expect one.times_at_office() == 150 and one.closure_count() == 0
+    for day in 15..=19 {
+      expect one.starts(day) == span("09:00", "10:45") + span("11:30", "12:45")
+    }
+
+    expect one.remove_hours(lunch_breaks()).int_at("slots_removed") == 0
+
+    ann = sign_up("ann")
+    refused = one.book(ann, at(15, "11:00"))
+    expect refused.status() == 409 and refused.text_at("error") == "unavailable"
+    expect two.book(ann, at(15, "11:00")).status() == 201
+  })
+}
+
+test "only opened time on the given weekdays is removed, and that outlasts a kill" {
+  with_tartu((one, _) => {
+    afternoons = hours("2027-03-15", "2027-03-21", "12:00", "17:00", ["fri", "sat"])
+    expect one.remove_hours(afternoons).int_at("slots_removed") == 4
+    if each(false, true) {
+      kill()
+      start([])
+    }
+
+    expect one.starts(19) == span("09:00", "11:45") and one.starts(18) == span("09:00", "12:45")
+  })
+}
+
+test "a household can't reach into removed hours" {
+  with_tartu((one, _) => {
+    _ = one.remove(15, "11:00", "11:30")
+    expect one.starts(15, people: 3) == span("09:00", "10:15") + span("11:30", "12:15")
+    refused = one.book(sign_up("ann"), at(15, "10:45"), ["Ann", "Jaan"])
+    expect refused.status() == 409 and refused.text_at("error") == "unavailable"
+  })
+}
+
+test "nobody is moved into removed hours until they're opened again" {
+  with_tartu((one, two) => {
+    for desk in [one, two] {
+      expect desk.remove(15, "09:00", "13:00").int_at("slots_removed") == 16
+    }
+
+    ann = sign_up("ann")
+    _ = one.book(ann, at(16, "09:00"))
+    _ = one.ask(ann, notice_hours: 24)
+    settle()
+    expect start_for(ann) == at(16, "09:00")
+
+    expect two.open(15, "10:00", "10:15").int_at("slots_added") == 1
+    expect start_for(ann) == at(15, "10:00")
+    expect ann.get("/appointment").text_at("counter") == two.counter
+  })
+}
+
+test "lifting a closure doesn't bring back the hours that were removed inside it" {
+  with_tartu((one, _) => {
+    closure = one.close(at(15, "09:00"), at(15, "13:00"), one.counter)
+    expect one.remove(15, "12:00", "13:00").int_at("slots_removed") == 4
+    expect one.closure_count() == 1
+    one.lift(closure)
+    expect one.starts(15) == span("09:00", "11:45")
+  })
+}
+
+test "hours are removed by the wall clock, on both sides of its change" {
+  with_tartu((one, _) => {
+    _ = one.open_days("2027-03-26", "2027-03-29", "09:00", "10:00")
+    removed = one.remove_hours(hours("2027-03-26", "2027-03-29", "09:00", "09:30"))
+    expect removed.int_at("slots_removed") == 4
+    listed = anonymous().get("/offices/{one.office}/times?first_day=2027-03-26")
+    expect texts(listed, "times", "start") == [
+      at(26, "09:30"),
+      at(26, "09:45"),
+      "2027-03-29T09:30:00+03:00",
+      "2027-03-29T09:45:00+03:00",
+    ]
+  })
+}
+
+test "a removal that's refused changes nothing" {
+  with_tartu((one, _) => {
+    expect Desk { ..one, clerk: anonymous() }.remove_hours(lunch_breaks()).status() == 401
+    expect Desk { ..one, clerk: sign_up("ann") }.remove_hours(lunch_breaks()).status() == 403
+    expect Desk { ..one, counter: "unknown" }.remove_hours(lunch_breaks()).status() == 404
+    for body in [
+      hours("2027-03-15", "2027-03-19", "11:10", "11:30"),
+      hours("2027-03-15", "2027-03-19", "11:00", "10:00"),
+      hours("2027-03-19", "2027-03-15", "11:00", "11:30"),
+      hours("2027-03-15", "2029-03-15", "11:00", "11:30"),
+    ] {
+      expect one.remove_hours(body).status() == 400
+    }
+
+    week: List<Text> = ["mon", "tue", "wed", "thu", "fri", "sat", "sun"]
+    refused = one.remove_hours(hours("2027-03-15", "2027-09-15", "00:00", "23:45", week))
+    expect refused.status() == 400 and refused.text_at("error") == "too_many_slots"
+    expect one.times_at_office() == 160
+  })
+}
+
+test "time that has begun isn't removed or counted" {
+  with_server(() => {
+    desk = new_desk()
+    _ = desk.open(1, "11:15", "12:15")
+    scenarios.wait(30m)
+    expect desk.remove(1, "09:00", "12:00").int_at("slots_removed") == 1
+    expect desk.times() == [at(1, "12:00")]
+  })
+}
