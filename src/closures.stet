@@ -72,6 +72,7 @@ fn lift(clerk: Staff<Text>, request: Request, id: Str) -> Response {
     for key in slots_within(state, lifted, tx.now) {
       invariant state.schedule.has_only_marked_with_news(before)
 
+      if state.schedule.is_removed(key) { continue }
       stays_closed = others.any(other => other.covers(key.0, key.1))
       state.schedule.set_closed(key, stays_closed, chain, tx.new_id())
     }

@@ -59,9 +59,18 @@ fn open_hours(clerk: Staff<Text>, request: Request, counter: Str, hours: Hours) 
     chain = new_chain(edit tx, :new_hours)
     closures = state.closures_at(office)
     var slots_added = 0
+    spec before = state.schedule
     for (day, start) in hours.quarters(tx.now) {
+      invariant state.schedule.has_only_marked_with_news(before)
+
       if closures.any(closure => closure.covers(counter, start)) { continue }
+      was_removed = state.schedule.is_removed((counter, start))
       if state.schedule.open(Place { office, counter, day, start }, chain) { slots_added += 1 }
+
+      // It stayed closed if its closure was lifted while it was removed.
+      if was_removed {
+        state.schedule.set_closed((counter, start), false, chain, tx.new_id())
+      }
     }
 
     http.json_of(200, Opened { slots_added })

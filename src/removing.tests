@@ -1,7 +1,9 @@
 // A clerk takes hours back.
+import tasks
 import server/scenarios { anonymous, kill, start }
 import ./scenes {
-  at, Desk, go_back_to_january, hours, new_desk, settle, sign_up, start_for, texts, with_server,
+  at, Desk, go_back_to_january, has_news, hours, new_desk, news_for, settle, sign_up, start_for,
+  texts, with_server,
 }
 
 with scenarios
@@ -162,5 +164,98 @@ test "time that has begun isn't removed or counted" {
     scenarios.wait(30m)
     expect desk.remove(1, "09:00", "12:00").int_at("slots_removed") == 1
     expect desk.times() == [at(1, "12:00")]
+  })
+}
+
+test "an appointment in removed hours stands, and nobody gets that time once it has left" {
+  with_tartu((one, two) => {
+    (ann, bo) = (sign_up("ann"), sign_up("bo"))
+    for desk in [one, two] { _ = desk.remove(15, "09:00", "10:45") }
+    booked = one.book(ann, at(15, "10:45"), ["Ann", "Jaan", "Mari"])
+    expect one.remove_hours(lunch_breaks()).body == `{"slots_removed":10,"appointments_kept":1}`
+    expect one.remove_hours(lunch_breaks()).body == `{"slots_removed":0,"appointments_kept":1}`
+    expect ann.get("/appointment").body == booked.body
+    expect one.rebook(ann, at(15, "11:00")).text_at("error") == "unavailable"
+
+    match each(0, 1, 2, 3) {
+      0 => expect ann.delete("/appointment").status() == 204
+      1 => expect ann.delete("/me").status() == 204
+      2 => expect two.rebook(ann, at(16, "09:00")).status() == 200
+      else => {
+        _ = one.ask(ann)
+        _ = two.open(12, "09:00", "09:45")
+        expect start_for(ann) == at(12, "09:00")
+      }
+    }
+
+    settle()
+    expect one.starts(15) == span("10:45", "10:45") + span("11:30", "12:45")
+    expect one.book(bo, at(15, "11:00")).text_at("error") == "unavailable"
+    expect one.remove_hours(lunch_breaks()).body == `{"slots_removed":0}`
+    expect one.open(15, "09:00", "13:00").int_at("slots_added") == 9
+  })
+}
+
+test "a household can't slide within its removed time until that's opened again" {
+  with_server(() => {
+    (desk, ann) = (new_desk(), sign_up("ann"))
+    _ = desk.open(2, "09:00", "09:45")
+    _ = desk.book(ann, at(2, "09:15"), ["Ann", "Jaan"])
+    _ = desk.remove(2, "09:15", "09:45")
+    _ = desk.ask(ann)
+    settle()
+    expect start_for(ann) == at(2, "09:15") and desk.times() == [at(2, "09:00")]
+
+    expect desk.open(2, "09:00", "09:45").int_at("slots_added") == 2
+    expect start_for(ann) == at(2, "09:00") and desk.times() == [at(2, "09:30")]
+  })
+}
+
+test "nobody is told to come back to removed hours until they're opened again" {
+  with_server(() => {
+    (desk, ann) = (new_desk(), sign_up("ann"))
+    desk.seat(ann, 2)
+    is_removed_first = each(true, false)
+    if is_removed_first { _ = desk.remove(2, "09:00", "09:15") }
+    closure = desk.close(at(2, "09:00"), at(2, "09:15"))
+    closed = ann.get("/appointment")
+    expect closed.text_at("status") == "closed" and news_for(ann, "kind") == "closed"
+
+    expect desk.remove(2, "09:00", "09:15").int_at("appointments_kept") == 1
+    expect desk.open(2, "09:00", "09:15").int_at("slots_added") == 0
+    desk.lift(closure)
+    expect ann.get("/appointment").body == closed.body
+
+    expect desk.open(2, "09:00", "09:15").int_at("slots_added") == 1
+    expect ann.get("/appointment").text_at("status") == "booked"
+    expect news_for(ann, "kind") == "reopened"
+  })
+}
+
+test "a removal that races a booking and a chain leaves its time to nobody new" {
+  set_time_limit(120s)
+  with_server(() => {
+    (desk, ann, bo, kai) = (new_desk(), sign_up("ann"), sign_up("bo"), sign_up("kai"))
+    desk.seat(ann, 2)
+    desk.seat(bo, 3)
+    _ = desk.ask(bo)
+    _ = desk.open(4, "09:00", "09:15")
+    body = hours("2027-03-02", "2027-03-04", "09:00", "09:15")
+    replies = simulate(only: [], () => tasks.map_index(3, i => match i {
+      0 => ann.delete("/appointment")
+      1 => desk.book(kai, at(4, "09:00"))
+      else => desk.remove_hours(body)
+    }))
+
+    scenarios.wait(1s)
+    expect replies[0].status() == 204 and replies[2].int_at("slots_removed") == 3
+    expect desk.times().is_empty() and bo.get("/appointment").text_at("status") == "booked"
+    expect has_news(bo) == (start_for(bo) == at(2, "09:00"))
+    expect desk.remove_hours(body).int_at("appointments_kept")
+      == if replies[1].status() == 201 { 2 } else { 1 }
+
+    for citizen in [bo, kai] { _ = citizen.delete("/appointment") }
+    settle()
+    expect desk.times().is_empty()
   })
 }

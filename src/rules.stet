@@ -165,7 +165,7 @@ fn State.is_real(self, place: Place) -> Bool {
     and calendar.day_at(calendar.start_of(place.start + 1)) == place.day
 }
 
-// Time that has ended keeps the mark that it had.
+// Time that has ended keeps the mark that it had, and time that's removed isn't reopened.
 fn marks_follow_closures(before: State, after: State, slots: [SlotChange], now: Moment) -> Bool {
   present = calendar.quarter_at(now)
   var affected = List<(SlotKey, Slot)>()
@@ -176,14 +176,19 @@ fn marks_follow_closures(before: State, after: State, slots: [SlotChange], now: 
   })
 
   for SlotChange { key, was, saved } in slots {
-    if saved is some(slot) and was?.is_closed != slot.is_closed { affected.push((key, slot)) }
+    slot = saved else continue
+    is_back = was?.is_removed == true and not slot.is_removed
+    if is_back or was?.is_closed != slot.is_closed { affected.push((key, slot)) }
   }
 
   var closures = Map<Text, List<Closure>>()  // by office
   for ((counter, quarter), slot) in affected {
     at_office = closures.get_or_insert_by(slot.office, () => after.closures_at(slot.office))
+    stays_closed =
+      slot.is_removed and before.schedule.slots.get((counter, quarter))?.is_closed == true
     if quarter < present
-        or slot.is_closed != at_office.any(closure => closure.covers(counter, quarter)) {
+        or slot.is_closed
+          != (stays_closed or at_office.any(closure => closure.covers(counter, quarter))) {
       return false
     }
   }

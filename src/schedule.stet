@@ -245,6 +245,10 @@ pub fn Schedule.remove(edit self, key: SlotKey) -> Bool {
   true
 }
 
+pub fn Schedule.is_removed(self, key: SlotKey) -> Bool {
+  @slots.get(key) is some(slot) and slot.is_removed
+}
+
 // Whether the office and the day are those of the slot at that counter and start.
 pub fn Schedule.has_place(self, place: Place) -> Bool {
   @slots.get((place.counter, place.start)) is some(slot)

@@ -382,6 +382,22 @@ test "lifting a closure reopens the time that hasn't ended, and only that" {
   }) == if reopens == (quarter == 50) { none } else { marks_rule }
 }
 
+test "a closed appointment in removed hours is reopened with those, and not with its closure" {
+  var before = usual_state()
+  before.close_anns_time()
+  _ = before.schedule.remove(("1", 42))
+  (opens_hours, reopens) = (each(true, false), each(true, false))
+  expect before.rule_against("clerk", state => {
+    state.closures.remove("leak")
+    if opens_hours { _ = state.schedule.open(place(42), chain) }
+    state.schedule.set_closed(("1", 42), not reopens, chain, "later news")
+  }) == if reopens == opens_hours { none } else { marks_rule }
+
+  before.closures.remove("leak")
+  expect before.rule_against("clerk", state => { _ = state.schedule.open(place(42), chain) })
+    == marks_rule
+}
+
 test "time that a request could use can't be made public" {
   rule = "time becomes public only if no request could use it"
   expect broken_rule("", state => state.schedule.publish("1", 48, 49)) is none
