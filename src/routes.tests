@@ -27,6 +27,7 @@ data World {
   moves: Int = 0,
   pauses: Int = 0,
   keeps: Int = 0,
+  removals_under_parties: Int = 0,
   news_ids: Map<Int, Text> = Map(),  // by the model's number for each that has been shown
 }
 
@@ -54,17 +55,33 @@ fn World.status(self, party: Party) -> Str {
 
 fn World.open(edit self, first: Cell, size: Int) {
   added = first.run_of(size).filter(cell => {
-    not @has_begun(cell) and not @is_shut(cell) and not @model.staffed.has(cell)
+    not @has_begun(cell) and not @is_shut(cell) and not @model.is_open(cell)
   })
 
-  day = model.date_of(first.day()).text()
-  days =
-    json.object().put("first_day", day).put("last_day", day).put("weekdays", ["thu", "fri", "sat"])
-  hours = days.put("opens", wall_time(first.quarter)).put("closes", wall_time(first.quarter + size))
-  desk = @desks[first.counter]
-  expect desk.clerk.post("/counters/{desk.counter}/hours", hours.finish()).int_at("slots_added")
-    == added.size
-  @model.staffed.append(added)
+  expect @send_hours("hours", first, size).int_at("slots_added") == added.size
+  for cell in added { @model.open(cell) }
+}
+
+fn World.remove(edit self, first: Cell, size: Int) {
+  ahead = first.run_of(size).filter(cell => not @has_begun(cell))
+  removed = ahead.filter(cell => @model.is_open(cell))
+  kept = Set.of(ahead.filter_map(cell => @model.holder_of(cell))).size
+  reply = @send_hours("hours/remove", first, size)
+  expect reply.int_at("slots_removed") == removed.size
+  expect reply.contains("appointments_kept") == (kept > 0)
+  if kept > 0 {
+    expect reply.int_at("appointments_kept") == kept
+    @removals_under_parties += 1
+  }
+
+  @model.removed.append(removed)
+}
+
+fn World.send_hours(self, route: Str, first: Cell, size: Int) -> scenarios.Reply {
+  (day, desk) = (model.date_of(first.day()).text(), @desks[first.counter])
+  (opens, closes) = (wall_time(first.quarter), wall_time(first.quarter + size))
+  body = scenes.hours(day, day, opens, closes, ["thu", "fri", "sat"])
+  desk.clerk.post("/counters/{desk.counter}/{route}", body)
 }
 
 fn World.book(edit self, id: Str, first: Cell, size: Int) {
@@ -196,7 +213,7 @@ fn World.lift(edit self, which: Int) {
 fn World.play_event(edit self, edit rng: random.Rng, turn: Int) -> Str {
   (id, size) = (@citizens.keys()[rng.below(@citizens.size)], [1, 1, 2, 3][rng.below(4)])
   first = Cell { counter: rng.below(3), quarter: 96 * rng.below(3) + 2 + rng.below(7 - size) }
-  match rng.below(32) {
+  match rng.below(34) {
     0..=3 => {
       @open(first, size)
       "new_hours"
@@ -243,6 +260,14 @@ fn World.play_event(edit self, edit rng: random.Rng, turn: Int) -> Str {
       @acknowledge(rng.choice(unaware) else id, edit rng)
       ""
     }
+    31 => {
+      @remove(copy rng.choice(@model.parties.values())?.first else first, size)
+      ""
+    }
+    32 => {
+      @remove(first, size)
+      ""
+    }
     else => {
       move_clock(15m)
       @model.minute += 15
@@ -275,11 +300,16 @@ fn World.follow_chain(edit self, cause: Str) {
   }
 }
 
-// Time that has ended stays as it was.
+// Time that has ended stays as it was, and time that's removed isn't reopened.
 fn World.follow_closures(edit self) {
   before = copy @model
   @model.closed = @model.staffed.filter(cell => {
-    if @has_ended(cell) { before.closed.has(cell) } else { @is_shut(cell) }
+    was_closed = before.closed.has(cell)
+    if @has_ended(cell) {
+      was_closed
+    } else {
+      @is_shut(cell) or (was_closed and before.removed.has(cell))
+    }
   })
 
   for id, party in before.parties {
@@ -355,10 +385,11 @@ test "whatever is asked of the routes, each move is preferred, fair and recorded
   with_server(() => { _ = play(seed) })
 }
 
-test "the random requests do lead to moves, pauses and kept times" {
+test "the random requests do lead to moves, pauses, kept times and removals of booked time" {
   set_time_limit(120s)
   with_server(() => {
     world = play(each(1, 2))
     expect world.moves >= 10 and world.pauses >= 2 and world.keeps >= 2
+    expect world.removals_under_parties >= 2
   })
 }
