@@ -65,7 +65,7 @@ fn World.open(edit self, cell: Cell, chain: Chain) {
   if not is_new { return }
   @model.open(cell)
   match @model.holder_of(cell) {
-    some(name) => @asked_by[name] = chain.id
+    some(name) => if not @model.closed.has(cell) { @asked_by[name] = chain.id }
     none => @model.closed.retain(other => other != cell)
   }
 }

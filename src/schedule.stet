@@ -224,8 +224,9 @@ pub fn Schedule.open(edit self, place: Place, chain: Chain) -> Bool {
   if not slot.is_removed { return false }
   @slots.put(key, Slot { ..slot, is_removed: false })
 
-  // The household that kept it may now be able to slide.
-  if slot.use is :booked(citizen) { @set_untried(citizen, chain) }
+  // The household that kept it may now be able to slide. If it's closed, that waits for its
+  // reopening.
+  if slot.use is :booked(citizen) and not slot.is_closed { @set_untried(citizen, chain) }
   true
 }
 

@@ -83,9 +83,13 @@ def start_of(citizen):
     return call(citizen, "GET", "/appointment")["start"]
 
 
-def open_hours(admin, counter, first, last, closes):
+def daily_hours(first, last, closes):
     hours = {"first_day": day(first), "last_day": day(last), "opens": "09:00", "closes": closes}
-    hours["weekdays"] = ["mon", "tue", "wed", "thu", "fri", "sat", "sun"]
+    return hours | {"weekdays": ["mon", "tue", "wed", "thu", "fri", "sat", "sun"]}
+
+
+def open_hours(admin, counter, first, last, closes):
+    hours = daily_hours(first, last, closes)
     return call(admin, "POST", f"/counters/{counter}/hours", hours)["slots_added"]
 
 
@@ -119,7 +123,7 @@ def check_long_chain(citizen_count):
     """One cancellation moves everyone else up, though the server is killed as it begins to."""
     with Server():
         admin = log_in("admin")
-        office, _ = add_office(admin)
+        office, counter = add_office(admin)
         places = list(all_pages(None, f"/offices/{office}/times", "times"))[:citizen_count]
         with concurrent.futures.ThreadPoolExecutor(4) as pool:
             citizens = list(pool.map(sign_up, range(citizen_count)))
@@ -143,6 +147,21 @@ def check_long_chain(citizen_count):
             assert not free_times(office)
             call(admin, "DELETE", f"/closures/{closed['id']}", status=204)
             wait_until(lambda: free_times(office, f"first_day={day(668)}"))
+        check_largest_removal(admin, office, counter, citizens[1:])
+
+
+def check_largest_removal(admin, office, counter, citizens):
+    """All the counter's hours are removed from under its citizens, and then opened again."""
+    starts = [start_of(one) for one in citizens]
+    path, hours = f"/counters/{counter}/hours/remove", daily_hours(3, 668, "12:45")
+    with timed("removing it all"):
+        removed = call(admin, "POST", path, hours)
+    assert removed == {"slots_removed": 9990, "appointments_kept": len(citizens)}
+    assert not free_times(office)
+    with timed("opening it again"):
+        assert open_hours(admin, counter, 3, 668, "12:45") == 9990
+    wait_until(lambda: free_times(office, f"first_day={day(668)}"))
+    assert [start_of(one) for one in citizens] == starts
 
 
 def check_most_closures():
