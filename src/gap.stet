@@ -125,6 +125,7 @@ spec fn Gap.suits(
 spec fn is_vacant(schedule: Schedule, counter: Text, quarter: Quarter, way: Way) -> Bool {
   schedule.slots.row((counter, quarter)) is some(slot)
     and not slot.is_closed
+    and not slot.is_removed
     and (slot.use is :public or (slot.use is :held(_) and way == :by_request))
 }
 

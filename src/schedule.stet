@@ -182,6 +182,23 @@ spec fn was_kept_long_enough(booked: Appointment, now: Moment) -> Bool {
   seconds_since_end >= 86_400 * if booked.is_closed { 90 } else { 1 }
 }
 
+// Whether that quarter is in its counter's hours, whatever is booked or closed.
+pub spec fn Schedule.has_hours_at(self, key: SlotKey) -> Bool {
+  @slots.row(key) is some(slot) and not slot.is_removed
+}
+
+spec fn Schedule.has_same_hours(self, before: Schedule) -> Bool {
+  every key: SlotKey { @has_hours_at(key) == before.has_hours_at(key) }
+}
+
+spec fn Schedule.has_hours_for(self, booked: Appointment) -> Bool {
+  every quarter: Quarter {
+    if covers(booked, booked.place.counter, quarter) {
+      @has_hours_at((booked.place.counter, quarter))
+    }
+  }
+}
+
 pub Schedule is store.Tables
 
 pub fn Schedule.new() -> Schedule { Schedule {} }
@@ -234,6 +251,11 @@ pub fn Schedule.open(edit self, place: Place, chain: Chain) -> Bool {
 // booked it keeps it.
 pub fn Schedule.remove(edit self, key: SlotKey) -> Bool {
   claim if (old self).is_valid() { @is_valid() }
+  claim result == (old self).has_hours_at(key) and not @has_hours_at(key)
+  claim @slots.differs_only_at(old @slots, key)
+
+  // Nobody loses an appointment, or any part of one.
+  claim identical(@appointments, old @appointments)
 
   slot = @slots.get(key) else return false
   if slot.is_removed { return false }
@@ -283,7 +305,7 @@ pub fn Schedule.has_room(
 }
 
 pub fn Slot.is_vacant(self, way: Way) -> Bool {
-  not @is_closed and match @use {
+  not @is_closed and not @is_removed and match @use {
     :held(_) => way == :by_request
     :public => true
     :booked(_) => false
@@ -301,6 +323,7 @@ pub fn Schedule.book(edit self, citizen: Str, take booked: Appointment, chain: C
   require @has_place(booked.place) and not booked.is_closed
   require @has_room(citizen, booked.place.counter, booked.place.start, booked.size, :by_hand)
   claim if (old self).is_valid() { @is_valid() }
+  claim (old self).has_hours_for(booked) and @has_same_hours(old self)
 
   @replace(citizen, booked, chain)
   @set_untried(citizen, chain)  // A smaller household may fit where the old one didn't.
@@ -339,6 +362,11 @@ pub fn Schedule.move(
     and result.to == place
   claim @appointments.differs_only_at(old @appointments, citizen)
 
+  // Nobody is sent to hours that have been removed, and the time that they leave isn't brought
+  // back.
+  claim @appointments.row(citizen) is some(after) and (old self).has_hours_for(after)
+  claim @has_same_hours(old self)
+
   // What the request preferred is the very slot that it gets.
   claim (old @appointments).row(citizen) is some(before)
     and @slots.row((place.counter, place.start)) is some(slot)
@@ -369,6 +397,7 @@ fn Schedule.replace(edit self, citizen: Str, take booked: Appointment, chain: Ch
 
 pub fn Schedule.cancel(edit self, citizen: Str, chain: Chain) {
   claim if (old self).is_valid() { @is_valid() }
+  claim @has_same_hours(old self)
 
   current = @appointments.get(citizen) else return
   @set_use(current, :held(chain))
@@ -440,6 +469,18 @@ fn Schedule.set_use(edit self, booked: Appointment, use: Use) {
   }
 
   for quarter in booked.place.start..booked.end() {
+    invariant every counter: Text {
+      every other: Quarter {
+        if covers(booked, counter, other) and other < quarter {
+          (old @slots).row((counter, other)) is some(was)
+            and @slots.row((counter, other))
+              == if was.is_removed { none } else { Slot { ..was, use } }
+        } else {
+          @slots.row((counter, other)) == (old @slots).row((counter, other))
+        }
+      }
+    }
+
     key = (booked.place.counter, quarter)
     slot = @slots.get(key) else panic("an appointment has its slots")
     if slot.is_removed { @slots.remove(key) } else { @slots.put(key, Slot { ..slot, use }) }
@@ -511,6 +552,7 @@ pub fn Schedule.set_closed(
   reason: Text? = none,
 ) {
   claim if (old self).is_valid() { @is_valid() }
+  claim @has_same_hours(old self)
 
   slot = @slots.get(key) else panic("only a slot can be closed")
   if slot.is_closed == is_closed { return }
