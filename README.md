@@ -56,6 +56,7 @@ Bodies are JSON, and a field in brackets is optional. A time is RFC 3339, on a q
 | Clerk | `POST /offices`, `PUT /offices/:office` | name |
 | | `POST /offices/:office/counters`, `PUT /counters/:counter` | name |
 | | `POST /counters/:counter/hours` | first_day, last_day, opens, closes, [weekdays] |
+| | `POST /counters/:counter/hours/remove` | first_day, last_day, opens, closes, [weekdays] |
 | | `POST /offices/:office/closures` | start, end, reason, [counter] |
 | | `GET /offices/:office/closures`, `DELETE /closures/:id` | |
 | | `GET /offices/:office/appointments` | [day], [status], [unseen] |
@@ -65,6 +66,8 @@ Bodies are JSON, and a field in brackets is optional. A time is RFC 3339, on a q
 
 - An admin may only leave while another remains, and otherwise gets 409 `last_admin`. To add one, start the server with a new `ADMIN_NAME`.
 - Weekdays are `"mon"` to `"sun"`. Hours default to Monday to Friday, and a request to every day.
+- Removing hours has the same defaults, limits and errors as opening them, and replies with `slots_removed`, the number of quarter hours that it took out. It skips time that isn't open or has begun, and takes out time inside a closure too. It isn't a closure itself, and the hours can be opened again as usual.
+- **An appointment in removed hours stands,** and its citizen isn't told anything. If there are any, the reply also has their number as `appointments_kept`, and so does a repeat of the call. Find them in the office's list of appointments, and either see those people or add a closure, which tells them. The time goes to nobody else once they've left it.
 - `min_gain_hours` is how much earlier a time has to be, to be worth a move.
 - An appointment's status is `booked`, `closed` or `past`. A closure doesn't cancel one. It's only moved to a later time if its request says `later_if_closed`.
 - A request is shown with `paused`. Rebooking a closed appointment to a later start pauses it, and `PUT /appointment/request` resumes it, with the same preferences or new ones.
@@ -73,7 +76,7 @@ Bodies are JSON, and a field in brackets is optional. A time is RFC 3339, on a q
 - An address that isn't confirmed is mailed a code of six digits, which is sent back as a string. It lasts an hour or five wrong tries, and a bad one gives 400 `bad_code`. Without `SMTP`, an address gives 409 `no_mail`.
 - News is mailed to the confirmed address, and tried again until the relay takes it or refuses it for good, or the appointment ends.
 
-The limits are 16 people in a household, 50 offices in a request, 30 characters in a phone number, and 60 bookings and requests and five codes an hour for each citizen. There may be 200 offices, each with 100 counters and 1,000 closures. Hours go up to two years ahead, and one call opens or closes up to 10,000 quarter hours.
+The limits are 16 people in a household, 50 offices in a request, 30 characters in a phone number, and 60 bookings and requests and five codes an hour for each citizen. There may be 200 offices, each with 100 counters and 1,000 closures. Hours go up to two years ahead, and one call opens, removes or closes up to 10,000 quarter hours.
 
 ## What's proved, and what isn't
 **Proved,** taking the store at its word:
@@ -83,6 +86,7 @@ The limits are 16 people in a household, 50 offices in a request, 30 characters 
 - A move leaves the citizen with an appointment at the new place, for as many people and with the same request. It changes nobody else's appointment. The matching writes as many records as it makes moves.
 - The test of whether a time is preferred accepts exactly those with a listed office, an allowed day, enough notice and enough gain. It accepts none for a paused request. It never accepts one that has begun, nor one that isn't earlier unless the appointment is closed and its request allows that. No route or job can move someone else's appointment to a time that fails it, since each move runs it first.
 - Time that opens is searched together with all the free time around it. For any one request that lists the office, that search finds the earliest start that it asked for and has room at, and finds nothing only if there's none. The part of the line that's skipped, as wanting only earlier weeks, has nobody who could use the time, provided that its saved date is right. Going through the rest of the line isn't proved, but its outcome is checked, as below.
+- Removing a quarter hour takes it out of its counter's hours, and changes no other time and no appointment. No booking or move goes into time that's out of the hours, even the household's own. No booking, move, cancellation, closing or reopening puts any back. Which quarter hours a call names is only tested.
 - When the clearing reaches an appointment that has been kept for its time, it removes it. Reaching it is only tested.
 - No route or job, unless it's acting for that citizen, can move, close or reopen their appointment and leave it without news that has the right `was`. Only they or a clerk can clear news. That it's new with each change is checked, as below.
 - Acknowledging works just when it's given the id of the current news, and otherwise changes nothing. It leaves the appointment where it is, and with `keep` it pauses the request and changes nothing else in it. That the routes pass on what they're sent is only tested.
@@ -97,11 +101,11 @@ The limits are 16 people in a household, 50 offices in a request, 30 characters 
 - Held time is only taken by a recorded move, even in a citizen's own change.
 - A new request joins the back of the line, and an edit keeps its place.
 - An automatic move passes the test above with the office and the day of the very time that it gets, and that time isn't closed.
-- Each quarter hour has its counter's office and its own Estonian date. Until it ends, it's closed just while a closure covers it.
+- Each quarter hour has its counter's office and its own Estonian date. Until it ends, it's closed just while a closure covers it, except that one that's removed stays closed until it's opened again.
 - The moves that a change records, made again in order, lead everyone from where they were to where they are, apart from what a citizen does to their own appointment. Each has the right citizen, size, places and time, and no record is edited or removed.
 - Each move, closing or reopening leaves news of the right kind, with another id than the news before it, even when a clerk closes their own appointment. No other change adds or edits news, and booking another place or size leaves none.
 - A citizen has as many saved names as their appointment has people, and none without one.
-- Only clerks change offices, counters, hours and closures, apart from the forgetting of what's past.
+- Only clerks change offices, counters, hours and closures, apart from the forgetting of what's past, or of what a clerk has removed.
 - An admin's change leaves at least one admin. That nobody else can remove or demote an admin is left to the accounts library, and tested.
 
 The first two use the proved search, and the same index of each office's line as the matching does. They'd miss a request that the store left out of that index, and the second shares the matching's list of the weeks in it. No check or proof looks again at rows that were saved before it was written.
@@ -109,6 +113,7 @@ The first two use the proved search, and the same index of each office's line as
 **Only tested:**
 - A new or edited request takes the earliest public time that suits it, unless held time reaches it first, and all held time is offered once events stop arriving. A plain model judges each step of thousands of random events, both on the schedule alone and through the routes, with power failures.
 - Rebooking to the same or an earlier start neither pauses nor resumes a request, and sending the request again resumes it. The same model judges those.
+- A removal takes out just the hours that it names, and counts them and the appointments in them. Hours that are opened again are offered as new ones are. The same model judges those.
 - News has an id that no earlier news had, and a clerk only clears it by that id. The same model judges those.
 - What a notice says, its timing, and the limit on codes. The latest news is mailed through crashes, disk faults and a relay that's down or slow, and nothing older is mailed after it. Sending over TLS isn't tested.
 - The checks above accept the matching's fair work, even if the clock is set back.
@@ -120,3 +125,5 @@ The first two use the proved search, and the same index of each office's line as
 On the built server, a chain of 10,000 moves took 3 s, or 8 s when each request listed 50 offices. A search of 3,000,000 free quarter hours, for a household that only fitted at the end, took 6 s. Other writes went on during both, and those that were timed waited less than 0.1 s. Listing the times for that household at one office, with 150,000 of those quarter hours, took 0.3 s. Two rare jobs do hold up other writes: an admin's `DELETE /me` took 0.2 s among 1,000,000 accounts, and the largest clearing, of 10,000 appointments whose requests each listed 50 offices, took 1.7 s.
 
 Closing 9,990 such appointments at once, each with a confirmed address, held up other writes for 0.7 s, and lifting that closure for up to 1.1 s. A relay on the same machine had all the notices 8 s later. While the relay was turning them all away, a chain through those citizens took 7 s, as it does without mail.
+
+Removing 9,990 quarter hours, each with such an appointment in it, took 0.05 s. Opening them again took 0.6 s, even when that reopened every appointment. Those citizens had no addresses.
