@@ -79,28 +79,36 @@ Bodies are JSON, and a field in brackets is optional. A time is RFC 3339, on a q
 The limits are 16 people in a household, 50 offices in a request, 30 characters in a phone number, and 60 bookings and requests and five codes an hour for each citizen. There may be 200 offices, each with 100 counters and 1,000 closures. Hours go up to two years ahead, and one call opens, removes or closes up to 10,000 quarter hours.
 
 ## What's proved, and what isn't
-**Proved,** taking the store at its word:
-- After any change, by any route or job, each appointment has one unbroken run of time at one counter. Nobody else has any of that time, and its citizen has no other. It's marked as closed just when some of that time is, and it has the office and the day that are saved with its start.
-- No route or job, unless it's acting for that citizen, can leave, edit, pause, resume or withdraw their request, or change its place in the line. Nor can it resize their appointment or edit its names. It can only remove those, and the request with them, a day after the appointment's end, or 90 days after if it's closed.
-- When a citizen's own change gives them a later time, their request is kept and paused if the old time was closed, and ends if it wasn't.
+The proofs take the store at its word. Working out a time's Estonian date and weekday is only tested.
+
+**Proved of every route and job:**
+- Each appointment has one unbroken run of time at one counter. Nobody else has any of that time, and its citizen has no other. It's marked as closed just when some of that time is, and it has the office and the day that are saved with its start.
+- Unless a citizen rebooks, they're only moved to a time that their request asks for: at a listed office, on an allowed day, with enough notice and enough gain. That time hasn't begun, and it's earlier, unless the appointment is closed and the request says `later_if_closed`. A paused request asks for no time.
+- Only a citizen can leave, edit, pause, resume or withdraw their own request. Nobody else can change its place in the line, or the size or the names of their household.
+- Unless its citizen cancels or replaces it, an appointment is kept until a day after its end, or 90 days after if it's closed.
+- When a citizen rebooks to a later time, their request is paused if the old time was closed, and ends if it wasn't. That the paused request keeps its preferences isn't proved.
+- If anyone but its citizen moves, closes or reopens an appointment, it's left with news that has the right `was`. Only that citizen or a clerk can clear news.
+- Only a citizen can change their own phone number, address or code, or confirm the address.
+- A household's saved names are read through just two functions, one for its own citizen and one for a clerk, apart from an index that counts them.
+
+**Proved of single steps.** It isn't proved that the routes and jobs take the right steps, give them the right input and save the result. That's checked or only tested, as the later lists say.
 - A move leaves the citizen with an appointment at the new place, for as many people and with the same request. It changes nobody else's appointment. The matching writes as many records as it makes moves.
-- The test of whether a time is preferred accepts exactly those with a listed office, an allowed day, enough notice and enough gain. It accepts none for a paused request. It never accepts one that has begun, nor one that isn't earlier unless the appointment is closed and its request allows that. No route or job can move someone else's appointment to a time that fails it, since each move runs it first.
-- Time that opens is searched together with all the free time around it. For any one request that lists the office, that search finds the earliest start that it asked for and has room at, and finds nothing only if there's none. The part of the line that's skipped, as wanting only earlier weeks, has nobody who could use the time, provided that its saved date is right. Going through the rest of the line isn't proved, but its outcome is checked, as below.
-- Removing a quarter hour takes it out of its counter's hours, and changes no other time and no appointment. No booking or move goes into time that's out of the hours, even the household's own. No booking, move, cancellation, closing or reopening puts any back. Which quarter hours a call names is only tested.
-- When the clearing reaches an appointment that has been kept for its time, it removes it. Reaching it is only tested.
-- No route or job, unless it's acting for that citizen, can move, close or reopen their appointment and leave it without news that has the right `was`. Only they or a clerk can clear news. That it's new with each change is checked, as below.
-- Acknowledging works just when it's given the id of the current news, and otherwise changes nothing. It leaves the appointment where it is, and with `keep` it pauses the request and changes nothing else in it. That the routes pass on what they're sent is only tested.
-- No route or job, unless it's acting for that citizen, can change their phone number, their address or its code, or confirm it.
-- The test of a code accepts exactly the right digits, within the hour and before five wrong tries. It counts each wrong try, and confirms only the address that the code was for. Saving that count is only tested.
-- A notice is addressed to the confirmed address in the contact details that were looked up for it. Looking those up, and doing so again just before the relay takes the notice, are only tested.
-- Apart from an index that counts them, a household's saved names are read through just two functions, one for their own citizen and one for a clerk. What `GET /appointment` shows depends on nothing that's saved about anyone else, provided that it's given the right citizen.
+- Given a whole run of free time and a request that lists its office, the search finds the earliest start there that the request asks for and the household fits. It finds nothing only if there's none.
+- A request that's filed as wanting only earlier weeks couldn't use the time on offer, so it's safe to skip.
+- Removing a quarter hour takes it out of its counter's hours, and changes no other time and no appointment.
+- No booking or move goes into time that's out of the hours, even the household's own. Booking, moving, canceling and marking a quarter hour as closed or not closed put no hours back.
+- When the hourly clearing reaches an appointment that has been kept for long enough, it removes it.
+- Acknowledging works just when it's given the id of the current news, and otherwise changes nothing. It leaves the appointment where it is. With `keep` it pauses the request, and changes nothing else in it.
+- A code is accepted just when it has the right digits, within the hour and before five wrong tries. Each wrong try counts, and a code confirms only the address that it was for.
+- A notice is addressed to the confirmed address in its citizen's contact details.
+- What `GET /appointment` shows a citizen depends on nothing that's saved about anyone else.
 
 **Checked on every change,** which is refused otherwise:
 - No time becomes public if a request could use it, alone or with the public time around it.
 - No move goes into free time that someone who has waited longer could use. If that time is all public already, only the requests that are still to be tried against it count.
 - Held time is only taken by a recorded move, even in a citizen's own change.
 - A new request joins the back of the line, and an edit keeps its place.
-- An automatic move passes the test above with the office and the day of the very time that it gets, and that time isn't closed.
+- An automatic move is judged by the office and the day of the very time that it gets, and that time isn't closed.
 - Each quarter hour has its counter's office and its own Estonian date. Until it ends, it's closed just while a closure covers it, except that one that's removed stays closed until it's opened again.
 - The moves that a change records, made again in order, lead everyone from where they were to where they are, apart from what a citizen does to their own appointment. Each has the right citizen, size, places and time, and no record is edited or removed.
 - Each move, closing or reopening leaves news of the right kind, with another id than the news before it, even when a clerk closes their own appointment. No other change adds or edits news, and booking another place or size leaves none.
@@ -114,7 +122,12 @@ The first two use the proved search, and the same index of each office's line as
 - A new or edited request takes the earliest public time that suits it, unless held time reaches it first, and all held time is offered once events stop arriving. A plain model judges each step of thousands of random events, both on the schedule alone and through the routes, with power failures.
 - Rebooking to the same or an earlier start neither pauses nor resumes a request, and sending the request again resumes it. The same model judges those.
 - A removal takes out just the hours that it names, and counts them and the appointments in them. Hours that are opened again are offered as new ones are. The same model judges those.
+- Lifting a closure doesn't bring removed hours back.
+- The hourly clearing reaches each appointment that's due to be forgotten.
 - News has an id that no earlier news had, and a clerk only clears it by that id. The same model judges those.
+- The `seen` routes pass on the `id` and the `keep` that they're sent.
+- An address is only confirmed by the code that was mailed to it, and the count of wrong tries is saved.
+- The relay is told to deliver a notice to the confirmed address, and the notice is withdrawn if that address is removed before the relay takes it.
 - What a notice says, its timing, and the limit on codes. The latest news is mailed through crashes, disk faults and a relay that's down or slow, and nothing older is mailed after it. Sending over TLS isn't tested.
 - The checks above accept the matching's fair work, even if the clock is set back.
 - A step of a request's search doesn't grow with the number of days that are open, nor an offer with the number of requests that it's too late for.
