@@ -37,3 +37,38 @@ These six slips were made together in a copy, and `stet prove` still passed. The
 - `PUT /me/contact` confirms an address without its code.
 - The relay is given another recipient than the notice's.
 - Every weekday is off by one.
+
+## 2027-01-08, a second review, at 00e35ee
+This looked where the first didn't. Everything was seen on the built server, whose clock was shifted where a case needed it.
+
+### Bugs
+Both need the clock to be set back, as when one that ran fast is corrected. NOTES.md and README.md allow for that. I found no bug without it.
+
+**1. If a notice is waiting when the clock is set back, that citizen's mail stops until the clock catches up, and a move may never be mailed.**
+- Input: `MAIL_GAP` is 600. Ann has a confirmed address, 19 March, and a request with an hour's notice. At 10:00 on 1 March she's moved to 12 March, and is mailed. She's then moved to 5 March, and that notice waits for the gap. The clock is set back two hours, and a clerk opens 09:15 that morning, so she's moved there. The relay works throughout.
+- Right answer: she's mailed about 09:15 some ten minutes after her first notice. NOTES.md says that the gap runs from when the relay took the last one, and src/notices.tests says that a notice doesn't wait for a clock that was set back.
+- What it did: it sent nothing more, and `mail` was `failed` once the appointment had ended. Her only notice says to come on 12 March. With the clock set back an hour and no third move, the waiting notice took over an hour.
+
+**2. After the clock is set back, time inside a closure can be booked, and lifting a closure can give 500.**
+- Input: a counter is open from 09:00 to 12:00, and Ann has 09:30. While the clock says 10:02, a clerk closes 09:00 to 12:00. The clock is then corrected to 09:02.
+- Right answer: nothing before 12:00 is listed or can be booked, Ann is `closed`, and lifting gives 204. README.md says that until a quarter hour ends, it's closed just while a closure covers it.
+- What it did: 09:15 and 09:45 were listed, booking 09:45 gave 201, and Ann was `booked`. With two such closures, `DELETE /closures/:id` gave 500 `internal` for each, and the log said that `State.rules` had rejected the change.
+- The reverse happens too. If the closure is added at 08:00 and lifted at 10:02, then after the correction Ann is still `closed` with no closure listed, nothing before 10:00 can be booked, and opening those hours adds 0.
+
+### For the owner to decide
+The worst are first.
+
+1. **A stranger can book a whole office, and clerks can't undo it.** From one address, 520 new accounts with 16 made-up names each took all 8,320 times of four counters for three months, in 6 s. No route lets a clerk or an admin cancel an appointment or remove an account. Closing and lifting, and removing and reopening the hours, freed nothing. Having no eID is settled, but should clerks be able to cancel?
+2. **Rebooking can cost someone their place in the line, because of a change that they haven't seen.** Ann is mailed "closed… You can book another". The closure is lifted two minutes later, and that notice waits for `MAIL_GAP`. She rebooks to a later day, and her request is ended where it would have been paused. In another case she's moved from 19 to 12 March without knowing, and sends her old booking again to correct a name. That gives 200, puts her back on 19 March and ends her request. Should a rebooking be refused, or only pause the request, while there's news?
+3. **An admin can't be dismissed, and no password can be changed or reset.** A second admin's `DELETE /clerks/admin` gives 403 `outranked`. After a restart with a new `ADMIN_PASSWORD`, only the old one works. So an admin who has left the agency keeps their access unless they delete their own account. A citizen who forgets their password can't cancel or pause, and nor can a clerk for them.
+4. **By default, one cancellation moves thousands of people by a quarter hour.** With 20,000 requests at ten counters, and no `min_gain_hours`, it moved 1,999 people, and 1,937 of them gained 15 minutes. All were then in the clerks' `unseen=true` list. Two more weeks at one counter moved all 19,998. Should the least gain have a default above 0?
+5. **With `notice_hours` 0, the notice can come after the start.** Ann was mailed about one move at 08:58, and at 08:59 was moved to 09:00. "Please come at the new time" was sent at about 09:08.
+
+### What else was tried, with no bug found
+- About 98,000 random events, from clerks and citizens acting at once, while 280 days passed, with both clock changes. They had 9,090 moves, 205 kills and 404 deleted accounts. After each round the public times, closed marks, forgetting, clerks' lists and latest notices were checked, and that no request wanted a public time. Runs that also set the clock back stopped early, on a closure as in bug 2 or on a notice left waiting, so there may be more to find there.
+- Starting on data saved by the builds at 541a41f and 7e6570d, also with a chain unfinished. Going back to 7e6570d is refused with a clear error.
+- Mail by STARTTLS, with a trusted certificate, an untrusted one, and a relay that stops offering it. Relays that pipeline, greylist, know only `HELO`, lack 8BITMIME or SMTPUTF8, or hang or drop after taking a mail. Bad mail settings. TLS on port 465 wasn't tried.
+- Opening hours until memory ran short, which gave 503. Booking, canceling, matching and a restart still worked. A full disk wasn't tried.
+- 64 guests at once searching 1,000,000 free times for a household of 16. Booking and logging in stayed quick.
+- Among those 20,000 requests, a cancellation took under 3 s, or 16 s when the first half of the line fitted nothing. The two new weeks took 26 s.
+- 25 odd account names, an `ADMIN_NAME` that a citizen already has (who isn't made an admin), and `DELETE /me` after ten minutes.
