@@ -1,6 +1,7 @@
 // Helpers for the tests that run the real server on a simulated network, disk and clock. Each scene
 // begins on Monday 2027-03-01, just after 11:00 in Tallinn.
 import json
+import time
 import server/scenarios {
   Reply, TestClient, anonymous, as_user, Checkpoint, mail_relay_address, move_clock,
 }
@@ -207,4 +208,26 @@ pub fn ann_and_bo_with_contacts() -> Line {
 
 pub fn notices_to(address: Str) -> List<Text> {
   mails_to(address).filter(text => text.starts_with("Your appointment"))
+}
+
+// Ann has 19 March, a confirmed address, and a request with an hour's notice.
+pub fn ann_alone() -> (Desk, TestClient) {
+  (desk, ann) = (new_desk(), sign_up("ann"))
+  desk.seat(ann, 19)
+  confirm_address(ann, anns_address)
+  _ = desk.ask(ann, notice_hours: 1)
+  settle()
+  (desk, ann)
+}
+
+// How long it is by the server's clock until that time in March, which may have passed.
+pub fn time_until(day: Int, wall_time: Str) -> Duration {
+  moment = time.parse(at(day, wall_time)) else panic("that's a time in March")
+  moment - Moment.from_ms(scenarios.checkpoint().at)
+}
+
+// Sets the clock, and gives the jobs time to notice.
+pub fn skip_to(day: Int, wall_time: Str) {
+  move_clock(time_until(day, wall_time))
+  scenarios.wait(3s)
 }
