@@ -85,6 +85,9 @@ pub fn Appointment.status(self, now: Moment) -> Status {
 // An appointment is kept for some days after its end. A closed one is kept longer, since its
 // citizen hasn't been seen, and may come back to replace it.
 pub fn Appointment.has_expired(self, now: Moment) -> Bool {
+  // Whoever hasn't seen their news can turn up when they expected to, and it will still be there.
+  claim if @news is some(news) and now.seconds() <= 900 * news.was.start + 86_400 { not result }
+
   days_kept = if @is_closed { 90 } else { 1 }
   calendar.quarter_at(now) >= @end() + 96 * days_kept
 }

@@ -1,9 +1,9 @@
 // Someone is moved to an earlier time, which passes before they've heard of it.
 import json
-import server/scenarios { Reply, set_peer, TestClient, wait }
+import server/scenarios { move_clock, Reply, set_peer, TestClient, wait }
 import ./scenes {
-  acknowledge, ann_alone, anns_address, at, Desk, news_for, notices_to, skip_to, start_for, texts,
-  with_relay,
+  acknowledge, ann_alone, anns_address, at, Desk, has_news, confirm_address, new_desk, news_for,
+  notices_to, sign_up, skip_to, start_for, texts, time_until, with_relay,
 }
 
 with scenarios
@@ -102,5 +102,60 @@ test "the notice of a missed move waits until the time that its citizen knew has
     set_peer("smtp", :ok)
     wait(5m)
     expect notices_to(anns_address).is_empty()
+  })
+}
+
+type Companions = Int where 0 <= it <= 3
+type Event = move | close | lift | acknowledge
+
+test "whatever its citizen has missed, it's mailed and shown until they'd have come" (
+  companions: Companions,
+  events: [Event; 4],
+) {
+  set_time_limit(120s)
+  with_relay([], () => {
+    (desk, ann) = (new_desk(), sign_up("ann"))
+    end = ["09:15", "09:30", "09:45", "10:00"][companions]
+    _ = desk.open(19, "09:00", end)
+    _ = desk.book(ann, at(19, "09:00"), List<Text>.filled(companions + 1, "Mari"))
+    confirm_address(ann, anns_address)
+    _ = desk.ask(ann)
+    set_peer("smtp", :down, optional: true)
+
+    var day = 19, known_day = 19, closures = List<Reply>()
+    for i, event in events {
+      match event {
+        :move => {
+          day = [15, 11, 8, 4][i]
+          _ = desk.open(day, "09:00", end)
+        }
+        :close => closures.push(desk.close(at(day, "09:00"), at(day, "09:15")))
+        :lift => if closures.pop() is some(closure) { desk.lift(closure) }
+        :acknowledge => if has_news(ann) {
+          expect acknowledge(ann, news_for(ann, "id")).status() == 200
+          known_day = day
+        }
+      }
+    }
+
+    expect start_for(ann) == at(day, "09:00")
+    is_unaware = has_news(ann)
+    move_clock(time_until(known_day, end) - 3m)
+    wait(3s)
+    set_peer("smtp", :ok, optional: true)
+    wait(2m)
+    notices = notices_to(anns_address)
+    expect notices.size == if is_unaware { 1 } else { 0 }
+    for text in notices {
+      expect text.contains("has passed") == (day < known_day)
+      expect day == known_day or not (text.contains("come") or text.contains("go ahead"))
+    }
+
+    move_clock(time_until(known_day + 1, end) - 1m)
+    wait(3s)
+    expect ann.get("/appointment").status() == 200
+    expect desk.unseen().int_at("appointments.size") == notices.size
+    skip_to(known_day + 1, "11:00")
+    expect ann.get("/appointment").status() == 404
   })
 }

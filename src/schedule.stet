@@ -179,7 +179,10 @@ pub spec fn Schedule.has_only_lost_the_past(self, before: Schedule, now: Moment)
 
 spec fn was_kept_long_enough(booked: Appointment, now: Moment) -> Bool {
   seconds_since_end = now.seconds() - 900 * (booked.place.start + booked.size)
-  seconds_since_end >= 86_400 * if booked.is_closed { 90 } else { 1 }
+  seconds_since_end >= 86_400 * (if booked.is_closed { 90 } else { 1 })
+    and if booked.news is some(news) {
+      now.seconds() - 900 * (news.was.start + booked.size) >= 86_400
+    }
 }
 
 // Whether that quarter is in its counter's hours, whatever is booked or closed.
