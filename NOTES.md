@@ -20,6 +20,7 @@
 14. Only I and the clerks see my news and contact details, and notices go only to the address that I've confirmed.
 15. Once hours are removed, nobody can book them or be moved into them until a clerk opens them again.
 16. Removing hours takes out no other time, at that counter or any other, and leaves every appointment as it was.
+17. Unless a move has been acknowledged, or I've rebooked or canceled, I and the clerks can still see it on the day that I expected to come.
 
 ## Other rules
 - There's no eID. Anyone can sign up with a name and a password, and the names in a household aren't checked. So one person with two accounts can hold two appointments.
@@ -46,6 +47,7 @@
 - Removed time can't be taken again even by the household that has it. So they can't rebook the same time to change their names, or slide to a start that would use some of it.
 - Offices and counters are never deleted, since the record of moves names them. A closure takes one out of use.
 - A day after it ends, an appointment is forgotten with its names and any request, and so is a closure. A closed appointment is forgotten 90 days (of 24 hours) after its end. The record of moves is kept for good, and has account ids but no names.
+- An appointment whose news has a later `was` is also kept until a day after it would have ended there. The clerks' `day` finds it under its real day, and not that of `was`.
 - Those go at the next hourly clearing, and never sooner. One clearing forgets about 10,000 quarter hours at most, and leaves the rest to the next.
 - The reply to a write with an `idempotency-key` is kept for a day, with any names or contact details in it, even if those are removed.
 - Deleting an account cancels its appointment, and deletes its contact details.
@@ -61,4 +63,4 @@
 - A relay has 30 seconds to answer each step, and three minutes in all to confirm a mail. If it doesn't, or the server crashes first, the notice counts as not sent, so the next try may repeat it or come within `MAIL_GAP`.
 - Up to 100 notices are tried at once. So if the relay hangs while many more are waiting, they take turns, and each may be tried less often than every five minutes.
 - If the server is restarted without `SMTP`, confirmed addresses stay, and their notices are `waiting` until it's set again.
-- Once an appointment's time is over, even a closed one's, its news isn't mailed.
+- News isn't mailed once its appointment is over, even a closed one, and would also have been over at `was`. Between those two ends, a notice of any kind says that the time has passed, and to book another if they weren't seen.

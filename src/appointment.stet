@@ -75,6 +75,14 @@ pub fn Appointment.request_after_choosing(self, start: Quarter) -> StandingReque
 
 pub fn Appointment.has_ended(self, now: Moment) -> Bool { calendar.quarter_at(now) >= @end() }
 
+// When it ends, or when its citizen believes that it will, if that's later.
+fn Appointment.expected_end(self) -> Quarter { max(@end(), @known_place().start + @size) }
+
+// News is worth mailing for as long as its citizen might still turn up.
+pub fn Appointment.is_too_late_to_tell(self, now: Moment) -> Bool {
+  calendar.quarter_at(now) >= @expected_end()
+}
+
 pub type Status = booked | closed | past
 
 pub fn Appointment.status(self, now: Moment) -> Status {
@@ -89,7 +97,7 @@ pub fn Appointment.has_expired(self, now: Moment) -> Bool {
   claim if @news is some(news) and now.seconds() <= 900 * news.was.start + 86_400 { not result }
 
   days_kept = if @is_closed { 90 } else { 1 }
-  calendar.quarter_at(now) >= @end() + 96 * days_kept
+  calendar.quarter_at(now) >= max(@end() + 96 * days_kept, @expected_end() + 96)
 }
 
 pub fn Preferences.allows_day(self, day: Date) -> Bool {

@@ -139,7 +139,7 @@ test "whatever its citizen has missed, it's mailed and shown until they'd have c
     }
 
     expect start_for(ann) == at(day, "09:00")
-    is_unaware = has_news(ann)
+    (is_unaware, is_closed) = (has_news(ann), ann.get("/appointment").text_at("status") == "closed")
     move_clock(time_until(known_day, end) - 3m)
     wait(3s)
     set_peer("smtp", :ok, optional: true)
@@ -156,6 +156,6 @@ test "whatever its citizen has missed, it's mailed and shown until they'd have c
     expect ann.get("/appointment").status() == 200
     expect desk.unseen().int_at("appointments.size") == notices.size
     skip_to(known_day + 1, "11:00")
-    expect ann.get("/appointment").status() == 404
+    expect ann.get("/appointment").status() == if is_closed { 200 } else { 404 }
   })
 }

@@ -38,7 +38,7 @@ fn is_owed(state: State, citizen: Str) -> Bool {
     and state.directory.mail_for(citizen, news) == :waiting
 }
 
-data Notice { news_id: Text, letter: Letter, has_ended: Bool }
+data Notice { news_id: Text, letter: Letter, is_too_late: Bool }
 
 fn notice_for(state: State, job: jobs.Job<Text>, now: Moment) -> Notice? {
   claim if result is some(notice) {
@@ -52,8 +52,8 @@ fn notice_for(state: State, job: jobs.Job<Text>, now: Moment) -> Notice? {
   (news, to) = (try current.news, try state.directory.for_mailing(job).confirmed_address())
   Notice {
     news_id: news.id,
-    letter: letter_about(state, current, news, to),
-    has_ended: current.has_ended(now),
+    letter: letter_about(state, current, news, to, now),
+    is_too_late: current.is_too_late_to_tell(now),
   }
 }
 
@@ -70,7 +70,7 @@ fn send(job: jobs.Job<Text>) -> Result? {
 
   notice = try notice_for(database.state(), job, Clock.now())
   (news_id, to) = (notice.news_id, notice.letter.to)
-  if notice.has_ended {
+  if notice.is_too_late {
     return Result { to, delivery: Delivery { news_id, is_sent: false } }
   }
 
@@ -101,11 +101,17 @@ fn save(edit state: State, edit tx: Tx, citizen: Text, result: Result?) {
   if is_owed(state, citizen) { Notices {}.add(edit tx, citizen, citizen) }
 }
 
-fn letter_about(state: State, current: Appointment, news: News, to: Str) -> Letter {
-  (what, advice) = match news.kind {
+fn letter_about(state: State, current: Appointment, news: News, to: Str, now: Moment) -> Letter {
+  (what, in_time) = match news.kind {
     :moved => ("has been moved", "Please come at the new time.")
     :closed => ("is closed", "Please don't come at this time. You can book another.")
     :reopened => ("has been reopened", "It will go ahead at this time.")
+  }
+
+  advice = if current.has_ended(now) {
+    "This time has passed. Please book another if you weren't seen."
+  } else {
+    in_time
   }
 
   var text = "Your appointment {what}.\n\n{describe(state, current.place)}\n"

@@ -1,6 +1,6 @@
 // Forgets what has been over for a day, or a closed appointment after 90, so that the data in
 // memory doesn't grow for ever, and names aren't kept for longer than they're needed. The record of
-// moves stays.
+// moves stays, and so does an appointment whose citizen may still come at the time that they knew.
 import server/http
 import server/jobs
 import server/saved_state { Tx }

@@ -160,8 +160,15 @@ test "nobody else can cancel, put back or resize an appointment" {
 }
 
 test "nobody else can remove an appointment until it has been kept for its time" {
-  (is_closed, kept_for) = each((false, 24h), (true, 24h * 90))
+  // Ann's time ends as quarter 43 starts. Until she sees her news, she thinks that she has that
+  // one.
+  (is_seen, is_closed, kept_for) =
+    each((true, false, 24h), (false, false, 24h + 15m), (false, true, 24h * 90))
   var before = usual_state()
+  if is_seen {
+    _ = before.schedule.acknowledge("ann", "old news", keep: false)
+  }
+
   if is_closed { before.close_anns_time() }
   (due, is_early) = (calendar.start_of(43) + kept_for, each(true, false))
   expect before.rule_against("", at: if is_early { due - 1ms } else { due }, state => {

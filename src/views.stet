@@ -40,9 +40,9 @@ pub fn of_contact(contact: Contact) -> ContactView {
 
 pub data NewsView { id: Text, kind: NewsKind, was: PlaceView, reason: Text?, mail: MailStatus }
 
-// A notice that's waiting fails as the appointment ends, though its job only finds that out later.
-fn of_news(news: News, saved: MailStatus, has_ended: Bool) -> NewsView {
-  mail = if saved == :waiting and has_ended { :failed } else { saved }
+// A notice that's waiting fails as soon as it's too late, though its job only finds that out later.
+fn of_news(news: News, saved: MailStatus, is_too_late: Bool) -> NewsView {
+  mail = if saved == :waiting and is_too_late { :failed } else { saved }
   NewsView { id: news.id, kind: news.kind, was: of_place(news.was), reason: news.reason, mail }
 }
 
@@ -75,7 +75,7 @@ pub fn of_appointment(
     end: calendar.text_of(booked.end()),
     request: booked.request.map(of_request),
     news: booked.news.map(
-      news => of_news(news, directory.mail_for(citizen, news), booked.has_ended(now))
+      news => of_news(news, directory.mail_for(citizen, news), booked.is_too_late_to_tell(now))
     ),
     people: List.filled_by(booked.size, i => PersonView {
       name: names[i],
