@@ -80,14 +80,20 @@ def news_of(citizen):
     return call(citizen, "GET", "/appointment")["news"]
 
 
-def check_refusals(relay, admin, office, citizen):
+def check_refusals(relay, admin, office, citizen, address):
     """A notice fails if the relay refuses it, and waits if the relay refuses the service."""
     for step, answer, is_final in [
         ("RCPT", "550 5.1.1 no such user", True),
-        ("RCPT", "554 5.7.1 no", True),
+        ("RCPT", "552 5.2.2 Mailbox full", True),
+        ("RCPT", "550 no such user", True),
         ("message", "550 no", True),
         ("message", "451 later", False),
         ("RCPT", "530 5.7.0 log in first", False),
+        ("RCPT", "530 Authentication required", False),
+        ("RCPT", "550 5.7.1 Authentication required", False),
+        ("RCPT", "550 5.1.8 <a@example.com>: Sender address rejected: Domain not found", False),
+        ("RCPT", "554 5.7.1 Client host rejected", False),
+        ("message", "554 5.7.1 Rejected", False),
         ("MAIL", "550 not from you", False),
         ("greeting", "554 no service", False),
     ]:
@@ -96,11 +102,15 @@ def check_refusals(relay, admin, office, citizen):
         if is_final:
             wait_until(lambda: news_of(citizen)["mail"] == "failed")
         else:
-            wait_until(lambda: relay.steps[step] >= tries + 2)
+            wait_until(
+                lambda: relay.steps[step] >= tries + 2 or news_of(citizen)["mail"] != "waiting"
+            )
             assert news_of(citizen)["mail"] == "waiting", answer
         relay.answers = {}
+        wait_until(lambda: news_of(citizen)["mail"] == ("failed" if is_final else "sent"))
         lift(admin, closure)
         wait_until(lambda: news_of(citizen)["mail"] == "sent")
+        assert len(relay.mails.pop(address)) == (1 if is_final else 2), answer
 
 
 @contextlib.contextmanager
@@ -139,8 +149,27 @@ def check_one_citizen(relay):
         office, _ = add_office(admin)
         book(citizen, next(all_pages(None, f"/offices/{office}/times", "times")), ["Jüri"])
         confirm(relay, citizen, address)
-        check_refusals(relay, admin, office, citizen)
+        check_refusals(relay, admin, office, citizen, address)
         check_last_moment(relay, admin, office, citizen, address)
+
+
+def check_mended_relay(relay):
+    """A notice and a code outlast a relay that's set up wrongly, and a restart."""
+    with Server():
+        admin, citizen, other = log_in("admin"), log_in("citizen0"), "admin@example.com"
+        confirm(relay, citizen, "ann@example.com")
+        wait_until(lambda: news_of(citizen)["mail"] == "sent")
+        relay.mails.clear()
+        relay.answers, tries = {"RCPT": "550 5.7.1 Authentication required"}, relay.steps["RCPT"]
+        close_all(admin, call(citizen, "GET", "/appointment")["office"])
+        call(admin, "PUT", "/me/contact", {"email": other})
+        wait_until(lambda: relay.steps["RCPT"] >= tries + 4)
+        assert news_of(citizen)["mail"] == "waiting"
+
+    relay.answers = {}
+    with Server():
+        wait_until(lambda: news_of(citizen)["mail"] == "sent" and relay.mails[other])
+        assert len(relay.mails["ann@example.com"]) == len(relay.mails[other]) == 1
 
 
 def check_many_notices(relay, citizen_count):
@@ -177,5 +206,6 @@ if __name__ == "__main__":
     with Relay(port) as relay:
         threading.Thread(target=relay.serve_forever, daemon=True).start()
         check_one_citizen(relay)
+        check_mended_relay(relay)
         check_many_notices(relay, int(os.environ.get("CITIZENS", 120)))
         relay.shutdown()
