@@ -5,6 +5,7 @@ import concurrent.futures
 import contextlib
 import email
 import email.policy
+import itertools
 import os
 import re
 import socketserver
@@ -72,6 +73,12 @@ def close_all(admin, office, reason="Flood"):
     return call(admin, "POST", f"/offices/{office}/closures", closure, 201)["id"]
 
 
+def close_own(admin, office, citizen):
+    shown = call(citizen, "GET", "/appointment")
+    closure = {"start": shown["start"], "end": shown["end"], "reason": "Flood"}
+    return call(admin, "POST", f"/offices/{office}/closures", closure, 201)["id"]
+
+
 def lift(admin, closure):
     call(admin, "DELETE", f"/closures/{closure}", status=204)
 
@@ -113,6 +120,25 @@ def check_refusals(relay, admin, office, citizen, address):
         assert len(relay.mails.pop(address)) == (1 if is_final else 2), answer
 
 
+def check_statuses(relay, admin, office, citizen):
+    """At each step where a refusal can be final, only the status that it begins with decides."""
+    retried = ["5.1.7 no", "5.1.8", "5.7.0 no", "5.7.26: no", "5.7.606 no"]
+    final = ["5.1.1 no", "5.1.6 no", "5.1.9 no", "5.1.70 no", "5.1.80", "5.2.7 no", "5.6.8 no"]
+    final += ["5.70.1 no", "5.7 no", "5.7. no", "15.7.1 no", "5.1.1 see 5.7.1", "see 5.7.1", ""]
+    answers = [(f"550 {text}", "sent") for text in retried]
+    answers += [(f"550 {text}", "failed") for text in final]
+    answers += [("554-5.7.1 no\r\n554 sorry", "sent"), ("554-sorry\r\n554 5.7.1 no", "failed")]
+    for step, (answer, outcome) in itertools.product(["RCPT", "DATA", "message"], answers):
+        relay.answers, tries = {step: answer}, relay.steps[step]
+        closure = close_own(admin, office, citizen)
+        wait_until(lambda: relay.steps[step] > tries)
+        relay.answers = {}
+        wait_until(lambda: news_of(citizen)["mail"] != "waiting")
+        assert news_of(citizen)["mail"] == outcome, (step, answer)
+        lift(admin, closure)
+        wait_until(lambda: news_of(citizen)["mail"] == "sent")
+
+
 @contextlib.contextmanager
 def slow_start(relay, begin):
     """Holds a mail at DATA while the block runs."""
@@ -150,6 +176,7 @@ def check_one_citizen(relay):
         book(citizen, next(all_pages(None, f"/offices/{office}/times", "times")), ["Jüri"])
         confirm(relay, citizen, address)
         check_refusals(relay, admin, office, citizen, address)
+        check_statuses(relay, admin, office, citizen)
         check_last_moment(relay, admin, office, citizen, address)
 
 
