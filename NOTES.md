@@ -59,7 +59,7 @@
 - An address is compared exactly as it's written, so another spelling needs a new code. Only the latest code works, and its hour runs from when it was asked for.
 - The five codes are counted over the last 60 minutes, whatever their addresses. A `PUT /me/contact` that's refused changes nothing, not even the phone number.
 - `MAIL_GAP` runs from when the relay took the citizen's last notice, whatever appointment or address that was for. Codes don't count, and aren't held back by it.
-- A refusal is for good if it's a 5xx to the address or the message. If the relay refuses the connection or the sender, or asks for a login, that's the service's fault, so the notice keeps waiting.
+- A refusal is for good if it's a 5xx to the address or the message, unless it's a 530 or its text begins with the status 5.1.7, 5.1.8 or 5.7.x. Those, and any refusal of the connection or the sender, count as the service's fault, so the notice or the code keeps waiting.
 - A relay has 30 seconds to answer each step, and three minutes in all to confirm a mail. If it doesn't, or the server crashes first, the notice counts as not sent, so the next try may repeat it or come within `MAIL_GAP`.
 - Up to 100 notices are tried at once. So if the relay hangs while many more are waiting, they take turns, and each may be tried less often than every five minutes.
 - If the server is restarted without `SMTP`, confirmed addresses stay, and their notices are `waiting` until it's set again.

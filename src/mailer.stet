@@ -72,7 +72,8 @@ pub fn send(key: Str, letter: Letter, is_wanted: fn() -> Bool) -> Outcome {
   session.close()
   match result {
     :accepted(_) => :sent
-    :rejected(receipt) if receipt.stage != :sender => :refused
+    :rejected(receipt) if receipt.stage != :sender and not may_blame_setup(receipt.message) =>
+      :refused
     :rejected(receipt)
         | :retry(receipt)
         | :outcome_unknown(receipt)
@@ -82,6 +83,17 @@ pub fn send(key: Str, letter: Letter, is_wanted: fn() -> Bool) -> Outcome {
     }
   }
 }
+
+// Whether a reply's text begins with a status that refuses the sender, or that refuses by policy.
+fn may_blame_setup(reply: Str) -> Bool {
+  text = reply.trim_start()
+  if text.strip_prefix("5.1.") is some(detail) { return leading_digits(detail) is "7" | "8" }
+  text.strip_prefix("5.7.") is some(detail) and leading_digits(detail) != ""
+}
+
+const digits = ascii_set("0123456789")
+
+fn leading_digits(text: Str) -> Str { text[..text.skip(0, digits)] }
 
 fn write_message(sender: smtp.Address, to: smtp.Address, letter: Letter, key: Str) -> Text {
   email = smtp.Mail {
