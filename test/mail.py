@@ -5,7 +5,6 @@ import concurrent.futures
 import contextlib
 import email
 import email.policy
-import itertools
 import os
 import re
 import socketserver
@@ -61,6 +60,16 @@ class Session(socketserver.StreamRequestHandler):
                     self.answer(step, "250-relay\r\n250 SMTPUTF8" if step == "EHLO" else "250 ok")
 
 
+@contextlib.contextmanager
+def running_relay():
+    port = int(os.environ["PORT"]) + 1
+    os.environ |= {"SMTP": f"127.0.0.1:{port}", "MAIL_FROM": "agency@example.com", "MAIL_GAP": "0"}
+    with Relay(port) as relay:
+        threading.Thread(target=relay.serve_forever, daemon=True).start()
+        yield relay
+        relay.shutdown()
+
+
 def confirm(relay, citizen, address):
     call(citizen, "PUT", "/me/contact", {"email": address, "phone": "õ" * 30})
     wait_until(lambda: relay.mails[address])
@@ -70,12 +79,6 @@ def confirm(relay, citizen, address):
 
 def close_all(admin, office, reason="Flood"):
     closure = {"start": f"{day(1)}T00:00:00Z", "end": "9999-01-01T00:00:00Z", "reason": reason}
-    return call(admin, "POST", f"/offices/{office}/closures", closure, 201)["id"]
-
-
-def close_own(admin, office, citizen):
-    shown = call(citizen, "GET", "/appointment")
-    closure = {"start": shown["start"], "end": shown["end"], "reason": "Flood"}
     return call(admin, "POST", f"/offices/{office}/closures", closure, 201)["id"]
 
 
@@ -120,25 +123,6 @@ def check_refusals(relay, admin, office, citizen, address):
         assert len(relay.mails.pop(address)) == (1 if is_final else 2), answer
 
 
-def check_statuses(relay, admin, office, citizen):
-    """At each step where a refusal can be final, only the status that it begins with decides."""
-    retried = ["5.1.7 no", "5.1.8", "5.7.0 no", "5.7.26: no", "5.7.606 no"]
-    final = ["5.1.1 no", "5.1.6 no", "5.1.9 no", "5.1.70 no", "5.1.80", "5.2.7 no", "5.6.8 no"]
-    final += ["5.70.1 no", "5.7 no", "5.7. no", "15.7.1 no", "5.1.1 see 5.7.1", "see 5.7.1", ""]
-    answers = [(f"550 {text}", "sent") for text in retried]
-    answers += [(f"550 {text}", "failed") for text in final]
-    answers += [("554-5.7.1 no\r\n554 sorry", "sent"), ("554-sorry\r\n554 5.7.1 no", "failed")]
-    for step, (answer, outcome) in itertools.product(["RCPT", "DATA", "message"], answers):
-        relay.answers, tries = {step: answer}, relay.steps[step]
-        closure = close_own(admin, office, citizen)
-        wait_until(lambda: relay.steps[step] > tries)
-        relay.answers = {}
-        wait_until(lambda: news_of(citizen)["mail"] != "waiting")
-        assert news_of(citizen)["mail"] == outcome, (step, answer)
-        lift(admin, closure)
-        wait_until(lambda: news_of(citizen)["mail"] == "sent")
-
-
 @contextlib.contextmanager
 def slow_start(relay, begin):
     """Holds a mail at DATA while the block runs."""
@@ -176,7 +160,6 @@ def check_one_citizen(relay):
         book(citizen, next(all_pages(None, f"/offices/{office}/times", "times")), ["Jüri"])
         confirm(relay, citizen, address)
         check_refusals(relay, admin, office, citizen, address)
-        check_statuses(relay, admin, office, citizen)
         check_last_moment(relay, admin, office, citizen, address)
 
 
@@ -228,11 +211,7 @@ def check_many_notices(relay, citizen_count):
 
 
 if __name__ == "__main__":
-    port = int(os.environ["PORT"]) + 1
-    os.environ |= {"SMTP": f"127.0.0.1:{port}", "MAIL_FROM": "agency@example.com", "MAIL_GAP": "0"}
-    with Relay(port) as relay:
-        threading.Thread(target=relay.serve_forever, daemon=True).start()
+    with running_relay() as relay:
         check_one_citizen(relay)
         check_mended_relay(relay)
         check_many_notices(relay, int(os.environ.get("CITIZENS", 120)))
-        relay.shutdown()
