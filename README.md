@@ -65,6 +65,7 @@ Bodies are JSON, and a field in brackets is optional. A time is RFC 3339, on a q
 | Admin | `PUT`, `DELETE /clerks/:name` | |
 
 - An admin may only leave while another remains, and otherwise gets 409 `last_admin`. To add one, start the server with a new `ADMIN_NAME`.
+- A clerk is appointed or dismissed by any name that they log in with. **A name that looks like an email address doesn't show that its holder owns that address,** since anyone can sign up with any name. So ask the person which name is theirs before you appoint it.
 - Weekdays are `"mon"` to `"sun"`. Hours default to Monday to Friday, and a request to every day.
 - Removing hours has the same defaults, limits and errors as opening them, and replies with `slots_removed`, the number of quarter hours that it took out. It skips time that isn't open or has begun, and takes out time inside a closure too. It isn't a closure itself, and the hours can be opened again as usual.
 - **An appointment in removed hours stands,** and its citizen isn't told anything. If there are any, the reply also has their number as `appointments_kept`, and so does a repeat of the call. Find them in the office's list of appointments, and either see those people or add a closure, which tells them. The time goes to nobody else once they've left it.

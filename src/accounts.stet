@@ -62,7 +62,8 @@ fn dismiss_clerk(admin: Staff<Text>, request: Request, name: Str) -> Response {
 fn set_role(admin: Staff<Text>, request: Request, name: Str, role: Int) -> Response {
   if admin.role < admin_role { fail error.forbidden() }
   database.write(request, admin, (_, tx) => {
-    member = error.found(tx.members.by_name(name))
+    // `by_name` would miss a name that looks like an address, since no name is ever confirmed.
+    member = error.found(tx.members.any_by_name(name))
     members.set_role(edit tx, member.id, role, members.as_staff(admin), database)
     http.empty(204)
   })
