@@ -21,6 +21,7 @@
 15. Once hours are removed, nobody can book them or be moved into them until a clerk opens them again.
 16. Removing hours takes out no other time, at that counter or any other, and leaves every appointment as it was.
 17. Unless a move has been acknowledged, or I've rebooked or canceled, I and the clerks can still see it on the day that I expected to come.
+18. Setting the clock back never makes a notice wait for it to catch up.
 
 ## Other rules
 - There's no eID. Anyone can sign up with a name and a password, and the names in a household aren't checked. So one person with two accounts can hold two appointments.
@@ -40,6 +41,7 @@
 - Time isn't saved up for a household. A gap that's too short for it goes to the next in line, or to the public.
 - A new or edited request is also tried against the times that are already public. A tie goes to the office that it lists first.
 - If the clock is set back, matching goes on and the line keeps its order. A request that has been tried isn't tried again against the public times, though it may now have notice enough for one.
+- Setting the clock back by more than 30 days signs people out.
 - A counter closes by 23:45, so no appointment runs past midnight.
 - Hours aren't opened inside a closure, so a clerk who lifts it has to open those again. Opening the same hours twice adds nothing.
 - Lifting a closure reopens only the time that hasn't passed or been removed. So someone who missed their appointment because of it still sees it as closed, and so does someone whose hours are gone.
@@ -59,6 +61,7 @@
 - An address is compared exactly as it's written, so another spelling needs a new code. Only the latest code works, and its hour runs from when it was asked for.
 - The five codes are counted over the last 60 minutes, whatever their addresses. A `PUT /me/contact` that's refused changes nothing, not even the phone number.
 - `MAIL_GAP` runs from when the relay took the citizen's last notice, whatever appointment or address that was for. Codes don't count, and aren't held back by it.
+- If the clock is set back, a waiting notice goes within `MAIL_GAP` and two minutes, so its gap may start again. Waiting notices and codes are tried again then, and at each start.
 - A refusal is for good if it's a 5xx to the address or the message, unless it's a 530 or its text begins with the status 5.1.7, 5.1.8 or 5.7.x. Those, and any refusal of the connection or the sender, count as the service's fault, so the notice or the code keeps waiting.
 - A relay has 30 seconds to answer each step, and three minutes in all to confirm a mail. If it doesn't, or the server crashes first, the notice counts as not sent, so the next try may repeat it or come within `MAIL_GAP`.
 - Up to 100 notices are tried at once. So if the relay hangs while many more are waiting, they take turns, and each may be tried less often than every five minutes.

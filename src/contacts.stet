@@ -73,8 +73,8 @@ fn confirm(citizen: SignedIn<Text>, confirmation: Confirmation) -> ContactView {
 }
 
 // A job holds only its citizen's id, and their code is looked up at each try.
-data Codes {}
-Codes is jobs.Queue { name = "codes" }
+pub data Codes {}
+pub Codes is jobs.Queue { name = "codes" }
 
 fn mail_code(job: jobs.Job<Text>) {
   letter = code_letter(job) else return

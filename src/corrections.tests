@@ -1,8 +1,8 @@
 // The clock is set back, as when one that ran fast is corrected.
 import server/scenarios { becomes_true, kill, move_clock, set_peer, start, wait }
 import ./scenes {
-  ann_alone, anns_address, at, give_address, mails_to, news_for, notices_to, sign_up, start_for,
-  time_until, with_relay, with_mail,
+  ann_alone, anns_address, at, give_address, log_in, mails_to, news_for, notices_to, sign_up,
+  start_for, time_until, with_relay, with_mail,
 }
 
 with scenarios
@@ -61,7 +61,7 @@ fn check_mail_goes_on(
   is_stopped: Bool,
 ) {
   with_relay(["MAIL_GAP={gap.seconds}"], () => {
-    (desk, ann) = ann_alone()
+    (desk, _) = ann_alone()
     desk.open_morning(12)
     wait(1s)
     if relay_fails { set_peer("smtp", :down) }
@@ -74,7 +74,7 @@ fn check_mail_goes_on(
     wait(2m)
     expect mails_to("bo@example.com").size == 1
     wait(1s * gap.seconds)
-    expect notices_to(anns_address).size == 2 and news_for(ann, "mail") == "sent"
+    expect notices_to(anns_address).size == 2 and news_for(log_in("ann"), "mail") == "sent"
   })
 }
 

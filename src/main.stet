@@ -17,6 +17,7 @@ import ./bookings
 import ./chains
 import ./closures
 import ./contacts
+import ./corrections
 import ./hours
 import ./mailer
 import ./notices
@@ -46,6 +47,7 @@ fn add_routes(edit router: http.Router<Text>) {
   chains.add_routes(edit router)
   work.add_jobs(edit router)
   notices.add_jobs(edit router)
+  corrections.add_jobs(edit router)
   retention.add_jobs(edit router)
   router.health("/healthz", () => true)
 }

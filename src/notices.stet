@@ -10,8 +10,8 @@ import ./mailer { Letter }
 import ./state { database, State }
 
 // A job holds its citizen's id.
-data Notices {}
-Notices is jobs.Queue { name = "notices" }
+pub data Notices {}
+pub Notices is jobs.Queue { name = "notices" }
 
 pub fn add_jobs(edit router: http.Router<Text>) {
   options = jobs.Options { ..mailer.queue_options, max_concurrent_per_owner: 1 }
@@ -59,8 +59,8 @@ fn notice_for(state: State, job: jobs.Job<Text>, now: Moment) -> Notice? {
 
 data Result { to: Text, delivery: Delivery }
 
-// Returns none if there's nothing to send, or if the notice was out of date before the relay had
-// it.
+// Returns none if there's nothing to send, if the notice was out of date before the relay had it,
+// or if the job has to be added again.
 fn send(job: jobs.Job<Text>) -> Result? {
   claim before mailer.send(_, letter, _) {
     any notice_for(_, asked, _) returned found {
@@ -73,6 +73,10 @@ fn send(job: jobs.Job<Text>) -> Result? {
   if notice.is_too_late {
     return Result { to, delivery: Delivery { news_id, is_sent: false } }
   }
+
+  // The clock has been set back, and the gap has to count from a job that's added now. A job's time
+  // is the store's, which may stay up to a minute ahead.
+  if job.added_at > Clock.now() + 1m { return none }
 
   wait = time_until_next(job, Clock.now())
   if wait > 0s { fail jobs.again_in(wait) }
