@@ -1,8 +1,8 @@
 // The clock is set back, as when one that ran fast is corrected.
-import server/scenarios { becomes_true, kill, move_clock, set_peer, start, wait }
+import server/scenarios { kill, move_clock, Reply, set_peer, start, TestClient, wait }
 import ./scenes {
-  ann_alone, anns_address, at, give_address, log_in, mails_to, news_for, notices_to, sign_up,
-  start_for, time_until, with_relay, with_mail,
+  ann_alone, anns_address, at, Desk, give_address, has_news, log_in, mails_to, new_desk, news_for,
+  notices_to, sign_up, skip_to, start_for, time_until, with_relay, with_server,
 }
 
 with scenarios
@@ -99,4 +99,110 @@ test "no mail waits for a clock that's set back a little as the longest wait beg
     back: each(40s, 59s, 62s),
     is_stopped: each(false, true),
   )
+}
+
+// The counter is open from 12:00 to 15:00 on 1 March, and Ann has 12:30.
+fn with_afternoon(scene: fn(Desk, TestClient)) {
+  with_server(() => {
+    (desk, ann) = (new_desk(), sign_up("ann"))
+    _ = desk.open(1, "12:00", "15:00")
+    expect desk.book(ann, at(1, "12:30")).status() == 201
+    scene(desk, ann)
+  })
+}
+
+fn Desk.close_afternoon(self) -> Reply { @close(at(1, "12:00"), at(1, "15:00")) }
+
+fn status_of(citizen: TestClient) -> Text { citizen.get("/appointment").text_at("status") }
+
+fn after_noon(quarters: Int) -> Text {
+  at(1, "{12 + quarters / 4}:{(quarters % 4 * 15).zero_pad(2)}")
+}
+
+fn expect_reopened(desk: Desk, ann: TestClient) {
+  expect status_of(ann) == "booked" and news_for(ann, "kind") == "reopened"
+  expect desk.times() == [1, 3, 4, 5, 6, 7, 8, 9, 10, 11].map(after_noon)
+}
+
+test "a closure shuts the time that a corrected clock brings back" {
+  with_afternoon((desk, ann) => {
+    bo = sign_up("bo")
+    skip_to(1, "13:02")
+    closures = [desk.close_afternoon(), desk.close_afternoon()]
+    expect status_of(ann) == "past" and not has_news(ann)
+
+    correct_clock(-1h, is_stopped: each(false, true))
+    expect desk.times().is_empty()
+    refused = desk.book(bo, at(1, "12:45"))
+    expect refused.status() == 409 and refused.text_at("error") == "unavailable"
+    wait(time_until(1, "12:03"))
+    expect status_of(ann) == "closed" and news_for(ann, "reason") == "Training"
+
+    for closure in closures { desk.lift(closure) }
+    expect_reopened(desk, ann)
+  })
+}
+
+test "closures can be lifted just after a corrected clock" {
+  with_afternoon((desk, ann) => {
+    skip_to(1, "13:02")
+    closures = [desk.close_afternoon(), desk.close_afternoon()]
+    move_clock(-1h)
+    for closure in closures { desk.lift(closure) }
+    expect_reopened(desk, ann)
+  })
+}
+
+test "a corrected clock reopens the time whose closure was lifted too late, or forgotten" {
+  with_afternoon((desk, ann) => {
+    (closure, is_lifted) = (desk.close_afternoon(), each(true, false))
+    skip_to(if is_lifted { 1 } else { 3 }, "13:02")
+    if is_lifted { desk.lift(closure) }
+    expect status_of(ann) == "closed"
+
+    correct_clock(time_until(1, "12:02"), is_stopped: each(false, true))
+    wait(time_until(1, "12:03"))
+    expect status_of(ann) == "booked"
+
+    // The free time was forgotten with the closure.
+    if not is_lifted {
+      expect desk.open(1, "12:00", "15:00").int_at("slots_added") == 10
+    }
+
+    expect_reopened(desk, ann)
+  })
+}
+
+test "nobody is moved inside a closure just after a corrected clock" {
+  with_afternoon((desk, ann) => {
+    bo = sign_up("bo")
+    desk.seat(bo, 2)
+    skip_to(1, "13:02")
+    closure = desk.close_afternoon()
+    _ = desk.ask(bo)
+    move_clock(-1h)
+    expect ann.delete("/appointment").status() == 204
+    wait(1m)
+    expect start_for(bo) == at(2, "09:00")
+
+    desk.lift(closure)
+    expect start_for(bo) == at(1, "12:15")
+  })
+}
+
+test "the largest closure can be lifted, though a corrected clock has made it larger" {
+  set_time_limit(120s)
+  with_server(() => {
+    desk = new_desk()
+    _ = desk.open_days("2027-03-02", "2027-06-30", "00:00", "23:00")
+    _ = desk.open_days("2027-07-01", "2027-07-30", "00:00", "23:00")
+    (first, end) = (at(2, "00:00"), "2028-01-01T00:00:00Z")
+    expect desk.close(first, end).text_at("error") == "too_many_slots"
+    skip_to(2, "12:00")
+    closure = desk.close(first, end)
+    skip_to(1, "23:00")
+    desk.lift(closure)
+    wait(1s)
+    expect desk.times()[0] == first
+  })
 }
