@@ -1,8 +1,10 @@
 // The clock is set back, as when one that ran fast is corrected.
-import server/scenarios { kill, move_clock, Reply, set_peer, start, TestClient, wait }
+import json
+import random
+import server/scenarios { checkpoint, kill, move_clock, Reply, set_peer, start, TestClient, wait }
 import ./scenes {
   ann_alone, anns_address, at, Desk, give_address, has_news, log_in, mails_to, new_desk, news_for,
-  notices_to, sign_up, skip_to, start_for, time_until, with_relay, with_server,
+  notices_to, sign_up, skip_to, start_for, texts, time_until, with_relay, with_server,
 }
 
 with scenarios
@@ -204,5 +206,63 @@ test "the largest closure can be lifted, though a corrected clock has made it la
     desk.lift(closure)
     wait(1s)
     expect desk.times()[0] == first
+  })
+}
+
+// The times of the closures that are listed.
+fn Desk.shut_spans(self) -> List<(Text, Text)> {
+  listed = @clerk.get("/offices/{@office}/closures")
+  (starts, ends) = (texts(listed, "closures", "start"), texts(listed, "closures", "end"))
+  List.filled_by(starts.size, i => (starts[i], ends[i]))
+}
+
+fn has_shut_time(spans: [(Text, Text)], times: [Text]) -> Bool {
+  spans.any(((first, end)) => times.any(time => first <= time < end))
+}
+
+// Each request comes straight after the clock is set, before any job can have noticed.
+test "wherever the clock goes, nobody is shown or given time inside a closure" (seed: u32) {
+  set_time_limit(5m)
+  with_afternoon((desk, ann) => {
+    (citizens, since) = ([ann, sign_up("bo"), sign_up("kai")], checkpoint())
+    var rng = random.new(seed), closures = List<Reply>()
+    for _ in 0..80 {
+      (citizen, present, first) = (citizens[rng.below(3)], rng.below(8), rng.below(12))
+      correct_clock(time_until(1, "12:02") + 15m * present, is_stopped: rng.below(20) == 0)
+      match rng.below(8) {
+        0 | 1 => {
+          end = max(first, present) + 1
+          closures.push(desk.close(after_noon(first), after_noon(end)))
+        }
+        2 | 3 | 4 => if not closures.is_empty() {
+          desk.lift(closures.remove(rng.below(closures.size)))
+        }
+        5 => expect not has_shut_time(desk.shut_spans(), desk.times())
+        else => {
+          _ = citizen.delete("/appointment")
+          booked =
+            desk.book(citizen, after_noon(first), List<Text>.filled(1 + rng.below(2), "Mari"))
+          if booked.status() != 409 {
+            expect not has_shut_time(desk.shut_spans(), texts(booked, "people", "start"))
+            wants = json.object().put("offices", [desk.office]).put("notice_hours", 0)
+            _ = citizen.put(
+              "/appointment/request",
+              wants.put("later_if_closed", rng.below(2) == 0).finish(),
+            )
+          }
+        }
+      }
+
+      wait(2s)
+      for other in citizens {
+        shown = other.get("/appointment")
+        if shown.status() == 404 or shown.text_at("start") < after_noon(present) { continue }
+        expect (shown.text_at("status") == "closed")
+          == has_shut_time(desk.shut_spans(), texts(shown, "people", "start"))
+      }
+    }
+
+    // A move into a closure would have been refused, and logged.
+    expect not since.was_logged("State.rules")
   })
 }

@@ -393,3 +393,36 @@ test "the random requests do lead to moves, pauses, kept times and removals of b
     expect world.removals_under_parties >= 2
   })
 }
+
+// There are no requests, since the model would expect them to be tried again in the time that comes
+// back. corrections.tests has those.
+test "wherever the clock goes, the time that hasn't ended follows the closures" (seed: u32) {
+  set_time_limit(5m)
+  with_server(() => {
+    var world = new_world(), rng = random.new(seed)
+    for counter in 0..3 { world.open(Cell { counter, quarter: 2 }, 6) }
+    settle()
+    for _ in 0..120 {
+      (id, size) = (world.citizens.keys()[rng.below(4)], 1 + rng.below(3))
+      first = Cell { counter: rng.below(3), quarter: 2 + rng.below(7 - size) }
+      match rng.below(14) {
+        0 => world.open(first, size)
+        1 => world.remove(first, size)
+        2..=4 => world.book(id, first, size)
+        5..=7 => world.close(first, 2 * size, is_whole_office: rng.below(2) == 0)
+        8..=10 => if not world.closures.is_empty() { world.lift(rng.below(world.closures.size)) }
+        else => {
+          minute = 15 * rng.below(9) + 5
+          move_clock(1m * (minute - world.model.minute))
+          world.model.minute = minute
+          scenarios.wait(2s)
+        }
+      }
+
+      world.follow_closures()
+      settle()
+      world.check_replies()
+      world.check_news()
+    }
+  })
+}

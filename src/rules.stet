@@ -165,6 +165,19 @@ fn State.is_real(self, place: Place) -> Bool {
     and calendar.day_at(calendar.start_of(place.start + 1)) == place.day
 }
 
+// This goes by the closures themselves, and not by the marks on the slots.
+fn none_given_shut_time(before: State, after: State) -> Bool {
+  var closures = Map<Text, List<Closure>>()  // by office
+  after.schedule.appointments.all_changes(before.schedule.appointments, (_, was, saved) => {
+    current = saved else return true
+    if was?.place == current.place and was?.size == current.size { return true }
+    Place { office, counter, start, .. } = current.place
+    not closures.get_or_insert_by(office, () => after.closures_at(office)).any(closure => {
+      any quarter in start..current.end() { closure.covers(counter, quarter) }
+    })
+  })
+}
+
 // Time that has ended keeps the mark that it had, and time that's removed isn't reopened.
 fn marks_follow_closures(before: State, after: State, slots: [SlotChange], now: Moment) -> Bool {
   present = calendar.quarter_at(now)

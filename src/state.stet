@@ -204,6 +204,7 @@ pub State is saved_state.Stored {
       "a slot is closed just while a closure covers it",
       marks_follow_closures(before, after, slots, tx.now),
     )
+    tx.guard_rule("nobody is given time inside a closure", none_given_shut_time(before, after))
     kept_news = tx.keeps_rule(
       "others can't change an appointment and leave it without news",
       others_leave_news(before.schedule, schedule, tx),

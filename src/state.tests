@@ -405,6 +405,20 @@ test "a closed appointment in removed hours is reopened with those, and not with
     == marks_rule
 }
 
+test "nobody is given time inside a closure, even if it isn't marked" {
+  (start, rule): (Quarter, Text?) = each((40, none), (41, "nobody is given time inside a closure"))
+  var before = usual_state()
+  before.closures.put("leak", flood(41, 42, each(none, "1")))
+  chosen = Appointment { place: place(40), size: start - 39 }
+  expect before.rule_against("kai", state => {
+    state.schedule.book("kai", chosen, chain)
+    state.households.put("kai", names("kai", List<Name>.filled(chosen.size, "Kai")))
+  }) == rule
+
+  expect before.rule_against("", state => state.history.record(chain, "2", state.move_ann(start)))
+    == rule
+}
+
 test "time that a request could use can't be made public" {
   rule = "time becomes public only if no request could use it"
   expect broken_rule("", state => state.schedule.publish("1", 48, 49)) is none
