@@ -22,6 +22,7 @@
 16. Removing hours takes out no other time, at that counter or any other, and leaves every appointment as it was.
 17. Unless a move has been acknowledged, or I've rebooked or canceled, I and the clerks can still see it on the day that I expected to come.
 18. Setting the clock back never makes a notice wait for it to catch up.
+19. Nobody is given time inside a closure, whatever the clock has done.
 
 ## Other rules
 - There's no eID. Anyone can sign up with a name and a password, and the names in a household aren't checked. So one person with two accounts can hold two appointments.
@@ -41,6 +42,7 @@
 - Time isn't saved up for a household. A gap that's too short for it goes to the next in line, or to the public.
 - A new or edited request is also tried against the times that are already public. A tie goes to the office that it lists first.
 - If the clock is set back, matching goes on and the line keeps its order. A request that has been tried isn't tried again against the public times, though it may now have notice enough for one.
+- Time that a corrected clock brings back follows the closures that are listed within a minute, with the usual news and offers, and the matching waits for that. What a fast clock caused to be forgotten stays forgotten, so a forgotten closure no longer closes anything, and a notice that it caused to be given up stays `failed`.
 - Setting the clock back by more than 30 days signs people out.
 - A counter closes by 23:45, so no appointment runs past midnight.
 - Hours aren't opened inside a closure, so a clerk who lifts it has to open those again. Opening the same hours twice adds nothing.

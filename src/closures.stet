@@ -1,9 +1,11 @@
 // The routes by which clerks close an office or a counter for a while, and reopen it.
 import error
 import json { Json }
+import system
 import server/http { Request, Response, Staff }
 import server/verbs { Verbs }
 import ./calendar
+import ./marks
 import ./schedule { SlotKey }
 import ./state { Closure, database, max_slots_per_change, Name, new_chain, State }
 import ./views
@@ -52,7 +54,7 @@ fn close(clerk: Staff<Text>, request: Request, office: Str, new: NewClosure) -> 
 
     (id, chain) = (tx.new_id(), new_chain(edit tx, :closure))
     spec before = state.schedule
-    for key in slots_within(state, closure, tx.now) {
+    for key in slots_within(state, closure, tx.now, limit: max_slots_per_change) {
       invariant state.schedule.has_only_marked_with_news(before)
 
       state.schedule.set_closed(key, true, chain, tx.new_id(), closure.reason)
@@ -67,29 +69,23 @@ fn lift(clerk: Staff<Text>, request: Request, id: Str) -> Response {
   database.write(request, clerk, (state, tx) => {
     lifted = error.found(state.closures.get(id))
     state.closures.remove(id)
-    (others, chain) = (state.closures_at(lifted.office), new_chain(edit tx, :reopening))
-    spec before = state.schedule
-    for key in slots_within(state, lifted, tx.now) {
-      invariant state.schedule.has_only_marked_with_news(before)
 
-      if state.schedule.is_removed(key) { continue }
-      stays_closed = others.any(other => other.covers(key.0, key.1))
-      state.schedule.set_closed(key, stays_closed, chain, tx.new_id())
-    }
-
+    // It may be over the limit by now, if the clock has been set back.
+    keys = slots_within(state, lifted, tx.now, limit: system.no_limit)
+    marks.follow_closures(edit state, edit tx, keys)
     http.empty(204)
   })
 }
 
 // Leaves out the slots that have ended, since it's too late to close or to reopen those.
-fn slots_within(state: State, closure: Closure, now: Moment) -> List<SlotKey> {
+fn slots_within(state: State, closure: Closure, now: Moment, limit: Int) -> List<SlotKey> {
   start = max(closure.start, calendar.quarter_at(now))
   var keys = List<SlotKey>()
   for counter in state.counters.all_with_key(it => it.office, closure.office).keys() {
     if not closure.covers(counter, start) { continue }
     slots = state.schedule.slots.all().from((counter, start)).before((counter, closure.end))
-    keys.append(slots.limit(max_slots_per_change + 1).keys())
-    error.check(keys.size <= max_slots_per_change, "Close fewer days at once.", "too_many_slots")
+    keys.append(slots.limit(limit + 1).keys())
+    error.check(keys.size <= limit, "Close fewer days at once.", "too_many_slots")
   }
 
   keys

@@ -1,5 +1,5 @@
-// Watches for the clock being set back, and starts the work that would otherwise wait for it to
-// catch up.
+// Watches for the clock being set back. The mail mustn't wait for it to catch up, and the time that
+// it brings back has to follow the closures, even if no request comes.
 import server/http
 import server/jobs { Queue }
 import server/rules
@@ -16,6 +16,9 @@ fn watch_clock() {
     now = Clock.now()
     if now < last { retry_mail() }
     last = now
+    if database.state().has_unstarted_work(now) {
+      database.change(rules.no_caller(), (state, tx) => state.start_any_work(tx.now))
+    }
   }
 }
 

@@ -151,6 +151,7 @@ test "closures can be lifted just after a corrected clock" {
     closures = [desk.close_afternoon(), desk.close_afternoon()]
     move_clock(-1h)
     for closure in closures { desk.lift(closure) }
+    wait(2s)  // The time is held until the matching's job has noticed the clock.
     expect_reopened(desk, ann)
   })
 }

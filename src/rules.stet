@@ -11,11 +11,16 @@ fn an_admin_remains(tx: Tx) -> Bool {
     or has_admin_besides(tx.members, tx.user_id)
 }
 
-// A slot that a clerk has removed goes in whichever change its appointment leaves it.
+// A slot that a clerk has removed goes in whichever change its appointment leaves it. A job may
+// finish the marking that a closure left undone, and `marks_follow_closures` checks how.
 fn only_clerks_manage(before: State, after: State, slots: [SlotChange], tx: Tx) -> Bool {
   (is_clerk, present) = (tx.role >= clerk_role, calendar.quarter_at(tx.now))
   after.offices.all_changes(before.offices, (_, _, _) => is_clerk)
-    and after.counters.all_changes(before.counters, (_, _, _) => is_clerk)
+    and after.counters.all_changes(before.counters, (_, was, saved) => {
+      is_clerk
+        or was.map(counter => Counter { ..counter, marked_from: 0 })
+          == saved.map(counter => Counter { ..counter, marked_from: 0 })
+    })
     and after.closures.all_changes(before.closures, (_, was, closure) => {
       is_clerk or (closure is none and was is some(ended) and ended.end <= present)
     })
@@ -23,6 +28,10 @@ fn only_clerks_manage(before: State, after: State, slots: [SlotChange], tx: Tx) 
       is_clerk
         or (was?.is_closed == saved?.is_closed and was?.is_removed == saved?.is_removed)
         or (saved is none and (key.1 < present or was?.is_removed == true))
+        or (tx.user_id == ""
+          and was?.is_removed == saved?.is_removed
+          and before.counters.get(key.0) is some(counter)
+          and key.1 < counter.marked_from)
     })
 }
 
@@ -185,6 +194,14 @@ fn marks_follow_closures(before: State, after: State, slots: [SlotChange], now: 
   _ = after.closures.all_changes(before.closures, (_, was, closure) => {
     if was is some(lifted) { affected.append(after.slots_under(lifted, present)) }
     if closure is some(added) { affected.append(after.slots_under(added, present)) }
+    true
+  })
+
+  _ = after.counters.all_changes(before.counters, (id, was, saved) => {
+    if (was?.marked_from, saved?.marked_from) is (some(end), some(first)) and first < end {
+      affected.append(after.schedule.slots.all().from((id, first)).before((id, end)).to_list())
+    }
+
     true
   })
 

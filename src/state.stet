@@ -10,6 +10,7 @@ import ./audit
 import ./calendar { Quarter }
 import ./directory { Directory }
 import ./history { Cause, Chain, History, Origin }
+import ./marks
 import ./notices
 import ./schedule { Schedule, Slot, SlotChange, SlotKey }
 
@@ -25,11 +26,16 @@ pub type Name = Text where not it.is_blank() and it.size <= 200, "must have 1 to
 
 pub data Office { name: Name }
 
-pub data Counter { office: Text, name: Name }
-pub data CounterIndexes { office: store.Index<Text> }
+// A counter's slots follow the closures from `marked_from` on (marks.stet). If it was saved without
+// that field, any of them may not.
+pub data Counter { office: Text, name: Name, marked_from: Quarter = Int.max_value() }
+pub data CounterIndexes { office: store.Index<Text>, marked_from: store.Index<Quarter> }
 
 pub CounterIndexes is store.Indexes<Text, Counter> {
-  fn add_keys(edit self, _id: Text, counter: Counter) { @office.add(counter.office) }
+  fn add_keys(edit self, _id: Text, counter: Counter) {
+    @office.add(counter.office)
+    @marked_from.add(counter.marked_from)
+  }
 }
 
 // One counter, or else the whole office, is shut from `start` up to `end`.
@@ -43,6 +49,11 @@ pub ClosureIndexes is store.Indexes<Text, Closure> {
 // `counter` has to be in the closure's office.
 pub fn Closure.covers(self, counter: Str, quarter: Quarter) -> Bool {
   @start <= quarter < @end and (@counter is none or @counter == counter)
+}
+
+// Whether it covers any of the time of `size` people from `place`, which has to be in its office.
+pub fn Closure.shuts(self, place: Place, size: Int) -> Bool {
+  @start < place.start + size and @covers(place.counter, max(@start, place.start))
 }
 
 pub type Names = List<Name> where 1 <= it.size <= max_household
@@ -75,8 +86,8 @@ pub type State {
   pub households: store.Table<Text, Private<Household>, store.InMemory, HouseholdIndexes> =
     store.Table(),
   pub directory: Directory = Directory(),
-  // This has rows while there's matching to do, which start the job in work.stet. Row 0 starts it
-  // at once. Row 1 is long overdue, so it's found less promptly, but even if the clock is set back.
+  // This has rows while there's work to do, which start the job in work.stet. Row 0 starts it at
+  // once. Row 1 is long overdue, so it's found less promptly, but even if the clock is set back.
   pub wake_up: store.Table<Int, Moment, store.InMemory, WakeUpIndexes> = store.Table(),
 }
 
@@ -90,6 +101,20 @@ pub fn new_chain(edit tx: Tx, cause: Cause) -> Chain {
 
 pub fn State.closures_at(self, office: Str) -> List<Closure> {
   @closures.all_with_key(it => it.office, office).values()
+}
+
+pub fn State.has_work(self, now: Moment) -> Bool {
+  marks.are_behind(self, now) or @schedule.needs_matching()
+}
+
+pub fn State.has_unstarted_work(self, now: Moment) -> Bool {
+  not @wake_up.has(0) and @has_work(now)
+}
+
+pub fn State.start_any_work(edit self, now: Moment) {
+  if not @has_unstarted_work(now) { return }
+  @wake_up.put(0, now)
+  @wake_up.put(1, Moment.epoch())
 }
 
 // Every citizen is a member, so they're read a page at a time.
@@ -118,9 +143,8 @@ pub State is saved_state.Stored {
 
   fn add_to_change(before: State, edit after: State, edit tx: Tx) {
     notices.queue_for_change(before, after, edit tx)
-    if after.wake_up.has(0) or not after.schedule.needs_matching() { return }
-    after.wake_up.put(0, tx.now)
-    after.wake_up.put(1, Moment.epoch())
+    marks.note_ended_time(before, edit after, tx.now)
+    after.start_any_work(tx.now)
   }
 
   fn rules(before: State, after: State, edit tx: Tx) {

@@ -405,6 +405,22 @@ test "a closed appointment in removed hours is reopened with those, and not with
     == marks_rule
 }
 
+test "a job only marks time that was left unmarked, and can't skip any of it" {
+  var before = usual_state()
+  before.closures.put("leak", flood(40, 41))
+  (marked_from, closes, rule): (Quarter, Bool, Text?) =
+    each((41, true, none), (41, false, marks_rule), (40, true, "only clerks manage the offices"))
+  _ = before.counters.update("1", counter => { counter.marked_from = marked_from })
+  expect before.rule_against("", state => {
+    state.schedule.set_closed(("1", 40), closes, chain, "news", "Flood")
+    _ = state.counters.update("1", counter => { counter.marked_from = 0 })
+  }) == rule
+
+  expect before.rule_against("", state => {
+    _ = state.counters.update("1", counter => { counter.name = "2" })
+  }) == "only clerks manage the offices"
+}
+
 test "nobody is given time inside a closure, even if it isn't marked" {
   (start, rule): (Quarter, Text?) = each((40, none), (41, "nobody is given time inside a closure"))
   var before = usual_state()
