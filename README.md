@@ -76,6 +76,8 @@ Bodies are JSON, and a field in brackets is optional. A time is RFC 3339, on a q
 - The `seen` routes acknowledge the news with that `id`, and give 409 `outdated` for any other. `keep` also pauses the request. The clerks' list shows each citizen's `contact`, and with `unseen=true` only those who have news.
 - An address that isn't confirmed is mailed a code of six digits, which is sent back as a string. It lasts an hour or five wrong tries, and a bad one gives 400 `bad_code`. Without `SMTP`, an address gives 409 `no_mail`.
 - News is mailed to the confirmed address, and tried again until the relay takes it or refuses it for good, or the appointment ends.
+- If its news has a later `was`, an appointment's notice waits until it would have ended there, and the appointment is shown for a day after that. So someone who missed a move can still be found on the day that they expected to come, unless the news has been acknowledged.
+- **A relay's reply can't always show whose fault it is.** A 5xx whose text begins with the status 5.1.7, 5.1.8 or 5.7.x is tried again, for a notice or a code, even if the relay will never take it. A relay that's set up wrongly, but refuses the address or the message with any other 5xx than those or 530, still loses that mail.
 
 The limits are 16 people in a household, 50 offices in a request, 30 characters in a phone number, and 60 bookings and requests and five codes an hour for each citizen. There may be 200 offices, each with 100 counters and 1,000 closures. Hours go up to two years ahead, and one call opens, removes or closes up to 10,000 quarter hours.
 
@@ -86,7 +88,7 @@ The proofs take the store at its word. Working out a time's Estonian date and we
 - Each appointment has one unbroken run of time at one counter. Nobody else has any of that time, and its citizen has no other. It's marked as closed just when some of that time is, and it has the office and the day that are saved with its start.
 - Unless a citizen rebooks, they're only moved to a time that their request asks for: at a listed office, on an allowed day, with enough notice and enough gain. That time hasn't begun, and it's earlier, unless the appointment is closed and the request says `later_if_closed`. A paused request asks for no time.
 - Only a citizen can leave, edit, pause, resume or withdraw their own request. Nobody else can change its place in the line, or the size or the names of their household.
-- Unless its citizen cancels or replaces it, an appointment is kept until a day after its end, or 90 days after if it's closed.
+- Unless its citizen cancels or replaces it, an appointment is kept until a day after its end, or 90 days after if it's closed. While it has news, it's also kept until a day after it would have ended at `was`.
 - When a citizen rebooks to a later time, their request is paused if the old time was closed, and ends if it wasn't. That the paused request keeps its preferences isn't proved.
 - If anyone but its citizen moves, closes or reopens an appointment, it's left with news that has the right `was`. Only that citizen or a clerk can clear news.
 - Only a citizen can change their own phone number, address or code, or confirm the address.
@@ -110,11 +112,12 @@ The proofs take the store at its word. Working out a time's Estonian date and we
 - Held time is only taken by a recorded move, even in a citizen's own change.
 - A new request joins the back of the line, and an edit keeps its place.
 - An automatic move is judged by the office and the day of the very time that it gets, and that time isn't closed.
-- Each quarter hour has its counter's office and its own Estonian date. Until it ends, it's closed just while a closure covers it, except that one that's removed stays closed until it's opened again.
+- Nobody is booked or moved into time that a listed closure covers, whatever the clock has done.
+- Each quarter hour has its counter's office and its own Estonian date. Until it ends, it's closed just while a closure covers it, except that one that's removed stays closed until it's opened again. If the clock is set back, that's checked of the time that comes back as a job marks it.
 - The moves that a change records, made again in order, lead everyone from where they were to where they are, apart from what a citizen does to their own appointment. Each has the right citizen, size, places and time, and no record is edited or removed.
 - Each move, closing or reopening leaves news of the right kind, with another id than the news before it, even when a clerk closes their own appointment. No other change adds or edits news, and booking another place or size leaves none.
 - A citizen has as many saved names as their appointment has people, and none without one.
-- Only clerks change offices, counters, hours and closures, apart from the forgetting of what's past, or of what a clerk has removed.
+- Only clerks change offices, counters, hours and closures, apart from the forgetting of what's past, or of what a clerk has removed, and that marking.
 - An admin's change leaves at least one admin. That nobody else can remove or demote an admin is left to the accounts library, and tested.
 
 The first two use the proved search, and the same index of each office's line as the matching does. They'd miss a request that the store left out of that index, and the second shares the matching's list of the weeks in it. No check or proof looks again at rows that were saved before it was written.
@@ -130,6 +133,9 @@ The first two use the proved search, and the same index of each office's line as
 - An address is only confirmed by the code that was mailed to it, and the count of wrong tries is saved.
 - The relay is told to deliver a notice to the confirmed address, and the notice is withdrawn if that address is removed before the relay takes it.
 - What a notice says, its timing, and the limit on codes. The latest news is mailed through crashes, disk faults and a relay that's down or slow, and nothing older is mailed after it. Sending over TLS isn't tested.
+- When the clock is set back, a waiting notice goes within `MAIL_GAP` and two minutes. Time inside a closure is never listed, a closure can be lifted, and the time that comes back is all marked within a minute. The same model judges that time.
+- Which of a relay's refusals are final, and that a missed move is still mailed.
+- Any name that logs in can be appointed and dismissed.
 - The checks above accept the matching's fair work, even if the clock is set back.
 - A step of a request's search doesn't grow with the number of days that are open, nor an offer with the number of requests that it's too late for.
 - Working out a time's Estonian date and weekday.
@@ -141,3 +147,5 @@ On the built server, a chain of 10,000 moves took 3 s, or 8 s when each request 
 Closing 9,990 such appointments at once, each with a confirmed address, held up other writes for 0.7 s, and lifting that closure for up to 1.1 s. A relay on the same machine had all the notices 8 s later. While the relay was turning them all away, a chain through those citizens took 7 s, as it does without mail.
 
 Removing 9,990 quarter hours, each with such an appointment in it, took 0.05 s. Opening them again took 0.6 s, even when that reopened every appointment. Those citizens had no addresses.
+
+A first start on data from an older build looks at every quarter hour's closed mark, and the matching waits for that. For 3,000,000 it took 5 s, while other writes went on. Lifting a closure that a corrected clock had grown to 19,000 quarter hours, nearly all of them free, took 0.3 s.
