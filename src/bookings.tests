@@ -1,6 +1,6 @@
 import tasks
 import server/scenarios { anonymous, kill, start, wait }
-import ./scenes { at, new_desk, sign_up, start_for, texts, with_server }
+import ./scenes { at, new_desk, sign_up, start_for, status_for, texts, with_server }
 
 with scenarios
 
@@ -35,7 +35,7 @@ test "a citizen has one appointment until it has passed" {
     expect desk.book(ann, at(1, "11:45")).text_at("error") == "already_booked"
 
     wait(30m)
-    expect ann.get("/appointment").text_at("status") == "past"
+    expect status_for(ann) == "past"
     expect desk.book(ann, at(1, "11:30")).text_at("error") == "unavailable"
     expect desk.book(ann, at(1, "11:45")).status() == 201
   })

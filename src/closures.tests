@@ -1,6 +1,5 @@
-import json
 import server/scenarios { wait }
-import ./scenes { at, Desk, new_desk, settle, sign_up, start_for, texts, with_server }
+import ./scenes { at, Desk, new_desk, settle, sign_up, start_for, status_for, texts, with_server }
 
 with scenarios
 
@@ -23,14 +22,13 @@ test "a closure takes its time off the list until every closure of it is lifted"
 test "a counter's closure leaves the others open, and keeps new hours out" {
   with_server(() => {
     desk = new_desk()
-    counter = desk.clerk.post("/offices/{desk.office}/counters", `{"name":"2"}`).text_at("id")
-    other = Desk { ..desk, counter }
+    other = desk.add_second_counter()
     for one in [desk, other] { _ = one.open(2, "09:00", "09:15") }
-    expect desk.close(at(2, "00:00"), at(3, "00:00"), counter).status() == 201
+    expect desk.close(at(2, "00:00"), at(3, "00:00"), other.counter).status() == 201
     expect other.open(2, "09:00", "10:00").int_at("slots_added") == 0
     expect desk.times() == [at(2, "09:00")]
 
-    expect new_desk().close(at(2, "00:00"), at(3, "00:00"), counter).status() == 400
+    expect new_desk().close(at(2, "00:00"), at(3, "00:00"), other.counter).status() == 400
     expect desk.close(at(2, "09:00"), at(2, "09:00")).status() == 400
     expect desk.close(at(1, "09:00"), at(1, "10:00")).status() == 400
   })
@@ -45,8 +43,7 @@ test "a closed appointment is kept, even past its time, until its holder picks a
     closure = desk.close(at(2, "00:00"), at(4, "00:00"))
     wait(48h)
     desk.lift(closure)
-    expect start_for(ann) == at(2, "09:00")
-      and ann.get("/appointment").text_at("status") == "closed"
+    expect start_for(ann) == at(2, "09:00") and status_for(ann) == "closed"
 
     rebooked = desk.rebook(ann, at(5, "09:00"))
     expect rebooked.text_at("status") == "booked" and rebooked.contains("waiting_since")
@@ -58,11 +55,9 @@ test "a closure moves someone to a later time if they've said that it may" {
     (desk, ann) = (new_desk(), sign_up("ann"))
     _ = desk.open(2, "09:00", "10:00")
     _ = desk.book(ann, at(2, "09:00"), ["Ann", "Jaan"])
-    wants = json.object().put("offices", [desk.office]).put("notice_hours", 1)
-    _ = ann.put("/appointment/request", wants.put("later_if_closed", true).finish())
+    _ = desk.ask(ann, notice_hours: 1, later_if_closed: true)
     _ = desk.close(at(2, "09:00"), at(2, "09:15"))
-    expect start_for(ann) == at(2, "09:15")
-      and ann.get("/appointment").text_at("status") == "booked"
+    expect start_for(ann) == at(2, "09:15") and status_for(ann) == "booked"
     expect texts(desk.clerk.get("/chains"), "chains", "cause") == ["closure"]
   })
 }
@@ -79,7 +74,7 @@ test "reopened time goes back to its holder, or else to the standing requests" {
     expect start_for(bo) == at(5, "09:00")
 
     desk.lift(closure)
-    expect ann.get("/appointment").text_at("status") == "booked"
+    expect status_for(ann) == "booked"
     expect start_for(bo) == at(2, "09:15") and desk.times() == [at(5, "09:00")]
   })
 }

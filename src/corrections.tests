@@ -1,10 +1,10 @@
 // The clock is set back, as when one that ran fast is corrected.
-import json
 import random
 import server/scenarios { checkpoint, kill, move_clock, Reply, set_peer, start, TestClient, wait }
 import ./scenes {
-  ann_alone, anns_address, at, Desk, give_address, has_news, log_in, mails_to, new_desk, news_for,
-  notices_to, sign_up, skip_to, start_for, texts, time_until, with_relay, with_server,
+  after_noon, ann_alone, anns_address, at, Desk, give_address, has_news, log_in, mails_to, new_desk,
+  news_for, notices_to, sign_up, skip_to, start_for, status_for, texts, time_until, with_relay,
+  with_server,
 }
 
 with scenarios
@@ -115,14 +115,8 @@ fn with_afternoon(scene: fn(Desk, TestClient)) {
 
 fn Desk.close_afternoon(self) -> Reply { @close(at(1, "12:00"), at(1, "15:00")) }
 
-fn status_of(citizen: TestClient) -> Text { citizen.get("/appointment").text_at("status") }
-
-fn after_noon(quarters: Int) -> Text {
-  at(1, "{12 + quarters / 4}:{(quarters % 4 * 15).zero_pad(2)}")
-}
-
 fn expect_reopened(desk: Desk, ann: TestClient) {
-  expect status_of(ann) == "booked" and news_for(ann, "kind") == "reopened"
+  expect status_for(ann) == "booked" and news_for(ann, "kind") == "reopened"
   expect desk.times() == [1, 3, 4, 5, 6, 7, 8, 9, 10, 11].map(after_noon)
 }
 
@@ -131,14 +125,14 @@ test "a closure shuts the time that a corrected clock brings back" {
     bo = sign_up("bo")
     skip_to(1, "13:02")
     closures = [desk.close_afternoon(), desk.close_afternoon()]
-    expect status_of(ann) == "past" and not has_news(ann)
+    expect status_for(ann) == "past" and not has_news(ann)
 
     correct_clock(-1h, is_stopped: each(false, true))
     expect desk.times().is_empty()
     refused = desk.book(bo, at(1, "12:45"))
     expect refused.status() == 409 and refused.text_at("error") == "unavailable"
     wait(time_until(1, "12:03"))
-    expect status_of(ann) == "closed" and news_for(ann, "reason") == "Training"
+    expect status_for(ann) == "closed" and news_for(ann, "reason") == "Training"
 
     for closure in closures { desk.lift(closure) }
     expect_reopened(desk, ann)
@@ -161,11 +155,11 @@ test "a corrected clock reopens the time whose closure was lifted too late, or f
     (closure, is_lifted) = (desk.close_afternoon(), each(true, false))
     skip_to(if is_lifted { 1 } else { 3 }, "13:02")
     if is_lifted { desk.lift(closure) }
-    expect status_of(ann) == "closed"
+    expect status_for(ann) == "closed"
 
     correct_clock(time_until(1, "12:02"), is_stopped: each(false, true))
     wait(time_until(1, "12:03"))
-    expect status_of(ann) == "booked"
+    expect status_for(ann) == "booked"
 
     // The free time was forgotten with the closure.
     if not is_lifted {
@@ -245,11 +239,7 @@ test "wherever the clock goes, nobody is shown or given time inside a closure" (
             desk.book(citizen, after_noon(first), List<Text>.filled(1 + rng.below(2), "Mari"))
           if booked.status() != 409 {
             expect not has_shut_time(desk.shut_spans(), texts(booked, "people", "start"))
-            wants = json.object().put("offices", [desk.office]).put("notice_hours", 0)
-            _ = citizen.put(
-              "/appointment/request",
-              wants.put("later_if_closed", rng.below(2) == 0).finish(),
-            )
+            _ = desk.ask(citizen, later_if_closed: rng.below(2) == 0)
           }
         }
       }

@@ -85,8 +85,7 @@ test "a notice that's refused for good has failed, and later news is still maile
     wait(1s)
     set_peer("smtp", :ok)
     wait(10m)
-    unseen = desk.clerk.get("/offices/{desk.office}/appointments?unseen=true")
-    expect unseen.text_at("appointments.0.appointment.news.mail") == "failed"
+    expect desk.unseen().text_at("appointments.0.appointment.news.mail") == "failed"
 
     desk.open_morning(5)
     wait(1s)

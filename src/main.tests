@@ -4,8 +4,8 @@ import server/access_test { Customer }
 import server/request_search
 import server/scenarios { anonymous, day, wait }
 import ./scenes {
-  acknowledge, at, Desk, log_in, new_desk, news_for, settle, sign_up, texts, with_mail, with_server,
-  confirm_address,
+  acknowledge, at, confirm_address, Desk, log_in, new_desk, news_for, settle, sign_up, texts,
+  with_mail, with_server,
 }
 
 with scenarios
@@ -39,10 +39,7 @@ fn set_up_customer(name: Str) -> Customer {
   shown = citizen.get("/appointment")
   closure = desk.close(shown.text_at("start"), shown.text_at("end"))
   id = citizen.get("/appointment/moves").text_at("moves.0.citizen")
-  _ = desk.clerk.post(
-    "/citizens/{id}/seen",
-    json.object().put("id", news_for(citizen, "id")).finish(),
-  )
+  _ = desk.acknowledge_for(id, news_for(citizen, "id"))
   desk.lift(closure)  // This leaves the customer with news.
   Customer {
     people: [citizen, sign_up("{name}-partner")],

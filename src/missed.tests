@@ -1,9 +1,8 @@
 // Someone is moved to an earlier time, which passes before they've heard of it.
-import json
 import server/scenarios { move_clock, Reply, set_peer, TestClient, wait }
 import ./scenes {
-  acknowledge, ann_alone, anns_address, at, Desk, has_news, confirm_address, new_desk, news_for,
-  notices_to, sign_up, skip_to, start_for, texts, time_until, with_relay,
+  acknowledge, ann_alone, anns_address, at, confirm_address, Desk, has_news, new_desk, news_for,
+  notices_to, sign_up, skip_to, start_for, status_for, texts, time_until, with_relay,
 }
 
 with scenarios
@@ -18,8 +17,6 @@ fn with_unheard_move(scene: fn(Desk, TestClient)) {
     scene(desk, ann)
   })
 }
-
-fn Desk.unseen(self) -> Reply { @clerk.get("/offices/{@office}/appointments?unseen=true") }
 
 test "a missed move is still mailed, and its notice doesn't ask anyone to come" {
   with_unheard_move((_, ann) => {
@@ -76,8 +73,7 @@ test "a missed move that has been acknowledged is forgotten as usual" {
     } else {
       skip_to(5, "10:10")
       citizen = desk.unseen().text_at("appointments.0.citizen")
-      told = desk.clerk.post("/citizens/{citizen}/seen", json.object().put("id", id).finish())
-      expect told.status() == 200
+      expect desk.acknowledge_for(citizen, id).status() == 200
       skip_to(5, "12:10")
     }
 
@@ -139,7 +135,7 @@ test "whatever its citizen has missed, it's mailed and shown until they'd have c
     }
 
     expect start_for(ann) == at(day, "09:00")
-    (is_unaware, is_closed) = (has_news(ann), ann.get("/appointment").text_at("status") == "closed")
+    (is_unaware, is_closed) = (has_news(ann), status_for(ann) == "closed")
     move_clock(time_until(known_day, end) - 3m)
     wait(3s)
     set_peer("smtp", :ok, optional: true)

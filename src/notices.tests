@@ -1,9 +1,9 @@
 // What's mailed when the relay works.
 import server/scenarios { checkpoint, move_clock, start, wait }
 import ./scenes {
-  acknowledge, ann_and_bo, anns_address, at, confirm_address, Desk, give_address, has_news,
-  last_code_to, Line, mails_to, news_for, notices_to, send_code, start_for, texts,
-  ann_and_bo_with_contacts, with_mail, with_relay, with_server,
+  acknowledge, ann_and_bo, ann_and_bo_with_contacts, anns_address, at, confirm_address, Desk,
+  give_address, has_news, last_code_to, Line, mails_to, news_for, notices_to, send_code, start_for,
+  texts, with_mail, with_relay, with_server,
 }
 
 with scenarios
@@ -36,7 +36,7 @@ test "a move is mailed to a confirmed address, and clerks have the phone number 
         """,
     ]
 
-    unseen = desk.clerk.get("/offices/{desk.office}/appointments?unseen=true")
+    unseen = desk.unseen()
     expect texts(unseen, "appointments", "appointment.news.mail") == ["sent", "none"]
     expect unseen.text_at("appointments.0.contact.email") == anns_address
     expect unseen.text_at("appointments.1.contact.phone") == "5550 0102"

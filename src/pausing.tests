@@ -1,8 +1,9 @@
 // What becomes of a request when its citizen replaces a closed appointment by hand.
-import json
 import tasks
 import server/scenarios { day, move_clock, Reply, start, TestClient, wait }
-import ./scenes { at, Desk, new_desk, settle, sign_up, start_for, with_server }
+import ./scenes {
+  at, Desk, go_back_to_january, new_desk, settle, sign_up, start_for, status_for, with_server,
+}
 
 with scenarios
 
@@ -11,15 +12,14 @@ data Scene { desk: Desk, ann: TestClient, bo: TestClient, since: Text, closure: 
 // It's January. Ann has a request, and her 1 March is closed. Bo has the 26th, and the 5th and the
 // 19th are free.
 fn after_closure() -> Scene {
-  move_clock(day * -50)
-  wait(2s)  // Jobs take this long to notice.
+  go_back_to_january()
   (desk, ann, bo) = (new_desk(), sign_up("ann"), sign_up("bo"))
   for free in [5, 19] { _ = desk.open(free, "09:00", "09:15") }
   desk.seat(ann, 1)
   since = desk.ask(ann, notice_hours: 24).text_at("waiting_since")
   desk.seat(bo, 26)
   closure = desk.close(at(1, "00:00"), at(2, "00:00"))
-  expect start_for(ann) == at(1, "09:00") and ann.get("/appointment").text_at("status") == "closed"
+  expect start_for(ann) == at(1, "09:00") and status_for(ann) == "closed"
   Scene { desk, ann, bo, since, closure }
 }
 
@@ -109,9 +109,7 @@ test "choosing the same or an earlier time leaves a request paused, and a later 
 }
 
 fn Desk.ask_even_for_later(self, citizen: TestClient, notice_hours: Int = 24) {
-  wants = json.object().put("offices", [@office]).put("notice_hours", notice_hours)
-  reply = citizen.put("/appointment/request", wants.put("later_if_closed", true).finish())
-  expect reply.status() == 200
+  expect @ask(citizen, notice_hours, later_if_closed: true).status() == 200
   settle()
 }
 

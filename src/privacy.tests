@@ -3,8 +3,8 @@
 import server/scenarios { TestClient, anonymous }
 import server/two_worlds
 import ./scenes {
-  acknowledge, at, Desk, new_desk, confirm_address, give_address, news_for, with_mail, settle,
-  sign_up,
+  acknowledge, at, confirm_address, Desk, give_address, new_desk, news_for, settle, sign_up,
+  with_mail,
 }
 
 with scenarios

@@ -3,7 +3,7 @@ import tasks
 import server/scenarios { anonymous, kill, start }
 import ./scenes {
   at, Desk, go_back_to_january, has_news, hours, new_desk, news_for, settle, sign_up, start_for,
-  texts, with_server,
+  status_for, texts, wall_time_of, with_server,
 }
 
 with scenarios
@@ -13,8 +13,7 @@ fn with_tartu(scene: fn(Desk, Desk)) {
   with_server(() => {
     go_back_to_january()
     one = new_desk()
-    counter = one.clerk.post("/offices/{one.office}/counters", `{"name":"2"}`).text_at("id")
-    two = Desk { ..one, counter }
+    two = one.add_second_counter()
     for desk in [one, two] {
       _ = desk.open_days("2027-03-15", "2027-03-19", "09:00", "13:00")
     }
@@ -43,8 +42,7 @@ fn Desk.starts(self, day: Int, people: Int = 1) -> List<Text> {
 
 // The wall time of each quarter from `first` through `last`.
 fn span(first: Str, last: Str) -> List<Text> {
-  all = List.filled_by(96, i => "{(i / 4).zero_pad(2)}:{(i % 4 * 15).zero_pad(2)}")
-  all.filter(time => first <= time <= last)
+  List.filled_by(96, wall_time_of).filter(time => first <= time <= last)
 }
 
 fn Desk.closure_count(self) -> Int {
@@ -227,7 +225,7 @@ test "nobody is told to come back to removed hours until they're opened again" {
     expect ann.get("/appointment").body == closed.body
 
     expect desk.open(2, "09:00", "09:15").int_at("slots_added") == 1
-    expect ann.get("/appointment").text_at("status") == "booked"
+    expect status_for(ann) == "booked"
     expect news_for(ann, "kind") == "reopened"
   })
 }
@@ -249,7 +247,7 @@ test "a removal that races a booking and a chain leaves its time to nobody new" 
 
     scenarios.wait(1s)
     expect replies[0].status() == 204 and replies[2].int_at("slots_removed") == 3
-    expect desk.times().is_empty() and bo.get("/appointment").text_at("status") == "booked"
+    expect desk.times().is_empty() and status_for(bo) == "booked"
     expect has_news(bo) == (start_for(bo) == at(2, "09:00"))
     expect desk.remove_hours(body).int_at("appointments_kept")
       == if replies[1].status() == 201 { 2 } else { 1 }

@@ -1,5 +1,8 @@
 import server/scenarios { day, move_clock, wait }
-import ./scenes { at, Desk, log_in, new_desk, settle, sign_up, start_for, texts, with_server }
+import ./scenes {
+  after_noon, at, Desk, log_in, new_desk, settle, sign_up, start_for, status_for, texts,
+  with_server,
+}
 
 test "what has been over for a day is forgotten, apart from a closed appointment" with scenarios {
   with_server(() => {
@@ -9,11 +12,11 @@ test "what has been over for a day is forgotten, apart from a closed appointment
     _ = desk.book(bo, at(1, "12:45"))
     _ = desk.close(at(1, "12:45"), at(1, "13:00"))
     wait(25h)
-    expect ann.get("/appointment").text_at("status") == "past"
+    expect status_for(ann) == "past"
 
     wait(2h)
     expect ann.get("/appointment").status() == 404
-    expect bo.get("/appointment").text_at("status") == "closed"
+    expect status_for(bo) == "closed"
     expect desk.clerk.get("/offices/{desk.office}/closures").int_at("closures.size") == 0
     expect bo.delete("/appointment").status() == 204
   })
@@ -52,10 +55,6 @@ type Quarters = Int where 0 <= it <= 3
 
 // What becomes of a closure of one quarter, which may or may not be in the appointment.
 type Fate = stands | is_lifted_in_time | is_lifted_too_late
-
-fn after_noon(quarters: Int) -> Text {
-  at(1, "{12 + quarters / 4}:{(quarters % 4 * 15).zero_pad(2)}")
-}
 
 // `State.rules` has the names go with the appointment.
 test "any appointment is kept for its time, and is gone an hour later" (

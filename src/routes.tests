@@ -5,14 +5,12 @@ import random
 import server/scenarios { TestClient, anonymous, as_user, move_clock, power_loss, start }
 import ./appointment { Preferences }
 import ./model { Cell, Model, Party, random_preferences }
-import ./scenes { at, Desk, new_desk, settle, texts, with_server }
+import ./scenes { at, Desk, new_desk, settle, texts, wall_time_of, with_server }
 
 with scenarios
 
 // The counters are staffed just after midnight, when Estonia's date isn't the one in UTC.
-fn wall_time(quarter: Int) -> Text {
-  "{(quarter % 96 / 4).zero_pad(2)}:{(quarter % 4 * 15).zero_pad(2)}"
-}
+fn wall_time(quarter: Int) -> Text { wall_time_of(quarter % 96) }
 
 fn time_of(quarter: Int) -> Text { at(4 + quarter / 96, wall_time(quarter)) }
 
@@ -34,14 +32,14 @@ data World {
 fn new_world() -> World {
   move_clock(60h + 35m)  // to 25 minutes before the model's first day
   (first, third) = (new_desk(), new_desk())
-  counter = first.clerk.post("/offices/{first.office}/counters", `{"name":"2"}`).text_at("id")
+  second = first.add_second_counter()
   citizens = Map.of(["ann", "bo", "kai", "liis", "mart", "nele", "ott"], name => {
     body = "name={name}&password={name}+pass+phrase"
     reply = anonymous().post("/join", body, :form)
     (reply.text_at("id"), as_user(name).with_login(reply))
   })
 
-  World { desks: [first, Desk { ..first, counter }, third], citizens }
+  World { desks: [first, second, third], citizens }
 }
 
 fn World.has_begun(self, cell: Cell) -> Bool { cell.quarter * 15 <= @model.minute }
@@ -172,7 +170,7 @@ fn World.acknowledge(edit self, id: Str, edit rng: random.Rng) {
 
   (is_by_clerk, keep) = (rng.below(4) == 0, rng.below(3) > 0)
   reply = if is_by_clerk {
-    @desks[0].clerk.post("/citizens/{id}/seen", json.object().put("id", @news_ids[number]).finish())
+    @desks[0].acknowledge_for(id, @news_ids[number])
   } else {
     scenes.acknowledge(@citizens[id], @news_ids[number], keep)
   }

@@ -37,6 +37,14 @@ fn march(day: Int) -> Text { "2027-03-{day.zero_pad(2)}" }
 // A local time in March, before the clocks go forward.
 pub fn at(day: Int, wall_time: Str) -> Text { "{march(day)}T{wall_time}:00+02:00" }
 
+// Such as 09:15, for a number of quarters after midnight.
+pub fn wall_time_of(quarters: Int) -> Text {
+  "{(quarters / 4).zero_pad(2)}:{(quarters % 4 * 15).zero_pad(2)}"
+}
+
+// That many quarters after noon on 1 March.
+pub fn after_noon(quarters: Int) -> Text { at(1, wall_time_of(12 * 4 + quarters)) }
+
 // A counter, with a clerk to manage it.
 pub data Desk { clerk: TestClient, office: Text, counter: Text }
 
@@ -46,6 +54,11 @@ pub fn new_desk() -> Desk {
   office = clerk.post("/offices", `{"name":"Tartu"}`).text_at("id")
   counter = clerk.post("/offices/{office}/counters", `{"name":"1"}`).text_at("id")
   Desk { clerk, office, counter }
+}
+
+// Adds a counter to this desk's office.
+pub fn Desk.add_second_counter(self) -> Desk {
+  Desk { ..self, counter: @clerk.post("/offices/{@office}/counters", `{"name":"2"}`).text_at("id") }
 }
 
 pub fn Desk.open(self, day: Int, opens: Str, closes: Str) -> Reply {
@@ -104,6 +117,8 @@ fn Desk.booking(self, start: Str, people: List<Text>) -> Text {
 
 pub fn start_for(citizen: TestClient) -> Text { citizen.get("/appointment").text_at("start") }
 
+pub fn status_for(citizen: TestClient) -> Text { citizen.get("/appointment").text_at("status") }
+
 // Opens 09:00 on this day of March, and books it for the citizen.
 pub fn Desk.seat(self, citizen: TestClient, day: Int) {
   _ = @open(day, "09:00", "09:15")
@@ -111,9 +126,15 @@ pub fn Desk.seat(self, citizen: TestClient, day: Int) {
 }
 
 // Leaves a standing request for any earlier time at this desk's office.
-pub fn Desk.ask(self, citizen: TestClient, notice_hours: Int = 0) -> Reply {
-  body = json.object().put("offices", [@office]).put("notice_hours", notice_hours).finish()
-  citizen.put("/appointment/request", body)
+pub fn Desk.ask(
+  self,
+  citizen: TestClient,
+  notice_hours: Int = 0,
+  later_if_closed: Bool = false,
+) -> Reply {
+  var body = json.object().put("offices", [@office]).put("notice_hours", notice_hours)
+  if later_if_closed { body = body.put("later_if_closed", true) }
+  citizen.put("/appointment/request", body.finish())
 }
 
 // Closes this desk's office, or just one counter in it.
@@ -170,6 +191,14 @@ pub fn acknowledge(citizen: TestClient, id: Str, keep: Bool = false) -> Reply {
   if keep { body = body.put("keep", true) }
   citizen.post("/appointment/seen", body.finish())
 }
+
+// The clerk acknowledges the news of the citizen who has that account id.
+pub fn Desk.acknowledge_for(self, citizen_id: Str, news_id: Str) -> Reply {
+  @clerk.post("/citizens/{citizen_id}/seen", json.object().put("id", news_id).finish())
+}
+
+// The clerks' list of those who have news.
+pub fn Desk.unseen(self) -> Reply { @clerk.get("/offices/{@office}/appointments?unseen=true") }
 
 // The text of each mail that the relay has been sent for this address.
 pub fn mails_to(address: Str) -> List<Text> {

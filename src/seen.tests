@@ -12,8 +12,6 @@ fn is_paused(citizen: TestClient) -> Bool {
   citizen.get("/appointment").json_at("request.paused") == "true"
 }
 
-fn Desk.unseen(self) -> Reply { @clerk.get("/offices/{@office}/appointments?unseen=true") }
-
 const first_name = "appointment.people.0.name"
 
 test "a clerk lists those who have news, and acknowledges it for someone they've phoned" {
@@ -23,16 +21,17 @@ test "a clerk lists those who have news, and acknowledges it for someone they've
     desk.open_morning(12)
     expect texts(desk.unseen(), "appointments", first_name) == ["Little Mari", "Bo"]
 
-    path = "/citizens/{desk.unseen().text_at("appointments.1.citizen")}/seen"
-    told = json.object().put("id", news_for(bo, "id")).finish()
-    with_keep = json.object().put("id", news_for(bo, "id")).put("keep", each(true, false)).finish()
-    expect ann.post(path, told).status() == 403 and bo.post(path, told).status() == 403
-    expect desk.clerk.post(path, with_keep).status() == 400
-    expect desk.clerk.post("/citizens/nobody/seen", told).status() == 404
-    anns = json.object().put("id", news_for(ann, "id")).finish()
-    expect desk.clerk.post(path, anns).text_at("error") == "outdated"
+    (bos_id, bos_news) = (desk.unseen().text_at("appointments.1.citizen"), news_for(bo, "id"))
+    for citizen in [ann, bo] {
+      expect Desk { ..desk, clerk: citizen }.acknowledge_for(bos_id, bos_news).status() == 403
+    }
 
-    reply = desk.clerk.post(path, told)
+    with_keep = json.object().put("id", bos_news).put("keep", each(true, false)).finish()
+    expect desk.clerk.post("/citizens/{bos_id}/seen", with_keep).status() == 400
+    expect desk.acknowledge_for("nobody", bos_news).status() == 404
+    expect desk.acknowledge_for(bos_id, news_for(ann, "id")).text_at("error") == "outdated"
+
+    reply = desk.acknowledge_for(bos_id, bos_news)
     expect reply.status() == 200 and reply.body == bo.get("/appointment").body
     expect texts(desk.unseen(), "appointments", first_name) == ["Little Mari"] and not is_paused(bo)
     everyone = desk.clerk.get("/offices/{desk.office}/appointments?unseen=false")
