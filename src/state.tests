@@ -1,7 +1,7 @@
 // These tests break each rule in `State.rules` on purpose. The routes never do, so nothing else
 // would notice if a rule were weakened or removed.
 import time
-import ./appointment { News, Place, Preferences, StandingRequest }
+import ./appointment { HouseholdSize, News, Place, Preferences, StandingRequest }
 import ./contact { Code, Contact, Mailbox }
 import ./history { Move }
 
@@ -39,7 +39,7 @@ fn usual_state() -> State {
   before.schedule.publish("1", 40, 45)
   before.schedule.book("bo", Appointment { place: place(44), size: 1 }, chain)
   before.schedule.book("ann", Appointment { place: place(43), size: 1, request }, chain)
-  before.history.record(chain, "1", before.schedule.move("ann", place(42), now, chain, "old news"))
+  before.history.record(chain, "1", before.move_ann(42, "old news"))
   before.schedule.publish("1", 43, 44)
   _ = before.schedule.open(place(47), chain)
   before.schedule.publish("1", 47, 48)
@@ -55,9 +55,13 @@ fn usual_state() -> State {
   before
 }
 
-fn State.close_anns_time(edit self) {
+fn State.move_ann(edit self, start: Quarter, news_id: Str = "news") -> Move {
+  @schedule.move("ann", place(start), now, chain, news_id)
+}
+
+fn State.close_anns_time(edit self, news_id: Str = "news") {
   @closures.put("leak", flood(42, 43))
-  @schedule.set_closed(("1", 42), true, chain, "news", "Flood")
+  @schedule.set_closed(("1", 42), true, chain, news_id, "Flood")
 }
 
 // Returns the name of the rule that stops `user_id` from making this edit.
@@ -245,23 +249,14 @@ test "a citizen can't jump the line, or lose their place by an edit" {
 
 const record_rule = "the record has each automatic move, and nothing else"
 
-fn State.move_ann(edit self, start: Quarter) -> Move {
-  @schedule.move("ann", place(start), now, chain, "news")
-}
-
 test "every automatic move is recorded, for good" {
-  expect broken_rule("", state => {
-    state.history.record(chain, "2", state.schedule.move("ann", place(40), now, chain, "news"))
-  }) is none
+  expect broken_rule("", state => state.history.record(chain, "2", state.move_ann(40))) is none
 
-  expect broken_rule("", state => {
-    _ = state.schedule.move("ann", place(40), now, chain, "news")
-  }) == record_rule
+  expect broken_rule("", state => { _ = state.move_ann(40) }) == record_rule
 
   rewritten = Chain { ..chain, origin: Origin { cause: :closure, at: now } }
-  expect broken_rule("", state => {
-    state.history.record(rewritten, "2", state.schedule.move("ann", place(40), now, chain, "news"))
-  }) == "the record of moves never changes"
+  expect broken_rule("", state => state.history.record(rewritten, "2", state.move_ann(40)))
+    == "the record of moves never changes"
 }
 
 test "each part of a move's record has to be true" {
@@ -348,12 +343,11 @@ test "not even a clerk can give a slot the wrong office or day" {
 }
 
 test "nobody is moved on the strength of an office or a day that isn't the slot's" {
-  _ = broken_rule("", state => {
-    _ = state.schedule.open(Place { ..place(39), office: "narva" }, chain)
-    expect not state.schedule.can_move("ann", place(39), now)
-    expect not state.schedule.can_move("ann", Place { ..place(40), day: time.date(now + 24h) }, now)
-    expect state.schedule.can_move("ann", place(40), now)
-  })
+  var state = usual_state()
+  _ = state.schedule.open(Place { ..place(39), office: "narva" }, chain)
+  expect not state.schedule.can_move("ann", place(39), now)
+  expect not state.schedule.can_move("ann", Place { ..place(40), day: time.date(now + 24h) }, now)
+  expect state.schedule.can_move("ann", place(40), now)
 }
 
 const marks_rule = "a slot is closed just while a closure covers it"
@@ -422,17 +416,21 @@ test "a job only marks time that was left unmarked, and can't skip any of it" {
 }
 
 test "nobody is given time inside a closure, even if it isn't marked" {
-  (start, rule): (Quarter, Text?) = each((40, none), (41, "nobody is given time inside a closure"))
+  // Quarter 41 is inside it. Kai reaches that by bringing someone, and Ann by starting there.
+  (kais_size, anns_start, rule): (HouseholdSize, Quarter, Text?) =
+    each((1, 40, none), (2, 41, "nobody is given time inside a closure"))
   var before = usual_state()
   before.closures.put("leak", flood(41, 42, each(none, "1")))
-  chosen = Appointment { place: place(40), size: start - 39 }
+  chosen = Appointment { place: place(40), size: kais_size }
   expect before.rule_against("kai", state => {
     state.schedule.book("kai", chosen, chain)
     state.households.put("kai", names("kai", List<Name>.filled(chosen.size, "Kai")))
   }) == rule
 
-  expect before.rule_against("", state => state.history.record(chain, "2", state.move_ann(start)))
-    == rule
+  expect before.rule_against(
+    "",
+    state => state.history.record(chain, "2", state.move_ann(anns_start)),
+  ) == rule
 }
 
 test "time that a request could use can't be made public" {
@@ -476,15 +474,12 @@ const news_rule = "each move, closing or reopening is news"
 
 test "a move or a closing needs news with a new id, even in its citizen's own change" {
   (id, rule): (Text, Text?) = each(("news", none), ("old news", news_rule))
-  expect broken_rule("", state => {
-    state.history.record(chain, "2", state.schedule.move("ann", place(40), now, chain, id))
-  }) == rule
+  expect broken_rule("", state => state.history.record(chain, "2", state.move_ann(40, id))) == rule
 
   var tx = saved_state.fake_tx(each("clerk", "ann"), now, clerk_role)
   before = usual_state()
   var after = copy before
-  after.closures.put("leak", flood(42, 43))
-  after.schedule.set_closed(("1", 42), true, chain, id, "Flood")
+  after.close_anns_time(id)
   saved_state.run_rules(before, after, edit tx)
   expect tx.broken_rule.map(broken => "{broken.text()}") == rule
 }
