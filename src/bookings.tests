@@ -1,6 +1,6 @@
 import tasks
 import server/scenarios { anonymous, kill, start, wait }
-import ./scenes { at, new_desk, sign_up, start_for, status_for, texts, with_server }
+import ./scenes { at, new_desk, settle, sign_up, start_for, status_for, texts, with_server }
 
 with scenarios
 
@@ -38,6 +38,26 @@ test "a citizen has one appointment until it has passed" {
     expect status_for(ann) == "past"
     expect desk.book(ann, at(1, "11:30")).text_at("error") == "unavailable"
     expect desk.book(ann, at(1, "11:45")).status() == 201
+  })
+}
+
+test "a booking that's sent again with its key gets the first reply, and books nothing" {
+  with_server(() => {
+    (desk, ann) = (new_desk(), sign_up("ann"))
+    desk.open_morning(19)
+    (one, two) =
+      (ann.with_header("idempotency-key", "one"), ann.with_header("idempotency-key", "two"))
+    first = desk.book(one, at(19, "09:00"))
+    repeated = desk.book(one, at(19, "09:00"))
+    expect first.status() == 201 and repeated.status() == 201 and repeated.body == first.body
+    refused = desk.book(two, at(19, "09:00"))
+    expect refused.status() == 409 and refused.text_at("error") == "already_booked"
+
+    expect ann.delete("/appointment").status() == 204
+    settle()  // The time is then free to be booked again.
+    late = desk.book(one, at(19, "09:00"))
+    expect late.status() == 201 and late.body == first.body
+    expect ann.get("/appointment").status() == 404
   })
 }
 

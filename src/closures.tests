@@ -1,5 +1,7 @@
-import server/scenarios { wait }
-import ./scenes { at, Desk, new_desk, settle, sign_up, start_for, status_for, texts, with_server }
+import server/scenarios { anonymous, wait }
+import ./scenes {
+  at, Desk, has_news, new_desk, settle, sign_up, start_for, status_for, texts, with_server,
+}
 
 with scenarios
 
@@ -88,5 +90,42 @@ test "a closure of too many slots is refused whole" {
     wait(1s)
     expect desk.close(at(2, "00:00"), "2028-01-01T00:00:00Z").text_at("error") == "too_many_slots"
     expect desk.times()[0] == at(2, "00:00")
+  })
+}
+
+test "an office may have 1,000 closures, and one more closes nothing" {
+  set_time_limit(120s)
+  with_server(() => {
+    (desk, ann) = (new_desk(), sign_up("ann"))
+    desk.seat(ann, 19)
+    closures = List.filled_by(1_000, _ => desk.close(at(5, "00:00"), at(6, "00:00")))
+    expect closures.all(closure => closure.status() == 201)
+    refused = desk.close(at(19, "00:00"), at(20, "00:00"))
+    expect refused.status() == 409 and refused.text_at("error") == "too_many_closures"
+    expect status_for(ann) == "booked" and not has_news(ann)
+
+    desk.lift(closures[0])
+    expect desk.close(at(19, "00:00"), at(20, "00:00")).status() == 201
+    expect status_for(ann) == "closed"
+  })
+}
+
+test "a closure can't name another office's counter, and an office's covers one that's added later" {
+  with_server(() => {
+    desk = new_desk()
+    desk.seat(sign_up("ann"), 19)
+    refused = desk.close(at(19, "09:00"), at(19, "09:15"), new_desk().counter)
+    expect refused.status() == 400 and refused.text_at("error") == "unknown_counter"
+
+    closure = desk.close(at(19, "09:00"), at(19, "09:15"))
+    second = desk.add_second_counter()
+    expect second.open(19, "09:00", "09:30").int_at("slots_added") == 1
+    desk.lift(closure)
+    expect desk.times() == [at(19, "09:15")]
+
+    expect second.open(19, "09:00", "09:30").int_at("slots_added") == 1
+    listed = anonymous().get("/offices/{desk.office}/times")
+    expect texts(listed, "times", "start") == [at(19, "09:00"), at(19, "09:15")]
+    expect texts(listed, "times", "counter") == [second.counter, second.counter]
   })
 }

@@ -3,8 +3,8 @@ import server/scenarios {
   becomes_true, Behavior, checkpoint, kill, move_clock, set_peer, set_peer_behavior, start, wait,
 }
 import ./scenes {
-  ann_and_bo_with_contacts, anns_address, at, confirm_address, has_news, Line, new_desk, news_for,
-  notices_to, sign_up, start_for, with_mail,
+  ann_and_bo_with_contacts, anns_address, at, confirm_address, give_address, has_news, Line,
+  new_desk, news_for, notices_to, relay_setting, sign_up, start_for, with_mail, with_relay,
 }
 
 with scenarios
@@ -33,6 +33,24 @@ test "a notice outlasts a dead relay and a crash, and the matching doesn't wait 
     set_peer("smtp", :ok)
     expect becomes_true(5m, () => news_for(ann, "mail") == "sent")
     expect since.outgoing_calls("MAIL {anns_address}").any(call => call.contains("12 March"))
+  })
+}
+
+test "a notice waits while the server has no relay, and goes once it has one again" {
+  with_relay([], () => {
+    (desk, ann) = (new_desk(), sign_up("ann"))
+    desk.seat(ann, 19)
+    confirm_address(ann, anns_address)
+    start(["SMTP="])
+    expect give_address(ann, "new@example.com").text_at("error") == "no_mail"
+    _ = desk.close(at(19, "00:00"), at(20, "00:00"))
+    wait(1h)
+    expect ann.get("/me/contact").body == `{"email":"ann@example.com","confirmed":true}`
+    expect news_for(ann, "mail") == "waiting" and anns_days().is_empty()
+
+    start([relay_setting()])
+    wait(1h)
+    expect news_for(ann, "mail") == "sent" and anns_days() == [19]
   })
 }
 

@@ -64,6 +64,24 @@ test "a missed move is shown until a day after the time that its citizen knew" {
   })
 }
 
+test "a missed move is listed as past, under its real day, and takes no new request" {
+  with_unheard_move((desk, ann) => {
+    skip_to(5, "13:00")
+    for (query, count) in [
+      ("day=2027-03-01", 1),
+      ("status=past", 1),
+      ("day=2027-03-19", 0),
+      ("status=booked", 0),
+    ] {
+      listed = desk.clerk.get("/offices/{desk.office}/appointments?{query}")
+      expect listed.int_at("appointments.size") == count
+    }
+
+    refused = desk.ask(ann, notice_hours: 1)
+    expect refused.status() == 409 and refused.text_at("error") == "past"
+  })
+}
+
 test "a missed move that has been acknowledged is forgotten as usual" {
   with_unheard_move((desk, ann) => {
     id = news_for(ann, "id")

@@ -1,5 +1,5 @@
 import server/scenarios { anonymous }
-import ./scenes { log_in, sign_up, with_server }
+import ./scenes { Desk, log_in, new_desk, sign_up, with_server }
 
 with scenarios
 
@@ -36,5 +36,22 @@ test "only the admin appoints and dismisses clerks" {
     expect kai.put("/clerks/ann", "").status() == 403
     expect admin.delete("/clerks/kai").status() == 204
     expect kai.post("/offices", `{"name":"Narva"}`).status() == 403
+  })
+}
+
+test "there may be 200 offices, each with 100 counters" {
+  with_server(() => {
+    (Desk { clerk, office: tartu, .. }, named) = (new_desk(), `{"name":"Another"}`)
+    others = List.filled_by(199, _ => clerk.post("/offices", named).text_at("id"))
+    no_office = clerk.post("/offices", named)
+    expect no_office.status() == 409 and no_office.text_at("error") == "too_many_offices"
+
+    for _ in 0..99 {
+      expect clerk.post("/offices/{tartu}/counters", named).status() == 201
+    }
+
+    no_counter = clerk.post("/offices/{tartu}/counters", named)
+    expect no_counter.status() == 409 and no_counter.text_at("error") == "too_many_counters"
+    expect clerk.post("/offices/{others[0]}/counters", named).status() == 201
   })
 }

@@ -13,9 +13,10 @@ pub fn with_server(scene: fn()) { with_settings([], scene) }
 pub fn with_mail(scene: fn()) { with_relay(["MAIL_GAP=0"], scene) }
 
 pub fn with_relay(more: List<Str>, scene: fn()) {
-  relay = "SMTP={mail_relay_address("smtp")}"
-  with_settings(more + [relay, "MAIL_FROM=agency@example.com"], scene)
+  with_settings(more + [relay_setting(), "MAIL_FROM=agency@example.com"], scene)
 }
+
+pub fn relay_setting() -> Text { "SMTP={mail_relay_address("smtp")}" }
 
 fn with_settings(more: [Str], scene: fn()) {
   admin: List<Str> = ["ADMIN_NAME=admin", "ADMIN_PASSWORD=admin pass phrase"]
