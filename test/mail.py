@@ -1,93 +1,16 @@
 #!/usr/bin/env python3
-"""Has the built server mail a relay over real sockets. It needs PROGRAM and PORT."""
-import collections
+"""Has the built server mail a slow or broken relay, through kills. It needs PROGRAM and PORT."""
 import concurrent.futures
 import contextlib
-import email
-import email.policy
 import os
-import re
-import socketserver
 import threading
 import time
 
-from run import Server, add_office, all_pages, book, call, day, log_in, sign_up, timed, wait_until
-
-
-class Relay(socketserver.ThreadingTCPServer):
-    allow_reuse_address = daemon_threads = True
-    request_queue_size = 128
-
-    def __init__(self, port):
-        super().__init__(("127.0.0.1", port), Session)
-        self.mails = collections.defaultdict(list)  # the texts that each address has had
-        self.answers = {}  # by step, in place of the usual ones
-        self.steps = collections.Counter()
-        self.is_quick = threading.Event()  # Unless it's set, DATA isn't answered.
-        self.is_quick.set()
-
-
-class Session(socketserver.StreamRequestHandler):
-    def answer(self, step, usual):
-        text, is_quick = self.server.answers.get(step, usual), self.server.is_quick
-        self.server.steps[step] += 1
-        if step == "DATA":
-            is_quick.wait()
-        self.wfile.write(f"{text}\r\n".encode())
-        return text == usual
-
-    def read_message(self, to):
-        message = b""
-        for line in self.rfile:
-            if line == b".\r\n":
-                if "message" not in self.server.answers:
-                    parsed = email.message_from_bytes(message, policy=email.policy.default)
-                    self.server.mails[to].append(parsed.get_content())
-                return self.answer("message", "250 taken")
-            message += line
-
-    def handle(self):
-        with contextlib.suppress(ConnectionError):
-            self.answer("greeting", "220 relay")
-            for line in self.rfile:
-                step = line[:4].decode()
-                if step == "RCPT":
-                    to = re.search("<(.*)>", line.decode())[1]
-                if step == "DATA":
-                    if self.answer(step, "354 go on"):
-                        self.read_message(to)
-                else:
-                    self.answer(step, "250-relay\r\n250 SMTPUTF8" if step == "EHLO" else "250 ok")
-
-
-@contextlib.contextmanager
-def running_relay():
-    port = int(os.environ["PORT"]) + 1
-    os.environ |= {"SMTP": f"127.0.0.1:{port}", "MAIL_FROM": "agency@example.com", "MAIL_GAP": "0"}
-    with Relay(port) as relay:
-        threading.Thread(target=relay.serve_forever, daemon=True).start()
-        yield relay
-        relay.shutdown()
-
-
-def confirm(relay, citizen, address):
-    call(citizen, "PUT", "/me/contact", {"email": address, "phone": "õ" * 30})
-    wait_until(lambda: relay.mails[address])
-    code = re.search(r"\d{6}", relay.mails[address].pop())[0]
-    assert call(citizen, "POST", "/me/contact/confirm", {"code": code})["confirmed"]
-
-
-def close_all(admin, office, reason="Flood"):
-    closure = {"start": f"{day(1)}T00:00:00Z", "end": "9999-01-01T00:00:00Z", "reason": reason}
-    return call(admin, "POST", f"/offices/{office}/closures", closure, 201)["id"]
-
-
-def lift(admin, closure):
-    call(admin, "DELETE", f"/closures/{closure}", status=204)
-
-
-def news_of(citizen):
-    return call(citizen, "GET", "/appointment")["news"]
+from relay import confirm, running_relay, wait_for_mail
+from service import (
+    Server, add_office, all_pages, book, call, close_all, lift, log_in, news_of, open_most_hours,
+    sign_up, timed, wait_until,
+)
 
 
 def check_refusals(relay, admin, office, citizen, address):
@@ -110,16 +33,17 @@ def check_refusals(relay, admin, office, citizen, address):
         relay.answers, tries = {step: answer}, relay.steps[step]
         closure = close_all(admin, office)
         if is_final:
-            wait_until(lambda: news_of(citizen)["mail"] == "failed")
+            wait_for_mail(citizen, "failed")
         else:
             wait_until(
+                "a second try",
                 lambda: relay.steps[step] >= tries + 2 or news_of(citizen)["mail"] != "waiting"
             )
             assert news_of(citizen)["mail"] == "waiting", answer
         relay.answers = {}
-        wait_until(lambda: news_of(citizen)["mail"] == ("failed" if is_final else "sent"))
+        wait_for_mail(citizen, "failed" if is_final else "sent")
         lift(admin, closure)
-        wait_until(lambda: news_of(citizen)["mail"] == "sent")
+        wait_for_mail(citizen, "sent")
         assert len(relay.mails.pop(address)) == (1 if is_final else 2), answer
 
 
@@ -129,7 +53,7 @@ def slow_start(relay, begin):
     relay.is_quick = threading.Event()
     tries = relay.steps["DATA"]
     begun = begin()
-    wait_until(lambda: relay.steps["DATA"] > tries)
+    wait_until("a mail to reach DATA", lambda: relay.steps["DATA"] > tries)
     yield begun
     relay.is_quick.set()
 
@@ -139,7 +63,7 @@ def check_last_moment(relay, admin, office, citizen, address):
     relay.mails.clear()
     with slow_start(relay, lambda: close_all(admin, office)) as closure:
         lift(admin, closure)
-    wait_until(lambda: news_of(citizen)["mail"] == "sent")
+    wait_for_mail(citizen, "sent")
     [text] = relay.mails.pop(address)
     assert "reopened" in text
 
@@ -156,7 +80,8 @@ def check_last_moment(relay, admin, office, citizen, address):
 def check_one_citizen(relay):
     with Server():
         admin, citizen, address = log_in("admin"), sign_up(0), "jüri@example.com"
-        office, _ = add_office(admin)
+        office, counter = add_office(admin)
+        open_most_hours(admin, office, counter)
         book(citizen, next(all_pages(None, f"/offices/{office}/times", "times")), ["Jüri"])
         confirm(relay, citizen, address)
         check_refusals(relay, admin, office, citizen, address)
@@ -168,17 +93,18 @@ def check_mended_relay(relay):
     with Server():
         admin, citizen, other = log_in("admin"), log_in("citizen0"), "admin@example.com"
         confirm(relay, citizen, "ann@example.com")
-        wait_until(lambda: news_of(citizen)["mail"] == "sent")
+        wait_for_mail(citizen, "sent")
         relay.mails.clear()
         relay.answers, tries = {"RCPT": "550 5.7.1 Authentication required"}, relay.steps["RCPT"]
         close_all(admin, call(citizen, "GET", "/appointment")["office"])
         call(admin, "PUT", "/me/contact", {"email": other})
-        wait_until(lambda: relay.steps["RCPT"] >= tries + 4)
+        wait_until("four tries", lambda: relay.steps["RCPT"] >= tries + 4)
         assert news_of(citizen)["mail"] == "waiting"
 
     relay.answers = {}
     with Server():
-        wait_until(lambda: news_of(citizen)["mail"] == "sent" and relay.mails[other])
+        wait_for_mail(citizen, "sent")
+        wait_until("the code", lambda: relay.mails[other])
         assert len(relay.mails["ann@example.com"]) == len(relay.mails[other]) == 1
 
 
@@ -186,27 +112,29 @@ def check_many_notices(relay, citizen_count):
     """One closure is mailed to everyone, though the relay hangs and the server is killed. Its
     reason is the longest, and has lines that would end a message if they weren't escaped."""
     numbers, reason = range(1, citizen_count + 1), "õ" * 96 + "\n.\n\0\r."
+    addresses = [f"{number}@example.com" for number in numbers]
     with Server():
         admin = log_in("admin")
-        office, _ = add_office(admin)
+        office, counter = add_office(admin)
+        open_most_hours(admin, office, counter)
         places = list(all_pages(None, f"/offices/{office}/times", "times"))
         with concurrent.futures.ThreadPoolExecutor(4) as pool:
-            for number, citizen in zip(numbers, pool.map(sign_up, numbers)):
-                book(citizen, places[number - 1], ["Mari"])
-                confirm(relay, citizen, f"{number}@example.com")
+            for citizen, place, address in zip(pool.map(sign_up, numbers), places, addresses):
+                book(citizen, place, ["Mari"])
+                confirm(relay, citizen, address)
         relay.is_quick.clear()
         tries = relay.steps["DATA"]
         with timed(f"closing {citizen_count} appointments"):
             close_all(admin, office, reason)
         # The tries that hang don't keep the others from beginning.
-        wait_until(lambda: relay.steps["DATA"] >= tries + min(citizen_count, 100))
+        wait_until("all the tries", lambda: relay.steps["DATA"] >= tries + min(citizen_count, 100))
 
     relay.is_quick.set()
     with Server():
         with timed("their notices"):
-            wait_until(lambda: all(relay.mails[f"{number}@example.com"] for number in numbers))
-        for number in numbers:
-            [text] = relay.mails[f"{number}@example.com"]
+            wait_until("every notice", lambda: all(relay.mails[to] for to in addresses))
+        for address in addresses:
+            [text] = relay.mails[address]
             assert "õ" * 96 in text and "book another" in text
 
 

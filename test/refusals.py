@@ -2,8 +2,11 @@
 """Has a relay refuse the built server's notices with each status. It needs PROGRAM and PORT."""
 import itertools
 
-from mail import confirm, lift, news_of, running_relay
-from run import Server, add_office, book, call, free_times, log_in, sign_up, wait_until
+from relay import confirm, running_relay, wait_for_mail
+from service import (
+    Server, add_office, book, call, free_times, lift, log_in, news_of, open_most_hours, sign_up,
+    wait_until,
+)
 
 
 def close_own(admin, office, citizen):
@@ -23,18 +26,19 @@ def check_statuses(relay, admin, office, citizen):
     for step, (answer, outcome) in itertools.product(["RCPT", "DATA", "message"], answers):
         relay.answers, tries = {step: answer}, relay.steps[step]
         closure = close_own(admin, office, citizen)
-        wait_until(lambda: relay.steps[step] > tries)
+        wait_until("a try", lambda: relay.steps[step] > tries)
         relay.answers = {}
-        wait_until(lambda: news_of(citizen)["mail"] != "waiting")
+        wait_until("the outcome", lambda: news_of(citizen)["mail"] != "waiting")
         assert news_of(citizen)["mail"] == outcome, (step, answer)
         lift(admin, closure)
-        wait_until(lambda: news_of(citizen)["mail"] == "sent")
+        wait_for_mail(citizen, "sent")
 
 
 if __name__ == "__main__":
     with running_relay() as relay, Server():
         admin, citizen = log_in("admin"), sign_up(0)
-        office, _ = add_office(admin)
+        office, counter = add_office(admin)
+        open_most_hours(admin, office, counter)
         book(citizen, free_times(office)[0], ["Ann"])
         confirm(relay, citizen, "ann@example.com")
         check_statuses(relay, admin, office, citizen)
