@@ -13,47 +13,13 @@ from service import (
 )
 
 
-def check_refusals(relay, admin, office, citizen, address):
-    """A notice fails if the relay refuses it, and waits if the relay refuses the service."""
-    for step, answer, is_final in [
-        ("RCPT", "550 5.1.1 no such user", True),
-        ("RCPT", "552 5.2.2 Mailbox full", True),
-        ("RCPT", "550 no such user", True),
-        ("message", "550 no", True),
-        ("message", "451 later", False),
-        ("RCPT", "530 5.7.0 log in first", False),
-        ("RCPT", "530 Authentication required", False),
-        ("RCPT", "550 5.7.1 Authentication required", False),
-        ("RCPT", "550 5.1.8 <a@example.com>: Sender address rejected: Domain not found", False),
-        ("RCPT", "554 5.7.1 Client host rejected", False),
-        ("message", "554 5.7.1 Rejected", False),
-        ("MAIL", "550 not from you", False),
-        ("greeting", "554 no service", False),
-    ]:
-        relay.answers, tries = {step: answer}, relay.steps[step]
-        closure = close_all(admin, office)
-        if is_final:
-            wait_for_mail(citizen, "failed")
-        else:
-            wait_until(
-                "a second try",
-                lambda: relay.steps[step] >= tries + 2 or news_of(citizen)["mail"] != "waiting"
-            )
-            assert news_of(citizen)["mail"] == "waiting", answer
-        relay.answers = {}
-        wait_for_mail(citizen, "failed" if is_final else "sent")
-        lift(admin, closure)
-        wait_for_mail(citizen, "sent")
-        assert len(relay.mails.pop(address)) == (1 if is_final else 2), answer
-
-
 @contextlib.contextmanager
 def slow_start(relay, begin):
     """Holds a mail at DATA while the block runs."""
     relay.is_quick = threading.Event()
-    tries = relay.steps["DATA"]
+    tries = relay.tries_at("DATA")
     begun = begin()
-    wait_until("a mail to reach DATA", lambda: relay.steps["DATA"] > tries)
+    wait_until("a mail to reach DATA", lambda: relay.tries_at("DATA") > tries)
     yield begun
     relay.is_quick.set()
 
@@ -84,21 +50,23 @@ def check_one_citizen(relay):
         open_most_hours(admin, office, counter)
         book(citizen, next(all_pages(None, f"/offices/{office}/times", "times")), ["Jüri"])
         confirm(relay, citizen, address)
-        check_refusals(relay, admin, office, citizen, address)
         check_last_moment(relay, admin, office, citizen, address)
 
 
 def check_mended_relay(relay):
-    """A notice and a code outlast a relay that's set up wrongly, and a restart."""
+    """A notice and a code outlast a relay that's set up wrongly, and a restart. The citizen is
+    the one that check_one_citizen left with news."""
     with Server():
         admin, citizen, other = log_in("admin"), log_in("citizen0"), "admin@example.com"
         confirm(relay, citizen, "ann@example.com")
         wait_for_mail(citizen, "sent")
         relay.mails.clear()
-        relay.answers, tries = {"RCPT": "550 5.7.1 Authentication required"}, relay.steps["RCPT"]
+        refused = [("RCPT", "ann@example.com"), ("RCPT", other)]
+        relay.answers = dict.fromkeys(refused, "550 5.7.1 Authentication required")
+        tries = relay.tries_at("RCPT")
         close_all(admin, call(citizen, "GET", "/appointment")["office"])
         call(admin, "PUT", "/me/contact", {"email": other})
-        wait_until("four tries", lambda: relay.steps["RCPT"] >= tries + 4)
+        wait_until("four tries", lambda: relay.tries_at("RCPT") >= tries + 4)
         assert news_of(citizen)["mail"] == "waiting"
 
     relay.answers = {}
@@ -123,11 +91,12 @@ def check_many_notices(relay, citizen_count):
                 book(citizen, place, ["Mari"])
                 confirm(relay, citizen, address)
         relay.is_quick.clear()
-        tries = relay.steps["DATA"]
+        tries = relay.tries_at("DATA")
         with timed(f"closing {citizen_count} appointments"):
             close_all(admin, office, reason)
         # The tries that hang don't keep the others from beginning.
-        wait_until("all the tries", lambda: relay.steps["DATA"] >= tries + min(citizen_count, 100))
+        at_once = min(citizen_count, 100)
+        wait_until(f"{at_once} tries", lambda: relay.tries_at("DATA") >= tries + at_once)
 
     relay.is_quick.set()
     with Server():

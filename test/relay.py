@@ -18,28 +18,37 @@ class Relay(socketserver.ThreadingTCPServer):
     def __init__(self, port):
         super().__init__(("127.0.0.1", port), Session)
         self.mails = collections.defaultdict(list)  # the texts that each address has had
-        self.answers = {}  # by step, in place of the usual ones
-        self.steps = collections.Counter()
+        # These two are by step and recipient, who is None until the relay has been told.
+        self.answers = {}  # in place of the usual ones
+        self.tries = collections.Counter()
         self.is_quick = threading.Event()  # Unless it's set, DATA isn't answered.
         self.is_quick.set()
+        self.lock = threading.Lock()  # for tries
+
+    def tries_at(self, step):
+        with self.lock:
+            return sum(count for (reached, _), count in self.tries.items() if reached == step)
 
 
 class Session(socketserver.StreamRequestHandler):
+    to = None
+
     def answer(self, step, usual):
-        text, is_quick = self.server.answers.get(step, usual), self.server.is_quick
-        self.server.steps[step] += 1
+        text, is_quick = self.server.answers.get((step, self.to), usual), self.server.is_quick
+        with self.server.lock:
+            self.server.tries[step, self.to] += 1
         if step == "DATA":
             is_quick.wait()
         self.wfile.write(f"{text}\r\n".encode())
         return text == usual
 
-    def read_message(self, to):
+    def read_message(self):
         message = b""
         for line in self.rfile:
             if line == b".\r\n":
-                if "message" not in self.server.answers:
+                if ("message", self.to) not in self.server.answers:
                     parsed = email.message_from_bytes(message, policy=email.policy.default)
-                    self.server.mails[to].append(parsed.get_content())
+                    self.server.mails[self.to].append(parsed.get_content())
                 return self.answer("message", "250 taken")
             message += line
 
@@ -49,10 +58,10 @@ class Session(socketserver.StreamRequestHandler):
             for line in self.rfile:
                 step = line[:4].decode()
                 if step == "RCPT":
-                    to = re.search("<(.*)>", line.decode())[1]
+                    self.to = re.search("<(.*)>", line.decode())[1]
                 if step == "DATA":
                     if self.answer(step, "354 go on"):
-                        self.read_message(to)
+                        self.read_message()
                 else:
                     self.answer(step, "250-relay\r\n250 SMTPUTF8" if step == "EHLO" else "250 ok")
 
