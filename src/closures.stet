@@ -1,11 +1,10 @@
 // The routes by which clerks close an office or a counter for a while, and reopen it.
 import error
 import json { Json }
-import system
 import server/http { Request, Response, Staff }
 import server/verbs { Verbs }
 import ./calendar
-import ./marks
+import ./marks { Mark }
 import ./schedule { SlotKey }
 import ./state { Closure, database, max_slots_per_change, Name, new_chain, State }
 import ./views
@@ -52,14 +51,12 @@ fn close(clerk: Staff<Text>, request: Request, office: Str, new: NewClosure) -> 
       fail error.conflict(code: "too_many_closures")
     }
 
+    size = count_slots_within(state, closure, tx.now)
+    error.check(size <= max_slots_per_change, "Close fewer days at once.", "too_many_slots")
+
     (id, chain) = (tx.new_id(), new_chain(edit tx, :closure))
-    spec before = state.schedule
-    for key in slots_within(state, closure, tx.now, limit: max_slots_per_change) {
-      invariant state.schedule.has_only_marked_with_news(before)
-
-      state.schedule.set_closed(key, true, chain, tx.new_id(), closure.reason)
-    }
-
+    keys = slots_within(state, closure, tx.now)
+    marks.set(edit state, edit tx, keys.map(key => Mark { key, reason: closure.reason }), chain)
     state.closures.insert(id, closure)
     http.json_of(201, view_of(id, closure))
   })
@@ -70,23 +67,29 @@ fn lift(clerk: Staff<Text>, request: Request, id: Str) -> Response {
     lifted = error.found(state.closures.get(id))
     state.closures.remove(id)
 
-    // It may be over the limit by now, if the clock has been set back.
-    keys = slots_within(state, lifted, tx.now, limit: system.no_limit)
+    // Lifting has no limit, since a closure can grow past it if the clock is set back.
+    keys = slots_within(state, lifted, tx.now)
     marks.follow_closures(edit state, edit tx, keys)
     http.empty(204)
   })
 }
 
-// Leaves out the slots that have ended, since it's too late to close or to reopen those.
-fn slots_within(state: State, closure: Closure, now: Moment, limit: Int) -> List<SlotKey> {
-  start = max(closure.start, calendar.quarter_at(now))
-  var keys = List<SlotKey>()
-  for counter in state.counters.all_with_key(it => it.office, closure.office).keys() {
-    if not closure.covers(counter, start) { continue }
-    slots = state.schedule.slots.all().from((counter, start)).before((counter, closure.end))
-    keys.append(slots.limit(limit + 1).keys())
-    error.check(keys.size <= limit, "Close fewer days at once.", "too_many_slots")
-  }
+fn slots_within(state: State, closure: Closure, now: Moment) -> List<SlotKey> {
+  ranges_within(state, closure, now)
+    .flat_map(((first, end)) => { state.schedule.slots.all().from(first).before(end).keys() })
+}
 
-  keys
+// This doesn't read them, so it's quick even for millions.
+fn count_slots_within(state: State, closure: Closure, now: Moment) -> Int {
+  ranges_within(state, closure, now)
+    .sum(((first, end)) => { state.schedule.slots.all().from(first).before(end).count() })
+}
+
+// Where the closure starts and ends at each counter that it covers. This leaves out the time that
+// has ended, since it's too late to close or to reopen that.
+fn ranges_within(state: State, closure: Closure, now: Moment) -> List<(SlotKey, SlotKey)> {
+  start = max(closure.start, calendar.quarter_at(now))
+  counters = state.counters.all_with_key(it => it.office, closure.office).keys()
+  covered = counters.filter(counter => closure.covers(counter, start))
+  covered.map(counter => ((counter, start), (counter, closure.end)))
 }

@@ -7,6 +7,7 @@ import server/http { Anyone, Request, Response, Staff }
 import server/verbs { Verbs }
 import ./appointment { HouseholdSize, Place }
 import ./calendar { Quarter, Weekdays }
+import ./marks { Mark }
 import ./state { database, max_slots_per_change, new_chain }
 import ./views { PageSize, PlaceView }
 
@@ -58,21 +59,16 @@ fn open_hours(clerk: Staff<Text>, request: Request, counter: Str, hours: Hours) 
     office = error.found(state.counters.get(counter)).office
     chain = new_chain(edit tx, :new_hours)
     closures = state.closures_at(office)
-    var slots_added = 0
-    spec before = state.schedule
+    var slots_added = 0, restored = List<Mark>()
     for (day, start) in hours.quarters(tx.now) {
-      invariant state.schedule.has_only_marked_with_news(before)
-
       if closures.any(closure => closure.covers(counter, start)) { continue }
-      was_removed = state.schedule.is_removed((counter, start))
-      if state.schedule.open(Place { office, counter, day, start }, chain) { slots_added += 1 }
-
-      // It stayed closed if its closure was lifted while it was removed.
-      if was_removed {
-        state.schedule.set_closed((counter, start), false, chain, tx.new_id())
-      }
+      opening = state.schedule.open(Place { office, counter, day, start }, chain)
+      if opening != :already_open { slots_added += 1 }
+      if opening == :restored { restored.push(Mark { key: (counter, start), reason: none }) }
     }
 
+    // A slot stayed closed if its closure was lifted while it was removed.
+    marks.set(edit state, edit tx, restored, chain)
     http.json_of(200, Opened { slots_added })
   })
 }

@@ -1,44 +1,53 @@
-// Keeps the slots' closed marks in step with the closures. A closure that comes or goes leaves time
-// that has ended as it was, so that time has to be marked if a corrected clock brings it back. Each
-// counter's `marked_from` says where that's needed.
+// Keeps the slots' closed marks in step with the closures. Every mark is set here.
+//
+// A closure that comes or goes leaves time that has ended as it was, so that time has to be marked
+// if a corrected clock brings it back. Each counter's `marked_from` says where that's needed.
 import server/saved_state { Tx }
 import ./calendar { Quarter }
+import ./history { Chain }
 import ./schedule { SlotKey }
 import ./state { Closure, Counter, new_chain, State }
 
 const max_counters_per_change = 100
 const slots_per_change = 1_000
 
-// Closes the slots that a closure covers, and reopens the rest unless they're removed. None of them
-// may have ended.
-pub fn follow_closures(edit state: State, edit tx: Tx, keys: [SlotKey]) {
-  (closing, reopening) = (new_chain(edit tx, :closure), new_chain(edit tx, :reopening))
+// A slot is to be closed for that reason, or else open. It mustn't have ended.
+pub data Mark { key: SlotKey, reason: Text? }
+
+// Whoever this closes or reopens gets news, and any moves that follow are part of `chain`.
+pub fn set(edit state: State, edit tx: Tx, marks: [Mark], chain: Chain) {
   spec before = state.schedule
-  for Mark { key, reason } in marks_for(state, keys) {
+  for Mark { key, reason } in marks {
     invariant state.schedule.has_only_marked_with_news(before)
 
-    is_closed = reason is not none
-    chain = if is_closed { closing } else { reopening }
-    state.schedule.set_closed(key, is_closed, chain, tx.new_id(), reason)
+    state.schedule.set_closed(key, reason is not none, chain, tx.new_id(), reason)
   }
 }
 
-// A slot is closed for that reason, or else open.
-data Mark { key: SlotKey, reason: Text? }
+// Closes the slots that a closure covers, and reopens the rest unless they're removed.
+pub fn follow_closures(edit state: State, edit tx: Tx, keys: [SlotKey]) {
+  (closing, reopening) = (new_chain(edit tx, :closure), new_chain(edit tx, :reopening))
+  (closed, open) = marks_for(state, keys)
 
-// Those that close come first, so that an appointment which stays closed isn't reopened on the way.
-fn marks_for(state: State, keys: [SlotKey]) -> List<Mark> {
+  // In this order, an appointment that stays closed isn't reopened on the way.
+  set(edit state, edit tx, closed, closing)
+  set(edit state, edit tx, open, reopening)
+}
+
+// The marks that close, and those that reopen.
+fn marks_for(state: State, keys: [SlotKey]) -> (List<Mark>, List<Mark>) {
   var closures = Map<Text, List<Closure>>()  // by office
-  var marks = List<Mark>()
+  var closed = List<Mark>(), open = List<Mark>()
   for key in keys {
     slot = state.schedule.slots.get(key) else panic("only a slot can be marked")
     at_office = closures.get_or_insert_by(slot.office, () => state.closures_at(slot.office))
-    reason: Text? = at_office.first_where(closure => closure.covers(key.0, key.1))?.reason
-    if reason is not none or not slot.is_removed { marks.push(Mark { key, reason }) }
+    match at_office.first_where(closure => closure.covers(key.0, key.1)) {
+      some(covering) => closed.push(Mark { key, reason: covering.reason })
+      none => if not slot.is_removed { open.push(Mark { key, reason: none }) }
+    }
   }
 
-  marks.sort_by(mark => mark.reason is none)
-  marks
+  (closed, open)
 }
 
 // Every change ends with this, so it covers a closure that's added, lifted or forgotten.

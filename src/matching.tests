@@ -61,7 +61,9 @@ fn World.cause_of(self, move: Move) -> Text {
 
 fn World.open(edit self, cell: Cell, chain: Chain) {
   is_new = not @model.is_open(cell)
-  expect @schedule.open(cell.place(), chain) == is_new
+  opening = @schedule.open(cell.place(), chain)
+  expect (opening != :already_open) == is_new
+  expect (opening == :restored) == (is_new and @model.holder_of(cell) is not none)
   if not is_new { return }
   @model.open(cell)
   match @model.holder_of(cell) {

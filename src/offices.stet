@@ -57,7 +57,7 @@ fn add_counter(clerk: Staff<Text>, request: Request, office: Str, body: Naming) 
     }
 
     id = tx.new_id()
-    state.counters.insert(id, Counter { office, name: body.name, marked_from: Int.min_value() })
+    state.counters.insert(id, Counter(office, body.name))
     Created(Named { id, name: body.name }).respond()
   })
 }

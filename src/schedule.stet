@@ -231,23 +231,26 @@ pub fn Schedule.given_news_since(self, before: Schedule) -> List<Text> {
   citizens
 }
 
-// Adds a quarter to its counter's hours, and returns false if it's in them already.
-pub fn Schedule.open(edit self, place: Place, chain: Chain) -> Bool {
+// A quarter is restored if it was removed from under an appointment, which still has it.
+pub type Opening = added | restored | already_open
+
+// Adds a quarter to its counter's hours. One that's restored keeps its closed mark.
+pub fn Schedule.open(edit self, place: Place, chain: Chain) -> Opening {
   claim if (old self).is_valid() { @is_valid() }
 
   key = (place.counter, place.start)
   slot = @slots.get(key) else {
     @slots.insert(key, Slot { office: place.office, day: place.day, use: :held(chain) })
-    return true
+    return :added
   }
 
-  if not slot.is_removed { return false }
+  if not slot.is_removed { return :already_open }
   @slots.put(key, Slot { ..slot, is_removed: false })
 
   // The household that kept it may now be able to slide. If it's closed, that waits for its
   // reopening.
   if slot.use is :booked(citizen) and not slot.is_closed { @set_untried(citizen, chain) }
-  true
+  :restored
 }
 
 // Takes a quarter out of its counter's hours, and returns false if it wasn't in them. Whoever has
@@ -269,10 +272,6 @@ pub fn Schedule.remove(edit self, key: SlotKey) -> Bool {
   }
 
   true
-}
-
-pub fn Schedule.is_removed(self, key: SlotKey) -> Bool {
-  @slots.get(key) is some(slot) and slot.is_removed
 }
 
 // Whether the office and the day are those of the slot at that counter and start.

@@ -29,6 +29,12 @@ pub data Office { name: Name }
 // A counter's slots follow the closures from `marked_from` on (marks.stet). If it was saved without
 // that field, any of them may not.
 pub data Counter { office: Text, name: Name, marked_from: Quarter = Int.max_value() }
+
+// A new counter has no slots, so none of its time can have the wrong mark, however early.
+pub fn Counter.new(office: Str, name: Name) -> Counter {
+  Counter { office, name, marked_from: Int.min_value() }
+}
+
 pub data CounterIndexes { office: store.Index<Text>, marked_from: store.Index<Quarter> }
 
 pub CounterIndexes is store.Indexes<Text, Counter> {
