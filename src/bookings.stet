@@ -76,9 +76,7 @@ fn save_booking(edit state: State, edit tx: Tx, booking: Booking) -> Appointment
   place = slot.place((booking.counter, start))
   booked = Appointment { place, size: booking.people.size, request }
   if start <= calendar.quarter_at(tx.now)
-      or not state.schedule.has_room(tx.user_id, booking.counter, start, booked.size, :by_hand)
-      // The marks are a moment behind a clock that has just been set back.
-      or state.closures_at(place.office).any(closure => closure.shuts(place, booked.size)) {
+      or not state.can_book(tx.user_id, place, booked.size, state.closures_at(place.office)) {
     fail unavailable()
   }
 

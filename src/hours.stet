@@ -109,12 +109,8 @@ fn list_times(_: Anyone, request: Request, office: Str, search: Search) -> Times
     slots = state.schedule.slots.all_by(it => it.public).under(office).from((office, first))
     closures = state.closures_at(office)
     page = slots.page(search.cursor, search.limit, (key, slot) => {
-      // The list is the same for everyone, and no citizen's id is "".
-      if not state.schedule.has_room("", key.0, key.1, search.people, :by_hand) { return none }
-
-      // The marks are a moment behind a clock that has just been set back.
       place = slot.place(key)
-      if closures.any(closure => closure.shuts(place, search.people)) { return none }
+      if not state.can_book(citizen: none, place, search.people, closures) { return none }
       views.of_place(place)
     })
 

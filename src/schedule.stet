@@ -284,10 +284,11 @@ pub fn Schedule.has_place(self, place: Place) -> Bool {
 // Only a standing request can take time that's held.
 pub type Way = by_hand | by_request
 
-// Whether a household could start at `start`, once it had left any time that it has now.
+// Whether a household could start at `start`, once it had left any time that it has now. With no
+// citizen, that's a household which has none.
 pub fn Schedule.has_room(
   self,
-  citizen: Str,
+  citizen: Str?,
   counter: Str,
   start: Quarter,
   size: HouseholdSize,
@@ -314,7 +315,7 @@ pub fn Slot.is_vacant(self, way: Way) -> Bool {
   }
 }
 
-fn Slot.is_free_for(self, citizen: Str, way: Way) -> Bool {
+fn Slot.is_free_for(self, citizen: Str?, way: Way) -> Bool {
   :booked(holder) = @use else return @is_vacant(way)
   holder == citizen and not @is_closed and not @is_removed
 }

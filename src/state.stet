@@ -5,7 +5,7 @@ import server/members { Members }
 import server/private_rows { Private }
 import server/saved_state { Tx }
 import server/store
-import ./appointment { Appointment, max_household, NewsKind, Place, StandingRequest }
+import ./appointment { Appointment, HouseholdSize, max_household, NewsKind, Place, StandingRequest }
 import ./audit
 import ./calendar { Quarter }
 import ./directory { Directory }
@@ -58,7 +58,7 @@ pub fn Closure.covers(self, counter: Str, quarter: Quarter) -> Bool {
 }
 
 // Whether it covers any of the time of `size` people from `place`, which has to be in its office.
-pub fn Closure.shuts(self, place: Place, size: Int) -> Bool {
+fn Closure.shuts(self, place: Place, size: Int) -> Bool {
   @start < place.start + size and @covers(place.counter, max(@start, place.start))
 }
 
@@ -107,6 +107,20 @@ pub fn new_chain(edit tx: Tx, cause: Cause) -> Chain {
 
 pub fn State.closures_at(self, office: Str) -> List<Closure> {
   @closures.all_with_key(it => it.office, office).values()
+}
+
+// Whether `size` people could book `place` by hand, if it hasn't begun. `closures` are its
+// office's. They count as well as the marks, which are a moment behind a clock that has just been
+// set back.
+pub fn State.can_book(
+  self,
+  citizen: Str?,
+  place: Place,
+  size: HouseholdSize,
+  closures: [Closure],
+) -> Bool {
+  @schedule.has_room(citizen, place.counter, place.start, size, :by_hand)
+    and not closures.any(closure => closure.shuts(place, size))
 }
 
 pub fn State.has_work(self, now: Moment) -> Bool {
