@@ -6,6 +6,7 @@ import server/saved_state { Tx }
 import ./appointment { Appointment, News, Place }
 import ./calendar
 import ./contact { Delivery }
+import ./corrections
 import ./mailer { Letter }
 import ./state { database, State }
 
@@ -57,26 +58,25 @@ fn notice_for(state: State, job: jobs.Job<Text>, now: Moment) -> Notice? {
   }
 }
 
-data Result { to: Text, delivery: Delivery }
+// How a job ends.
+type Ending =
+  | settled(to: Text, delivery: Delivery)  // The notice was sent, or has failed for good.
+  | nothing_owed
+  | withdrawn       // It was out of date before the relay had it.
+  | clock_set_back  // Its gap has to count from a new job (corrections.stet).
 
-// Returns none if there's nothing to send, if the notice was out of date before the relay had it,
-// or if the job has to be added again.
-fn send(job: jobs.Job<Text>) -> Result? {
+// Fails if this job is to be tried again.
+fn send(job: jobs.Job<Text>) -> Ending {
   claim before mailer.send(_, letter, _) {
     any notice_for(_, asked, _) returned found {
       asked.value == job.value and found?.letter == letter
     }
   }
 
-  notice = try notice_for(database.state(), job, Clock.now())
+  notice = notice_for(database.state(), job, Clock.now()) else return :nothing_owed
   (news_id, to) = (notice.news_id, notice.letter.to)
-  if notice.is_too_late {
-    return Result { to, delivery: Delivery { news_id, is_sent: false } }
-  }
-
-  // The clock has been set back, and the gap has to count from a job that's added now. A job's time
-  // is the store's, which may stay up to a minute ahead.
-  if job.added_at > Clock.now() + 1m { return none }
+  if notice.is_too_late { return :settled(to, Delivery { news_id, is_sent: false }) }
+  if corrections.is_from_the_future(job, Clock.now()) { return :clock_set_back }
 
   wait = time_until_next(job, Clock.now())
   if wait > 0s { fail jobs.again_in(wait) }
@@ -85,23 +85,18 @@ fn send(job: jobs.Job<Text>) -> Result? {
     notice_for(database.state(), job, Clock.now()) == notice
   })
 
-  if outcome == :withdrawn { return none }
-  Result { to, delivery: Delivery { news_id, is_sent: outcome == :sent } }
+  if outcome == :withdrawn { return :withdrawn }
+  :settled(to, Delivery { news_id, is_sent: outcome == :sent })
 }
 
-// A job is added after the notice before it has gone, so it only seems older if the clock has been
-// set back. It then waits one gap, and not for the clock to catch up.
 fn time_until_next(job: jobs.Job<Text>, now: Moment) -> Duration {
   last = database.state().directory.for_mailing(job).last_notice_at else return 0s
-  min(last, job.added_at) + mailer.gap() - now
+  corrections.gap_start(job, last) + mailer.gap() - now
 }
 
-// This job is about to go, so whatever came while it was being tried needs another.
-fn save(edit state: State, edit tx: Tx, citizen: Text, result: Result?) {
-  if result is some(Result { to, delivery }) {
-    state.directory.record(citizen, to, delivery, tx.now)
-  }
-
+// This job is about to go, so whatever is still owed needs another.
+fn save(edit state: State, edit tx: Tx, citizen: Text, ending: Ending) {
+  if ending is :settled(to, delivery) { state.directory.record(citizen, to, delivery, tx.now) }
   if is_owed(state, citizen) { Notices {}.add(edit tx, citizen, citizen) }
 }
 

@@ -13,6 +13,7 @@ import ./history { Cause, Chain, History, Origin }
 import ./marks
 import ./notices
 import ./schedule { Schedule, Slot, SlotChange, SlotKey }
+import ./work
 
 // A citizen's role is 0. A higher role includes the lower ones.
 pub const clerk_role = 1
@@ -92,8 +93,7 @@ pub type State {
   pub households: store.Table<Text, Private<Household>, store.InMemory, HouseholdIndexes> =
     store.Table(),
   pub directory: Directory = Directory(),
-  // This has rows while there's work to do, which start the job in work.stet. Row 0 starts it at
-  // once. Row 1 is long overdue, so it's found less promptly, but even if the clock is set back.
+  // This has rows while there's work to do, which start the job in work.stet.
   pub wake_up: store.Table<Int, Moment, store.InMemory, WakeUpIndexes> = store.Table(),
 }
 
@@ -123,20 +123,6 @@ pub fn State.can_book(
     and not closures.any(closure => closure.shuts(place, size))
 }
 
-pub fn State.has_work(self, now: Moment) -> Bool {
-  marks.are_behind(self, now) or @schedule.needs_matching()
-}
-
-pub fn State.has_unstarted_work(self, now: Moment) -> Bool {
-  not @wake_up.has(0) and @has_work(now)
-}
-
-pub fn State.start_any_work(edit self, now: Moment) {
-  if not @has_unstarted_work(now) { return }
-  @wake_up.put(0, now)
-  @wake_up.put(1, Moment.epoch())
-}
-
 // Every citizen is a member, so they're read a page at a time.
 pub fn has_admin_besides(accounts: Members, id: Str) -> Bool {
   var after = ""
@@ -164,7 +150,7 @@ pub State is saved_state.Stored {
   fn add_to_change(before: State, edit after: State, edit tx: Tx) {
     notices.queue_for_change(before, after, edit tx)
     marks.note_ended_time(before, edit after, tx.now)
-    after.start_any_work(tx.now)
+    work.wake_if_needed(edit after, tx.now)
   }
 
   fn rules(before: State, after: State, edit tx: Tx) {

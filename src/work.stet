@@ -12,22 +12,45 @@ import ./state { database, State }
 const max_steps_per_change = 200
 const max_time_per_change = 20ms
 
+// The keys of the two rows in `State.wake_up`. The first is due as it's added, which starts the job
+// at once. The second is long overdue, so it's found less promptly, but even if the clock is set
+// back.
+const prompt_row = 0
+const overdue_row = 1
+
 pub fn add_jobs(edit router: http.Router<Text>) {
   router.background(() => jobs.when_due(database, s => s.wake_up.times(it => it.due), do_some_work))
 }
 
+fn has_work(state: State, now: Moment) -> Bool {
+  marks.are_behind(state, now) or state.schedule.needs_matching()
+}
+
+pub fn needs_waking(state: State, now: Moment) -> Bool {
+  not state.wake_up.has(prompt_row) and has_work(state, now)
+}
+
+// Every change ends with this, so work is saved together with the rows that start it.
+pub fn wake_if_needed(edit state: State, now: Moment) {
+  if not needs_waking(state, now) { return }
+  state.wake_up.put(prompt_row, now)
+  state.wake_up.put(overdue_row, Moment.epoch())
+}
+
 // The matching goes by the slots' marks, so it waits until those are right.
-fn do_some_work(edit state: State, edit tx: Tx, key: Int) {
+fn do_some_work(edit state: State, edit tx: Tx, due_row: Int) {
   if marks.are_behind(state, tx.now) {
     marks.catch_up(edit state, edit tx)
   } else {
     match_requests(edit state, edit tx)
   }
 
-  if state.has_work(tx.now) {
-    _ = state.wake_up.update(key, due => { due += 1ms })
+  if has_work(state, tx.now) {
+    // `when_due` only saves a step that removes its row or gives it another time. A small move
+    // keeps the row due, so the next step follows.
+    _ = state.wake_up.update(due_row, due => { due += 1ms })
   } else {
-    for row in [0, 1] { state.wake_up.remove(row) }
+    for row in [prompt_row, overdue_row] { state.wake_up.remove(row) }
   }
 }
 
