@@ -4,7 +4,8 @@ import server/account
 import server/http { Anyone, NoLimit, Request, Response, SignedIn, Staff }
 import server/members
 import server/verbs { Verbs }
-import ./state { admin_role, clerk_role, database, has_admin_besides, State }
+import ./roles { admin_role, citizen_role, clerk_role, has_admin_besides }
+import ./state { database, State }
 
 pub fn add_routes(edit router: http.Router<Text>) {
   router.write("POST /logout", log_out)
@@ -56,7 +57,7 @@ fn appoint_clerk(admin: Staff<Text>, request: Request, name: Str) -> Response {
 }
 
 fn dismiss_clerk(admin: Staff<Text>, request: Request, name: Str) -> Response {
-  set_role(admin, request, name, 0)
+  set_role(admin, request, name, citizen_role)
 }
 
 fn set_role(admin: Staff<Text>, request: Request, name: Str, role: Int) -> Response {

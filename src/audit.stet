@@ -16,6 +16,9 @@ pub type Replay {
   turns: Map<Text, List<Turn>> = Map(),  // by office
 }
 
+// A move has to give its news an id, but no check reads the news in a replay.
+const unread_news_id = "replayed"
+
 // Returns none if a record isn't of a move that could be made at that point.
 pub fn replay(before: Schedule, moves: [(Chain, Move)], now: Moment) -> Replay? {
   var replayed = Replay { schedule: copy before }
@@ -24,7 +27,7 @@ pub fn replay(before: Schedule, moves: [(Chain, Move)], now: Moment) -> Replay? 
     turn = turn_of(replayed.schedule, move)
     replayed.turns.get_or_insert(move.to.office, []).push(turn)
     replayed.moved.add(move.citizen)
-    if replayed.schedule.move(move.citizen, move.to, now, chain, news_id: "") != move {
+    if replayed.schedule.move(move.citizen, move.to, now, chain, unread_news_id) != move {
       return none
     }
   }

@@ -24,8 +24,9 @@ import ./notices
 import ./offices
 import ./requests
 import ./retention
+import ./roles { admin_role, clerk_role }
 import ./seen
-import ./state { admin_role, clerk_role, database }
+import ./state { database }
 import ./work
 
 // A household's saved names are only read for the citizen who gave them, or for a clerk.

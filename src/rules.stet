@@ -1,7 +1,29 @@
-// What every change to the State has to keep true. Each function here is one rule of `State.rules`,
-// and reads only the rows that changed. Several let the past be forgotten, whoever the change is
-// for.
+// What every change to the State has to keep true. `State.rules` runs the five groups here, each of
+// which is followed by its checks. A check reads only the rows that changed. Several let the past
+// be forgotten, whoever the change is for.
+//
+// A rule has one of two forms. Both are checked on every change, which is refused if it breaks one.
+// - `guard_rule` does only that.
+// - `keeps_rule`, with a `proved require` of its result, is also proved of every route and job.
 part of state
+
+// Who may change what.
+fn access_rules(before: State, after: State, slots: [SlotChange], edit tx: Tx) {
+  tx.guard_rule("an admin remains", an_admin_remains(tx))
+  tx.guard_rule("only clerks manage the offices", only_clerks_manage(before, after, slots, tx))
+
+  kept_households = tx.keeps_rule(
+    "a citizen changes only their own household",
+    only_own_household(before, after, tx),
+  )
+  proved require kept_households
+
+  kept_contacts = tx.keeps_rule(
+    "a citizen changes only their own contact details",
+    after.directory.has_only_changed_for(before.directory, tx.user_id),
+  )
+  proved require kept_contacts
+}
 
 // Only an admin's own change can remove them, since `members.as_staff` covers only lower roles. The
 // other accounts are only read if they have gone.
@@ -11,28 +33,51 @@ fn an_admin_remains(tx: Tx) -> Bool {
     or has_admin_besides(tx.members, tx.user_id)
 }
 
-// A slot that a clerk has removed goes in whichever change its appointment leaves it. A job may
-// finish the marking that a closure left undone, and `marks_follow_closures` checks how.
+// A job's change has no user. Nor has signing up or logging in, which edits none of these tables.
+fn is_by_job(tx: Tx) -> Bool { tx.user_id == "" }
+
 fn only_clerks_manage(before: State, after: State, slots: [SlotChange], tx: Tx) -> Bool {
-  (is_clerk, present) = (tx.role >= clerk_role, calendar.quarter_at(tx.now))
-  after.offices.all_changes(before.offices, (_, _, _) => is_clerk)
+  if tx.role >= clerk_role { return true }
+  present = calendar.quarter_at(tx.now)
+  after.offices.all_changes(before.offices, (_, _, _) => false)
     and after.counters.all_changes(before.counters, (_, was, saved) => {
-      is_clerk
-        or was.map(counter => Counter { ..counter, marked_from: 0 })
-          == saved.map(counter => Counter { ..counter, marked_from: 0 })
+      was.map(clerks_fields) == saved.map(clerks_fields)
     })
-    and after.closures.all_changes(before.closures, (_, was, closure) => {
-      is_clerk or (closure is none and was is some(ended) and ended.end <= present)
+    and after.closures.all_changes(before.closures, (_, was, saved) => {
+      saved is none and was is some(forgotten) and forgotten.end <= present
     })
-    and slots.all((SlotChange { key, was, saved }) => {
-      is_clerk
-        or (was?.is_closed == saved?.is_closed and was?.is_removed == saved?.is_removed)
-        or (saved is none and (key.1 < present or was?.is_removed == true))
-        or (tx.user_id == ""
-          and was?.is_removed == saved?.is_removed
-          and before.counters.get(key.0) is some(counter)
-          and key.1 < counter.marked_from)
+    and slots.all(change => {
+      keeps_hours_and_mark(change)
+        or forgets_slot(change, present)
+        or (is_by_job(tx) and mends_mark(change, before))
     })
+}
+
+// All of a counter but `marked_from`, which the server keeps for itself.
+fn clerks_fields(counter: Counter) -> (Text, Name) {
+  Counter { office, name, marked_from: _ } = counter
+  (office, name)
+}
+
+fn keeps_hours_and_mark(change: SlotChange) -> Bool {
+  SlotChange { was, saved, .. } = change
+  was?.is_removed == saved?.is_removed and was?.is_closed == saved?.is_closed
+}
+
+// A slot may go once it has ended. One that a clerk has removed goes in whichever change its
+// appointment leaves it.
+fn forgets_slot(change: SlotChange, present: Quarter) -> Bool {
+  SlotChange { key: (_, quarter), was, saved } = change
+  saved is none and (quarter < present or was?.is_removed == true)
+}
+
+// Whether it keeps the hours, in time whose marking a closure left undone. `marks_follow_closures`
+// checks the mark that it's given.
+fn mends_mark(change: SlotChange, before: State) -> Bool {
+  SlotChange { key: (id, quarter), was, saved } = change
+  was?.is_removed == saved?.is_removed
+    and before.counters.get(id) is some(counter)
+    and quarter < counter.marked_from
 }
 
 fn only_own_household(before: State, after: State, tx: Tx) -> Bool {
@@ -40,6 +85,43 @@ fn only_own_household(before: State, after: State, tx: Tx) -> Bool {
     citizen == tx.user_id or (household is none and not after.schedule.appointments.has(citizen))
   })
 }
+
+// What may become of an appointment, its request and its names.
+fn appointment_rules(before: State, after: State, edit tx: Tx) {
+  kept_preferred = tx.keeps_rule(
+    "others can only move an appointment to a time that its holder prefers",
+    only_preferred_moves(before.schedule, after.schedule, tx),
+  )
+  proved require kept_preferred
+
+  kept_requests = tx.keeps_rule(
+    "only its citizen can leave, edit or withdraw a request",
+    only_own_request(before.schedule, after.schedule, tx),
+  )
+  proved require kept_requests
+
+  kept_choice = tx.keeps_rule(
+    "choosing a later time pauses a request if the old time was closed, and else ends it",
+    later_choice_stands(before.schedule, after.schedule, tx),
+  )
+  proved require kept_choice
+
+  tx.guard_rule(
+    "a request joins the back of the line, and keeps its place",
+    line_keeps_its_order(before.schedule, after.schedule, tx.now),
+  )
+  tx.guard_rule(
+    "a name is saved for each person with an appointment, and no others",
+    names_match(before, after),
+  )
+
+  // This is about every row, so it's only proved, and never checked.
+  if not tx.skips_proof {
+    proved require if before.schedule.is_valid() { after.schedule.is_valid() }
+  }
+}
+
+pub proof fn new_schedule_is_valid() { claim State {}.schedule.is_valid() }
 
 fn only_preferred_moves(before: Schedule, after: Schedule, tx: Tx) -> Bool {
   after.appointments.all_changes(before.appointments, (citizen, was, current) => {
@@ -71,7 +153,7 @@ fn is_same_request(before: StandingRequest?, after: StandingRequest?) -> Bool {
 fn later_choice_stands(before: Schedule, after: Schedule, tx: Tx) -> Bool {
   was = before.appointments.get(tx.user_id) else return true
   chosen = after.appointments.get(tx.user_id) else return true
-  if tx.user_id == "" or chosen.place.start <= was.place.start { return true }
+  if is_by_job(tx) or chosen.place.start <= was.place.start { return true }
   if was.is_closed and was.request is not none {
     chosen.is_paused()
   } else {
@@ -89,57 +171,6 @@ fn line_keeps_its_order(before: Schedule, after: Schedule, now: Moment) -> Bool 
   })
 }
 
-// The part of `changes_are_news` that's proved. It can't say that an id is new, or look at a
-// citizen's own changes, where only a valid schedule tells a closing from a rebooking.
-fn others_leave_news(before: Schedule, after: Schedule, tx: Tx) -> Bool {
-  after.appointments.all_changes(before.appointments, (citizen, earlier, later) => {
-    (some(was), some(current)) = (earlier, later) else return true
-    is_same = current.place == was.place and current.is_closed == was.is_closed
-    citizen == tx.user_id or match current.news {
-      some(news) => (is_same and was.news == news)
-        or (news.was == (was.news?.was else was.place)
-          and (news.kind == :closed) == current.is_closed)
-      none => is_same and (was.news is none or tx.role >= clerk_role)
-    }
-  })
-}
-
-// A citizen's own choice of a place or a size isn't news. A clerk may close their own appointment,
-// and that is.
-fn changes_are_news(before: Schedule, after: Schedule, tx: Tx) -> Bool {
-  after.appointments.all_changes(before.appointments, (citizen, earlier, later) => {
-    (some(was), some(current)) = (earlier, later) else return later?.news is none
-    is_own = citizen == tx.user_id
-    if is_own and (current.place != was.place or current.size != was.size) {
-      return current.news is none
-    }
-
-    if current.place == was.place and current.is_closed == was.is_closed {
-      may_clear = is_own or tx.role >= clerk_role
-      return current.news == was.news or (current.news is none and may_clear)
-    }
-
-    kind: NewsKind = if current.place != was.place {
-      :moved
-    } else if current.is_closed {
-      :closed
-    } else {
-      :reopened
-    }
-
-    current.news is some(news)
-      and news.id != was.news?.id
-      and news.kind == kind
-      and news.was == (was.news?.was else was.place)
-      and (news.reason is not none) == current.is_closed
-  })
-}
-
-fn record_only_grows(before: History, after: History) -> Bool {
-  after.moves.all_old_rows(before.moves, _ => false)
-    and after.chains.all_old_rows(before.chains, _ => false)
-}
-
 fn names_match(before: State, after: State) -> Bool {
   after.households.all_changes(before.households, (citizen, _, _) => after.has_right_names(citizen))
     and after.schedule.appointments.all_changes(before.schedule.appointments, (citizen, _, _) => {
@@ -151,6 +182,49 @@ fn State.has_right_names(self, citizen: Str) -> Bool {
   current = @schedule.appointments.get(citizen) else return not @households.has(citizen)
   @households.get(citizen)?.owner == citizen
     and @households.count_by(it => it.size, (citizen, current.size)) == 1
+}
+
+// The record of moves, and the matching that it shows. Most of these checks are in audit.stet.
+fn matching_rules(before: State, after: State, slots: [SlotChange], edit tx: Tx) {
+  replayed = audit.replay(before.schedule, after.history.moves_since(before.history), tx.now)
+  tx.guard_rule(
+    "the record has each automatic move, and nothing else",
+    replayed is some(moves) and moves.is_true_record(before.schedule, after.schedule, tx.user_id),
+  )
+  tx.guard_rule(
+    "the record of moves never changes",
+    record_only_grows(before.history, after.history),
+  )
+  tx.guard_rule(
+    "held time is only taken by a recorded move",
+    replayed is some(moves) and moves.explains_bookings(slots),
+  )
+  tx.guard_rule(
+    "time goes to whoever has waited longest of those that it fits",
+    replayed is some(moves) and moves.is_fair(tx.now),
+  )
+  tx.guard_rule(
+    "time becomes public only if no request could use it",
+    audit.is_public_time_unwanted(after.schedule, slots, tx.now),
+  )
+}
+
+fn record_only_grows(before: History, after: History) -> Bool {
+  after.moves.all_old_rows(before.moves, _ => false)
+    and after.chains.all_old_rows(before.chains, _ => false)
+}
+
+// The slots agree with the counters, the calendar and the closures.
+fn slot_rules(before: State, after: State, slots: [SlotChange], edit tx: Tx) {
+  tx.guard_rule(
+    "each slot has its counter's office and its own day",
+    places_are_real(before, after, slots),
+  )
+  tx.guard_rule(
+    "a slot is closed just while a closure covers it",
+    marks_follow_closures(before, after, slots, tx.now),
+  )
+  tx.guard_rule("nobody is given time inside a closure", none_given_shut_time(before, after))
 }
 
 // A request is compared with a slot's office and day, so those have to be right, and stay right.
@@ -172,19 +246,6 @@ fn State.is_real(self, place: Place) -> Bool {
   @counters.get(place.counter)?.office == place.office
     and calendar.day_at(calendar.start_of(place.start)) == place.day
     and calendar.day_at(calendar.start_of(place.start + 1)) == place.day
-}
-
-// This goes by the closures themselves, and not by the marks on the slots.
-fn none_given_shut_time(before: State, after: State) -> Bool {
-  var closures = Map<Text, List<Closure>>()  // by office
-  after.schedule.appointments.all_changes(before.schedule.appointments, (_, was, saved) => {
-    current = saved else return true
-    if was?.place == current.place and was?.size == current.size { return true }
-    Place { office, counter, start, .. } = current.place
-    not closures.get_or_insert_by(office, () => after.closures_at(office)).any(closure => {
-      any quarter in start..current.end() { closure.covers(counter, quarter) }
-    })
-  })
 }
 
 // Time that has ended keeps the mark that it had, and time that's removed isn't reopened.
@@ -237,5 +298,75 @@ fn State.slots_under(self, closure: Closure, present: Quarter) -> List<(SlotKey,
 
   counters.flat_map(counter => {
     @schedule.slots.all().from((counter, start)).before((counter, closure.end)).to_list()
+  })
+}
+
+// This goes by the closures themselves, and not by the marks on the slots.
+fn none_given_shut_time(before: State, after: State) -> Bool {
+  var closures = Map<Text, List<Closure>>()  // by office
+  after.schedule.appointments.all_changes(before.schedule.appointments, (_, was, saved) => {
+    current = saved else return true
+    if was?.place == current.place and was?.size == current.size { return true }
+    Place { office, counter, start, .. } = current.place
+    not closures.get_or_insert_by(office, () => after.closures_at(office)).any(closure => {
+      any quarter in start..current.end() { closure.covers(counter, quarter) }
+    })
+  })
+}
+
+// A citizen has news of whatever is done to their appointment.
+fn news_rules(before: Schedule, after: Schedule, edit tx: Tx) {
+  kept_news = tx.keeps_rule(
+    "others can't change an appointment and leave it without news",
+    others_leave_news(before, after, tx),
+  )
+  proved require kept_news
+
+  tx.guard_rule("each move, closing or reopening is news", changes_are_news(before, after, tx))
+}
+
+// The part of `changes_are_news` that's proved. It can't say that an id is new, or look at a
+// citizen's own changes, where only a valid schedule tells a closing from a rebooking.
+fn others_leave_news(before: Schedule, after: Schedule, tx: Tx) -> Bool {
+  after.appointments.all_changes(before.appointments, (citizen, earlier, later) => {
+    (some(was), some(current)) = (earlier, later) else return true
+    is_same = current.place == was.place and current.is_closed == was.is_closed
+    citizen == tx.user_id or match current.news {
+      some(news) => (is_same and was.news == news)
+        or (news.was == (was.news?.was else was.place)
+          and (news.kind == :closed) == current.is_closed)
+      none => is_same and (was.news is none or tx.role >= clerk_role)
+    }
+  })
+}
+
+// A citizen's own choice of a place or a size isn't news. A clerk may close their own appointment,
+// and that is.
+fn changes_are_news(before: Schedule, after: Schedule, tx: Tx) -> Bool {
+  after.appointments.all_changes(before.appointments, (citizen, earlier, later) => {
+    (some(was), some(current)) = (earlier, later) else return later?.news is none
+    is_own = citizen == tx.user_id
+    if is_own and (current.place != was.place or current.size != was.size) {
+      return current.news is none
+    }
+
+    if current.place == was.place and current.is_closed == was.is_closed {
+      may_clear = is_own or tx.role >= clerk_role
+      return current.news == was.news or (current.news is none and may_clear)
+    }
+
+    kind: NewsKind = if current.place != was.place {
+      :moved
+    } else if current.is_closed {
+      :closed
+    } else {
+      :reopened
+    }
+
+    current.news is some(news)
+      and news.id != was.news?.id
+      and news.kind == kind
+      and news.was == (was.news?.was else was.place)
+      and (news.reason is not none) == current.is_closed
   })
 }

@@ -1,7 +1,6 @@
-// The stored data, and the rules that every change to it has to follow.
+// The stored data. rules.stet has the rules that every change to it has to follow.
 part rules
 
-import server/members { Members }
 import server/private_rows { Private }
 import server/saved_state { Tx }
 import server/store
@@ -12,12 +11,9 @@ import ./directory { Directory }
 import ./history { Cause, Chain, History, Origin }
 import ./marks
 import ./notices
+import ./roles { admin_role, clerk_role, has_admin_besides }
 import ./schedule { Schedule, Slot, SlotChange, SlotKey }
 import ./work
-
-// A citizen's role is 0. A higher role includes the lower ones.
-pub const clerk_role = 1
-pub const admin_role = 2
 
 // Other writers wait for a change, so one that would open, remove or close more than this is
 // refused.
@@ -123,16 +119,6 @@ pub fn State.can_book(
     and not closures.any(closure => closure.shuts(place, size))
 }
 
-// Every citizen is a member, so they're read a page at a time.
-pub fn has_admin_besides(accounts: Members, id: Str) -> Bool {
-  var after = ""
-  loop {
-    page = accounts.list(after, 1_000)
-    if page.items.any(member => member.role >= admin_role and member.id != id) { return true }
-    after = page.next else return false
-  }
-}
-
 // Cancels any appointment of the citizen whom the change is for.
 pub fn State.cancel_appointment(edit self, edit tx: Tx) {
   chain = new_chain(edit tx, :cancellation)
@@ -154,102 +140,23 @@ pub State is saved_state.Stored {
   }
 
   fn rules(before: State, after: State, edit tx: Tx) {
-    // A new table won't compile until it's listed here.
+    // A new table won't compile until it's listed here, so that its rules aren't forgotten.
     State {
       schedule,
-      history,
-      directory,
       offices: _,
       counters: _,
       closures: _,
+      history: _,
       households: _,
+      directory: _,
       wake_up: _,
     } = after
 
     slots = schedule.slots_changed_since(before.schedule)
-    replayed = audit.replay(before.schedule, history.moves_since(before.history), tx.now)
-
-    tx.guard_rule("an admin remains", an_admin_remains(tx))
-    tx.guard_rule("only clerks manage the offices", only_clerks_manage(before, after, slots, tx))
-    kept_households = tx.keeps_rule(
-      "a citizen changes only their own household",
-      only_own_household(before, after, tx),
-    )
-    proved require kept_households
-
-    kept_contacts = tx.keeps_rule(
-      "a citizen changes only their own contact details",
-      directory.has_only_changed_for(before.directory, tx.user_id),
-    )
-    proved require kept_contacts
-
-    kept_preferred = tx.keeps_rule(
-      "others can only move an appointment to a time that its holder prefers",
-      only_preferred_moves(before.schedule, schedule, tx),
-    )
-    proved require kept_preferred
-
-    kept_requests = tx.keeps_rule(
-      "only its citizen can leave, edit or withdraw a request",
-      only_own_request(before.schedule, schedule, tx),
-    )
-    proved require kept_requests
-
-    kept_choice = tx.keeps_rule(
-      "choosing a later time pauses a request if the old time was closed, and else ends it",
-      later_choice_stands(before.schedule, schedule, tx),
-    )
-    proved require kept_choice
-
-    tx.guard_rule(
-      "a request joins the back of the line, and keeps its place",
-      line_keeps_its_order(before.schedule, schedule, tx.now),
-    )
-    tx.guard_rule(
-      "the record has each automatic move, and nothing else",
-      replayed is some(moves) and moves.is_true_record(before.schedule, schedule, tx.user_id),
-    )
-    tx.guard_rule(
-      "held time is only taken by a recorded move",
-      replayed is some(moves) and moves.explains_bookings(slots),
-    )
-    tx.guard_rule(
-      "time goes to whoever has waited longest of those that it fits",
-      replayed is some(moves) and moves.is_fair(tx.now),
-    )
-    tx.guard_rule(
-      "time becomes public only if no request could use it",
-      audit.is_public_time_unwanted(schedule, slots, tx.now),
-    )
-    tx.guard_rule("the record of moves never changes", record_only_grows(before.history, history))
-    tx.guard_rule(
-      "a name is saved for each person with an appointment, and no others",
-      names_match(before, after),
-    )
-    tx.guard_rule(
-      "each slot has its counter's office and its own day",
-      places_are_real(before, after, slots),
-    )
-    tx.guard_rule(
-      "a slot is closed just while a closure covers it",
-      marks_follow_closures(before, after, slots, tx.now),
-    )
-    tx.guard_rule("nobody is given time inside a closure", none_given_shut_time(before, after))
-    kept_news = tx.keeps_rule(
-      "others can't change an appointment and leave it without news",
-      others_leave_news(before.schedule, schedule, tx),
-    )
-    proved require kept_news
-
-    tx.guard_rule(
-      "each move, closing or reopening is news",
-      changes_are_news(before.schedule, schedule, tx),
-    )
-
-    if not tx.skips_proof {
-      proved require if before.schedule.is_valid() { after.schedule.is_valid() }
-    }
+    access_rules(before, after, slots, edit tx)
+    appointment_rules(before, after, edit tx)
+    matching_rules(before, after, slots, edit tx)
+    slot_rules(before, after, slots, edit tx)
+    news_rules(before.schedule, schedule, edit tx)
   }
 }
-
-pub proof fn new_schedule_is_valid() { claim State {}.schedule.is_valid() }

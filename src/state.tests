@@ -1,6 +1,7 @@
 // These tests break each rule in `State.rules` on purpose. The routes never do, so nothing else
 // would notice if a rule were weakened or removed.
 import time
+import server/members
 import ./appointment { HouseholdSize, News, Place, Preferences, StandingRequest }
 import ./contact { Code, Contact, Mailbox }
 import ./history { Move }
