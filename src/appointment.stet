@@ -1,7 +1,7 @@
 // An appointment with its news and its standing request, and which times that request prefers.
 import json { Json }
 import time { Date }
-import ./calendar { Quarter, Week, Weekday, Weekdays }
+import ./calendar { Quarter, quarters_per_day, quarters_per_hour, Week, Weekday, Weekdays }
 import ./history { Chain }
 
 // Where and when something starts. `day` is the local date of `start`.
@@ -13,16 +13,16 @@ pub type HouseholdSize = Int where 1 <= it <= max_household
 pub type OfficeIds = List<Text>
   where 1 <= it.size <= 50 and Set.of(it).size == it.size, "must list 1 to 50 different offices"
 
-pub type Hours = Int where 0 <= it <= 24 * 731
+pub type HourCount = Int where 0 <= it <= 24 * 731
 
 // Which earlier times a citizen would rather have. The days are local, and include both ends.
 pub data Preferences {
   offices: OfficeIds,
-  notice_hours: Hours,
+  notice_hours: HourCount,
   weekdays: Weekdays = [:mon, :tue, :wed, :thu, :fri, :sat, :sun],
   first_day: Date? = none,
   last_day: Date? = none,
-  min_gain_hours: Hours = 0,
+  min_gain_hours: HourCount = 0,
   // While the appointment is closed, a time that suits in every other way needn't be earlier.
   later_if_closed: Bool = false,
 }
@@ -49,7 +49,8 @@ pub type NewsKind = moved | closed | reopened
 pub data News { id: Text, kind: NewsKind, was: Place, reason: Text? = none }
 
 // A household is seen at one counter, for one quarter after another. A person who comes alone is a
-// household of one. The appointment is closed if a closure covers any of its time.
+// household of one. The appointment is closed while any of its slots is marked as closed. That can
+// outlast the closure, since lifting one doesn't reopen time that has ended or been removed.
 pub data Appointment {
   place: Place,
   size: HouseholdSize,
@@ -97,7 +98,8 @@ pub fn Appointment.has_expired(self, now: Moment) -> Bool {
   claim if @news is some(news) and now.seconds() <= 900 * news.was.start + 86_400 { not result }
 
   days_kept = if @is_closed { 90 } else { 1 }
-  calendar.quarter_at(now) >= max(@end() + 96 * days_kept, @expected_end() + 96)
+  calendar.quarter_at(now)
+    >= max(@end() + quarters_per_day * days_kept, @expected_end() + quarters_per_day)
 }
 
 pub fn Preferences.allows_day(self, day: Date) -> Bool {
@@ -107,11 +109,11 @@ pub fn Preferences.allows_day(self, day: Date) -> Bool {
 // The first and the last start that are far enough ahead, and early enough, for these preferences.
 // No start is within them while the request is paused.
 pub fn Appointment.start_limits(self, wants: Preferences, now: Moment) -> (Quarter, Quarter) {
-  with_notice = calendar.quarter_from(now) + 4 * wants.notice_hours
+  with_notice = calendar.quarter_from(now) + quarters_per_hour * wants.notice_hours
   first = max(with_notice, calendar.quarter_at(now) + 1)
   if @is_paused() { return (first, Int.min_value()) }
   if @is_closed and wants.later_if_closed { return (first, Int.max_value()) }
-  (first, @place.start - max(4 * wants.min_gain_hours, 1))
+  (first, @place.start - max(quarters_per_hour * wants.min_gain_hours, 1))
 }
 
 // These preferences want no start after this week, whatever the time is now.

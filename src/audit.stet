@@ -7,7 +7,7 @@ import ./history { Chain, Move }
 import ./schedule { Schedule, SlotChange, SlotKey }
 
 // One recorded move, with the schedule as it stood just before it and the gap that it went into.
-data Turn { schedule: Schedule, citizen: Text, ticket: Text, gap: Gap, was_held: Bool }
+data Turn { schedule: Schedule, ticket: Text, gap: Gap, was_held: Bool }
 
 // The schedule after a change's recorded moves, and nothing else that the change did.
 pub type Replay {
@@ -47,7 +47,7 @@ fn turn_of(schedule: Schedule, move: Move) -> Turn {
 
   gap = Gap.around(schedule, vacant, :by_request)
   was_held = schedule.chain_in(gap.place.counter, gap.place.start, gap.end) is not none
-  Turn { schedule: copy schedule, citizen: move.citizen, ticket: request.ticket, gap, was_held }
+  Turn { schedule: copy schedule, ticket: request.ticket, gap, was_held }
 }
 
 // Whether the records lead everyone from where they were to where they are. What `user` does to

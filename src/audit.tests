@@ -105,7 +105,7 @@ test "new requests take public time in the order of the line" {
   expect is_fair(schedule, [("ann", 10)]) and not is_fair(schedule, [("bo", 10)])
 }
 
-test "a request whose search has paused is only ahead for the public time that's left to try" {
+test "a request whose search is unfinished is only ahead for the public time that's left to try" {
   var schedule = Schedule()
   schedule.hold(10, 11)
   schedule.publish("1", 10, 11)

@@ -9,6 +9,8 @@ const estonia: zone.Zone = tzdata.load("Europe/Tallinn") else panic("tzdata has 
 pub type Quarter = Int
 
 const quarter_seconds = 900
+pub const quarters_per_hour = 4
+pub const quarters_per_day = 24 * quarters_per_hour  // whether or not the clocks change
 
 pub fn start_of(quarter: Quarter) -> Moment { Moment.from_seconds(quarter * quarter_seconds) }
 
@@ -29,10 +31,10 @@ pub fn quarter_starting(moment: Moment) -> Quarter? {
 // Seven days, counted from the start of 1970 in UTC.
 pub type Week = Int
 
-pub fn week_of(quarter: Quarter) -> Week { quarter.floor_div(7 * 96) }
+pub fn week_of(quarter: Quarter) -> Week { quarter.floor_div(7 * quarters_per_day) }
 
 // Estonia is ahead of UTC, so all of its `day` is before this.
-pub fn utc_midnight_after(day: Date) -> Quarter { 96 * (day.day_number() + 1) }
+pub fn utc_midnight_after(day: Date) -> Quarter { quarters_per_day * (day.day_number() + 1) }
 
 pub fn day_at(moment: Moment) -> Date { estonia.to_local(moment).date }
 

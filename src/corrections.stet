@@ -10,7 +10,7 @@
 import server/http
 import server/jobs { Queue }
 import server/rules
-import ./contacts
+import ./codes
 import ./notices
 import ./state { database }
 import ./work
@@ -35,7 +35,7 @@ fn watch_clock() {
 fn retry_mail() {
   database.change(rules.no_caller(), (_, tx) => {
     notices.Notices {}.retry_all_now(edit tx)
-    contacts.Codes {}.retry_all_now(edit tx)
+    codes.Codes {}.retry_all_now(edit tx)
   }) catch e {
     Log.line("couldn't retry the mail that's waiting: {e}")
   }

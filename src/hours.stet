@@ -22,7 +22,7 @@ pub fn add_routes(edit router: http.Router<Text>) {
 type WallTime = TimeOfDay
   where it.minute % 15 == 0 and it.second == 0 and it.ms == 0, "must be on a quarter hour"
 
-data Hours is Json {
+data OpeningHours is Json {
   first_day: Date,
   last_day: Date,
   weekdays: Weekdays = [:mon, :tue, :wed, :thu, :fri],
@@ -31,7 +31,7 @@ data Hours is Json {
 }
 
 // The quarters in these hours that haven't begun, each with its day.
-fn Hours.quarters(self, now: Moment) -> List<(Date, Quarter)> {
+fn OpeningHours.quarters(self, now: Moment) -> List<(Date, Quarter)> {
   today = calendar.day_at(now)
   error.check(@opens < @closes, "A counter has to open before it closes.")
   error.check(@first_day <= @last_day, "The last day is before the first.")
@@ -54,7 +54,7 @@ fn Hours.quarters(self, now: Moment) -> List<(Date, Quarter)> {
 
 data Opened is Json { slots_added: Int }
 
-fn open_hours(clerk: Staff<Text>, request: Request, counter: Str, hours: Hours) -> Response {
+fn open_hours(clerk: Staff<Text>, request: Request, counter: Str, hours: OpeningHours) -> Response {
   database.write(request, clerk, (state, tx) => {
     office = error.found(state.counters.get(counter)).office
     chain = new_chain(edit tx, :new_hours)
@@ -76,7 +76,12 @@ fn open_hours(clerk: Staff<Text>, request: Request, counter: Str, hours: Hours) 
 // `appointments_kept` is left out unless some appointments have time in the hours.
 data Removed is Json { slots_removed: Int, appointments_kept: Int? }
 
-fn remove_hours(clerk: Staff<Text>, request: Request, counter: Str, hours: Hours) -> Response {
+fn remove_hours(
+  clerk: Staff<Text>,
+  request: Request,
+  counter: Str,
+  hours: OpeningHours,
+) -> Response {
   database.write(request, clerk, (state, tx) => {
     if not state.counters.has(counter) { fail error.not_found() }
     var slots_removed = 0, holders = Set<Text>()

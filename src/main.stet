@@ -16,7 +16,8 @@ import ./agenda
 import ./bookings
 import ./chains
 import ./closures
-import ./contacts
+import ./codes
+import ./contact_routes
 import ./corrections
 import ./hours
 import ./mailer
@@ -33,11 +34,11 @@ import ./work
 claim never uses private_rows.read_as except [access.own_names, access.names_for_clerk]
 
 // Nothing is mailed but codes and notices.
-claim never uses mailer.send except [contacts.mail_code, notices.send]
+claim never uses mailer.send except [codes.mail_code, notices.send]
 
 fn add_routes(edit router: http.Router<Text>) {
   accounts.add_routes(edit router)
-  contacts.add_routes(edit router)
+  contact_routes.add_routes(edit router)
   offices.add_routes(edit router)
   hours.add_routes(edit router)
   closures.add_routes(edit router)
@@ -46,6 +47,7 @@ fn add_routes(edit router: http.Router<Text>) {
   seen.add_routes(edit router)
   agenda.add_routes(edit router)
   chains.add_routes(edit router)
+  codes.add_jobs(edit router)
   work.add_jobs(edit router)
   notices.add_jobs(edit router)
   corrections.add_jobs(edit router)

@@ -7,7 +7,7 @@ import ./search
 
 // Does one piece of the matching that's waiting, and returns any move that it made. Held time goes
 // first, so that a new request can't take free time which someone ahead of it needs along with the
-// held time. A search of the public times pauses after about `max_rows`. `id` is for a move's news.
+// held time. A search of the public times stops after about `max_rows`. `id` is for a move's news.
 pub fn step(
   edit schedule: Schedule,
   now: Moment,
@@ -54,9 +54,9 @@ fn try_next_request(
   chain = current.request?.untried else panic("it's untried")
   outcome = search.earliest_public(schedule, citizen, current, now, max_rows)
 
-  // Time that opens behind a paused search isn't missed, since it's offered to the whole line.
-  if outcome is :paused_at(quarter) {
-    schedule.set_untried(citizen, chain, tried_until: quarter)
+  // Time that opens behind an unfinished search isn't missed, since it's offered to the whole line.
+  if outcome is :unfinished(tried_until) {
+    schedule.set_untried(citizen, chain, tried_until)
     return none
   }
 

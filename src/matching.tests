@@ -112,7 +112,7 @@ fn World.check_change(
   edit rng: random.Rng,
   take_step: fn(edit World) -> (Chain, Move)?,
 ) {
-  @max_rows = [1, 1, 1_000][rng.below(3)]  // so that most searches pause after each day
+  @max_rows = [1, 1, 1_000][rng.below(3)]  // so that most searches stop after each day
   before = copy @schedule
   var moves = List<(Chain, Move)>()
   for _ in 0..[0, 0, 0, 0, 1, 1, 3, 50, 50][rng.below(9)] {
@@ -255,7 +255,7 @@ test "a new request's move isn't filed under a cancellation whose time it doesn'
   expect chain.id == "request"
 }
 
-test "a search that has paused starts again if the request or the household changes" {
+test "an unfinished search starts again if the request or the household changes" {
   var schedule = Schedule()
   (chain, now) = (chain_named("1"), Moment.epoch())
   days = [0, 1, 2].map(day => Cell { counter: 0, quarter: 96 * day + 40 })
@@ -270,11 +270,15 @@ test "a search that has paused starts again if the request or the household chan
   schedule.book("ann", Appointment { place: days[2].place(), size, request }, chain)
   expect step(edit schedule, now, "news", max_rows: 1) is none and schedule.needs_matching()
 
-  paused = copy schedule.appointments.get("ann")?.request else panic("she has one")
+  half_tried = copy schedule.appointments.get("ann")?.request else panic("she has one")
   if size == 2 {
-    schedule.book("ann", Appointment { place: days[2].place(), size: 1, request: paused }, chain)
+    schedule.book(
+      "ann",
+      Appointment { place: days[2].place(), size: 1, request: half_tried },
+      chain,
+    )
   } else {
-    schedule.set_request("ann", StandingRequest { ..paused, wants: any_day })
+    schedule.set_request("ann", StandingRequest { ..half_tried, wants: any_day })
     schedule.set_untried("ann", chain)
   }
 

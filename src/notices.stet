@@ -5,7 +5,7 @@ import server/jobs
 import server/saved_state { Tx }
 import ./appointment { Appointment, News, Place }
 import ./calendar
-import ./contact { Delivery }
+import ./contact_details { Delivery }
 import ./corrections
 import ./mailer { Letter }
 import ./state { database, State }

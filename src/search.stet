@@ -1,11 +1,11 @@
 // Compares a new or edited request with the times that are already public. There may be millions of
-// those, and other writers wait, so the search goes a day at a time and can pause between days.
+// those, and other writers wait, so the search goes a day at a time and can stop between days.
 import ./appointment { Appointment, Place }
 import ./calendar { Quarter }
 import ./schedule { Schedule }
 
-// A search that has paused has found that no earlier start suits.
-pub type Outcome = found(Place) | nothing | paused_at(Quarter)
+// An unfinished search has found that no start before `tried_until` suits.
+pub type Outcome = found(Place) | nothing | unfinished(tried_until: Quarter)
 
 // Finding an office's next day is about as much work as reading this many rows.
 const rows_per_lookup = 8
@@ -26,7 +26,7 @@ pub fn earliest_public(
   var first = max(soonest, request.tried_until), last = found.first()?.start else latest
   var rows_read = 0
   while next_public(schedule, wants.offices, first) is some(next) and next <= last {
-    if rows_read >= max_rows { return :paused_at(first) }
+    if rows_read >= max_rows { return :unfinished(first) }
     day = calendar.day_at(calendar.start_of(next))
     first = calendar.first_quarter_after(day)
     rows_read += rows_per_lookup * wants.offices.size

@@ -7,7 +7,7 @@ import server/store
 import ./appointment { Appointment, HouseholdSize, max_household, NewsKind, Place, StandingRequest }
 import ./audit
 import ./calendar { Quarter }
-import ./directory { Directory }
+import ./contact_table { Directory }
 import ./history { Cause, Chain, History, Origin }
 import ./marks
 import ./notices

@@ -3,7 +3,7 @@
 import time
 import server/members
 import ./appointment { HouseholdSize, News, Place, Preferences, StandingRequest }
-import ./contact { Code, Contact, Mailbox }
+import ./contact_details { Code, Contact, Delivery, Mailbox }
 import ./history { Move }
 
 const now = Moment.epoch()
@@ -139,7 +139,7 @@ test "a job can record a delivery, but can't confirm or replace an address" {
   var before = usual_state()
   before.directory.put("ann", confirmed)
   expect before.rule_against("", state => {
-    state.directory.record("ann", address, contact.Delivery { news_id: "1", is_sent: true }, now)
+    state.directory.record("ann", address, Delivery { news_id: "1", is_sent: true }, now)
   }) is none
 
   before.directory.put("ann", Contact {

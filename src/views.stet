@@ -4,8 +4,8 @@ import json { Json }
 import server/http
 import ./appointment { Appointment, News, NewsKind, Place, Preferences, StandingRequest, Status }
 import ./calendar { Quarter }
-import ./contact { Contact, MailStatus }
-import ./directory { Directory }
+import ./contact_details { Contact, MailStatus }
+import ./contact_table { Directory }
 
 pub type PageSize = Int where 1 <= it <= 500
 pub data Paging is http.Query { cursor: Text = "", limit: PageSize = 100 }

@@ -1,10 +1,10 @@
-// Everyone's contact details. Only this module can read the table, and it only gives a citizen's
-// row to that citizen, to a clerk, or to a job that mails them.
+// The table of everyone's contact details. Only this module can read it, and it only gives a
+// citizen's row to that citizen, to a clerk, or to a job that mails them.
 import server/http { SignedIn, Staff }
 import server/jobs
 import server/store
 import ./appointment { News }
-import ./contact { Contact, Delivery, MailStatus }
+import ./contact_details { Contact, Delivery, MailStatus }
 
 // The key is the citizen.
 pub type Directory { contacts: store.Table<Text, Contact> = store.Table() }

@@ -1,14 +1,15 @@
-// The routes for a citizen's own contact details, and the mailing of the codes that confirm them.
+// The routes for a citizen's own contact details.
 import clock
 import error
 import json { Json }
 import smtp
 import server/account
 import server/http { Request, Response, SignedIn }
-import server/jobs
+import server/jobs { Queue }
 import server/verbs { Verbs }
-import ./contact { Code, Phone, TooManyCodes }
-import ./mailer { Letter }
+import ./codes { Codes }
+import ./contact_details { Phone, TooManyCodes }
+import ./mailer
 import ./state { database }
 import ./views { ContactView }
 
@@ -16,11 +17,6 @@ pub fn add_routes(edit router: http.Router<Text>) {
   router.read("GET /me/contact", show)
   router.write("PUT /me/contact", replace_details)
   router.write("POST /me/contact/confirm", confirm)
-  router.background(() => {
-    if mailer.is_set_up() {
-      Codes {}.run_calls(database, :exact, mail_code, mailer.queue_options)
-    }
-  })
 }
 
 fn show(citizen: SignedIn<Text>, request: Request) -> ContactView {
@@ -70,25 +66,4 @@ fn confirm(citizen: SignedIn<Text>, confirmation: Confirmation) -> ContactView {
   })
 
   confirmed else fail error.bad_request("That code is wrong, or has expired.", code: "bad_code")
-}
-
-// A job holds only its citizen's id, and their code is looked up at each try.
-pub data Codes {}
-pub Codes is jobs.Queue { name = "codes" }
-
-fn mail_code(job: jobs.Job<Text>) {
-  letter = code_letter(job) else return
-  _ = mailer.send(job.idempotency_key, letter, () => code_letter(job) == letter)
-}
-
-fn code_letter(job: jobs.Job<Text>) -> Letter? {
-  Code { address, digits, .. } =
-    try database.state().directory.for_mailing(job).live_code(Clock.now())
-  text = """
-    Your code is {digits}
-
-    Use it within an hour, to have news of your appointment sent to this address.
-    If you didn't ask for it, you can ignore this message.
-    """
-  Letter { to: address, subject: "Confirm your email address", text }
 }
