@@ -60,7 +60,10 @@ fn open_hours(clerk: Staff<Text>, request: Request, counter: Str, hours: Opening
     chain = new_chain(edit tx, :new_hours)
     closures = state.closures_at(office)
     var slots_added = 0, restored = List<Mark>()
+    spec before = state.schedule
     for (day, start) in hours.quarters(tx.now) {
+      invariant state.schedule.has_only_marked_with_news(before)
+
       if closures.any(closure => closure.covers(counter, start)) { continue }
       opening = state.schedule.open(Place { office, counter, day, start }, chain)
       if opening != :already_open { slots_added += 1 }

@@ -1,29 +1,137 @@
-// What every change to the State has to keep true. `State.rules` runs the five groups here, each of
-// which is followed by its checks. A check reads only the rows that changed. Several let the past
-// be forgotten, whoever the change is for.
+// What's added to every change to the State, and what the change then has to keep true.
+// `State.rules` lists the rules in five groups, and their checks follow in the same order. A check
+// reads only the rows that changed. Several let the past be forgotten, whoever the change is for.
 //
 // A rule has one of two forms. Both are checked on every change, which is refused if it breaks one.
 // - `guard_rule` does only that.
 // - `keeps_rule`, with a `proved require` of its result, is also proved of every route and job.
 part of state
 
-// Who may change what.
-fn access_rules(before: State, after: State, slots: [SlotChange], edit tx: Tx) {
-  tx.guard_rule("an admin remains", an_admin_remains(tx))
-  tx.guard_rule("only clerks manage the offices", only_clerks_manage(before, after, slots, tx))
+pub State is saved_state.Stored {
+  keeps_members = true
+  keeps_jobs = true
 
-  kept_households = tx.keeps_rule(
-    "a citizen changes only their own household",
-    only_own_household(before, after, tx),
-  )
-  proved require kept_households
+  fn add_to_change(before: State, edit after: State, edit tx: Tx) {
+    notices.queue_for_change(before, after, edit tx)
+    marks.note_ended_time(before, edit after, tx.now)
+    work.wake_if_needed(edit after, tx.now)
+  }
 
-  kept_contacts = tx.keeps_rule(
-    "a citizen changes only their own contact details",
-    after.directory.has_only_changed_for(before.directory, tx.user_id),
-  )
-  proved require kept_contacts
+  fn rules(before: State, after: State, edit tx: Tx) {
+    // A new table won't compile until it's listed here, so that its rules aren't forgotten.
+    State {
+      offices: _,
+      counters: _,
+      closures: _,
+      schedule: _,
+      history: _,
+      households: _,
+      directory: _,
+      wake_up: _,
+    } = after
+
+    slots = after.schedule.slots_changed_since(before.schedule)
+
+    // 1. Who may change what
+    tx.guard_rule("an admin remains", an_admin_remains(tx))
+    tx.guard_rule("only clerks manage the offices", only_clerks_manage(before, after, slots, tx))
+
+    kept_households = tx.keeps_rule(
+      "a citizen changes only their own household",
+      only_own_household(before, after, tx),
+    )
+    proved require kept_households
+
+    kept_contacts = tx.keeps_rule(
+      "a citizen changes only their own contact details",
+      after.directory.has_only_changed_for(before.directory, tx.user_id),
+    )
+    proved require kept_contacts
+
+    // 2. Appointments and requests
+    kept_preferred = tx.keeps_rule(
+      "others can only move an appointment to a time that its holder prefers",
+      only_preferred_moves(before.schedule, after.schedule, tx),
+    )
+    proved require kept_preferred
+
+    kept_requests = tx.keeps_rule(
+      "only its citizen can leave, edit or withdraw a request",
+      only_own_request(before.schedule, after.schedule, tx),
+    )
+    proved require kept_requests
+
+    kept_choice = tx.keeps_rule(
+      "choosing a later time pauses a request if the old time was closed, and else ends it",
+      later_choice_stands(before.schedule, after.schedule, tx),
+    )
+    proved require kept_choice
+
+    tx.guard_rule(
+      "a request joins the back of the line, and keeps its place",
+      line_keeps_its_order(before.schedule, after.schedule, tx.now),
+    )
+    tx.guard_rule(
+      "a name is saved for each person with an appointment, and no others",
+      names_match(before, after),
+    )
+
+    // This is about every row, so it's only proved, and never checked.
+    if not tx.skips_proof {
+      proved require if before.schedule.is_valid() { after.schedule.is_valid() }
+    }
+
+    // 3. The record and the matching
+    replayed = audit.replay(before.schedule, after.history.moves_since(before.history), tx.now)
+    tx.guard_rule(
+      "the record has each automatic move, and nothing else",
+      replayed is some(moves) and moves.is_true_record(before.schedule, after.schedule, tx.user_id),
+    )
+    tx.guard_rule(
+      "the record of moves never changes",
+      record_only_grows(before.history, after.history),
+    )
+    tx.guard_rule(
+      "held time is only taken by a recorded move",
+      replayed is some(moves) and moves.explains_bookings(slots),
+    )
+    tx.guard_rule(
+      "time goes to whoever has waited longest of those that it fits",
+      replayed is some(moves) and moves.is_fair(tx.now),
+    )
+    tx.guard_rule(
+      "time becomes public only if no request could use it",
+      audit.is_public_time_unwanted(after.schedule, slots, tx.now),
+    )
+
+    // 4. Slots and closures
+    tx.guard_rule(
+      "each slot has its counter's office and its own day",
+      places_are_real(before, after, slots),
+    )
+    tx.guard_rule(
+      "a slot is closed just while a closure covers it",
+      marks_follow_closures(before, after, slots, tx.now),
+    )
+    tx.guard_rule("nobody is given time inside a closure", none_given_shut_time(before, after))
+
+    // 5. News
+    kept_news = tx.keeps_rule(
+      "others can't change an appointment and leave it without news",
+      others_leave_news(before.schedule, after.schedule, tx),
+    )
+    proved require kept_news
+
+    tx.guard_rule(
+      "each move, closing or reopening is news",
+      changes_are_news(before.schedule, after.schedule, tx),
+    )
+  }
 }
+
+pub proof fn new_schedule_is_valid() { claim State {}.schedule.is_valid() }
+
+// 1. Who may change what
 
 // Only an admin's own change can remove them, since `members.as_staff` covers only lower roles. The
 // other accounts are only read if they have gone.
@@ -86,42 +194,7 @@ fn only_own_household(before: State, after: State, tx: Tx) -> Bool {
   })
 }
 
-// What may become of an appointment, its request and its names.
-fn appointment_rules(before: State, after: State, edit tx: Tx) {
-  kept_preferred = tx.keeps_rule(
-    "others can only move an appointment to a time that its holder prefers",
-    only_preferred_moves(before.schedule, after.schedule, tx),
-  )
-  proved require kept_preferred
-
-  kept_requests = tx.keeps_rule(
-    "only its citizen can leave, edit or withdraw a request",
-    only_own_request(before.schedule, after.schedule, tx),
-  )
-  proved require kept_requests
-
-  kept_choice = tx.keeps_rule(
-    "choosing a later time pauses a request if the old time was closed, and else ends it",
-    later_choice_stands(before.schedule, after.schedule, tx),
-  )
-  proved require kept_choice
-
-  tx.guard_rule(
-    "a request joins the back of the line, and keeps its place",
-    line_keeps_its_order(before.schedule, after.schedule, tx.now),
-  )
-  tx.guard_rule(
-    "a name is saved for each person with an appointment, and no others",
-    names_match(before, after),
-  )
-
-  // This is about every row, so it's only proved, and never checked.
-  if not tx.skips_proof {
-    proved require if before.schedule.is_valid() { after.schedule.is_valid() }
-  }
-}
-
-pub proof fn new_schedule_is_valid() { claim State {}.schedule.is_valid() }
+// 2. Appointments and requests
 
 fn only_preferred_moves(before: Schedule, after: Schedule, tx: Tx) -> Bool {
   after.appointments.all_changes(before.appointments, (citizen, was, current) => {
@@ -184,48 +257,14 @@ fn State.has_right_names(self, citizen: Str) -> Bool {
     and @households.count_by(it => it.size, (citizen, current.size)) == 1
 }
 
-// The record of moves, and the matching that it shows. Most of these checks are in audit.stet.
-fn matching_rules(before: State, after: State, slots: [SlotChange], edit tx: Tx) {
-  replayed = audit.replay(before.schedule, after.history.moves_since(before.history), tx.now)
-  tx.guard_rule(
-    "the record has each automatic move, and nothing else",
-    replayed is some(moves) and moves.is_true_record(before.schedule, after.schedule, tx.user_id),
-  )
-  tx.guard_rule(
-    "the record of moves never changes",
-    record_only_grows(before.history, after.history),
-  )
-  tx.guard_rule(
-    "held time is only taken by a recorded move",
-    replayed is some(moves) and moves.explains_bookings(slots),
-  )
-  tx.guard_rule(
-    "time goes to whoever has waited longest of those that it fits",
-    replayed is some(moves) and moves.is_fair(tx.now),
-  )
-  tx.guard_rule(
-    "time becomes public only if no request could use it",
-    audit.is_public_time_unwanted(after.schedule, slots, tx.now),
-  )
-}
+// 3. The record and the matching, whose other checks are in audit.stet
 
 fn record_only_grows(before: History, after: History) -> Bool {
   after.moves.all_old_rows(before.moves, _ => false)
     and after.chains.all_old_rows(before.chains, _ => false)
 }
 
-// The slots agree with the counters, the calendar and the closures.
-fn slot_rules(before: State, after: State, slots: [SlotChange], edit tx: Tx) {
-  tx.guard_rule(
-    "each slot has its counter's office and its own day",
-    places_are_real(before, after, slots),
-  )
-  tx.guard_rule(
-    "a slot is closed just while a closure covers it",
-    marks_follow_closures(before, after, slots, tx.now),
-  )
-  tx.guard_rule("nobody is given time inside a closure", none_given_shut_time(before, after))
-}
+// 4. Slots and closures
 
 // A request is compared with a slot's office and day, so those have to be right, and stay right.
 fn places_are_real(before: State, after: State, slots: [SlotChange]) -> Bool {
@@ -314,16 +353,7 @@ fn none_given_shut_time(before: State, after: State) -> Bool {
   })
 }
 
-// A citizen has news of whatever is done to their appointment.
-fn news_rules(before: Schedule, after: Schedule, edit tx: Tx) {
-  kept_news = tx.keeps_rule(
-    "others can't change an appointment and leave it without news",
-    others_leave_news(before, after, tx),
-  )
-  proved require kept_news
-
-  tx.guard_rule("each move, closing or reopening is news", changes_are_news(before, after, tx))
-}
+// 5. News
 
 // The part of `changes_are_news` that's proved. It can't say that an id is new, or look at a
 // citizen's own changes, where only a valid schedule tells a closing from a rebooking.

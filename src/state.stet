@@ -128,35 +128,3 @@ pub fn State.cancel_appointment(edit self, edit tx: Tx) {
 
 // The library calls this as a member who has deleted their account.
 pub fn State.remove_member(edit self, edit tx: Tx, _member_id: Str) { @cancel_appointment(edit tx) }
-
-pub State is saved_state.Stored {
-  keeps_members = true
-  keeps_jobs = true
-
-  fn add_to_change(before: State, edit after: State, edit tx: Tx) {
-    notices.queue_for_change(before, after, edit tx)
-    marks.note_ended_time(before, edit after, tx.now)
-    work.wake_if_needed(edit after, tx.now)
-  }
-
-  fn rules(before: State, after: State, edit tx: Tx) {
-    // A new table won't compile until it's listed here, so that its rules aren't forgotten.
-    State {
-      schedule,
-      offices: _,
-      counters: _,
-      closures: _,
-      history: _,
-      households: _,
-      directory: _,
-      wake_up: _,
-    } = after
-
-    slots = schedule.slots_changed_since(before.schedule)
-    access_rules(before, after, slots, edit tx)
-    appointment_rules(before, after, edit tx)
-    matching_rules(before, after, slots, edit tx)
-    slot_rules(before, after, slots, edit tx)
-    news_rules(before.schedule, schedule, edit tx)
-  }
-}
