@@ -10,7 +10,7 @@ import ./access
 import ./appointment { Appointment }
 import ./calendar
 import ./requests
-import ./state { database, Household, Names, new_chain, State }
+import ./state { ClosureCache, database, Household, Names, new_chain, State }
 import ./views { AppointmentView }
 
 pub fn add_routes(edit router: http.Router<Text>) {
@@ -75,8 +75,9 @@ fn save_booking(edit state: State, edit tx: Tx, booking: Booking) -> Appointment
   request = state.schedule.appointments.get(tx.user_id)?.request_after_choosing(start)
   place = slot.place((booking.counter, start))
   booked = Appointment { place, size: booking.people.size, request }
+  var closures = ClosureCache {}
   if start <= calendar.quarter_at(tx.now)
-      or not state.can_book(tx.user_id, place, booked.size, state.closures_at(place.office)) {
+      or not state.can_book(tx.user_id, place, booked.size, edit closures) {
     fail unavailable()
   }
 

@@ -8,7 +8,7 @@ import server/verbs { Verbs }
 import ./appointment { HouseholdSize, Place }
 import ./calendar { Quarter, Weekdays }
 import ./marks { Mark }
-import ./state { database, max_slots_per_change, new_chain }
+import ./state { ClosureCache, database, max_slots_per_change, new_chain }
 import ./views { PageSize, PlaceView }
 
 const max_days_ahead = 731
@@ -115,10 +115,10 @@ fn list_times(_: Anyone, request: Request, office: Str, search: Search) -> Times
   database.read(request, state => {
     if not state.offices.has(office) { fail error.not_found() }
     slots = state.schedule.slots.all_by(it => it.public).under(office).from((office, first))
-    closures = state.closures_at(office)
+    var closures = ClosureCache {}
     page = slots.page(search.cursor, search.limit, (key, slot) => {
       place = slot.place(key)
-      if not state.can_book(citizen: none, place, search.people, closures) { return none }
+      if not state.can_book(citizen: none, place, search.people, edit closures) { return none }
       views.of_place(place)
     })
 

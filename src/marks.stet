@@ -6,7 +6,7 @@ import server/saved_state { Tx }
 import ./calendar { Quarter }
 import ./history { Chain }
 import ./schedule { SlotKey }
-import ./state { Closure, Counter, new_chain, State }
+import ./state { ClosureCache, Counter, new_chain, State }
 
 const max_counters_per_change = 100
 const slots_per_change = 1_000
@@ -36,12 +36,11 @@ pub fn follow_closures(edit state: State, edit tx: Tx, keys: [SlotKey]) {
 
 // The marks that close, and those that reopen.
 fn marks_for(state: State, keys: [SlotKey]) -> (List<Mark>, List<Mark>) {
-  var closures = Map<Text, List<Closure>>()  // by office
+  var closures = ClosureCache {}
   var closed = List<Mark>(), open = List<Mark>()
   for key in keys {
     slot = state.schedule.slots.get(key) else panic("only a slot can be marked")
-    at_office = closures.get_or_insert_by(slot.office, () => state.closures_at(slot.office))
-    match at_office.first_where(closure => closure.covers(key.0, key.1)) {
+    match closures.at(state, slot.office).first_where(closure => closure.covers(key.0, key.1)) {
       some(covering) => closed.push(Mark { key, reason: covering.reason })
       none => if not slot.is_removed { open.push(Mark { key, reason: none }) }
     }

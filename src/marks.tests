@@ -1,5 +1,5 @@
 import ./appointment { Appointment, Place }
-import ./state { Office }
+import ./state { Closure, Office }
 
 fn place(start: Quarter) -> Place {
   Place { office: "tartu", counter: "1", day: calendar.day_at(calendar.start_of(start)), start }

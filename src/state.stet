@@ -105,18 +105,24 @@ pub fn State.closures_at(self, office: Str) -> List<Closure> {
   @closures.all_with_key(it => it.office, office).values()
 }
 
-// Whether `size` people could book `place` by hand, if it hasn't begun. `closures` are its
-// office's. They count as well as the marks, which are a moment behind a clock that has just been
-// set back.
+// Reads an office's closures when they're first needed, and only then, since there may be 1,000.
+pub data ClosureCache { by_office: Map<Text, List<Closure>> = Map() }
+
+pub fn ClosureCache.at(edit self, state: State, office: Str) -> edit List<Closure> {
+  @by_office.get_or_insert_by(office, () => state.closures_at(office))
+}
+
+// Whether `size` people could book `place` by hand, if it hasn't begun. The closures count as well
+// as the marks, which are a moment behind a clock that has just been set back.
 pub fn State.can_book(
   self,
   citizen: Str?,
   place: Place,
   size: HouseholdSize,
-  closures: [Closure],
+  edit closures: ClosureCache,
 ) -> Bool {
   @schedule.has_room(citizen, place.counter, place.start, size, :by_hand)
-    and not closures.any(closure => closure.shuts(place, size))
+    and not closures.at(self, place.office).any(closure => closure.shuts(place, size))
 }
 
 // Cancels any appointment of the citizen whom the change is for.
