@@ -41,7 +41,7 @@ def check_long_chain(citizen_count):
 
     with Server():
         with timed("the rest of the chain"):
-            wait_until("the chain to end", lambda: free_times(office)[0] == places[-1])
+            wait_until("the chain to end", lambda: free_times(office)[:1] == [places[-1]])
         assert [start_of(one) for one in citizens[1:]] == [one["start"] for one in places[:-1]]
         [chain] = all_pages(admin, "/chains", "chains")
         moves = all_pages(admin, f"/chains/{chain['id']}", "moves")

@@ -22,9 +22,11 @@ class Server:
         self.process.wait()
 
 
-def call(token, method, path, body=None, status=200, source="127.0.0.1"):
+def call(token, method, path, body=None, status=200, source=None):
+    # A port that's bound by hand can't be reused for a minute, so a large run would use them all.
+    address = (source, 0) if source else None
     connection = http.client.HTTPConnection(
-        "127.0.0.1", int(os.environ["PORT"]), timeout=60, source_address=(source, 0)
+        "127.0.0.1", int(os.environ["PORT"]), timeout=60, source_address=address
     )
     headers = {"content-type": "application/json"}
     if token:
